@@ -1,0 +1,64 @@
+const far_corner = Spot { x: 999_999_999_999.0, y: -777_777_777_777.0 }
+
+// These corners were worked out apart from this program, with sines and cosines.
+test "stones lie where they always have" {
+  expect ground.tip(Stone { shape: :thick, family: 0, first: 0, second: 0 })
+    == Point { a: 1, b: 1, c: 1, d: 1 }
+  expect ground.tip(Stone { shape: :thick, family: 4, first: 12, second: -7 })
+    == Point { a: -19, b: -29, c: -15, d: 3 }
+  expect ground.tip(Stone { shape: :thin, family: 3, first: -2027, second: 108 })
+    == Point { a: 3214, b: 6278, c: 4959, d: 1079 }
+}
+
+fn expect_covered_once(spot: Spot) {
+  covering = ground.stones_near(spot, 3.0).filter(stone => spot.is_inside(ground.outline(stone)))
+  expect covering == [ground.stone_under(spot)]
+}
+
+test "any spot is on just one stone" (x: i32, y: i32) {
+  expect_covered_once(Spot { x: F64(x) * 0.137, y: F64(y) * 0.291 })
+}
+
+test "each side is shared by just two stones, however far out" {
+  middle = each(Spot {}, far_corner)
+  var sides = Set<(Point, Point)>()
+  stones = ground.stones_near(middle, 12.0)
+  for stone in stones {
+    corners = ground.corners(stone)
+    for index in 0..4 { sides.add((corners[index], corners[(index + 1) % 4])) }
+  }
+
+  // Two stones on opposite banks of a side go along it in opposite directions.
+  expect sides.size == stones.size * 4 and stones.size > 500
+  for stone in ground.stones_near(middle, 10.0) {
+    corners = ground.corners(stone)
+    for index in 0..4 { expect sides.has((corners[(index + 1) % 4], corners[index])) }
+  }
+}
+
+test "the stones near a spot are those that trying every address finds" {
+  middle = Spot { x: 7.3, y: -4.1 }
+  var expected = List<Stone>()
+  for shape in Shape.all {
+    for family in 0..5 {
+      for first in -12..=12 {
+        for second in -12..=12 { expected.push(Stone { shape, family, first, second }) }
+      }
+    }
+  }
+
+  radius = each(0.5, 3.0, 9.0, 15.0)
+  expected.retain(stone => ground.center(stone).distance_to(middle) <= radius)
+  expect ground.stones_near(middle, radius) == expected
+}
+
+test "a stone is one of two rhombuses, and is close to its crossing" (stone: Stone) {
+  [a, b, c, d] = ground.corners(stone)
+  for side in [b.minus(a), c.minus(b), d.minus(c), a.minus(d)] {
+    expect side.spot().length().is_near(1.0, 1e-9)
+  }
+
+  area = b.minus(a).spot().cross(c.minus(b).spot())
+  expect area.is_near(if stone.shape == :thick { 0.9510565 } else { 0.5877853 }, 1e-6)
+  expect ground.center(stone).distance_to(ground.rough_center(stone)) < most_stray
+}
