@@ -2,7 +2,8 @@
 // family is a set of evenly spaced parallels, and the five make a grid. Where two lines cross, ask
 // which line of each family was passed last. Those five numbers count the paces to a corner of that
 // crossing's stone. Nothing is stored, so a stone depends on its address alone.
-import ./golden
+import ./golden { Golden }
+import ./grid
 import ./point { Direction, Point, paces }
 import ./spot { Spot }
 import ./stone { Lane, Shape, Stone }
@@ -16,25 +17,73 @@ const lane_gap = 2.5
 // A stone's center is always within this many paces of its lines' crossing.
 const most_stray = 1.4
 
-pub type Offset = Int where 0 <= it < spacing
+pub type Offset = Int where 0 < it < spacing
 
-// Each family's lines are shifted back by its offset, in notches.
-pub type Pavement { pub readonly offsets: [Offset; 5] }
+pub const top_level = 24
+
+// Level 0 is the stones on the ground, and each level's tiles are φ times as wide as the last's.
+pub type Level = Int where 0 <= it <= top_level
+
+// Every level is a pavement in its own right, and measures in the sides of its own tiles. Each
+// family's lines are shifted back by its offset, in notches.
+pub type Pavement { pub readonly level: Level, pub readonly offsets: [Offset; 5] }
 
 // The offsets add up to a whole spacing, which makes the pattern Penrose's. None is zero, so three
 // lines never meet. And they're lopsided, so the plaza as a whole has no symmetry.
-pub const ground = Pavement { offsets: [16, 1, 11, 21, 6] }
+pub const ground = Pavement { level: 0, offsets: [16, 1, 11, 21, 6] }
+pub const levels: List<Pavement> = stack_levels()
+
+// De Bruijn showed that adding each offset's two neighbors gives the grid of the larger tiles.
+fn stack_levels() -> List<Pavement> {
+  var stack: List<Pavement> = [ground]
+  for level in 1..=top_level {
+    [a, b, c, d, e] = stack[level - 1].offsets
+    offsets: [Offset; 5] = [
+      (e + b) % spacing,
+      (a + c) % spacing,
+      (b + d) % spacing,
+      (c + e) % spacing,
+      (d + a) % spacing,
+    ]
+    stack.push(Pavement { level, offsets })
+  }
+
+  stack
+}
+
+// The length of a tile's side, in paces on the ground.
+pub fn Pavement.side(self) -> F64 { golden.phi.powi(@level) }
 
 // How many notches a lane's line is from the origin.
 pub fn Pavement.notches(self, lane: Lane) -> Int { lane.number * spacing - @offsets[lane.family] }
 
 // The last line of a family that's no more than `ones + phis × φ` notches from the origin.
 fn Pavement.line_passed(self, family: Direction, ones: Int, phis: Int) -> Int {
-  (ones + golden.floor_of_phis(phis) + @offsets[family]).floor_div(spacing)
+  claim grid.line(self, family, result).is_at_most(Golden { ones, phis })
+  claim not grid.line(self, family, result + 1).is_at_most(Golden { ones, phis })
+
+  floor = ones + golden.floor_of_phis(phis)
+  number = (floor + @offsets[family]).floor_div(spacing)
+  proof {
+    golden.order_is_transitive(
+      grid.line(self, family, number),
+      Golden { ones: floor },
+      Golden { ones, phis },
+    )
+    golden.order_is_transitive(
+      Golden { ones: floor + 1 },
+      grid.line(self, family, number + 1),
+      Golden { ones, phis },
+    )
+  }
+
+  number
 }
 
 // The corner of a stone that's furthest in the directions of its two families.
 pub fn Pavement.tip(self, stone: Stone) -> Point {
+  claim grid.is_tip(self, stone, result) by { cases stone.family }
+
   (p, q) = (@notches(stone.first_lane()), @notches(stone.second_lane()))
   family = stone.family
 
@@ -61,6 +110,9 @@ pub fn Pavement.tip(self, stone: Stone) -> Point {
 
 // A stone's corners, in order round it. Each is one pace from the next.
 pub fn Pavement.corners(self, stone: Stone) -> [Point; 4] {
+  claim never panics
+  claim terminates
+
   tip = @tip(stone)
   (one, other) = (Point.pace(stone.family), Point.pace(stone.second_lane().family))
   [tip, tip.minus(one), tip.minus(one).minus(other), tip.minus(other)]

@@ -62,3 +62,33 @@ test "a stone is one of two rhombuses, and is close to its crossing" (stone: Sto
   expect area.is_near(if stone.shape == :thick { 0.9510565 } else { 0.5877853 }, 1e-6)
   expect ground.center(stone).distance_to(ground.rough_center(stone)) < most_stray
 }
+
+// A stone that a tile's side cuts in half has its center on that side.
+test "a thick tile is two thick stones and a thin one, and a thin tile is one of each" {
+  level = each(1..=top_level)
+  (lower, upper) = (levels[level - 1], levels[level])
+  for tile in upper.stones_near(Spot { x: 310.0, y: -47.0 }, 3.0) {
+    outline = upper.outline(tile).map(spot => spot * (upper.side() / lower.side()))
+    stones = lower.stones_near(outline[0], 4.0)
+    corners = stones.flat_map(stone => lower.outline(stone))
+    expect outline.all(spot => corners.any(corner => corner.distance_to(spot) < 1e-9))
+
+    var halves = [0, 0]
+    for stone in stones {
+      depth = depth_inside(outline, lower.center(stone))
+      halves[Int(stone.shape)] += if depth > 1e-9 { 2 } else if depth > -1e-9 { 1 } else { 0 }
+    }
+
+    expect halves == if tile.shape == :thick { [4, 2] } else { [2, 2] }
+  }
+}
+
+// A turn or a reflection reorders the offsets, and may negate them.
+test "no level is symmetric, so every likeness fails somewhere" {
+  offsets = levels[each(0..=top_level)].offsets
+  (shift, stride, sign) = (each(0..5), each(1, 4), each(1, -1))
+  moved =
+    List.filled_by(5, family => (sign * offsets[(shift + stride * family) % 5]).floor_mod(spacing))
+  expect (every family in 0..5 { moved[family] == offsets[family] })
+    == (shift == 0 and stride == 1 and sign == 1)
+}
