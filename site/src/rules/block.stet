@@ -1,0 +1,43 @@
+// The pavement is drawn in square blocks, so that a pan only has to lay the ones that come into
+// view.
+import ./camera { Lens }
+import ./pavement { Level, levels }
+import ./spot { Spot }
+import ./stone { Stone }
+
+const width = 10.0
+
+// A stone belongs to the block that its center is in, and sticks out by less than this.
+const overhang = Spot { x: 1.0, y: 1.0 }
+
+pub data Block { level: Level, column: Int, row: Int }
+
+pub fn Block.name(self) -> Text { "{@level}/{@column}/{@row}" }
+
+pub fn Block.middle(self) -> Spot { Spot { x: F64(@column) + 0.5, y: F64(@row) + 0.5 } * width }
+
+fn block_at(level: Level, spot: Spot) -> Block {
+  Block {
+    level,
+    column: (spot.x / width).floor().to_int_clamped(),
+    row: (spot.y / width).floor().to_int_clamped(),
+  }
+}
+
+pub fn Block.stones(self) -> List<Stone> {
+  on = levels[@level]
+  on.stones_near(@middle(), width * 0.72)
+    .filter(stone => block_at(@level, on.center(stone)) == self)
+}
+
+pub fn in_view(lens: Lens) -> List<Block> {
+  level = lens.on.level
+  first = block_at(level, lens.spot_at(Spot {}) - overhang)
+  last = block_at(level, lens.spot_at(lens.frame) + overhang)
+  var blocks = List<Block>()
+  for row in first.row..=last.row {
+    for column in first.column..=last.column { blocks.push(Block { level, column, row }) }
+  }
+
+  blocks
+}

@@ -1,0 +1,70 @@
+import ./golden { phi }
+import ./pavement { Level, Pavement, levels, top_level }
+import ./spot { Spot }
+
+// A stone's side is this many pixels long at height 0, and so is a tile's at its own level's
+// height.
+const side_pixels = 38.0
+
+pub const lowest = -2.0
+pub const highest = F64(top_level)
+
+// The pattern goes on, but beyond this many paces a float is too coarse to aim the camera with.
+pub const farthest = 1e12
+
+// `center` is in paces on the ground, `height` is in levels, and `frame` is the picture's size in
+// pixels.
+pub type Camera {
+  pub readonly center: Spot = Spot {},
+  pub readonly height: F64 = 0.0,
+  pub frame: Spot,
+}
+
+pub fn Camera.new(frame: Spot) -> Camera { Camera { frame } }
+
+pub fn Camera.moved_to(self, center: Spot) -> Camera {
+  within_reach = Spot {
+    x: center.x.clamp(-farthest, farthest),
+    y: center.y.clamp(-farthest, farthest),
+  }
+
+  Camera { ..self, center: within_reach }
+}
+
+pub fn Camera.at_height(self, height: F64) -> Camera {
+  Camera { ..self, height: height.clamp(lowest, highest) }
+}
+
+// How many pixels there are in a pace on the ground.
+pub fn Camera.scale(self) -> F64 { side_pixels / phi.pow(@height) }
+
+// The level whose tiles stand out most from this height.
+pub fn Camera.level(self) -> Level { (@height + 0.3).floor().to_int_clamped(0, top_level) }
+
+pub fn Camera.dragged(self, pixels: Spot) -> Camera { @moved_to(@center - pixels / @scale()) }
+
+// Enlarges the picture, and keeps what's under `pixel` there.
+pub fn Camera.zoomed(self, factor: F64, pixel: Spot) -> Camera {
+  after = @at_height(@height - factor.ln() / phi.ln())
+  off_center = pixel - @frame / 2.0
+  after.moved_to(@center + off_center / @scale() - off_center / after.scale())
+}
+
+// Looks at a circle on one level, from that level's height or else high enough to see all of it.
+pub fn Camera.showing(self, on: Pavement, middle: Spot, radius: F64) -> Camera {
+  room = min(@frame.x, @frame.y) * 0.4
+  extra = max(radius * side_pixels / room, 1.0).ln() / phi.ln()
+  @moved_to(middle * on.side()).at_height(F64(on.level) + extra)
+}
+
+// How one level looks through the camera. `center` is in that level's units, and `scale` is in
+// pixels to each.
+pub data Lens { on: Pavement, center: Spot, scale: F64, frame: Spot }
+
+pub fn Camera.lens(self, level: Level) -> Lens {
+  on = levels[level]
+  Lens { on, center: @center / on.side(), scale: @scale() * on.side(), frame: @frame }
+}
+
+pub fn Lens.pixel_of(self, spot: Spot) -> Spot { (spot - @center) * @scale + @frame / 2.0 }
+pub fn Lens.spot_at(self, pixel: Spot) -> Spot { @center + (pixel - @frame / 2.0) / @scale }

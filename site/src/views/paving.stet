@@ -1,0 +1,31 @@
+// Draws the pavement itself.
+import ../rules/block { Block }
+import ../rules/camera { Lens }
+import ../rules/pavement { levels }
+import ../rules/stone { Shape }
+import ./paths
+
+pub view Paving(lens: Lens) {
+  <g class="paving">
+    for each_block in block.in_view(lens) key each_block.name() {
+      <g class="block" transform={paths.placement(lens, each_block.middle())}>
+        <Stones of={each_block}/>
+      </g>
+    }
+  </g>
+}
+
+// Stones that lie the same way share a shade, as if they caught the light together.
+view Stones(of: Block) {
+  live stones = of.stones()
+
+  for shape in Shape.all {
+    for family in 0..5 {
+      alike = @stones.filter(stone => stone.shape == shape and stone.family == family)
+      <path
+        class="stone-{shape.name} shade-{family}"
+        d={paths.of_stones(levels[of.level], alike, of.middle())}
+      />
+    }
+  }
+}
