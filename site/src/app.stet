@@ -1,7 +1,8 @@
+import ./views/lift { Lift }
 import ./views/stage { Stage }
 
 view Page() {
   <main class="app">
-    <div class="scene"><Stage/></div>
+    <div class="scene"><Stage/><Lift/></div>
   </main>
 }

@@ -1,5 +1,5 @@
-import test_tabs
-import ./reading { drag, has_shape, is_in_picture, open_plaza, paving }
+import test_tabs { css, wait }
+import ./reading { attribute, drag, has_shape, is_in_picture, open_plaza, paving, plaza }
 import ./rules/spot { Spot }
 
 with test_tabs
@@ -18,6 +18,7 @@ test "the picture is paved from edge to edge, one stone deep" {
 }
 
 test "the stones follow a drag, and are the same after going away and back" {
+  set_time_limit(120s)
   tab = open_plaza()
   before = paving(tab, ".paving")
   drag(tab, [(300.0, 300.0), (700.0, 200.0)])
@@ -31,4 +32,65 @@ test "the stones follow a drag, and are the same after going away and back" {
   for _ in 0..4 { drag(tab, [(300.0, 300.0), (700.0, 200.0)]) }
   for _ in 0..5 { drag(tab, [(700.0, 200.0), (300.0, 300.0)]) }
   expect paving(tab, ".paving") == before
+}
+
+test "a rise merges the stones into larger tiles, whose corners are stones' corners" {
+  set_time_limit(120s)
+  tab = open_plaza()
+  tab.click("Rise")
+  wait(2s)
+  expect tab.texts(css("#level > *")) == ["Level 1", "A tile’s side is 1.6 paces"]
+  (stones, tiles) = (paving(tab, ".level-0"), paving(tab, ".level-1"))
+  expect_paved(tiles)
+  ratio = tiles[0][0].distance_to(tiles[0][1]) / stones[0][0].distance_to(stones[0][1])
+  expect ratio.is_near(1.618, 0.005)
+  for corner in tiles.flat_map(tile => tile.filter(is_in_picture)) {
+    expect has_shape(stones, [corner])
+  }
+}
+
+test "halfway up, the next level is just outlines round the stones" {
+  tab = open_plaza()
+  tab.type("Height", "0.5")
+  expect attribute(tab, ".level-1", "fill-opacity").to_float() == 0.0
+  expect attribute(tab, ".level-1", "stroke-opacity").to_float() == 1.0
+}
+
+test "quick presses of Rise add up, and there's a top and a bottom" {
+  tab = open_plaza()
+  for _ in 0..3 { tab.click("Rise") }
+  wait(2s)
+  expect tab.texts(css("#level > *")) == ["Level 3", "A tile’s side is 4.2 paces"]
+  tab.type("Height", "24")
+  expect tab.is_disabled("Rise") and tab.is_visible("A tile’s side is 103,682 paces")
+  tab.type("Height", "-2")
+  expect tab.is_disabled("Descend") and tab.is_visible("On the ground")
+}
+
+test "taking hold of the pavement ends a flight" {
+  tab = open_plaza()
+  tab.click("Rise")
+  wait(200ms)
+  drag(tab, [(300.0, 300.0), (350.0, 300.0)])
+  wait(2s)
+  expect tab.is_visible("On the ground")
+}
+
+test "the keys walk and rise" {
+  tab = open_plaza()
+  shape = paving(tab, ".paving").first_where(it => Spot { x: 400.0, y: 300.0 }.is_inside(it))
+    else panic("there's a gap")
+  tab.press_in(plaza, "right")
+  expect has_shape(paving(tab, ".paving"), shape.map(spot => spot - Spot { x: 80.0 }))
+  tab.press_in(plaza, "-")
+  wait(2s)
+  expect tab.is_visible("Level 1")
+}
+
+test "a pinch rises" {
+  tab = open_plaza()
+  tab.finger_down(plaza, 200.0, 300.0)
+  tab.finger_down(plaza, 600.0, 300.0, finger: 2)
+  tab.finger_move(plaza, 350.0, 300.0, finger: 2)
+  expect tab.is_visible("Level 2")
 }

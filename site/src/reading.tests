@@ -9,6 +9,7 @@ pub fn open_plaza(address: Str = "/") -> BrowserTab {
   tab = open_blank_tab()
   tab.resize(800, 600)
   tab.visit(address)
+  tab.set_frame_rate(10)
   wait(100ms)
   tab
 }

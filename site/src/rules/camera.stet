@@ -57,6 +57,15 @@ pub fn Camera.showing(self, on: Pavement, middle: Spot, radius: F64) -> Camera {
   @moved_to(middle * on.side()).at_height(F64(on.level) + extra)
 }
 
+// Takes another camera's place, and keeps its own frame.
+pub fn Camera.placed_like(self, other: Camera) -> Camera { Camera { ..other, frame: @frame } }
+
+// The camera when it has gone this share of the way to another.
+pub fn Camera.toward(self, goal: Camera, share: F64) -> Camera {
+  @moved_to(@center + (goal.center - @center) * share)
+    .at_height(@height + (goal.height - @height) * share)
+}
+
 // How one level looks through the camera. `center` is in that level's units, and `scale` is in
 // pixels to each.
 pub data Lens { on: Pavement, center: Spot, scale: F64, frame: Spot }

@@ -1,16 +1,89 @@
-// Where the visitor is looking from.
+// Where the visitor is looking from, and how she gets from place to place.
 import extra/gestures { Motion }
 import ../rules/camera { Camera }
 import ../rules/spot { Spot }
 
+// A longer flight than this, in pixels, would only be a blur, so it's skipped.
+const longest_flight = 9000.0
+
 pub var camera = Camera(Spot { x: 900.0, y: 700.0 })
+
+// Where the camera is flying to, if it's on its way somewhere.
+var goal: Camera? = none
+
+// How fast the pavement is sliding after a flick, in pixels a millisecond.
+var drift: Spot? = none
 
 // The view of the level that a tap or an outline applies to.
 pub live lens = @camera.lens(@camera.level())
 
 pub fn resize(frame: Spot) { @camera.frame = frame }
 
+pub fn halt() {
+  @goal = none
+  @drift = none
+}
+
+pub fn jump_to(place: Camera) {
+  halt()
+  @camera = @camera.placed_like(place)
+}
+
 pub fn follow(motion: Motion) {
-  @camera = @camera.dragged(Spot { x: motion.dx, y: motion.dy })
-    .zoomed(motion.scale, Spot { x: motion.x, y: motion.y })
+  dragged = @camera.dragged(Spot { x: motion.dx, y: motion.dy })
+  jump_to(dragged.zoomed(motion.scale, Spot { x: motion.x, y: motion.y }))
+}
+
+fn prefers_stillness() -> Bool { Window.matches_media("(prefers-reduced-motion: reduce)") }
+
+fn pixels_to(place: Camera) -> F64 {
+  @camera.center.distance_to(place.center) * min(@camera.scale(), place.scale())
+}
+
+pub fn fly_to(place: Camera) {
+  halt()
+  is_far = pixels_to(place) > longest_flight or (place.height - @camera.height).abs() > 5.0
+  if is_far or prefers_stillness() { jump_to(place) } else { @goal = place }
+}
+
+// Goes up or down to the next whole level. In flight, that counts from where the flight would end.
+pub fn climb(is_up: Bool) {
+  from = @goal else @camera
+  next = if is_up { (from.height + 1.01).floor() } else { (from.height - 1.01).ceil() }
+  fly_to(from.at_height(next))
+}
+
+pub fn fling(speed: Spot) {
+  if not prefers_stillness() { @drift = speed }
+}
+
+task fly {
+  restart on @goal
+
+  place = @goal else return
+  (start, duration) = (@camera, 1100.0 + min(pixels_to(place) / 3.0, 800.0))
+  began = await Window.next_frame()
+  loop {
+    share = (await Window.next_frame() - began) / duration
+    if share >= 1.0 { break }
+    @camera = @camera.placed_like(start.toward(place, share * share * (3.0 - 2.0 * share)))
+  }
+
+  jump_to(place)
+}
+
+task coast {
+  restart on @drift
+
+  var speed = @drift else return
+  var last_frame = await Window.next_frame()
+  while speed.length() > 0.02 {
+    now = await Window.next_frame()
+    elapsed = min(now - last_frame, 50.0)
+    last_frame = now
+    @camera = @camera.dragged(speed * elapsed)
+    speed *= (-elapsed / 280.0).exp()
+  }
+
+  @drift = none
 }

@@ -1,12 +1,19 @@
 // Draws the pavement itself.
 import ../rules/block { Block }
 import ../rules/camera { Lens }
+import ../rules/layers { Layer }
 import ../rules/pavement { levels }
 import ../rules/stone { Shape }
 import ./paths
 
-pub view Paving(lens: Lens) {
-  <g class="paving">
+pub view Paving(lens: Lens, layer: Layer) {
+  // Joints are heavy while they're all that shows of a level.
+  <g
+    class="paving level-{layer.level} quarry-{layer.level % 5}"
+    fill-opacity={layer.fill}
+    stroke-opacity={layer.joints}
+    stroke-width={32.0 + 50.0 * (1.0 - layer.fill)}
+  >
     for each_block in block.in_view(lens) key each_block.name() {
       <g class="block" transform={paths.placement(lens, each_block.middle())}>
         <Stones of={each_block}/>
