@@ -64,12 +64,6 @@ pub fn paving(tab: BrowserTab, layer: Str) -> List<List<Spot>> {
   found
 }
 
-pub fn middle_of(spots: [Spot]) -> Spot {
-  var sum = Spot {}
-  for spot in spots { sum += spot }
-  sum / F64(spots.size)
-}
-
 // Whether one of the shapes has these corners, to within a fifth of a pixel.
 pub fn has_shape(drawn: [List<Spot>], corners: [Spot]) -> Bool {
   drawn.any(shape => corners.all(corner => shape.any(spot => spot.distance_to(corner) < 0.2)))
