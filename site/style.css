@@ -4,6 +4,7 @@
 
 :root {
   --font-heading: "Iowan Old Style", "Palatino Linotype", Palatino, Georgia, serif;
+  --ink: #17222b;
 }
 
 /* Neighboring levels are cut from different stone, so that a rise is easy to see. */
@@ -13,7 +14,7 @@
 .quarry-3 { --thick: #eedfe2; --thin: #a06c8e; --mortar: #55304c }
 .quarry-4 { --thick: #f1e9cd; --thin: #b39a48; --mortar: #574a1e }
 
-.app { display: grid; height: 100dvh; overflow: hidden }
+.app { display: grid; grid-template-columns: 368px 1fr; height: 100dvh; overflow: hidden }
 .scene { position: relative; min-width: 0; min-height: 0; overflow: hidden }
 
 #plaza {
@@ -41,6 +42,16 @@
 .shade-2 { --tint: white 10% }
 .shade-4 { --tint: var(--mortar) 6% }
 
+.original { --thick: #2f8fa6; --thin: #12505f; --mortar: #d8f3f7; stroke-width: 36 }
+.twin { --thick: #ffc531; --thin: #d98600; --mortar: #5c3500; stroke-width: 36 }
+.portrait { flex: none; width: 3rem; height: 3rem; stroke-width: 40 }
+
+/* These lines are as wide from any height. */
+.rim, .trail { vector-effect: non-scaling-stroke; stroke-linecap: round; stroke-linejoin: round }
+.rim { fill: none; stroke: var(--ink); stroke-width: 3 }
+.trail { fill: #2f8fa655; stroke: var(--ink); stroke-width: 3; stroke-dasharray: 2 7 }
+#plaza.outlining { cursor: crosshair }
+
 /* A plaque is anything that floats over the plaza. */
 .plaque {
   position: absolute;
@@ -63,3 +74,43 @@
 .lift strong { font-family: var(--font-heading); font-size: 1.05rem }
 .lift small { color: var(--muted-foreground) }
 .lift input { width: 9rem }
+
+.hint { inset: 1rem 0 auto; width: fit-content; margin: auto; padding: 0.6rem 1.1rem; pointer-events: none }
+.toasts { --toasts-inset: 1rem 1rem auto auto }
+
+/* The guide is the column beside the plaza, and its leaf is the part that scrolls. */
+.guide {
+  z-index: 1;
+  display: flex;
+  flex-direction: column;
+  min-width: 0;
+  min-height: 0;
+  background: var(--background);
+  box-shadow: 0 0 18px #2b1a0f66;
+}
+
+.guide h1 { margin: 0; padding: 1.25rem 1.25rem 0.6rem; font-size: 1.9rem; line-height: 1.05 }
+.guide h1 em { display: block; color: light-dark(#a9552c, #e69a72); font-weight: 400 }
+.guide h2 { font-size: 1.2rem }
+.guide small, .guide > footer { color: var(--muted-foreground) }
+.guide > footer { padding: 0.7rem 1.25rem; border-top: 1px solid var(--border); font-size: 0.8rem }
+
+.leaf { display: grid; flex: 1; align-content: start; gap: 0.8rem; padding: 1rem 1.25rem; overflow-y: auto }
+.leaf :is(h2, h3, p, ol, ul, dl) { margin: 0 }
+.lines { display: grid; flex: 1; line-height: 1.3; text-align: start }
+.chosen { display: flex; align-items: center; gap: 0.6rem }
+.chosen > div { flex: 1 }
+.twins { display: grid; gap: 0.15rem; padding: 0; list-style: none }
+.twins li { display: flex; align-items: center; gap: 0.6rem }
+
+.numeral {
+  display: grid;
+  flex: none;
+  place-items: center;
+  width: 1.6rem;
+  height: 1.6rem;
+  border-radius: 50%;
+  background: var(--ink);
+  color: white;
+  font-weight: 700;
+}

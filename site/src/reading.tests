@@ -7,7 +7,7 @@ pub const plaza = "The plaza"
 // The picture is 800 by 600 pixels.
 pub fn open_plaza(address: Str = "/") -> BrowserTab {
   tab = open_blank_tab()
-  tab.resize(800, 600)
+  tab.resize(1168, 600)
   tab.visit(address)
   tab.set_frame_rate(10)
   wait(100ms)
@@ -23,6 +23,14 @@ pub fn drag(tab: BrowserTab, route: [(F64, F64)]) {
   // A pause before letting go keeps the drag from being a flick.
   wait(300ms)
   tab.pointer_up()
+  wait(100ms)
+}
+
+pub fn tap(tab: BrowserTab, pixel: Spot) {
+  tab.point_at(plaza, pixel.x, pixel.y)
+  tab.pointer_down()
+  tab.pointer_up()
+  wait(100ms)
 }
 
 pub fn attribute(tab: BrowserTab, selector: Str, name: Str) -> Text {
@@ -62,6 +70,11 @@ pub fn paving(tab: BrowserTab, layer: Str) -> List<List<Spot>> {
   }
 
   found
+}
+
+// The stones of a patch that's marked on the plaza.
+pub fn marked(tab: BrowserTab, mark: Str) -> List<List<Spot>> {
+  shapes(tab, "#plaza {mark}", ".stone-thick") + shapes(tab, "#plaza {mark}", ".stone-thin")
 }
 
 // Whether one of the shapes has these corners, to within a fifth of a pixel.

@@ -118,8 +118,8 @@ pub fn Pavement.corners(self, stone: Stone) -> [Point; 4] {
   [tip, tip.minus(one), tip.minus(one).minus(other), tip.minus(other)]
 }
 
-// The last lane of a family that a walk to this corner steps over. Adding one to all five counts names the same point,
-// but a real corner's five add up to a little less than the offsets do.
+// The last lane of a family that a walk to this corner steps over. Adding one to all five counts
+// names the same point, but a real corner's five add up to a little less than the offsets do.
 pub fn Pavement.lane_before(self, corner: Point, family: Direction) -> Lane {
   counts = [corner.a, corner.b, corner.c, corner.d, 0]
   extra = (@offsets.sum() / spacing - 1 - counts.sum()).floor_div(5)

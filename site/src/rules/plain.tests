@@ -8,7 +8,14 @@ import ./stone { Stone }
 pub type Print = List<(Int, Int)>
 
 pub fn print_of(outline: [Spot]) -> Print {
-  outline.map(spot => ((spot.x * 100.0 + 0.123).floor().to_int_clamped(), (spot.y * 100.0 + 0.123).floor().to_int_clamped())).sorted()
+  outline
+    .map(
+      spot => (
+        (spot.x * 100.0 + 0.123).floor().to_int_clamped(),
+        (spot.y * 100.0 + 0.123).floor().to_int_clamped(),
+      )
+    )
+    .sorted()
 }
 
 pub fn survey(on: Pavement, middle: Spot, radius: F64) -> Map<Print, Stone> {
@@ -42,9 +49,18 @@ pub fn distances_to_copies(on: Pavement, stones: [Stone], reach: F64) -> List<F6
   var copies = Map<List<Print>, F64>()
   for _, target in laid {
     for way in 0..20 {
-      tracing = Tracing { from: on.center(stones[0]), to: on.center(target), is_mirrored: way >= 10, degrees: 36.0 * F64(way) }
-      if stones.all(stone => laid.get(tracing.print(on, stone)) is some(it) and not stones.has(it)) {
-        copies[stones.map(stone => tracing.print(on, stone)).sorted()] = tracing.carry(middle).distance_to(middle)
+      tracing = Tracing {
+        from: on.center(stones[0]),
+        to: on.center(target),
+        is_mirrored: way >= 10,
+        degrees: 36.0 * F64(way),
+      }
+
+      if stones.all(
+        stone => laid.get(tracing.print(on, stone)) is some(it) and not stones.has(it)
+      ) {
+        copies[stones.map(stone => tracing.print(on, stone)).sorted()] =
+          tracing.carry(middle).distance_to(middle)
       }
     }
   }

@@ -1,6 +1,7 @@
 // SVG paths for stones. A browser draws with short floats, so each path is written from an origin
 // close by, and then put in its place by a transform.
 import ../rules/camera { Lens }
+import ../rules/patch { Patch }
 import ../rules/pavement { Pavement }
 import ../rules/spot { Spot }
 import ../rules/stone { Stone }
@@ -17,6 +18,16 @@ pub fn of_stones(on: Pavement, stones: [Stone], origin: Spot) -> Text {
   for stone in stones {
     corners = on.outline(stone).map(spot => coordinates(spot - origin))
     path.add("M{corners.join("L")}Z")
+  }
+
+  path
+}
+
+pub fn of_rim(of: Patch) -> Text {
+  var path = ""
+  for (from, to) in of.rim() {
+    path.add("M{coordinates(of.on.spot_of(from) - of.center)}")
+    path.add("L{coordinates(of.on.spot_of(to) - of.center)}")
   }
 
   path

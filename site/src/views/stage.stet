@@ -4,11 +4,17 @@ import extra/gestures
 import ../rules/layers
 import ../rules/spot { Spot }
 import ../state/viewpoint
+import ../state/hunt
 import ./paving { Paving }
+import ./twins_marks { TwinsMarks }
+
+fn pixel_of(event: PointerEvent) -> Spot { Spot { x: event.x, y: event.y } }
 
 pub view Stage() {
   var pointers = gestures.Pointers.new()
   var flick = gestures.Flick.new()
+  var is_tracing = false
+  live has_trail = not hunt.trail.is_empty()
 
   task fit_frame {
     await page.watch_rect("#plaza", box => {
@@ -18,22 +24,41 @@ pub view Stage() {
     })
   }
 
+  // A second finger turns an outline into a pinch.
   fn press(event: PointerEvent) {
     viewpoint.halt()
+    hunt.drop_trail()
     @pointers.press(event)
     @flick = gestures.Flick.new()
+    @is_tracing = @pointers.count() == 1 and (hunt.is_outlining or event.shift)
+    if @is_tracing { hunt.extend_trail(pixel_of(event)) }
   }
 
   fn move(event: PointerEvent) {
     motion = @pointers.move(event) else return
-    @flick.add(motion, event.time_stamp)
-    viewpoint.follow(motion)
+    if not @is_tracing {
+      @flick.add(motion, event.time_stamp)
+      viewpoint.follow(motion)
+    } else if @has_trail {
+      hunt.extend_trail(pixel_of(event))
+    }
   }
 
   fn lift(event: PointerEvent) {
     is_last = @pointers.count() == 1
-    @pointers.lift(event)
-    if is_last and @flick.speed(event.time_stamp) is some((x, y)) { viewpoint.fling(Spot { x, y }) }
+    if @pointers.lift(event) {
+      hunt.drop_trail()
+      hunt.tap(pixel_of(event))
+    } else if @has_trail {
+      hunt.close_trail()
+    } else if is_last and @flick.speed(event.time_stamp) is some((x, y)) {
+      viewpoint.fling(Spot { x, y })
+    }
+  }
+
+  fn cancel(event: PointerEvent) {
+    @pointers.cancel(event)
+    hunt.drop_trail()
   }
 
   fn press_key(event: KeyEvent) {
@@ -47,16 +72,23 @@ pub view Stage() {
     id="plaza"
     role="application"
     aria-label="The plaza"
+    class.outlining={hunt.is_outlining}
     tabindex="0"
     on.pointerdown={if event.button == 0 { press(event) }}
     on.pointermove={move(event)}
     on.pointerup={lift(event)}
-    on.pointercancel={@pointers.cancel(event)}
+    on.pointercancel={cancel(event)}
     on.keydown={press_key(event)}
-    on.wheel.prevent={viewpoint.follow(gestures.wheel(event, always_zooms: true))}
+    on.wheel.prevent={
+      if not @has_trail { viewpoint.follow(gestures.wheel(event, always_zooms: true)) }
+    }
   >
     for layer in layers.seen_from(viewpoint.camera.height) {
       <Paving lens={viewpoint.camera.lens(layer.level)} layer={layer}/>
+    }
+    <TwinsMarks/>
+    if @has_trail {
+      <polygon class="trail" points={hunt.trail.map(pixel => "{pixel.x},{pixel.y}").join(" ")}/>
     }
   </svg>
 }

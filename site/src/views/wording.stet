@@ -1,14 +1,45 @@
 // How measurements are put into words.
+import ../rules/motion { Motion }
+import ../rules/pavement { Pavement }
+import ../rules/spot { Spot }
+
+const compass_points: List<Text> = [
+  "north", "northeast", "east", "southeast", "south", "southwest", "west", "northwest",
+]
 
 pub fn paces(length: F64) -> Text {
-  number = if length < 99.95 {
-    length.to_fixed(1)
-  } else {
-    length.round().to_int_clamped().with_commas()
+  if length >= 9.95 {
+    return "{length.round().to_int_clamped().with_commas()} paces"
   }
 
-  "{number} paces"
+  "{length.to_fixed(1)} paces"
 }
 
-expect paces(1.618) == "1.6 paces" and paces(99.97) == "100 paces"
+expect paces(1.618) == "1.6 paces" and paces(9.97) == "10 paces"
 expect paces(103_682.4) == "103,682 paces"
+
+pub fn way(step: Spot) -> Text {
+  "{paces(step.length())} {compass_points[(step.bearing() / 45.0).round().to_int_clamped() % 8]}"
+}
+
+expect way(Spot { x: 3.0, y: 4.0 }) == "5.0 paces southeast"
+expect way(Spot { x: -0.1, y: -20.0 }) == "20 paces north"
+
+pub fn stones(on: Pavement, count: Int) -> Text {
+  if on.level == 0 { count.with_noun("stone", "stones") } else { count.with_noun("tile", "tiles") }
+}
+
+pub fn facing(moved: Motion) -> Text {
+  turn = match moved.tenths {
+    0 => return if moved.is_mirrored { "Mirrored" } else { "Faces the same way" }
+    1..=4 => "{moved.tenths * 36}° right"
+    5 => "180°"
+    else => "{360 - moved.tenths * 36}° left"
+  }
+
+  if moved.is_mirrored { "Mirrored, then turned {turn}" } else { "Turned {turn}" }
+}
+
+expect facing(Motion {}) == "Faces the same way"
+expect facing(Motion { tenths: 1 }) == "Turned 36° right"
+expect facing(Motion { is_mirrored: true, tenths: 8 }) == "Mirrored, then turned 72° left"

@@ -1,0 +1,126 @@
+import test_tabs { BrowserTab, css, wait }
+import ./reading { drag, has_shape, marked, open_plaza, paving, plaza, tap }
+import ./rules/pavement { ground }
+import ./rules/plain { middle_of }
+import ./rules/spot { Spot }
+
+with test_tabs
+
+const middle = Spot { x: 400.0, y: 300.0 }
+const triangle = [(320.0, 240.0), (500.0, 260.0), (380.0, 380.0)]
+
+fn outline(tab: BrowserTab, route: [(F64, F64)]) {
+  tab.click("Outline a patch")
+  drag(tab, route)
+}
+
+test "an outline takes the stones inside it, and their twins are counted" {
+  set_time_limit(120s)
+  tab = open_plaza()
+  outline(tab, triangle)
+  corners = triangle.map(((x, y)) => Spot { x, y })
+  inside = paving(tab, ".paving").filter(shape => middle_of(shape).is_inside(corners))
+  drawn = marked(tab, ".original")
+  expect drawn.size == inside.size and inside.all(shape => has_shape(drawn, shape))
+  expect tab.is_visible("Your patch of {inside.size} stones")
+
+  stones = inside.map(shape => ground.stone_under((middle_of(shape) - middle) / 38.0))
+  count = plain.distances_to_copies(ground, stones, 25.0).size
+  expect tab.texts(css("#findings"))
+    == ["{count.with_commas()} twins within 25 paces. These are the nearest."]
+}
+
+test "each twin is drawn where its row says, and faces as it says" {
+  tab = open_plaza()
+  outline(tab, triangle)
+  original = marked(tab, ".original")
+  (ways, facings) = (tab.texts(css(".twins strong")), tab.texts(css(".twins small")))
+  expect ways.size == 6
+  for index, facing in facings {
+    twin = marked(tab, ".twin-{index + 1}")
+    (from, to) =
+      (middle_of(original.map(it => middle_of(it))), middle_of(twin.map(it => middle_of(it))))
+    angle = reading.numbers_in(facing).first() else 0.0
+    degrees = if facing.ends_with("left") { -angle } else { angle }
+    tracing = plain.Tracing { from, to, is_mirrored: facing.starts_with("Mirrored"), degrees }
+    expect original.all(shape => has_shape(twin, shape.map(spot => tracing.carry(spot))))
+
+    heading = (to - from) / from.distance_to(to)
+    expect reading.numbers_in(ways[index])[0].is_near(from.distance_to(to) / 38.0, 0.5)
+    expect ways[index].contains("north") == (heading.y < -0.3827)
+    expect ways[index].contains("east") == (heading.x > 0.3827)
+  }
+}
+
+test "the page says when it finds no twin, and can search farther" {
+  set_time_limit(120s)
+  tab = open_plaza()
+  tab.type("Height", "0.5")
+  outline(tab, [(5.0, 5.0), (795.0, 5.0), (795.0, 595.0), (5.0, 595.0)])
+  expect tab.has_text(css("#findings"), "No twin was found within 25 paces.")
+  expect tab.count(css(".twin")) == 0
+  tab.click("Search twice as far")
+  wait(100ms)
+  expect tab.has_text(css("#findings"), "twins within 50 paces.") and tab.count(css(".twin")) > 0
+}
+
+test "taps add stones and take them out again" {
+  tab = open_plaza()
+  beside = Spot { x: 460.0, y: 310.0 }
+  tap(tab, middle)
+  tap(tab, beside)
+  expect tab.is_visible("Your patch of 2 stones")
+  tap(tab, middle)
+  expect marked(tab, ".original").map(shape => beside.is_inside(shape)) == [true]
+  tap(tab, beside)
+  expect tab.is_visible("Every patch has a twin") and tab.count(css(".twin, .original")) == 0
+}
+
+test "a tap on another level starts a patch of tiles, which is measured in paces too" {
+  tab = open_plaza()
+  tap(tab, middle)
+  tab.type("Height", "2")
+  tap(tab, Spot { x: 100.0, y: 100.0 })
+  expect tab.is_visible("Your patch of 1 tile")
+    and tab.has_text(css("#findings"), "within 65 paces")
+}
+
+test "an empty outline is explained, and can be tried again" {
+  tab = open_plaza()
+  outline(tab, triangle[..2])
+  expect tab.is_visible("There’s nothing inside that outline. Try a wider loop.")
+  drag(tab, triangle)
+  expect tab.count(css("#plaza .original")) == 1
+}
+
+test "an outline that's interrupted chooses nothing" {
+  tab = open_plaza()
+  tab.click("Outline a patch")
+  tab.finger_down(plaza, 300.0, 200.0)
+  for (x, y) in triangle { tab.finger_move(plaza, x, y) }
+  expect tab.count(css(".trail")) == 1
+  match each(0..3) {
+    0 => tab.cancel_touch()
+    1 => {
+      tab.press("escape")
+      tab.finger_up()
+    }
+    else => {
+      tab.finger_down(plaza, 600.0, 300.0, finger: 2)
+      tab.finger_up()
+      tab.finger_up(finger: 2)
+    }
+  }
+
+  wait(100ms)
+  expect tab.count(css(".trail, .original")) == 0
+}
+
+test "a patch that's cleared during its search leaves no twins behind" {
+  tab = open_plaza()
+  tab.click("Pick one for me")
+  expect tab.is_visible("Searching…")
+  tab.click("Clear the patch")
+  wait(1s)
+  expect tab.count(css(".twin")) == 0 and not tab.is_visible("Searching…")
+}

@@ -1,0 +1,79 @@
+// The patch that the visitor has chosen, and the search for its twins.
+import worker
+import widgets/toasts
+import ../rules/patch { Patch }
+import ../rules/spot { Spot }
+import ../rules/twins { Search }
+import ./viewpoint
+
+// These are in sides of the patch's own tiles.
+const first_reach = 25.0
+pub const longest_reach = 200.0
+
+pub var chosen: Patch? = none
+
+// This is none while the search is under way.
+pub var search: Search? = none
+
+// Whether the next drag draws an outline, and doesn't pan.
+pub var is_outlining = false
+
+// The pixels of the outline that's being drawn.
+pub var trail = List<Spot>()
+
+action look_for(original: Patch, reach: F64) {
+  restart if running
+
+  @search = none
+  found = await worker.run(() => Search(original, reach))
+  @search = found else Search(original, reach)
+}
+
+pub fn choose(next: Patch?) {
+  look_for.stop()
+  @chosen = next
+  @search = none
+  @is_outlining = false
+  if next is some(original) { look_for(original, first_reach) }
+}
+
+pub fn search_farther() {
+  if @search is some(last) { look_for(last.patch, min(last.reach * 2.0, longest_reach)) }
+}
+
+pub fn set_outlining(is_on: Bool) {
+  @is_outlining = is_on
+  drop_trail()
+}
+
+pub fn extend_trail(pixel: Spot) { @trail.push(pixel) }
+
+pub fn drop_trail() { @trail.clear() }
+
+pub fn close_trail() {
+  pixels = replace(edit @trail, [])
+  lens = viewpoint.lens
+  if Patch.inside(lens.on, pixels.map(pixel => lens.spot_at(pixel))) is some(inside) {
+    choose(inside)
+  } else {
+    toasts.show("There’s nothing inside that outline. Try a wider loop.")
+  }
+}
+
+pub fn choose_middle() {
+  lens = viewpoint.lens
+  choose(Patch.of(lens.on, lens.on.stones_near(lens.center, 2.6)))
+}
+
+// Adds a stone to the patch or takes it out. One on another level, or far away, starts a new patch.
+pub fn tap(pixel: Spot) {
+  (on, spot) = (viewpoint.lens.on, viewpoint.lens.spot_at(pixel))
+  stone = on.stone_under(spot)
+  if @chosen is some(old_patch)
+      and old_patch.on == on
+      and old_patch.center.distance_to(spot) < old_patch.radius + first_reach {
+    choose(old_patch.toggled(stone))
+  } else {
+    choose(Patch.of(on, [stone]))
+  }
+}

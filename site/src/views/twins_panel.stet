@@ -1,0 +1,81 @@
+import icons { Icon }
+import ../rules/patch { Patch }
+import ../rules/twins { Search, most_listed }
+import ../state/hunt
+import ./patches { Portrait }
+import ./wording
+
+pub view TwinsPanel() {
+  if hunt.chosen is some(original) { <Chosen original={original}/> } else { <Welcome/> }
+  <div class="row">
+    <button
+      class.primary={hunt.chosen is none}
+      on.click={hunt.set_outlining(not hunt.is_outlining)}
+    >
+      <Icon name={icons.lasso}/>
+      if hunt.is_outlining { "Stop outlining" } else { "Outline a patch" }
+    </button>
+    <button on.click={hunt.choose_middle()}>"Pick one for me"</button>
+  </div>
+  <p id="findings" role="status">
+    if hunt.search is some(search) {
+      {findings(search)}
+    } else if hunt.chosen is not none {
+      "Searching…"
+    }
+  </p>
+  if hunt.search is some(search) { <TwinList search={search}/> }
+}
+
+view Welcome() {
+  <h2>"Every patch has a twin"</h2>
+  <p>
+    "This pavement never repeats, yet any piece of it turns up again. "
+    "Draw a loop round some stones, or tap them, and go and see."
+  </p>
+}
+
+view Chosen(original: Patch) {
+  <div class="chosen">
+    <Portrait class="original" of={original}/>
+    <div>
+      <h2>"Your patch of {wording.stones(original.on, original.stones.size)}"</h2>
+      <small>"Tap the plaza to add or remove one."</small>
+    </div>
+    <button class="ghost icon" aria-label="Clear the patch" on.click={hunt.choose(none)}>
+      <Icon name={icons.x}/>
+    </button>
+  </div>
+}
+
+fn findings(search: Search) -> Text {
+  reach = wording.paces(search.reach * search.patch.on.side())
+  if search.count == 0 {
+    return "No twin was found within {reach}. There are some farther off, and a smaller patch has nearer ones."
+  }
+
+  next = if search.count > most_listed { " These are the nearest." } else { "" }
+  "{search.count.with_noun("twin", "twins")} within {reach}.{next}"
+}
+
+view TwinList(search: Search) {
+  <ol class="twins">
+    for index, twin in search.nearest key index {
+      <li>
+        <span class="numeral">{index + 1}</span>
+        <Portrait class="twin" of={twin.patch}/>
+        <span class="lines">
+          <strong>
+            {wording.way((twin.patch.center - search.patch.center) * twin.patch.on.side())}
+          </strong>
+          <small>{wording.facing(twin.motion)}</small>
+        </span>
+      </li>
+    }
+  </ol>
+  if search.count < most_listed and search.reach < hunt.longest_reach {
+    <button on.click={hunt.search_farther()}>
+      <Icon name={icons.telescope}/>"Search twice as far"
+    </button>
+  }
+}
