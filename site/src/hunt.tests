@@ -26,8 +26,9 @@ test "an outline takes the stones inside it, and their twins are counted" {
 
   stones = inside.map(shape => ground.stone_under((middle_of(shape) - middle) / 38.0))
   count = plain.distances_to_copies(ground, stones, 25.0).size
-  expect tab.texts(css("#findings"))
-    == ["{count.with_commas()} twins within 25 paces. These are the nearest."]
+  expect tab.texts(css("#findings")) == [
+    "{count.with_commas()} twins within 25 paces. Here are some of the nearest and the most alike.",
+  ]
 }
 
 test "each twin is drawn where its row says, and faces as it says" {

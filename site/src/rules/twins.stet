@@ -1,4 +1,5 @@
 // Finds a patch's twins.
+import ./likeness { Likeness, Surroundings }
 import ./matching { counterpart, lands_on }
 import ./motion { Motion, facings }
 import ./patch { Patch }
@@ -7,16 +8,18 @@ import ./stone { Lane, Stone, crossing }
 pub const most_listed = 6
 
 // `motion` takes the original patch to this one.
-pub data Twin { patch: Patch, motion: Motion }
+pub data Twin { patch: Patch, motion: Motion, likeness: Likeness }
 
 // One motion lands every stone of the original exactly on a stone of the twin, and the two have no
 // stone in common.
-spec fn is_twin(original: Patch, twin: Twin) -> Bool {
-  twin.patch.on == original.on
-    and twin.patch.stones.size == original.stones.size
+spec fn is_twin(original: Patch, motion: Motion, twin: Patch) -> Bool {
+  opaque
+
+  twin.on == original.on
+    and twin.stones.size == original.stones.size
     and every i in 0..original.stones.size {
-      lands_on(original.on, twin.motion, original.stones[i], twin.patch.stones[i])
-        and not original.stones.has(twin.patch.stones[i])
+      lands_on(original.on, motion, original.stones[i], twin.stones[i])
+        and not original.stones.has(twin.stones[i])
     }
 }
 
@@ -26,31 +29,66 @@ pub type Search {
   pub readonly patch: Patch,
   pub readonly reach: F64,
   pub readonly count: Int,
-  pub readonly nearest: List<Twin>,
+  pub readonly listed: List<Twin>,
 }
-  claim every twin in @nearest { is_twin(@patch, twin) }
-  claim @nearest.size == min(@count, most_listed)
+  claim every twin in @listed { is_twin(@patch, twin.motion, twin.patch) }
 
 pub fn Search.new(take patch: Patch, reach: F64) -> Search {
-  var found = List<Twin>(), places = Set<List<Stone>>()
-  for facing in facings {
-    for motion in motions_to_try(patch, facing, reach) {
-      invariant every twin in found { is_twin(patch, twin) }
+  found = twins_within(patch, reach)
+  places = best_at_each_place(found)
+  listed = shortlist(found, places).map(index => found[index])
+  Search { patch, reach, count: places.size, listed }
+}
 
-      twin = twin_by(patch, motion) else continue
+// Every way in which the patch fits somewhere else, nearest first.
+fn twins_within(patch: Patch, reach: F64) -> List<Twin> {
+  claim every twin in result { is_twin(patch, twin.motion, twin.patch) }
 
-      // A symmetric patch fits one place in several ways, and the first is the plainest.
-      place = twin.patch.stones.sorted_by(it => (Int(it.shape), it.family, it.first, it.second))
-      if places.has(place) or twin.patch.center.distance_to(patch.center) > reach { continue }
-      places.add(place)
-      found.push(twin)
+  var found = List<Twin>(), surroundings = Surroundings(patch.on, patch.center)
+  for motion in facings.flat_map(facing => motions_to_try(patch, facing, reach)) {
+    invariant every twin in found { is_twin(patch, twin.motion, twin.patch) }
+
+    moved = copy_by(patch, motion) else continue
+    if moved.center.distance_to(patch.center) <= reach {
+      found.push(Twin { patch: moved, motion, likeness: surroundings.compare(motion) })
     }
   }
 
-  count = found.size
   found.sort_by(twin => twin.patch.center.distance_to(patch.center))
-  found.truncate(most_listed)
-  Search { patch, reach, count, nearest: found }
+  found
+}
+
+// A symmetric patch fits one place in several ways. This gives the index of the one that's most
+// alike.
+fn best_at_each_place(found: [Twin]) -> List<Int> {
+  var best = Map<List<Stone>, Int>()
+  for index, twin in found {
+    place = twin.patch.stones.sorted_by(it => (Int(it.shape), it.family, it.first, it.second))
+    edit kept = best.get_or_insert(place, index)
+    if twin.likeness.radius > found[kept].likeness.radius { kept = index }
+  }
+
+  best.values()
+}
+
+// Takes the nearest and the most alike by turns, and passes over any that overlaps one already
+// taken.
+fn shortlist(found: [Twin], places: [Int]) -> List<Int> {
+  var left: List<Int> = places.list(), taken = List<Int>()
+  while taken.size < most_listed {
+    next = if taken.size % 2 == 0 {
+      left.min()
+    } else {
+      left.max_by(index => found[index].likeness.radius)
+    }
+
+    pick = next else break
+    taken.push(pick)
+    covered = Set.of(found[pick].patch.stones)
+    left.retain(index => not found[index].patch.stones.any(stone => covered.has(stone)))
+  }
+
+  taken.sorted()
 }
 
 // A twin has to have a stone where the patch's first one lands, so those are the places to try.
@@ -65,8 +103,8 @@ fn motions_to_try(patch: Patch, facing: Motion, reach: F64) -> List<Motion> {
     .map(target => facing.taking(new_tip, on.tip(target)))
 }
 
-fn twin_by(patch: Patch, motion: Motion) -> Twin? {
-  claim if result is some(twin) { is_twin(patch, twin) }
+fn copy_by(patch: Patch, motion: Motion) -> Patch? {
+  claim if result is some(twin) { is_twin(patch, motion, twin) }
 
   var stones = List<Stone>()
   for done, stone in patch.stones {
@@ -78,5 +116,5 @@ fn twin_by(patch: Patch, motion: Motion) -> Twin? {
 
   own = Set.of(patch.stones)
   if stones.any(stone => own.has(stone)) { return none }
-  Twin { patch: try Patch.of(patch.on, stones), motion }
+  Patch.of(patch.on, stones)
 }

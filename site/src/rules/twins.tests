@@ -6,9 +6,39 @@ fn expect_same_as_tracing(patch: Patch) {
   expected = plain.distances_to_copies(patch.on, patch.stones, 14.0)
   search = Search(patch, 14.0)
   expect search.count == expected.size and search.count > 0
-  for index, twin in search.nearest {
-    expect twin.patch.center.distance_to(patch.center).is_near(expected[index], 1e-6)
+  distances = search.listed.map(twin => twin.patch.center.distance_to(patch.center))
+  expect distances == distances.sorted() and distances[0].is_near(expected[0], 1e-6)
+  stones = search.listed.flat_map(twin => twin.patch.stones)
+  expect Set.of(stones).size == stones.size
+  for twin in search.listed { expect_true_likeness(patch, twin) }
+}
+
+// This looks from the twin, where the code looks from the original.
+fn expect_true_likeness(patch: Patch, twin: Twin) {
+  (on, middle, radius) = (patch.on, twin.patch.center, twin.likeness.radius)
+  tracing = plain.Tracing {
+    from: patch.center,
+    to: middle,
+    is_mirrored: twin.motion.is_mirrored,
+    degrees: 36.0 * F64(twin.motion.tenths),
   }
+
+  traced = Set.of(on.stones_near(patch.center, radius + 3.0).map(stone => tracing.print(on, stone)))
+  var nearest = F64.infinity()
+  for stone in on.stones_near(middle, radius + 2.0) {
+    outline = on.outline(stone)
+    if traced.has(plain.print_of(outline)) { continue }
+    if middle.is_inside(outline) { nearest = 0.0 }
+    for step in 0..400 {
+      (from, to) = (outline[step / 100], outline[(step / 100 + 1) % 4])
+      nearest = min(nearest, middle.distance_to(from + (to - from) * F64(step % 100) / 100.0))
+    }
+  }
+
+  expect nearest.is_near(radius, 0.005)
+  expect on.stones_near(middle, radius - 1e-6).size
+    <= twin.likeness.stone_count
+    <= on.stones_near(middle, radius + 1e-6).size
 }
 
 test "the search finds the same twins as sliding tracing paper about" {

@@ -7,7 +7,7 @@ pub view TwinsMarks() {
   if hunt.chosen is some(original) {
     lens = viewpoint.camera.lens(original.on.level)
     if hunt.search is some(search) {
-      for index, twin in search.nearest key index {
+      for index, twin in search.listed key index {
         <Marked class="twin twin-{index + 1}" of={twin.patch} lens={lens}/>
       }
     }

@@ -54,13 +54,13 @@ fn findings(search: Search) -> Text {
     return "No twin was found within {reach}. There are some farther off, and a smaller patch has nearer ones."
   }
 
-  next = if search.count > most_listed { " These are the nearest." } else { "" }
+  next = if search.count > search.listed.size { " Here are some of the nearest and the most alike." } else { "" }
   "{search.count.with_noun("twin", "twins")} within {reach}.{next}"
 }
 
 view TwinList(search: Search) {
   <ol class="twins">
-    for index, twin in search.nearest key index {
+    for index, twin in search.listed key index {
       <li>
         <span class="numeral">{index + 1}</span>
         <Portrait class="twin" of={twin.patch}/>
@@ -73,7 +73,7 @@ view TwinList(search: Search) {
       </li>
     }
   </ol>
-  if search.count < most_listed and search.reach < hunt.longest_reach {
+  if search.listed.size < most_listed and search.reach < hunt.longest_reach {
     <button on.click={hunt.search_farther()}>
       <Icon name={icons.telescope}/>"Search twice as far"
     </button>
