@@ -50,6 +50,9 @@
 .rim, .trail { vector-effect: non-scaling-stroke; stroke-linecap: round; stroke-linejoin: round }
 .rim { fill: none; stroke: var(--ink); stroke-width: 3 }
 .trail { fill: #2f8fa655; stroke: var(--ink); stroke-width: 3; stroke-dasharray: 2 7 }
+.route { stroke: var(--ink); stroke-width: 4; stroke-linecap: round; stroke-dasharray: 0 10 }
+.tracing { opacity: 0.85 }
+#plaza:focus:not(:focus-visible) { outline: none }
 #plaza.outlining { cursor: crosshair }
 
 /* A plaque is anything that floats over the plaza. */
@@ -100,8 +103,10 @@
 .lines { display: grid; flex: 1; line-height: 1.3; text-align: start }
 .chosen { display: flex; align-items: center; gap: 0.6rem }
 .chosen > div { flex: 1 }
-.twins { display: grid; gap: 0.15rem; padding: 0; list-style: none }
-.twins li { display: flex; align-items: center; gap: 0.6rem }
+.leaf .twins { display: grid; margin: 0 -0.5rem; padding: 0; list-style: none }
+.twins button { display: flex; align-items: center; gap: 0.5rem; width: 100%; padding: 0.15rem 0.5rem; border-radius: 0.6rem }
+.twins button:hover { background: var(--muted) }
+.twins button[aria-pressed="true"] { background: #ffc53140 }
 
 .numeral {
   display: grid;
@@ -114,3 +119,7 @@
   color: white;
   font-weight: 700;
 }
+
+.sign { position: absolute; width: 2rem; height: 2rem; translate: -50% -50%; box-shadow: 0 0 0 2px white }
+.sign:hover { scale: 1.15 }
+.pointer { position: absolute; inset: -0.9rem; background: var(--ink); clip-path: polygon(50% 0, 66% 20%, 34% 20%) }

@@ -1,6 +1,7 @@
 import widgets/toasts
 import ./state/hunt
 import ./views/lift { Lift }
+import ./views/signs { Signs }
 import ./views/stage { Stage }
 import ./views/twins_panel { TwinsPanel }
 
@@ -13,6 +14,7 @@ view Page() {
     </aside>
     <div class="scene">
       <Stage/>
+      <Signs/>
       if hunt.is_outlining {
         <p class="hint plaque">"Draw a loop round any patch you like"</p>
       }

@@ -11,6 +11,11 @@ pub data Motion { is_mirrored: Bool = false, tenths: Tenths = 0, slide: Point = 
 pub const facings: List<Motion> =
   List.filled_by(20, i => Motion { is_mirrored: i >= 10, tenths: i % 10 })
 
+// The turn the short way round, where clockwise is positive.
+pub fn Motion.degrees(self) -> Int {
+  36 * if @tenths <= 5 { @tenths } else { @tenths - 10 }
+}
+
 // An odd number of tenths is a half turn and some fifths.
 pub fn Motion.has_half_turn(self) -> Bool { @tenths % 2 == 1 }
 

@@ -3,7 +3,8 @@ import worker
 import widgets/toasts
 import ../rules/patch { Patch }
 import ../rules/spot { Spot }
-import ../rules/twins { Search }
+import ../rules/twins { Search, Twin }
+import ./trip { Trip }
 import ./viewpoint
 
 // These are in sides of the patch's own tiles.
@@ -14,6 +15,7 @@ pub var chosen: Patch? = none
 
 // This is none while the search is under way.
 pub var search: Search? = none
+pub live listed: List<Twin> = @search?.listed else []
 
 // Whether the next drag draws an outline, and doesn't pan.
 pub var is_outlining = false
@@ -31,13 +33,26 @@ action look_for(original: Patch, reach: F64) {
 
 pub fn choose(next: Patch?) {
   look_for.stop()
+  trip.end()
   @chosen = next
   @search = none
   @is_outlining = false
   if next is some(original) { look_for(original, first_reach) }
 }
 
+pub fn visit(index: Int) {
+  if @search is some(found) {
+    trip.start(Trip { original: found.patch, twin: found.listed[index], index })
+  }
+}
+
+pub fn come_home() {
+  trip.end()
+  if @chosen is some(original) { trip.fly_over(original) }
+}
+
 pub fn search_farther() {
+  trip.end()
   if @search is some(last) { look_for(last.patch, min(last.reach * 2.0, longest_reach)) }
 }
 
@@ -67,6 +82,7 @@ pub fn choose_middle() {
 
 // Adds a stone to the patch or takes it out. One on another level, or far away, starts a new patch.
 pub fn tap(pixel: Spot) {
+  if trip.current is not none { return }
   (on, spot) = (viewpoint.lens.on, viewpoint.lens.spot_at(pixel))
   stone = on.stone_under(spot)
   if @chosen is some(old_patch)

@@ -34,7 +34,7 @@ pub fn follow(motion: Motion) {
   jump_to(dragged.zoomed(motion.scale, Spot { x: motion.x, y: motion.y }))
 }
 
-fn prefers_stillness() -> Bool { Window.matches_media("(prefers-reduced-motion: reduce)") }
+pub fn prefers_stillness() -> Bool { Window.matches_media("(prefers-reduced-motion: reduce)") }
 
 fn pixels_to(place: Camera) -> F64 {
   @camera.center.distance_to(place.center) * min(@camera.scale(), place.scale())
@@ -57,18 +57,22 @@ pub fn fling(speed: Spot) {
   if not prefers_stillness() { @drift = speed }
 }
 
+// Calls `show` at each frame for this many milliseconds, with a share that eases from 0 to 1.
+pub fn ease(duration: F64, show: fn(F64)) {
+  began = await Window.next_frame()
+  loop {
+    time = (await Window.next_frame() - began) / duration
+    if time >= 1.0 { return }
+    show(time * time * (3.0 - 2.0 * time))
+  }
+}
+
 task fly {
   restart on @goal
 
   place = @goal else return
   (start, duration) = (@camera, 1100.0 + min(pixels_to(place) / 3.0, 800.0))
-  began = await Window.next_frame()
-  loop {
-    share = (await Window.next_frame() - began) / duration
-    if share >= 1.0 { break }
-    @camera = @camera.placed_like(start.toward(place, share * share * (3.0 - 2.0 * share)))
-  }
-
+  await ease(duration, share => @camera = @camera.placed_like(start.toward(place, share)))
   jump_to(place)
 }
 

@@ -1,16 +1,42 @@
 // What the hunt for twins draws on the plaza.
+import ../rules/camera { Lens }
 import ../state/hunt
+import ../state/trip { Trip }
 import ../state/viewpoint
 import ./patches { Marked }
 
 pub view TwinsMarks() {
   if hunt.chosen is some(original) {
     lens = viewpoint.camera.lens(original.on.level)
-    if hunt.search is some(search) {
-      for index, twin in search.listed key index {
+    if trip.current is some(current) {
+      <TripMarks current={current} lens={lens}/>
+    } else {
+      for index, twin in hunt.listed key index {
         <Marked class="twin twin-{index + 1}" of={twin.patch} lens={lens}/>
       }
+      <Marked class="original" of={original} lens={lens}/>
     }
-    <Marked class="original" of={original} lens={lens}/>
+  }
+}
+
+view TripMarks(current: Trip, lens: Lens) {
+  live from = lens.pixel_of(current.there().center)
+  live to = lens.pixel_of(current.here().center)
+
+  <Marked class="original" of={current.original} lens={lens}/>
+  <Marked class="twin" of={current.twin.patch} lens={lens}/>
+  <line class="route" x1={@from.x} y1={@from.y} x2={@to.x} y2={@to.y}/>
+  if trip.carried is some(share) {
+    motion = current.away().inverse()
+    at = @from + (@to - @from) * share
+    width = if motion.is_mirrored { 1.0 - 2.0 * share } else { 1.0 }
+    turn = "rotate({F64(motion.degrees()) * share}) scale({width} 1)"
+    <g class="tracing" transform="translate({at.x} {at.y}) {turn} translate({-@from.x} {-@from.y})">
+      <Marked
+        class={if current.is_at_twin { "original" } else { "twin" }}
+        of={current.there()}
+        lens={lens}
+      />
+    </g>
   }
 }

@@ -2,10 +2,28 @@ import icons { Icon }
 import ../rules/patch { Patch }
 import ../rules/twins { Search, most_listed }
 import ../state/hunt
+import ../state/trip { Trip }
 import ./patches { Portrait }
 import ./wording
 
 pub view TwinsPanel() {
+  if trip.current is some(current) { <Visiting current={current}/> } else { <Choosing/> }
+  if hunt.search is some(search) { <TwinList search={search}/> }
+}
+
+view Visiting(current: Trip) {
+  <h2>
+    if current.is_at_twin { "At twin {current.index + 1}" } else { "At your patch" }
+  </h2>
+  <div class="row">
+    <button on.click={hunt.come_home()}><Icon name={icons.arrow_left}/>"Back"</button>
+    <button on.click={trip.go_to_other_end()}>
+      if current.is_at_twin { "Compare from your patch" } else { "Compare from the twin" }
+    </button>
+  </div>
+}
+
+view Choosing() {
   if hunt.chosen is some(original) { <Chosen original={original}/> } else { <Welcome/> }
   <div class="row">
     <button
@@ -24,7 +42,6 @@ pub view TwinsPanel() {
       "Searching…"
     }
   </p>
-  if hunt.search is some(search) { <TwinList search={search}/> }
 }
 
 view Welcome() {
@@ -54,7 +71,12 @@ fn findings(search: Search) -> Text {
     return "No twin was found within {reach}. There are some farther off, and a smaller patch has nearer ones."
   }
 
-  next = if search.count > search.listed.size { " Here are some of the nearest and the most alike." } else { "" }
+  next = if search.count > search.listed.size {
+    " Here are some of the nearest and the most alike."
+  } else {
+    ""
+  }
+
   "{search.count.with_noun("twin", "twins")} within {reach}.{next}"
 }
 
@@ -62,14 +84,20 @@ view TwinList(search: Search) {
   <ol class="twins">
     for index, twin in search.listed key index {
       <li>
-        <span class="numeral">{index + 1}</span>
-        <Portrait class="twin" of={twin.patch}/>
-        <span class="lines">
-          <strong>
-            {wording.way((twin.patch.center - search.patch.center) * twin.patch.on.side())}
-          </strong>
-          <small>{wording.facing(twin.motion)}</small>
-        </span>
+        <button
+          class="plain"
+          aria-pressed={trip.current?.index == index}
+          on.click={hunt.visit(index)}
+        >
+          <span class="numeral">{index + 1}</span>
+          <Portrait class="twin" of={twin.patch}/>
+          <span class="lines">
+            <strong>
+              {wording.way((twin.patch.center - search.patch.center) * twin.patch.on.side())}
+            </strong>
+            <small>{wording.facing(twin.motion)}</small>
+          </span>
+        </button>
       </li>
     }
   </ol>

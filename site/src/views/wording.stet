@@ -30,11 +30,12 @@ pub fn stones(on: Pavement, count: Int) -> Text {
 }
 
 pub fn facing(moved: Motion) -> Text {
-  turn = match moved.tenths {
+  degrees = moved.degrees()
+  turn = match degrees {
     0 => return if moved.is_mirrored { "Mirrored" } else { "Faces the same way" }
-    1..=4 => "{moved.tenths * 36}° right"
-    5 => "180°"
-    else => "{360 - moved.tenths * 36}° left"
+    180 => "180°"
+    1..=179 => "{degrees}° right"
+    else => "{-degrees}° left"
   }
 
   if moved.is_mirrored { "Mirrored, then turned {turn}" } else { "Turned {turn}" }
