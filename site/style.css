@@ -5,6 +5,8 @@
 :root {
   --font-heading: "Iowan Old Style", "Palatino Linotype", Palatino, Georgia, serif;
   --ink: #17222b;
+  --fault: #5b4590;
+  --first-fault: #e11d48;
 }
 
 /* Neighboring levels are cut from different stone, so that a rise is easy to see. */
@@ -51,6 +53,10 @@
 .rim { fill: none; stroke: var(--ink); stroke-width: 3 }
 .trail { fill: #2f8fa655; stroke: var(--ink); stroke-width: 3; stroke-dasharray: 2 7 }
 .route { stroke: var(--ink); stroke-width: 4; stroke-linecap: round; stroke-dasharray: 0 10 }
+.veil { fill: #f4efe6; fill-opacity: 0.55; fill-rule: evenodd }
+.faults { fill: var(--fault); stroke: #e6dcf5; stroke-width: 40; stroke-linejoin: bevel }
+.likeness { fill: none; stroke: var(--ink); stroke-width: 2.5 }
+.first-fault { fill: var(--first-fault); stroke: white; stroke-width: 3 }
 .tracing { opacity: 0.85 }
 #plaza:focus:not(:focus-visible) { outline: none }
 #plaza.outlining { cursor: crosshair }
@@ -101,6 +107,12 @@
 .leaf { display: grid; flex: 1; align-content: start; gap: 0.8rem; padding: 1rem 1.25rem; overflow-y: auto }
 .leaf :is(h2, h3, p, ol, ul, dl) { margin: 0 }
 .lines { display: grid; flex: 1; line-height: 1.3; text-align: start }
+.extent { flex: none; max-width: 4.5rem; font-size: 0.85rem; text-align: end }
+.legend { display: flex; gap: 1rem; padding: 0; list-style: none; font-size: 0.85rem }
+.legend li { display: flex; align-items: center; gap: 0.45rem; margin: 0 }
+.legend li::before { content: ""; width: 0.8rem; height: 0.8rem }
+.key-first::before { border-radius: 50%; background: var(--first-fault) }
+.key-fault::before { background: var(--fault); transform: skewX(-18deg) }
 .chosen { display: flex; align-items: center; gap: 0.6rem }
 .chosen > div { flex: 1 }
 .leaf .twins { display: grid; margin: 0 -0.5rem; padding: 0; list-style: none }
@@ -121,5 +133,7 @@
 }
 
 .sign { position: absolute; width: 2rem; height: 2rem; translate: -50% -50%; box-shadow: 0 0 0 2px white }
+.sign.pointing { background: white; color: var(--ink); box-shadow: 0 0 0 2px var(--ink) }
+.sign.to-fault { background: var(--first-fault); color: white }
 .sign:hover { scale: 1.15 }
 .pointer { position: absolute; inset: -0.9rem; background: var(--ink); clip-path: polygon(50% 0, 66% 20%, 34% 20%) }

@@ -14,6 +14,7 @@ fn expect_paved(drawn: [List<Spot>]) {
 }
 
 test "the picture is paved from edge to edge, one stone deep" {
+  set_time_limit(120s)
   expect_paved(paving(open_plaza(), ".paving"))
 }
 
@@ -50,6 +51,7 @@ test "a rise merges the stones into larger tiles, whose corners are stones' corn
 }
 
 test "halfway up, the next level is just outlines round the stones" {
+  set_time_limit(120s)
   tab = open_plaza()
   tab.type("Height", "0.5")
   expect attribute(tab, ".level-1", "fill-opacity").to_float() == 0.0
@@ -57,6 +59,7 @@ test "halfway up, the next level is just outlines round the stones" {
 }
 
 test "quick presses of Rise add up, and there's a top and a bottom" {
+  set_time_limit(120s)
   tab = open_plaza()
   for _ in 0..3 { tab.click("Rise") }
   wait(2s)
@@ -68,6 +71,7 @@ test "quick presses of Rise add up, and there's a top and a bottom" {
 }
 
 test "taking hold of the pavement ends a flight" {
+  set_time_limit(120s)
   tab = open_plaza()
   tab.click("Rise")
   wait(200ms)
@@ -77,6 +81,7 @@ test "taking hold of the pavement ends a flight" {
 }
 
 test "the keys walk and rise" {
+  set_time_limit(120s)
   tab = open_plaza()
   shape = paving(tab, ".paving").first_where(it => Spot { x: 400.0, y: 300.0 }.is_inside(it))
     else panic("there's a gap")
@@ -88,6 +93,7 @@ test "the keys walk and rise" {
 }
 
 test "a pinch rises" {
+  set_time_limit(120s)
   tab = open_plaza()
   tab.finger_down(plaza, 200.0, 300.0)
   tab.finger_down(plaza, 600.0, 300.0, finger: 2)

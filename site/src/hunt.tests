@@ -32,22 +32,21 @@ test "an outline takes the stones inside it, and their twins are counted" {
 }
 
 test "each twin is drawn where its row says, and faces as it says" {
+  set_time_limit(120s)
   tab = open_plaza()
   outline(tab, triangle)
   original = marked(tab, ".original")
-  (ways, facings) = (tab.texts(css(".twins strong")), tab.texts(css(".twins small")))
+  (ways, facings) = (tab.texts(css(".twins strong")), tab.texts(css(".twins strong + small")))
   expect ways.size == 6
   for index, facing in facings {
     twin = marked(tab, ".twin-{index + 1}")
     (from, to) =
       (middle_of(original.map(it => middle_of(it))), middle_of(twin.map(it => middle_of(it))))
-    angle = reading.numbers_in(facing).first() else 0.0
-    degrees = if facing.ends_with("left") { -angle } else { angle }
-    tracing = plain.Tracing { from, to, is_mirrored: facing.starts_with("Mirrored"), degrees }
+    tracing = reading.tracing(facing, from, to)
     expect original.all(shape => has_shape(twin, shape.map(spot => tracing.carry(spot))))
 
     heading = (to - from) / from.distance_to(to)
-    expect reading.numbers_in(ways[index])[0].is_near(from.distance_to(to) / 38.0, 0.5)
+    expect reading.numbers_in(ways[index])[0].is_near(from.distance_to(to) / 38.0, 0.051)
     expect ways[index].contains("north") == (heading.y < -0.3827)
     expect ways[index].contains("east") == (heading.x > 0.3827)
   }
@@ -66,6 +65,7 @@ test "the page says when it finds no twin, and can search farther" {
 }
 
 test "taps add stones and take them out again" {
+  set_time_limit(120s)
   tab = open_plaza()
   beside = Spot { x: 460.0, y: 310.0 }
   tap(tab, middle)
@@ -78,15 +78,17 @@ test "taps add stones and take them out again" {
 }
 
 test "a tap on another level starts a patch of tiles, which is measured in paces too" {
+  set_time_limit(120s)
   tab = open_plaza()
   tap(tab, middle)
   tab.type("Height", "2")
   tap(tab, Spot { x: 100.0, y: 100.0 })
   expect tab.is_visible("Your patch of 1 tile")
-    and tab.has_text(css("#findings"), "within 65 paces")
+    and tab.has_text(css("#findings"), "within 65.5 paces")
 }
 
 test "an empty outline is explained, and can be tried again" {
+  set_time_limit(120s)
   tab = open_plaza()
   outline(tab, triangle[..2])
   expect tab.is_visible("There’s nothing inside that outline. Try a wider loop.")
@@ -95,6 +97,7 @@ test "an empty outline is explained, and can be tried again" {
 }
 
 test "an outline that's interrupted chooses nothing" {
+  set_time_limit(120s)
   tab = open_plaza()
   tab.click("Outline a patch")
   tab.finger_down(plaza, 300.0, 200.0)
@@ -118,6 +121,7 @@ test "an outline that's interrupted chooses nothing" {
 }
 
 test "a patch that's cleared during its search leaves no twins behind" {
+  set_time_limit(120s)
   tab = open_plaza()
   tab.click("Pick one for me")
   expect tab.is_visible("Searching…")

@@ -1,5 +1,6 @@
 // Helpers that read the drawing back from the page, and act on it as a visitor would.
 import test_tabs { BrowserTab, css, open_blank_tab, wait }
+import ./rules/plain { Tracing }
 import ./rules/spot { Spot }
 
 pub const plaza = "The plaza"
@@ -83,3 +84,10 @@ pub fn has_shape(drawn: [List<Spot>], corners: [Spot]) -> Bool {
 }
 
 pub fn is_in_picture(spot: Spot) -> Bool { 0.0 < spot.x < 800.0 and 0.0 < spot.y < 600.0 }
+
+// Does as a phrase such as "Mirrored, then 72° left" says.
+pub fn tracing(facing: Str, from: Spot, to: Spot) -> Tracing {
+  angle = numbers_in(facing).first() else 0.0
+  degrees = if facing.ends_with("left") { -angle } else { angle }
+  Tracing { from, to, is_mirrored: facing.starts_with("Mirrored"), degrees }
+}

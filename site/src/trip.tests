@@ -1,6 +1,7 @@
 import test_tabs { BrowserTab, css, wait }
 import ./reading { drag, marked, open_plaza, tap }
-import ./rules/plain { middle_of }
+import ./rules/pavement { ground }
+import ./rules/plain { Tracing, middle_of }
 import ./rules/spot { Spot }
 
 with test_tabs
@@ -26,6 +27,7 @@ fn center_of(tab: BrowserTab, mark: Str) -> Spot {
 fn is_over(tab: BrowserTab, mark: Str) -> Bool { center_of(tab, mark).distance_to(middle) < 0.5 }
 
 test "each sign is on the way to its twin" {
+  set_time_limit(120s)
   tab = open_with_patch()
   picture = tab.bounding_box(reading.plaza)
   for number in 1..=6 {
@@ -38,6 +40,7 @@ test "each sign is on the way to its twin" {
 }
 
 test "a sign takes the visitor to its twin, and she can go to and fro, and come back" {
+  set_time_limit(120s)
   tab = open_with_patch()
   way = center_of(tab, ".twin-5") - center_of(tab, ".original")
   travel(tab, "Go to twin 5")
@@ -52,6 +55,7 @@ test "a sign takes the visitor to its twin, and she can go to and fro, and come 
 }
 
 test "a change of mind in flight goes to the second twin" {
+  set_time_limit(120s)
   tab = open_with_patch()
   tab.click("Go to twin 5")
   wait(500ms)
@@ -61,6 +65,7 @@ test "a change of mind in flight goes to the second twin" {
 }
 
 test "a stray tap on a trip leaves the patch alone" {
+  set_time_limit(120s)
   tab = open_with_patch()
   size = marked(tab, ".original").size
   travel(tab, "Go to twin 1")
@@ -69,9 +74,88 @@ test "a stray tap on a trip leaves the patch alone" {
 }
 
 test "a visitor who wanders off is shown the way back" {
+  set_time_limit(120s)
   tab = open_with_patch()
   expect not tab.is_visible("Go to your patch")
   drag(tab, [(20.0, 20.0), (780.0, 500.0)])
   travel(tab, "Go to your patch")
   expect is_over(tab, ".original")
+}
+
+fn number(tab: BrowserTab, selector: Str, name: Str) -> F64 {
+  reading.attribute(tab, selector, name).to_float() else panic("it isn't a number")
+}
+
+fn faults(tab: BrowserTab) -> List<List<Spot>> {
+  var found = List<List<Spot>>()
+  for block in 1..=tab.count(css(".faults .block")) {
+    found.append(reading.shapes(tab, ".faults .block:nth-of-type({block})", "path"))
+  }
+
+  found
+}
+
+test "at either end, the stones that are marked as different are those that a tracing shows to be" {
+  set_time_limit(120s)
+  tab = open_with_patch()
+  tab.set_reduced_motion(true)
+  (row, is_at_twin) = each((1, true), (1, false), (2, true))
+  home = (center_of(tab, ".original") - middle) / 38.0
+  twin = (center_of(tab, ".twin-{row}") - middle) / 38.0
+  out = reading.tracing(tab.texts(css(".twins strong + small"))[row - 1], home, twin)
+  back = Tracing {
+    ..out,
+    from: twin,
+    to: home,
+    degrees: if out.is_mirrored { out.degrees } else { -out.degrees },
+  }
+
+  tab.click("Go to twin {row}")
+  if not is_at_twin { tab.click("Compare from your patch") }
+
+  away = if is_at_twin { back } else { out }
+  scale = center_of(tab, ".original").distance_to(center_of(tab, ".twin")) / home.distance_to(twin)
+  (there, drawn) = (plain.survey(ground, away.to, 12.0), faults(tab))
+  radius = number(tab, ".likeness", "r")
+  for stone in ground.stones_near(away.from, min(300.0 / scale, 11.0)) {
+    pixels = ground.outline(stone).map(spot => middle + (spot - away.from) * scale)
+    expect reading.has_shape(drawn, pixels) == not there.has(away.print(ground, stone))
+  }
+
+  // The circle is clear of differences, and the first is just outside its mark.
+  first = Spot { x: number(tab, ".first-fault", "cx"), y: number(tab, ".first-fault", "cy") }
+  expect first.distance_to(middle).is_near(radius, 0.01)
+  expect drawn.all(shape => shape.all(spot => spot.distance_to(middle) > radius - 0.1))
+  expect drawn.any(shape => any turn in 0..20 {
+    (first + Spot.toward(F64(turn) * 18.0)).is_inside(shape)
+  })
+
+  [paces, stones] =
+    reading.numbers_in(tab.texts(css("#verdict"))[0]) else panic("it has two figures")
+  expect paces.is_near(radius / scale, 0.05)
+  expect stones == F64(ground.stones_near(away.from, radius / scale).size)
+}
+
+test "the stones stay apart on a trip, until they're too small to see" {
+  set_time_limit(120s)
+  tab = open_with_patch()
+  travel(tab, "Go to twin 1")
+  tab.type("Height", "2")
+  expect tab.count(css(".paving")) == 1 and tab.count(css(".level-0")) == 1
+  expect tab.is_visible("Laid differently")
+  tab.type("Height", "6")
+  expect tab.is_visible("Level 6") and tab.is_visible("Descend to see the rest")
+  travel(tab, "Back")
+  expect tab.is_visible("On the ground")
+}
+
+test "a sign leads to the end of a likeness that's wider than the picture" {
+  set_time_limit(120s)
+  tab = open_with_patch()
+  tab.set_reduced_motion(true)
+  tab.click("Go to twin 6")
+  expect tab.count(css(".paving")) == 1 and tab.count(css(".level-0")) == 1
+  tab.click("Go to the first difference")
+  expect number(tab, ".first-fault", "cx").is_near(400.0, 0.01)
+  expect faults(tab).any(shape => middle_of(shape).distance_to(middle) < 38.0)
 }

@@ -28,3 +28,19 @@ pub fn seen_from(height: F64) -> List<Layer> {
 
   seen
 }
+
+// A level can be held back from merging for this many levels' height.
+pub const most_held = 2.3
+
+// How solid a level is when it's held back from merging, so that more of it can be seen at once.
+pub fn held_opacity(level: Level, height: F64) -> F64 {
+  above = height - F64(level)
+  if above < 0.0 { 0.0 } else { 1.0 - ramp(above, most_held, most_held + 0.1) }
+}
+
+pub fn seen_while_holding(level: Level, height: F64) -> List<Layer> {
+  opacity = held_opacity(level, height)
+  var seen: List<Layer> = if opacity < 1.0 { seen_from(height) } else { [] }
+  if opacity > 0.0 { seen.push(Layer { level, joints: opacity, fill: opacity }) }
+  seen
+}

@@ -1,5 +1,6 @@
 import ./golden { Golden }
 import ./point { Direction, Point }
+import ./spot { Spot }
 
 pub type Tenths = Int where 0 <= it < 10
 
@@ -29,6 +30,12 @@ pub fn Motion.apply(self, point: Point) -> Point {
 
 pub fn Motion.apply_to_family(self, family: Direction) -> Direction {
   (@fifths() + if @is_mirrored { 5 - family } else { family }) % 5
+}
+
+// Flips and turns a step in floats, for drawing.
+pub fn Motion.apply_to_step(self, step: Spot) -> Spot {
+  bearing = if @is_mirrored { -step.bearing() } else { step.bearing() }
+  Spot.toward(bearing + F64(@degrees())) * step.length()
 }
 
 // Faces the same way as this motion, and slides so that `from` lands on `to`.

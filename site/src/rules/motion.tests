@@ -1,5 +1,3 @@
-import ./spot { Spot }
-
 test "a motion flips left to right, and then turns clockwise" {
   (motion, point) = (facings[each(0..20)], Point { a: 3, b: 5, c: -2, d: 1 })
   bearing = if motion.is_mirrored { -point.spot().bearing() } else { point.spot().bearing() }

@@ -1,8 +1,9 @@
 // A sign stands on what it names. If that's out of view, it stands at the edge and points the way.
 import ./spot { Spot }
 
-// Signs keep this many pixels from the edges, where the controls are, and from each other.
-const margin = Spot { x: 36.0, y: 100.0 }
+// Signs keep this many pixels from the edges, from the controls at the bottom, and from each other.
+const margin = 36.0
+const bottom_margin = 104.0
 const gap = 40.0
 
 pub data Signpost { pixel: Spot, bearing: F64? }
@@ -12,11 +13,11 @@ pub fn place(targets: [Spot], frame: Spot) -> List<Signpost> {
   claim result.size == targets.size
 
   middle = frame / 2.0
-  (across, down) = (max(middle.x - margin.x, gap), max(middle.y - margin.y, gap))
   var signs = List<Signpost>()
   for target in targets {
     way = target - middle
-    overshoot = max(way.x.abs() / across, way.y.abs() / down)
+    room = middle - Spot { x: margin, y: if way.y > 0.0 { bottom_margin } else { margin } }
+    overshoot = max(way.x.abs() / max(room.x, gap), way.y.abs() / max(room.y, gap))
     if overshoot <= 1.0 {
       signs.push(Signpost { pixel: target, bearing: none })
       continue

@@ -1,4 +1,6 @@
 // The visitor's trip to a twin.
+import ../rules/layers
+import ../rules/spot { Spot }
 import ../rules/motion { Motion }
 import ../rules/patch { Patch }
 import ../rules/twins { Twin }
@@ -20,7 +22,25 @@ pub fn Trip.away(self) -> Motion {
   if @is_at_twin { @twin.motion.inverse() } else { @twin.motion }
 }
 
+pub fn Trip.first_fault(self) -> Spot? {
+  step = try @twin.likeness.to_fault
+  @here().center + if @is_at_twin { @twin.motion.apply_to_step(step) } else { step }
+}
+
 pub var current: Trip? = none
+
+// A likeness can be wide, so on a trip the stones don't merge until they're very small.
+pub live is_holding =
+  @current is some(it) and layers.held_opacity(it.original.on.level, viewpoint.camera.height) > 0.0
+
+pub live layers_seen = match @current {
+  some(it) => layers.seen_while_holding(it.original.on.level, viewpoint.camera.height)
+  none => layers.seen_from(viewpoint.camera.height)
+}
+
+// From any higher, there would be too many stones to compare between frames.
+pub live shows_faults =
+  @current is some(it) and viewpoint.camera.height < F64(it.original.on.level) + 3.6
 
 // A tracing of the patch comes along on the trip. This is the share of the way that it has come.
 pub var carried: F64? = none
@@ -33,7 +53,10 @@ action carry_tracing() {
 }
 
 pub fn start(take next: Trip) {
-  fly_over(next.here())
+  here = next.here()
+  radius = max(here.radius, next.twin.likeness.radius + 1.0)
+  overview = viewpoint.camera.showing(here.on, here.center, radius)
+  viewpoint.fly_to(overview.at_height(min(overview.height, F64(here.on.level) + layers.most_held)))
   @current = next
   if not viewpoint.prefers_stillness() { carry_tracing() }
 }
@@ -42,12 +65,24 @@ pub fn go_to_other_end() {
   if @current is some(last) { start(Trip { ..last, is_at_twin: not last.is_at_twin }) }
 }
 
+pub fn go_to_first_fault() {
+  if @current is some(it) and it.first_fault() is some(spot) {
+    viewpoint.fly_to(viewpoint.camera.showing(it.original.on, spot, 0.0))
+  }
+}
+
 pub fn end() {
+  // Come down to where the stones stay apart by themselves, so that they don't all merge at once.
+  if @is_holding and @current is some(last) {
+    height = min(viewpoint.camera.height, F64(last.original.on.level))
+    viewpoint.jump_to(viewpoint.camera.at_height(height))
+  }
+
   carry_tracing.stop()
   @carried = none
   @current = none
 }
 
 pub fn fly_over(goal: Patch) {
-  viewpoint.fly_to(viewpoint.camera.showing(goal.on, goal.center, goal.radius))
+  viewpoint.fly_to(viewpoint.camera.showing(goal.on, goal.center, 0.0))
 }

@@ -1,6 +1,7 @@
 // The control that raises and lowers the camera.
 import icons { Icon }
 import ../rules/camera { highest, lowest }
+import ../state/trip
 import ../state/viewpoint
 import ./wording
 
@@ -10,7 +11,10 @@ pub view Lift() {
 
   <div class="lift plaque" role="group" aria-label="Zoom">
     <p id="level">
-      if @on_show.level == 0 {
+      if trip.is_holding {
+        <strong>"Comparing"</strong>
+        <small>"Merging is held back"</small>
+      } else if @on_show.level == 0 {
         <strong>"On the ground"</strong>
         <small>"A stone’s side is one pace"</small>
       } else {

@@ -1,49 +1,70 @@
-// The signs that show the way to the patch and its twins.
+// The signs that show the way to the patch, its twins, and the end of a likeness.
 import icons { Icon }
+import ../rules/patch { Patch }
 import ../rules/signposts { Signpost }
+import ../rules/spot { Spot }
 import ../state/hunt
-import ../state/trip
+import ../state/trip { Trip }
 import ../state/viewpoint
 
 pub view Signs() {
-  original = hunt.chosen else return
-  lens = viewpoint.camera.lens(original.on.level)
-
   if trip.current is some(current) {
-    <Sign
-      post={signposts.place([lens.pixel_of(current.there().center)], lens.frame)[0]}
-      label="Go to the other end"
-      on.follow={trip.go_to_other_end()}
-    >
-      if current.is_at_twin { <Icon name={icons.house}/> } else { {current.index + 1} }
-    </Sign>
-  } else {
-    centers = [original.center] + hunt.listed.map(twin => twin.patch.center)
-    for number, post in signposts.place(centers.map(spot => lens.pixel_of(spot)), lens.frame)
-        key number {
-      if number == 0 {
-        // The patch needs no sign while it's in view, where one would be in the way of taps.
-        if post.bearing is not none or viewpoint.lens.on != original.on {
-          <Sign post={post} label="Go to your patch" on.follow={trip.fly_over(original)}>
-            <Icon name={icons.house}/>
-          </Sign>
-        }
-      } else {
-        <Sign post={post} label="Go to twin {number}" on.follow={hunt.visit(number - 1)}>
-          {number}
-        </Sign>
-      }
-    }
+    <TripSigns current={current}/>
+  } else if hunt.chosen is some(original) {
+    <TwinSigns original={original}/>
   }
 }
 
-view Sign(post: Signpost, label: Str, children: view(), on.follow) {
+fn posts_for(original: Patch, spots: [Spot]) -> List<Signpost> {
+  lens = viewpoint.camera.lens(original.on.level)
+  signposts.place(spots.map(spot => lens.pixel_of(spot)), lens.frame)
+}
+
+view TwinSigns(original: Patch) {
+  live posts = posts_for(original, [original.center] + hunt.listed.map(twin => twin.patch.center))
+
+  // The patch needs no sign while it's in plain view, where one would be in the way of taps.
+  if @posts[0].bearing is not none or viewpoint.lens.on != original.on {
+    <Sign post={@posts[0]} aria-label="Go to your patch" on.click={trip.fly_over(original)}>
+      <Icon name={icons.house}/>
+    </Sign>
+  }
+  for index, post in @posts[1..] key index {
+    <Sign post={post} aria-label="Go to twin {index + 1}" on.click={hunt.visit(index)}>
+      {index + 1}
+    </Sign>
+  }
+}
+
+view TripSigns(current: Trip) {
+  live other_end = current.there().center
+  live posts = match current.first_fault() {
+    some(fault) => posts_for(current.original, [@other_end, fault])
+    none => posts_for(current.original, [@other_end])
+  }
+
+  <Sign post={@posts[0]} aria-label="Go to the other end" on.click={trip.go_to_other_end()}>
+    if current.is_at_twin { <Icon name={icons.house}/> } else { {current.index + 1} }
+  </Sign>
+  if @posts.get(1) is some(post) and post.bearing is not none {
+    <Sign
+      post={post}
+      class="to-fault"
+      aria-label="Go to the first difference"
+      on.click={trip.go_to_first_fault()}
+    >
+      <Icon name={icons.equal_not}/>
+    </Sign>
+  }
+}
+
+view Sign(post: Signpost, children: view(), ...button) {
   <button
     class="plain numeral sign"
-    aria-label={label}
+    class.pointing={post.bearing is not none}
     style.left="{post.pixel.x}px"
     style.top="{post.pixel.y}px"
-    on.click={on.follow()}
+    ...
   >
     if post.bearing is some(bearing) { <span class="pointer" style.rotate="{bearing}deg"></span> }
     children()

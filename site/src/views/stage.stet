@@ -1,7 +1,7 @@
 // The picture of the plaza, and the gestures on it.
 import page
 import extra/gestures
-import ../rules/layers
+import ../state/trip
 import ../rules/spot { Spot }
 import ../state/viewpoint
 import ../state/hunt
@@ -30,7 +30,8 @@ pub view Stage() {
     hunt.drop_trail()
     @pointers.press(event)
     @flick = gestures.Flick.new()
-    @is_tracing = @pointers.count() == 1 and (hunt.is_outlining or event.shift)
+    @is_tracing =
+      @pointers.count() == 1 and (hunt.is_outlining or (event.shift and trip.current is none))
     if @is_tracing { hunt.extend_trail(pixel_of(event)) }
   }
 
@@ -83,7 +84,7 @@ pub view Stage() {
       if not @has_trail { viewpoint.follow(gestures.wheel(event, always_zooms: true)) }
     }
   >
-    for layer in layers.seen_from(viewpoint.camera.height) {
+    for layer in trip.layers_seen {
       <Paving lens={viewpoint.camera.lens(layer.level)} layer={layer}/>
     }
     <TwinsMarks/>

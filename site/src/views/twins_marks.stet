@@ -3,6 +3,7 @@ import ../rules/camera { Lens }
 import ../state/hunt
 import ../state/trip { Trip }
 import ../state/viewpoint
+import ./faults { Likeness }
 import ./patches { Marked }
 
 pub view TwinsMarks() {
@@ -23,6 +24,7 @@ view TripMarks(current: Trip, lens: Lens) {
   live from = lens.pixel_of(current.there().center)
   live to = lens.pixel_of(current.here().center)
 
+  <Likeness current={current} lens={lens}/>
   <Marked class="original" of={current.original} lens={lens}/>
   <Marked class="twin" of={current.twin.patch} lens={lens}/>
   <line class="route" x1={@from.x} y1={@from.y} x2={@to.x} y2={@to.y}/>

@@ -1,6 +1,6 @@
 import icons { Icon }
 import ../rules/patch { Patch }
-import ../rules/twins { Search, most_listed }
+import ../rules/twins { Search, Twin, most_listed }
 import ../state/hunt
 import ../state/trip { Trip }
 import ./patches { Portrait }
@@ -15,12 +15,39 @@ view Visiting(current: Trip) {
   <h2>
     if current.is_at_twin { "At twin {current.index + 1}" } else { "At your patch" }
   </h2>
+  <p id="verdict" role="status">{verdict(current.twin)}</p>
+  <ul class="legend">
+    if current.twin.likeness.to_fault is not none {
+      <li class="key-first">
+        <button class="link" on.click={trip.go_to_first_fault()}>"First difference"</button>
+      </li>
+    }
+    <li class="key-fault">
+      if trip.shows_faults { "Laid differently" } else { "Descend to see the rest" }
+    </li>
+  </ul>
   <div class="row">
     <button on.click={hunt.come_home()}><Icon name={icons.arrow_left}/>"Back"</button>
     <button on.click={trip.go_to_other_end()}>
       if current.is_at_twin { "Compare from your patch" } else { "Compare from the twin" }
     </button>
   </div>
+}
+
+fn extent(twin: Twin) -> Text {
+  radius = wording.paces(twin.likeness.radius * twin.patch.on.side())
+  if twin.likeness.to_fault is none { "at least {radius}" } else { radius }
+}
+
+fn verdict(twin: Twin) -> Text {
+  stones = wording.stones(twin.patch.on, twin.likeness.stone_count)
+  ending = if twin.likeness.to_fault is none {
+    "The comparison stops there."
+  } else {
+    "Then the likeness fails."
+  }
+
+  "The two places match for {extent(twin)} in every direction, which takes in {stones}. {ending}"
 }
 
 view Choosing() {
@@ -97,6 +124,7 @@ view TwinList(search: Search) {
             </strong>
             <small>{wording.facing(twin.motion)}</small>
           </span>
+          <span class="lines extent"><small>"alike for"</small>{extent(twin)}</span>
         </button>
       </li>
     }

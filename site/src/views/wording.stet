@@ -8,11 +8,12 @@ const compass_points: List<Text> = [
 ]
 
 pub fn paces(length: F64) -> Text {
-  if length >= 9.95 {
+  if length >= 99.95 {
     return "{length.round().to_int_clamped().with_commas()} paces"
   }
 
-  "{length.to_fixed(1)} paces"
+  number = length.to_fixed(1)
+  "{number.strip_suffix(".0") else number} paces"
 }
 
 expect paces(1.618) == "1.6 paces" and paces(9.97) == "10 paces"
@@ -22,7 +23,7 @@ pub fn way(step: Spot) -> Text {
   "{paces(step.length())} {compass_points[(step.bearing() / 45.0).round().to_int_clamped() % 8]}"
 }
 
-expect way(Spot { x: 3.0, y: 4.0 }) == "5.0 paces southeast"
+expect way(Spot { x: 3.0, y: 4.0 }) == "5 paces southeast"
 expect way(Spot { x: -0.1, y: -20.0 }) == "20 paces north"
 
 pub fn stones(on: Pavement, count: Int) -> Text {
@@ -38,9 +39,9 @@ pub fn facing(moved: Motion) -> Text {
     else => "{-degrees}° left"
   }
 
-  if moved.is_mirrored { "Mirrored, then turned {turn}" } else { "Turned {turn}" }
+  if moved.is_mirrored { "Mirrored, then {turn}" } else { "Turned {turn}" }
 }
 
 expect facing(Motion {}) == "Faces the same way"
 expect facing(Motion { tenths: 1 }) == "Turned 36° right"
-expect facing(Motion { is_mirrored: true, tenths: 8 }) == "Mirrored, then turned 72° left"
+expect facing(Motion { is_mirrored: true, tenths: 8 }) == "Mirrored, then 72° left"
