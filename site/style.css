@@ -46,6 +46,8 @@
 
 .original { --thick: #2f8fa6; --thin: #12505f; --mortar: #d8f3f7; stroke-width: 36 }
 .twin { --thick: #ffc531; --thin: #d98600; --mortar: #5c3500; stroke-width: 36 }
+.sighted, .found { --thick: #6fb7e0; --thin: #1f4f93; --mortar: #f2f8ff; stroke-width: 36 }
+.ring { fill: #ffffff66; stroke: #1f4f93; stroke-width: 6 }
 .portrait { flex: none; width: 3rem; height: 3rem; stroke-width: 40 }
 
 /* These lines are as wide from any height. */
@@ -100,7 +102,8 @@
 
 .guide h1 { margin: 0; padding: 1.25rem 1.25rem 0.6rem; font-size: 1.9rem; line-height: 1.05 }
 .guide h1 em { display: block; color: light-dark(#a9552c, #e69a72); font-weight: 400 }
-.guide h2 { font-size: 1.2rem }
+.guide h2 { font-family: var(--font-heading); font-size: 1.3rem }
+.guide [role="tablist"] { flex: none; margin: 0; padding: 0 1.25rem }
 .guide small, .guide > footer { color: var(--muted-foreground) }
 .guide > footer { padding: 0.7rem 1.25rem; border-top: 1px solid var(--border); font-size: 0.8rem }
 
@@ -113,6 +116,21 @@
 .legend li::before { content: ""; width: 0.8rem; height: 0.8rem }
 .key-first::before { border-radius: 50%; background: var(--first-fault) }
 .key-fault::before { background: var(--fault); transform: skewX(-18deg) }
+#sighting { min-height: 3lh }
+.cards { display: grid; grid-template-columns: repeat(auto-fill, minmax(4.6rem, 1fr)); gap: 0.4rem }
+.cards button { display: grid; justify-items: center; gap: 0; padding: 0.3rem; border: 1px solid var(--border); border-radius: 0.6rem; font-size: 0.8rem }
+.cards button:hover { border-color: var(--primary) }
+.cards .portrait { width: 100%; height: auto; aspect-ratio: 1 }
+.cards .found { background: #6fb7e024; font-weight: 600 }
+
+.cards button:not(.found) {
+  --thick: light-dark(#e9e6e1, #35322f);
+  --thin: light-dark(#c9c4bc, #57534e);
+  --mortar: var(--background);
+  border-style: dashed;
+  color: var(--muted-foreground);
+}
+
 .chosen { display: flex; align-items: center; gap: 0.6rem }
 .chosen > div { flex: 1 }
 .leaf .twins { display: grid; margin: 0 -0.5rem; padding: 0; list-style: none }

@@ -1,5 +1,9 @@
+import widgets/tabs
 import widgets/toasts
+import ./state/activity { Activity }
+import ./state/collecting
 import ./state/hunt
+import ./views/album_panel { AlbumPanel, motif_count }
 import ./views/lift { Lift }
 import ./views/signs { Signs }
 import ./views/stage { Stage }
@@ -7,19 +11,43 @@ import ./views/twins_panel { TwinsPanel }
 
 view Page() {
   <main class="app" on.keydown.escape={hunt.set_outlining(false)}>
-    <aside class="guide">
-      <h1>"The Plaza " <em>"Without Repeats"</em></h1>
-      <div class="leaf"><TwinsPanel/></div>
-      <footer>"Drag to wander. Scroll or pinch to rise."</footer>
-    </aside>
+    <Guide/>
     <div class="scene">
       <Stage/>
-      <Signs/>
       if hunt.is_outlining {
         <p class="hint plaque">"Draw a loop round any patch you like"</p>
+      } else if activity.current == :twins {
+        <Signs/>
       }
       <Lift/>
     </div>
     <toasts.ToastList/>
   </main>
+}
+
+view Guide() {
+  <div class="guide">
+    <h1>"The Plaza " <em>"Without Repeats"</em></h1>
+    <tabs.Tabs
+      id="activities"
+      aria-label="Things to do"
+      items={Activity.all}
+      selected={activity.current}
+      on.select={activity.switch_to(value)}
+    >
+      view label(tab) {
+        {tab.title}
+        if tab == :album {
+          <small id="tally">" {collecting.found_count}/{motif_count}"</small>
+        }
+      }
+    </tabs.Tabs>
+    <tabs.Panel id="activities" class="leaf">
+      match activity.current {
+        :twins => <TwinsPanel/>
+        :album => <AlbumPanel/>
+      }
+    </tabs.Panel>
+    <footer>"Drag to wander. Scroll or pinch to rise."</footer>
+  </div>
 }

@@ -1,4 +1,5 @@
 // The kinds of corner and rosette that there are to find.
+import json { Json }
 import ./matching { counterpart }
 import ./motion { Motion }
 import ./patch { Patch }
@@ -30,6 +31,10 @@ pub table Rosette | title: Str  | radius: F64 {
 }
 
 pub type Motif = corner(Corner) | rosette(Rosette)
+
+pub Corner is Json
+pub Rosette is Json
+pub Motif is Json
 
 pub const corners: List<Motif> = Corner.all.map(kind => Motif.corner(kind))
 pub const rosettes: List<Motif> = Rosette.all.map(kind => Motif.rosette(kind))

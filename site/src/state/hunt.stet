@@ -41,6 +41,7 @@ pub fn choose(next: Patch?) {
 }
 
 pub fn visit(index: Int) {
+  set_outlining(false)
   if @search is some(found) {
     trip.start(Trip { original: found.patch, twin: found.listed[index], index })
   }
@@ -48,7 +49,7 @@ pub fn visit(index: Int) {
 
 pub fn come_home() {
   trip.end()
-  if @chosen is some(original) { trip.fly_over(original) }
+  if @chosen is some(original) { viewpoint.fly_over(original.on, original.center) }
 }
 
 pub fn search_farther() {

@@ -67,7 +67,7 @@ pub fn go_to_other_end() {
 
 pub fn go_to_first_fault() {
   if @current is some(it) and it.first_fault() is some(spot) {
-    viewpoint.fly_to(viewpoint.camera.showing(it.original.on, spot, 0.0))
+    viewpoint.fly_over(it.original.on, spot)
   }
 }
 
@@ -81,8 +81,4 @@ pub fn end() {
   carry_tracing.stop()
   @carried = none
   @current = none
-}
-
-pub fn fly_over(goal: Patch) {
-  viewpoint.fly_to(viewpoint.camera.showing(goal.on, goal.center, 0.0))
 }

@@ -1,6 +1,7 @@
 // Where the visitor is looking from, and how she gets from place to place.
 import extra/gestures { Motion }
 import ../rules/camera { Camera }
+import ../rules/pavement { Pavement }
 import ../rules/spot { Spot }
 
 // A longer flight than this, in pixels, would only be a blur, so it's skipped.
@@ -45,6 +46,8 @@ pub fn fly_to(place: Camera) {
   is_far = pixels_to(place) > longest_flight or (place.height - @camera.height).abs() > 5.0
   if is_far or prefers_stillness() { jump_to(place) } else { @goal = place }
 }
+
+pub fn fly_over(on: Pavement, spot: Spot) { fly_to(@camera.showing(on, spot, 0.0)) }
 
 // Goes up or down to the next whole level. In flight, that counts from where the flight would end.
 pub fn climb(is_up: Bool) {

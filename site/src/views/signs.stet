@@ -25,7 +25,7 @@ view TwinSigns(original: Patch) {
 
   // The patch needs no sign while it's in plain view, where one would be in the way of taps.
   if @posts[0].bearing is not none or viewpoint.lens.on != original.on {
-    <Sign post={@posts[0]} aria-label="Go to your patch" on.click={trip.fly_over(original)}>
+    <Sign post={@posts[0]} aria-label="Go to your patch" on.click={hunt.come_home()}>
       <Icon name={icons.house}/>
     </Sign>
   }

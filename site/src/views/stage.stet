@@ -4,6 +4,8 @@ import extra/gestures
 import ../state/trip
 import ../rules/spot { Spot }
 import ../state/viewpoint
+import ./album_panel { AlbumMarks }
+import ../state/activity
 import ../state/hunt
 import ./paving { Paving }
 import ./twins_marks { TwinsMarks }
@@ -31,7 +33,7 @@ pub view Stage() {
     @pointers.press(event)
     @flick = gestures.Flick.new()
     @is_tracing =
-      @pointers.count() == 1 and (hunt.is_outlining or (event.shift and trip.current is none))
+      @pointers.count() == 1 and (hunt.is_outlining or (event.shift and activity.can_outline))
     if @is_tracing { hunt.extend_trail(pixel_of(event)) }
   }
 
@@ -49,7 +51,7 @@ pub view Stage() {
     is_last = @pointers.count() == 1
     if @pointers.lift(event) {
       hunt.drop_trail()
-      hunt.tap(pixel_of(event))
+      activity.tap(pixel_of(event))
     } else if @has_trail {
       hunt.close_trail()
     } else if is_last and @flick.speed(event.time_stamp) is some((x, y)) {
@@ -87,7 +89,10 @@ pub view Stage() {
     for layer in trip.layers_seen {
       <Paving lens={viewpoint.camera.lens(layer.level)} layer={layer}/>
     }
-    <TwinsMarks/>
+    match activity.current {
+      :twins => <TwinsMarks/>
+      :album => <AlbumMarks/>
+    }
     if @has_trail {
       <polygon class="trail" points={hunt.trail.map(pixel => "{pixel.x},{pixel.y}").join(" ")}/>
     }

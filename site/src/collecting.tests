@@ -1,0 +1,100 @@
+import test_tabs { BrowserTab, css, wait }
+import ./reading { drag, has_shape, marked, open_plaza, paving, tap }
+import ./rules/spot { Spot }
+
+with test_tabs
+
+const middle = Spot { x: 400.0, y: 300.0 }
+
+fn turn_to_album(tab: BrowserTab) { tab.click(css("[role=tab]:nth-child(2)")) }
+
+fn open_album() -> BrowserTab {
+  tab = open_plaza()
+  tab.set_reduced_motion(true)
+  turn_to_album(tab)
+  tab
+}
+
+fn collect(tab: BrowserTab, name: Str) {
+  tab.click("Find a {name}")
+  tap(tab, middle)
+}
+
+fn found(tab: BrowserTab) -> List<Text> { tab.texts(css(".found")) }
+
+test "a tap collects the corner that's drawn there, and only once" {
+  set_time_limit(120s)
+  tab = open_album()
+  stones = paving(tab, ".paving")
+  corner = stones
+      .flat_map(shape => shape.filter(spot => spot.distance_to(middle) < 200.0))
+      .first_where(spot => stones.count(shape => has_shape([shape], [spot])) == 7)
+    else panic("seven stones meet somewhere")
+  tap(tab, corner + Spot { x: 5.0, y: -4.0 })
+  expect tab.texts(css("#sighting")) == ["New: Burst! 3 thick and 4 thin meet here."]
+  lit = marked(tab, ".sighted")
+  expect lit.size == 7 and lit.all(shape => has_shape([shape], [corner]))
+  tap(tab, corner)
+  expect tab.has_text(css("#sighting"), "You have the Burst.")
+  expect found(tab) == ["Burst"] and tab.texts(css("#tally")) == ["1/13"]
+}
+
+test "hints lead to every motif, and the album is complete only after the last" {
+  set_time_limit(120s)
+  tab = open_album()
+  names = [
+    "Box", "Lily", "Boat", "Crown", "Burst", "Maple", "Bud", "Daisy", "Rose", "Dahlia", "Sunflower",
+    "Sun",
+  ]
+  for index, size in [3, 5, 3, 4, 7, 6, 10, 30, 70, 250, 690, 1900] {
+    expect not tab.is_visible("Your album is complete.")
+    collect(tab, names[index])
+    expect marked(tab, ".sighted").size == size
+  }
+
+  expect tab.texts(css("#tally")) == ["13/13"] and tab.is_visible("Your album is complete.")
+}
+
+test "a hint collects nothing by itself, and its ring still works from higher up" {
+  set_time_limit(120s)
+  tab = open_album()
+  tab.click("Find a Rose")
+  expect found(tab).is_empty()
+  tab.type("Height", "3")
+  tap(tab, middle + Spot { x: 18.0 })
+  expect tab.texts(css("#sighting"))
+    == ["New: Star and Rose! These 70 stones look the same after a fifth of a turn."]
+}
+
+test "the album outlasts a reload, and leads back to each find on its own level" {
+  set_time_limit(120s)
+  tab = open_album()
+  tab.type("Height", "3")
+  drag(tab, [(20.0, 20.0), (780.0, 500.0)])
+  collect(tab, "Maple")
+  before = paving(tab, ".level-3")
+  tab.reload()
+  turn_to_album(tab)
+  tab.click("Revisit your Maple")
+  expect tab.is_visible("Level 3") and paving(tab, ".level-3") == before
+}
+
+test "two tabs fill one album" {
+  set_time_limit(120s)
+  (one, other) = (open_album(), open_album())
+  one.click("Find a Boat")
+  collect(other, "Crown")
+  tap(one, middle)
+  wait(100ms)
+  expect found(one) == ["Boat", "Crown"] and found(other) == ["Boat", "Crown"]
+}
+
+test "an album that can't be read starts afresh" {
+  set_time_limit(120s)
+  tab = open_album()
+  tab.store(:local, "album", "[oops")
+  tab.reload()
+  turn_to_album(tab)
+  collect(tab, "Box")
+  expect found(tab) == ["Box"]
+}

@@ -1,0 +1,28 @@
+// What the visitor is doing, which decides what a tap on the plaza means.
+import ../rules/spot { Spot }
+import ./collecting
+import ./hunt
+import ./trip
+
+pub table Activity | title: Str {
+  twins            | "Twins"
+  album            | "Album"
+}
+
+pub var current = Activity.twins
+
+pub fn switch_to(next: Activity) {
+  if next == @current { return }
+  hunt.set_outlining(false)
+  trip.end()
+  @current = next
+}
+
+pub live can_outline = @current == :twins and trip.current is none
+
+pub fn tap(pixel: Spot) {
+  match @current {
+    :twins => hunt.tap(pixel)
+    :album => collecting.tap(pixel)
+  }
+}
