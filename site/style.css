@@ -47,6 +47,10 @@
 .original { --thick: #2f8fa6; --thin: #12505f; --mortar: #d8f3f7; stroke-width: 36 }
 .twin { --thick: #ffc531; --thin: #d98600; --mortar: #5c3500; stroke-width: 36 }
 .sighted, .found { --thick: #6fb7e0; --thin: #1f4f93; --mortar: #f2f8ff; stroke-width: 36 }
+.addressed { --thick: #e11d48; --thin: #e11d48 }
+.lane-0 { --lane: #2f8fa6 }
+.lane-1 { --lane: #ffc531 }
+.lanes path { fill: var(--lane); stroke: var(--ink); stroke-width: 34; stroke-linejoin: bevel }
 .ring { fill: #ffffff66; stroke: #1f4f93; stroke-width: 6 }
 .portrait { flex: none; width: 3rem; height: 3rem; stroke-width: 40 }
 
@@ -109,12 +113,15 @@
 
 .leaf { display: grid; flex: 1; align-content: start; gap: 0.8rem; padding: 1rem 1.25rem; overflow-y: auto }
 .leaf :is(h2, h3, p, ol, ul, dl) { margin: 0 }
+.leaf .stack { --gap: 0.6rem }
+.leaf form { gap: 0.4rem; margin-top: 0.6rem }
 .lines { display: grid; flex: 1; line-height: 1.3; text-align: start }
 .extent { flex: none; max-width: 4.5rem; font-size: 0.85rem; text-align: end }
-.legend { display: flex; gap: 1rem; padding: 0; list-style: none; font-size: 0.85rem }
+.legend { display: flex; flex-wrap: wrap; gap: 0.2rem 1rem; padding: 0; list-style: none; font-size: 0.85rem }
 .legend li { display: flex; align-items: center; gap: 0.45rem; margin: 0 }
 .legend li::before { content: ""; width: 0.8rem; height: 0.8rem }
 .key-first::before { border-radius: 50%; background: var(--first-fault) }
+.key-lane::before { background: var(--lane); transform: skewX(-18deg) }
 .key-fault::before { background: var(--fault); transform: skewX(-18deg) }
 #sighting { min-height: 3lh }
 .cards { display: grid; grid-template-columns: repeat(auto-fill, minmax(4.6rem, 1fr)); gap: 0.4rem }

@@ -1,13 +1,29 @@
+import router
+import site
 import widgets/tabs
 import widgets/toasts
 import ./state/activity { Activity }
 import ./state/collecting
 import ./state/hunt
+import ./state/wayfinding
+import ./views/address_panel { AddressPanel }
 import ./views/album_panel { AlbumPanel, motif_count }
 import ./views/lift { Lift }
 import ./views/signs { Signs }
 import ./views/stage { Stage }
 import ./views/twins_panel { TwinsPanel }
+
+const config = site.Config { base: "./" }
+
+live linked_address = router.query("at")
+
+task follow_link {
+  restart on @linked_address
+
+  written = @linked_address else return
+  activity.switch_to(:addresses)
+  wayfinding.go_to_written(written)
+}
 
 view Page() {
   <main class="app" on.keydown.escape={hunt.set_outlining(false)}>
@@ -46,6 +62,7 @@ view Guide() {
       match activity.current {
         :twins => <TwinsPanel/>
         :album => <AlbumPanel/>
+        :addresses => <AddressPanel/>
       }
     </tabs.Panel>
     <footer>"Drag to wander. Scroll or pinch to rise."</footer>

@@ -3,10 +3,12 @@ import ../rules/spot { Spot }
 import ./collecting
 import ./hunt
 import ./trip
+import ./wayfinding
 
 pub table Activity | title: Str {
   twins            | "Twins"
   album            | "Album"
+  addresses        | "Addresses"
 }
 
 pub var current = Activity.twins
@@ -24,5 +26,6 @@ pub fn tap(pixel: Spot) {
   match @current {
     :twins => hunt.tap(pixel)
     :album => collecting.tap(pixel)
+    :addresses => wayfinding.tap(pixel)
   }
 }

@@ -6,6 +6,7 @@ import ../rules/matching { counterpart }
 import ../rules/motion { Motion }
 import ../rules/pavement { levels }
 import ../state/trip { Trip }
+import ./blocks { Blocks }
 import ./paths
 
 pub view Likeness(current: Trip, lens: Lens) {
@@ -18,11 +19,9 @@ pub view Likeness(current: Trip, lens: Lens) {
   <path class="veil" d="{@frame}{@hole}"/>
   if trip.shows_faults {
     <g class="faults">
-      for each_block in block.in_view(lens) key each_block.name() {
-        <g class="block" transform={paths.placement(lens, each_block.middle())}>
-          <Faults of={each_block} away={current.away()}/>
-        </g>
-      }
+      <Blocks lens={lens}>
+        view content(each_block) { <Faults of={each_block} away={current.away()}/> }
+      </Blocks>
     </g>
   }
   <circle class="likeness" cx={@center.x} cy={@center.y} r={@radius}/>

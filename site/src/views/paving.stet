@@ -4,6 +4,7 @@ import ../rules/camera { Lens }
 import ../rules/layers { Layer }
 import ../rules/pavement { levels }
 import ../rules/stone { Shape }
+import ./blocks { Blocks }
 import ./paths
 
 pub view Paving(lens: Lens, layer: Layer) {
@@ -14,11 +15,9 @@ pub view Paving(lens: Lens, layer: Layer) {
     stroke-opacity={layer.joints}
     stroke-width={32.0 + 50.0 * (1.0 - layer.fill)}
   >
-    for each_block in block.in_view(lens) key each_block.name() {
-      <g class="block" transform={paths.placement(lens, each_block.middle())}>
-        <Stones of={each_block}/>
-      </g>
-    }
+    <Blocks lens={lens}>
+      view content(each_block) { <Stones of={each_block}/> }
+    </Blocks>
   </g>
 }
 

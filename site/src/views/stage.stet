@@ -4,6 +4,7 @@ import extra/gestures
 import ../state/trip
 import ../rules/spot { Spot }
 import ../state/viewpoint
+import ./address_panel { AddressMarks }
 import ./album_panel { AlbumMarks }
 import ../state/activity
 import ../state/hunt
@@ -92,6 +93,7 @@ pub view Stage() {
     match activity.current {
       :twins => <TwinsMarks/>
       :album => <AlbumMarks/>
+      :addresses => <AddressMarks/>
     }
     if @has_trail {
       <polygon class="trail" points={hunt.trail.map(pixel => "{pixel.x},{pixel.y}").join(" ")}/>

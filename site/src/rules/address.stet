@@ -1,0 +1,58 @@
+// An address is written as two lanes, such as "A12 C-7", and then a level such as "L3" if it's
+// above the ground.
+import ./camera { farthest }
+import ./pavement { Level, levels }
+import ./spot { Spot }
+import ./stone { Lane, LaneNumber, Stone, crossing }
+
+const family_letters: [Str; 5] = ["A", "B", "C", "D", "E"]
+
+pub data Address { level: Level, stone: Stone }
+
+pub table Refusal | advice: Str {
+  unreadable      | "An address is two lanes from A to E, such as A12 C-7."
+  parallel        | "Lanes with the same letter never cross. Use two different letters."
+  no_such_level   | "Levels go from L0 to L24."
+  too_far         | "That stone exists, but this page can only take you a trillion paces each way."
+}
+
+pub fn lane_name(lane: Lane) -> Text { "{family_letters[lane.family]}{lane.number}" }
+
+// The two lanes, in the order of their letters.
+pub fn Address.lanes(self) -> [Lane; 2] {
+  (first, second) = (@stone.first_lane(), @stone.second_lane())
+  if first.family < second.family { [first, second] } else { [second, first] }
+}
+
+pub fn Address.written(self) -> Text {
+  lanes = @lanes().map(lane_name).join(" ")
+  if @level == 0 { lanes } else { "{lanes} L{@level}" }
+}
+
+// In paces on the ground, from the middle of the plaza.
+pub fn Address.position(self) -> Spot { levels[@level].center(@stone) * levels[@level].side() }
+
+pub fn read_address(text: Str) -> Address fails Refusal {
+  tidy = text.upper_ascii().replace(",", " ").replace("−", "-")
+  words = tidy.split(' ').list().filter(word => not word.is_empty())
+  if not (2 <= words.size <= 3) { fail Refusal.unreadable }
+  stone = crossing(read_lane(words[0]), read_lane(words[1])) else fail Refusal.parallel
+  found = Address { level: if words.size == 3 { read_level(words[2]) } else { 0 }, stone }
+  if max(found.position().x.abs(), found.position().y.abs()) > farthest { fail Refusal.too_far }
+  found
+}
+
+fn read_lane(word: Str) -> Lane fails Refusal {
+  for family in 0..5 {
+    if word.strip_prefix(family_letters[family])?.to_int() is some(number) {
+      return Lane { family, number: LaneNumber.of(number) else fail Refusal.too_far }
+    }
+  }
+
+  fail Refusal.unreadable
+}
+
+fn read_level(word: Str) -> Level fails Refusal {
+  number = word.strip_prefix("L")?.to_int() else fail Refusal.unreadable
+  Level.of(number) else fail Refusal.no_such_level
+}

@@ -1,0 +1,79 @@
+import test_tabs { BrowserTab, css, wait }
+import ./reading { has_shape, marked, open_plaza, paving, tap }
+import ./rules/plain { middle_of }
+import ./rules/spot { Spot }
+
+with test_tabs
+
+const middle = Spot { x: 400.0, y: 300.0 }
+
+fn open_addresses() -> BrowserTab {
+  tab = open_plaza()
+  tab.set_reduced_motion(true)
+  tab.click("Addresses")
+  tab
+}
+
+fn go_to(tab: BrowserTab, written: Str) {
+  tab.type("Go to an address", written)
+  tab.click("Go")
+}
+
+test "a stone has the same address and neighbors after a long journey, and by its link" {
+  set_time_limit(120s)
+  tab = open_addresses()
+  written = each("A12 C-7", "B-200000000000 D150000000001", "A3 E4 L9")
+  go_to(tab, written)
+  before = paving(tab, ".paving:first-of-type")
+  tab.click("Somewhere far")
+  expect tab.texts(css("#written")) != [written]
+  go_to(tab, written)
+  tap(tab, middle)
+  expect tab.texts(css("#written")) == [written]
+
+  tab.click("Link to this address")
+  tab.reload()
+  wait(100ms)
+  expect tab.texts(css("#written")) == [written] and paving(tab, ".paving:first-of-type") == before
+}
+
+// Lanes are two and a half paces apart, so these cross about 100 paces north and 85 west.
+test "the page says what an address is and where" {
+  set_time_limit(120s)
+  tab = open_addresses()
+  go_to(tab, "b-20 a40")
+  said = tab.texts(css("#whereabouts"))[0]
+  expect said.starts_with("A thick stone, ") and said.ends_with(" paces northwest of the start.")
+  expect reading.numbers_in(said)[0].is_near(131.0, 2.0)
+  expect tab.texts(css(".legend li")) == ["Lane A40", "Lane B-20"]
+}
+
+test "both lanes run through the stone, with their rungs in their own letter's direction" {
+  set_time_limit(120s)
+  tab = open_addresses()
+  go_to(tab, "A2 D5")
+  for index, bearing in [0.0, 216.0] {
+    var lane = List<List<Spot>>()
+    for block in 1..=tab.count(css(".lanes .block")) {
+      lane.append(reading.shapes(tab, ".lanes .block:nth-of-type({block})", ".lane-{index}"))
+    }
+
+    expect lane.size > 20 and has_shape(lane, marked(tab, ".addressed")[0])
+    rung = Spot.toward(bearing)
+    for shape in lane {
+      expect shape.any(corner => has_shape([shape], [corner + rung * 38.0]))
+      expect (middle_of(shape) - middle).dot(rung).abs() < 60.0
+    }
+  }
+}
+
+test "a bad address is explained and goes nowhere, until it's put right" {
+  set_time_limit(120s)
+  tab = open_addresses()
+  go_to(tab, "A1 B1")
+  go_to(tab, "A5 A6")
+  expect tab.has_text(css("#advice"), "never cross") and tab.texts(css("#written")) == ["A1 B1"]
+  go_to(tab, "A5 B6")
+  expect not tab.screen().contains("never cross")
+  expect open_plaza("/?at=nowhere").has_text(css("#advice"), "An address is two lanes")
+}
