@@ -65,6 +65,9 @@
 .first-fault { fill: var(--first-fault); stroke: white; stroke-width: 3 }
 .tracing { opacity: 0.85 }
 #plaza:focus:not(:focus-visible) { outline: none }
+.sight { fill: var(--ink); stroke: white; stroke-width: 2 }
+.app:not(:has(#plaza:focus-visible)) :is(.sight, #keys) { display: none }
+#keys { display: block }
 #plaza.outlining { cursor: crosshair }
 
 /* A plaque is anything that floats over the plaza. */

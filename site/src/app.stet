@@ -65,6 +65,9 @@ view Guide() {
         :addresses => <AddressPanel/>
       }
     </tabs.Panel>
-    <footer>"Drag to wander. Scroll or pinch to rise."</footer>
+    <footer>
+      <span>"Drag to wander. Scroll or pinch to rise."</span>
+      <span id="keys">"Arrows walk, Enter taps, and + and − zoom."</span>
+    </footer>
   </div>
 }

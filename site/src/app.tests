@@ -80,13 +80,15 @@ test "taking hold of the pavement ends a flight" {
   expect tab.is_visible("On the ground")
 }
 
-test "the keys walk and rise" {
+test "the keys walk, tap and rise" {
   set_time_limit(120s)
   tab = open_plaza()
   shape = paving(tab, ".paving").first_where(it => Spot { x: 400.0, y: 300.0 }.is_inside(it))
     else panic("there's a gap")
+  tab.press_in(plaza, "enter")
+  expect has_shape(reading.marked(tab, ".original"), shape)
   tab.press_in(plaza, "right")
-  expect has_shape(paving(tab, ".paving"), shape.map(spot => spot - Spot { x: 80.0 }))
+  expect has_shape(paving(tab, ".paving"), shape.map(spot => spot - Spot { x: 20.0 }))
   tab.press_in(plaza, "-")
   wait(2s)
   expect tab.is_visible("Level 1")

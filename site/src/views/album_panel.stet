@@ -14,10 +14,16 @@ data Specimen { motif: Motif, junction: Junction }
 const corner_specimens = corners.map(specimen_of)
 const rosette_specimens = rosettes.map(specimen_of)
 
+// The big rosettes are rare, so the search for each starts next to one.
+table starting_spot(motif: Motif) -> Spot {
+  :rosette(:dahlia)    => Spot { x: -3.8, y: -8.3 }
+  :rosette(:sunflower) => Spot { x: 6.7, y: 6.2 }
+  :rosette(:sun)       => Spot { x: -20.9, y: -2.8 }
+  else                 => Spot {}
+}
+
 fn specimen_of(motif: Motif) -> Specimen {
-  // A Sun is rare, so the search for it starts next to one.
-  start = if motif == :rosette(:sun) { Spot { x: -21.0, y: -3.0 } } else { Spot { x: 2.0 } }
-  Specimen { motif, junction: motifs.find_nearest(motif, ground, start) }
+  Specimen { motif, junction: motifs.find_nearest(motif, ground, starting_spot(motif)) }
 }
 
 pub view AlbumPanel() {

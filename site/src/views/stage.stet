@@ -11,6 +11,9 @@ import ../state/hunt
 import ./paving { Paving }
 import ./twins_marks { TwinsMarks }
 
+// An arrow key moves this many pixels, which is too few to step over a stone.
+const key_step = 20.0
+
 fn pixel_of(event: PointerEvent) -> Spot { Spot { x: event.x, y: event.y } }
 
 pub view Stage() {
@@ -67,9 +70,15 @@ pub view Stage() {
 
   fn press_key(event: KeyEvent) {
     frame = viewpoint.camera.frame
+    if event.key == "Enter" and not event.repeat { activity.tap(frame / 2.0) }
     motion = gestures.key(event, frame.x, frame.y) else return
     event.prevent_default()
-    if motion.scale == 1.0 { viewpoint.follow(motion) } else { viewpoint.climb(motion.scale < 1.0) }
+    if motion.scale == 1.0 {
+      step = Spot { x: motion.dx, y: motion.dy }
+      viewpoint.jump_to(viewpoint.camera.dragged(step * (key_step / step.length())))
+    } else {
+      viewpoint.climb(motion.scale < 1.0)
+    }
   }
 
   <svg
@@ -77,6 +86,7 @@ pub view Stage() {
     role="application"
     aria-label="The plaza"
     class.outlining={hunt.is_outlining}
+    aria-describedby="keys"
     tabindex="0"
     on.pointerdown={if event.button == 0 { press(event) }}
     on.pointermove={move(event)}
@@ -98,5 +108,6 @@ pub view Stage() {
     if @has_trail {
       <polygon class="trail" points={hunt.trail.map(pixel => "{pixel.x},{pixel.y}").join(" ")}/>
     }
+    <circle class="sight" cx="50%" cy="50%" r="5"/>
   </svg>
 }
