@@ -63,6 +63,7 @@
 .faults { fill: var(--fault); stroke: #e6dcf5; stroke-width: 40; stroke-linejoin: bevel }
 .likeness { fill: none; stroke: var(--ink); stroke-width: 2.5 }
 .first-fault { fill: var(--first-fault); stroke: white; stroke-width: 3 }
+.sheer { fill-opacity: 0.35; stroke-opacity: 0.5 }
 .tracing { opacity: 0.85 }
 #plaza:focus:not(:focus-visible) { outline: none }
 .sight { fill: var(--ink); stroke: white; stroke-width: 2 }
@@ -126,16 +127,16 @@
 .key-first::before { border-radius: 50%; background: var(--first-fault) }
 .key-lane::before { background: var(--lane); transform: skewX(-18deg) }
 .key-fault::before { background: var(--fault); transform: skewX(-18deg) }
-#sighting { min-height: 3lh }
-.cards { display: grid; grid-template-columns: repeat(auto-fill, minmax(4.6rem, 1fr)); gap: 0.4rem }
+#sighting { position: sticky; top: -1rem; min-height: 3lh; align-content: center; background: var(--background) }
+.cards { display: grid; grid-template-columns: repeat(auto-fill, minmax(4.4rem, 1fr)); gap: 0.4rem }
 .cards button { display: grid; justify-items: center; gap: 0; padding: 0.3rem; border: 1px solid var(--border); border-radius: 0.6rem; font-size: 0.8rem }
 .cards button:hover { border-color: var(--primary) }
 .cards .portrait { width: 100%; height: auto; aspect-ratio: 1 }
 .cards .found { background: #6fb7e024; font-weight: 600 }
 
 .cards button:not(.found) {
-  --thick: light-dark(#e9e6e1, #35322f);
-  --thin: light-dark(#c9c4bc, #57534e);
+  --thick: light-dark(#dedad3, #45413d);
+  --thin: light-dark(#b3ada3, #78716c);
   --mortar: var(--background);
   border-style: dashed;
   color: var(--muted-foreground);
@@ -165,3 +166,20 @@
 .sign.to-fault { background: var(--first-fault); color: white }
 .sign:hover { scale: 1.15 }
 .pointer { position: absolute; inset: -0.9rem; background: var(--ink); clip-path: polygon(50% 0, 66% 20%, 34% 20%) }
+
+@media (max-width: 980px) {
+  .lift { gap: 0.4rem; padding: 0.35rem 0.4rem 0.35rem 0.8rem }
+  .lift p { width: 7rem }
+  .lift small { display: none }
+  .lift input { width: 6rem }
+  .lift .word { position: absolute; clip-path: inset(50%) }
+}
+
+/* On a phone, the guide goes under the plaza. */
+@media (max-width: 720px) {
+  .app { grid-template: minmax(0, 56fr) minmax(0, 44fr) / minmax(0, 1fr) }
+  .guide { order: 1 }
+  .guide h1 { padding: 0.7rem 1.25rem 0; font-size: 1.25rem }
+  .guide h1 em { display: inline }
+  .guide > footer { display: none }
+}

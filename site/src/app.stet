@@ -58,7 +58,7 @@ view Guide() {
         }
       }
     </tabs.Tabs>
-    <tabs.Panel id="activities" class="leaf">
+    <tabs.Panel id="activities" class="leaf" key={activity.current.name}>
       match activity.current {
         :twins => <TwinsPanel/>
         :album => <AlbumPanel/>

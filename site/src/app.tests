@@ -102,3 +102,25 @@ test "a pinch rises" {
   tab.finger_move(plaza, 350.0, 300.0, finger: 2)
   expect tab.is_visible("Level 2")
 }
+
+test "the page fits a phone, and a trip's verdict comes into view" {
+  set_time_limit(120s)
+  tab = open_plaza()
+  tab.resize(360, 700)
+  tab.click("Pick one for me")
+  wait(100ms)
+  tab.click(css(".twins li:last-child button"))
+  wait(3s)
+  expect tab.bounding_box(css("#verdict")).overlaps(tab.bounding_box(css(".leaf")))
+  for number in 1..=3 {
+    tab.click(css("[role=tab]:nth-child({number})"))
+    for part in ["html", ".leaf", ".lift"] { expect not tab.overflows_horizontally(css(part)) }
+  }
+}
+
+test "pressing things at random breaks nothing" {
+  set_time_limit(120s)
+  tab = open_plaza()
+  tab.click("Pick one for me")
+  tab.run_random_steps(60)
+}

@@ -23,7 +23,7 @@ pub view Lift() {
       }
     </p>
     <button disabled={@height <= lowest} on.click={viewpoint.climb(false)}>
-      <Icon name={icons.arrow_down}/>"Descend"
+      <Icon name={icons.arrow_down}/><span class="word">"Descend"</span>
     </button>
     <input
       type="range"
@@ -35,7 +35,7 @@ pub view Lift() {
       on.input={viewpoint.jump_to(viewpoint.camera.at_height(value))}
     />
     <button disabled={@height >= highest} on.click={viewpoint.climb(true)}>
-      <Icon name={icons.arrow_up}/>"Rise"
+      <Icon name={icons.arrow_up}/><span class="word">"Rise"</span>
     </button>
   </div>
 }

@@ -2,6 +2,7 @@
 import ../rules/camera { Lens }
 import ../rules/patch { Patch }
 import ../rules/stone { Shape }
+import ../state/viewpoint
 import ./paths
 
 view Stones(of: Patch) {
@@ -12,7 +13,12 @@ view Stones(of: Patch) {
 }
 
 pub view Marked(of: Patch, lens: Lens, ...g) {
-  <g transform={paths.placement(lens, of.center)} ...>
+  // From below its level, a patch lets the smaller stones that it's made of show through.
+  <g
+    transform={paths.placement(lens, of.center)}
+    class.sheer={viewpoint.camera.level() < of.on.level}
+    ...
+  >
     <Stones of={of}/>
     <path class="rim" d={paths.of_rim(of)}/>
   </g>

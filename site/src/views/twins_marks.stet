@@ -27,7 +27,9 @@ view TripMarks(current: Trip, lens: Lens) {
   <Likeness current={current} lens={lens}/>
   <Marked class="original" of={current.original} lens={lens}/>
   <Marked class="twin" of={current.twin.patch} lens={lens}/>
-  <line class="route" x1={@from.x} y1={@from.y} x2={@to.x} y2={@to.y}/>
+  if viewpoint.camera.level() >= lens.on.level {
+    <line class="route" x1={@from.x} y1={@from.y} x2={@to.x} y2={@to.y}/>
+  }
   if trip.carried is some(share) {
     motion = current.away().inverse()
     at = @from + (@to - @from) * share

@@ -114,7 +114,10 @@ view TwinList(search: Search) {
         <button
           class="plain"
           aria-pressed={trip.current?.index == index}
-          on.click={hunt.visit(index)}
+          on.click={
+            hunt.visit(index)
+            Window.scroll_into_view("verdict")
+          }
         >
           <span class="numeral">{index + 1}</span>
           <Portrait class="twin" of={twin.patch}/>
