@@ -142,6 +142,9 @@
   color: var(--muted-foreground);
 }
 
+.suggestions { display: grid; gap: 1rem; padding: 0; list-style: none }
+.suggestions li { display: flex; gap: 0.8rem }
+.suggestions svg { width: 2.4rem; height: 2.4rem; padding: 0.55rem; border-radius: 50%; background: var(--thick); color: var(--mortar) }
 .chosen { display: flex; align-items: center; gap: 0.6rem }
 .chosen > div { flex: 1 }
 .leaf .twins { display: grid; margin: 0 -0.5rem; padding: 0; list-style: none }

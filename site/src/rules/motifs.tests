@@ -48,3 +48,12 @@ test "the nearest junction to any spot is also the nearest of its kind" (
   junction = Junction.nearest(levels[level], spot)
   expect find_nearest(junction.motifs()[0], levels[level], spot) == junction
 }
+
+test "coming down on a Star finds a bigger rosette at each level, as the album says" {
+  bud = find_nearest(:rosette(:bud), levels[5], Spot { x: 77.0 })
+  for drop, kind in Rosette.all {
+    on = levels[5 - drop]
+    under = Junction.nearest(on, bud.spot() * (bud.on.side() / on.side()))
+    expect under.motifs() == [:corner(:star), :rosette(kind)]
+  }
+}

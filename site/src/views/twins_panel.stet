@@ -4,11 +4,13 @@ import ../rules/twins { Search, Twin, most_listed }
 import ../state/hunt
 import ../state/trip { Trip }
 import ./patches { Portrait }
+import ./welcome { Suggestions, Welcome }
 import ./wording
 
 pub view TwinsPanel() {
   if trip.current is some(current) { <Visiting current={current}/> } else { <Choosing/> }
   if hunt.search is some(search) { <TwinList search={search}/> }
+  if hunt.chosen is none { <Suggestions/> }
 }
 
 view Visiting(current: Trip) {
@@ -68,14 +70,6 @@ view Choosing() {
     } else if hunt.chosen is not none {
       "Searching…"
     }
-  </p>
-}
-
-view Welcome() {
-  <h2>"Every patch has a twin"</h2>
-  <p>
-    "This pavement never repeats, yet any piece of it turns up again. "
-    "Draw a loop round some stones, or tap them, and go and see."
   </p>
 }
 

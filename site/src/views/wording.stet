@@ -13,11 +13,12 @@ pub fn paces(length: F64) -> Text {
   }
 
   number = length.to_fixed(1)
+  if number == "1.0" { return "1 pace" }
   "{number.strip_suffix(".0") else number} paces"
 }
 
 expect paces(1.618) == "1.6 paces" and paces(9.97) == "10 paces"
-expect paces(103_682.4) == "103,682 paces"
+expect paces(103_682.4) == "103,682 paces" and paces(1.02) == "1 pace"
 
 pub fn way(step: Spot) -> Text {
   "{paces(step.length())} {compass_points[(step.bearing() / 45.0).round().to_int_clamped() % 8]}"
