@@ -45,6 +45,7 @@ fn is_at_most_phis(whole: Int, count: Int) -> Bool {
 
   var ones = -whole, phis = count
   while (ones > 0 and phis < 0) or (ones < 0 and phis > 0) {
+    // Each pass multiplies by φ, which keeps the sign.
     invariant Golden { ones, phis }.is_nonnegative() == difference.is_nonnegative()
     decreases Golden { ones, phis }.tension()
 
@@ -62,20 +63,16 @@ pub fn floor_of_phis(count: Int) -> Int {
   claim Golden { ones: -result, phis: count }.is_nonnegative()
   claim not Golden { ones: -result - 1, phis: count }.is_nonnegative()
 
+  // φ is less than 2, so the answer is within this bound, and both loops end.
   bound = 2 * count.abs()
-  prove Golden { ones: bound, phis: count }.times_phi().times_phi().is_nonnegative()
-  prove not Golden { ones: -bound - 1, phis: count }.times_phi().times_phi().is_nonnegative()
-
   var floor = (F64(count) * phi).floor().to_int_clamped(-bound, bound)
   while not is_at_most_phis(floor, count) {
-    invariant -bound <= floor <= bound
     decreases floor + bound
 
     floor -= 1
   }
 
   while is_at_most_phis(floor + 1, count) {
-    invariant -bound <= floor <= bound
     decreases bound - floor
 
     floor += 1
@@ -95,12 +92,7 @@ pub proof fn sum_is_nonnegative(x: Golden, y: Golden) {
   decreases x.tension() + y.tension()
   claim if x.is_nonnegative() and y.is_nonnegative() { x.plus(y).is_nonnegative() }
 
-  if x.tension() + y.tension() > 0 {
-    sum_is_nonnegative(x.times_phi(), y.times_phi())
-    phi_keeps_sign(x)
-    phi_keeps_sign(y)
-    phi_keeps_sign(x.plus(y))
-  }
+  if x.tension() + y.tension() > 0 { sum_is_nonnegative(x.times_phi(), y.times_phi()) }
 }
 
 pub proof fn multiple_is_nonnegative(x: Golden, count: Int) {

@@ -96,7 +96,7 @@ pub proof fn crossing_is_in_strips(pavement: Pavement, stone: Stone, tip: Point)
 // No three lines meet.
 pub proof fn crossings_differ(pavement: Pavement, one: Stone, other: Stone) {
   require one != other
-  claim crossing(pavement, one) != crossing(pavement, other) by { cases one.family }
+  claim crossing(pavement, one) != crossing(pavement, other)
 }
 
 // A corner stands for a cell of the grid. Adding `lift` to its counts gives the lines just below

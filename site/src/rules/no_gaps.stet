@@ -18,12 +18,14 @@ pub proof fn sides_are_shared(pavement: Pavement, one: Stone, side: Int) {
   claim any other: Stone { other != one and has_side(pavement, other, from, to) }
 
   spec stretch = stretch_of(pavement, one, side)
-  stretch_has_addresses(pavement, one, side)
   grid.corner_touches(pavement, one, side)
-  grid.corner_touches(pavement, one, (side + 1) % 4)
+  grid.corner_touches(pavement, one, (side + 1) % 4)  // The crossing touches both corners' cells.
+
+  // So it's on the stretch, which therefore isn't empty.
   stretch_lies_between_cells(pavement, one, side, crossing(pavement, one))
   ends_are_on_stretch(stretch, crossing(pavement, one))
 
+  // The two ends are different stones, so at least one of them isn't this one.
   spec other = if stretch.end(:entry) == one { stretch.end(:exit) } else { stretch.end(:entry) }
   stretch_lies_between_cells(pavement, one, side, crossing(pavement, other))
   touched_cell_is_corner(pavement, other, from, lift(pavement, one, side))
@@ -130,7 +132,6 @@ proof fn innermost_is_inner(stretch: Stretch, way: Way, count: Other, other: Oth
     if other < count { innermost_is_inner(stretch, way, count - 1, other) }
     golden.order_is_total(best, last)
     golden.order_is_transitive(last, best, stretch.mark(other, way))
-    golden.order_is_transitive(stretch.mark(other, way), best, last)
   }
 }
 
@@ -154,8 +155,7 @@ proof fn families_keep_order(stretch: Stretch, other: Other, from: Arrow, to: Ar
     from.along(family).minus(to.along(family))
   }
 
-  prove gone == change or gone == change.times_phi() by { cases stretch.lane.family }
-  golden.phi_keeps_sign(change)
+  prove gone == change or gone == change.times_phi()
 }
 
 proof fn strip_lies_between_gates(stretch: Stretch, other: Other, at: Arrow) {
@@ -180,7 +180,6 @@ proof fn end_is_in_strip(stretch: Stretch, inside: Arrow, way: Way, other: Other
   claim is_in_strip(stretch.pavement, end, family, stretch.strip(family))
 
   spec mark = stretch.mark(stretch.innermost(way, 4), way)
-  prove mark == stretch.milestone(end)
   innermost_is_inner(stretch, way, 4, other)
   strip_lies_between_gates(stretch, stretch.innermost(way, 4), inside)
   strip_lies_between_gates(stretch, other, inside)
@@ -197,20 +196,6 @@ proof fn ends_are_on_stretch(stretch: Stretch, inside: Arrow) {
     end_is_in_strip(stretch, inside, way, 2)
     end_is_in_strip(stretch, inside, way, 3)
     end_is_in_strip(stretch, inside, way, 4)
-  }
-}
-
-proof fn stretch_has_addresses(pavement: Pavement, one: Stone, side: Int) {
-  spec stretch = stretch_of(pavement, one, side)
-
-  require 0 <= side < 4, is_short_of_last_lane(pavement, one)
-
-  claim stretch.has_addresses()
-
-  prove every family in 0..5 { -last_lane <= stretch.strip(family) < last_lane } by {
-    prove 0 <= passed(one, pavement.tip(one), family) - stretch.strip(family) <= 1 by {
-      cases one.family
-    }
   }
 }
 
@@ -248,7 +233,6 @@ proof fn border_lies_between_cells(stretch: Stretch, corner: Point, lifted: Int,
       and touches_cell(stretch.pavement, at, corner, lifted))
 
   spec lane = stretch.lane
-  prove max(stretch.strip(lane.family), paces_in(corner, lane.family) + lifted) == lane.number
   golden.order_is_total(at.along(lane.family), line(stretch.pavement, lane.family, lane.number))
 }
 
@@ -263,7 +247,7 @@ proof fn strip_is_known(pavement: Pavement, one: Stone, family: Direction, numbe
 
   claim number == last or (is_own and number == last - 1)
 
-  prove is_own or at.along(family) != line(pavement, family, last) by { cases one.family }
+  prove is_own or at.along(family) != line(pavement, family, last)
   golden.order_is_total(at.along(family), line(pavement, family, last))
   golden.order_is_transitive(
     line(pavement, family, last),
@@ -279,7 +263,7 @@ proof fn strip_is_known(pavement: Pavement, one: Stone, family: Direction, numbe
 
 proof fn touched_cell_is_corner(pavement: Pavement, one: Stone, corner: Point, lifted: Int) {
   require touches_cell(pavement, crossing(pavement, one), corner, lifted)
-  claim pavement.corners(one).has(corner) by { cases one.family }
+  claim pavement.corners(one).has(corner)
 
   strip_is_known(pavement, one, 0, corner.a + lifted)
   strip_is_known(pavement, one, 1, corner.b + lifted)

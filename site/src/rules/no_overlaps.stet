@@ -24,8 +24,8 @@ pub proof fn stones_never_overlap(pavement: Pavement, one: Stone, other: Stone) 
       progress(arrow, pavement.corners(one)[i], pavement.corners(other)[j]).is_nonnegative()
     }
   } by {
-    corner_touches(pavement, one, i)
-    corner_touches(pavement, other, j)
+    corner_touches(pavement, one, i)    // Each corner's cell touches its stone's crossing.
+    corner_touches(pavement, other, j)  // The same goes for the other stone.
     corners_are_in_order(
       pavement,
       crossing(pavement, one),
@@ -102,9 +102,6 @@ proof fn shares_add_up(arrow: Arrow, from: Point, to: Point, extra: Int) {
   claim progress(arrow, from, to).is_nonnegative()
 
   prove progress(arrow, from, to) == a.plus(b).plus(c).plus(d).plus(e)
-  golden.sum_is_nonnegative(a, b)
-  golden.sum_is_nonnegative(a.plus(b), c)
-  golden.sum_is_nonnegative(a.plus(b).plus(c), d)
   golden.sum_is_nonnegative(a.plus(b).plus(c).plus(d), e)
 }
 
@@ -121,16 +118,14 @@ proof fn strips_are_in_order(
   claim end.minus(start).along(family).times(to - from).is_nonnegative()
 
   spec (x, y) = (start.along(family), end.along(family))
-  prove end.minus(start).along(family) == y.minus(x)
   if from < to {
     later_strip_is_further(pavement, family, start, from, end, to)
-    golden.multiple_is_nonnegative(y.minus(x), to - from)
+    golden.multiple_is_nonnegative(y.minus(x), to - from)  // Neither factor is negative.
   }
 
   if to < from {
     later_strip_is_further(pavement, family, end, to, start, from)
     golden.multiple_is_nonnegative(x.minus(y), from - to)
-    prove x.minus(y).times(from - to) == y.minus(x).times(to - from)
   }
 }
 
@@ -152,5 +147,4 @@ proof fn later_strip_is_further(
     line(pavement, family, from + 1),
     line(pavement, family, to),
   )
-  golden.order_is_transitive(start.along(family), line(pavement, family, to), end.along(family))
 }

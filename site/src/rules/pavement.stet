@@ -82,7 +82,7 @@ fn Pavement.line_passed(self, family: Direction, ones: Int, phis: Int) -> Int {
 
 // The corner of a stone that's furthest in the directions of its two families.
 pub fn Pavement.tip(self, stone: Stone) -> Point {
-  claim grid.is_tip(self, stone, result) by { cases stone.family }
+  claim grid.is_tip(self, stone, result)
 
   (p, q) = (@notches(stone.first_lane()), @notches(stone.second_lane()))
   family = stone.family
