@@ -124,3 +124,22 @@ test "pressing things at random breaks nothing" {
   tab.click("Pick one for me")
   tab.run_random_steps(60)
 }
+
+test "a flick slides on, and comes to rest" {
+  set_time_limit(120s)
+  tab = open_plaza()
+  reading.tap(tab, Spot { x: 400.0, y: 300.0 })
+  place = attribute(tab, "#plaza .original", "transform")
+  tab.finger_down(plaza, 10.0, 10.0)
+  for step in 1..=5 {
+    wait(16ms)
+    tab.finger_move(plaza, 10.0 + F64(step) * 30.0, 10.0)
+  }
+
+  tab.finger_up()
+  wait(4s)
+  rested = attribute(tab, "#plaza .original", "transform")
+  expect reading.numbers_in(rested)[0] - reading.numbers_in(place)[0] > 300.0
+  wait(1s)
+  expect attribute(tab, "#plaza .original", "transform") == rested
+}

@@ -129,3 +129,11 @@ test "a patch that's cleared during its search leaves no twins behind" {
   wait(1s)
   expect tab.count(css(".twin")) == 0 and not tab.is_visible("Searching…")
 }
+
+test "holding Shift outlines without the button" {
+  set_time_limit(120s)
+  tab = open_plaza()
+  tab.key_down("shift")
+  drag(tab, triangle)
+  expect tab.count(css("#plaza .original")) == 1
+}

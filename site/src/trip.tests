@@ -159,3 +159,34 @@ test "a sign leads to the end of a likeness that's wider than the picture" {
   expect number(tab, ".first-fault", "cx").is_near(400.0, 0.01)
   expect faults(tab).any(shape => middle_of(shape).distance_to(middle) < 38.0)
 }
+
+test "a trip among tiles is measured in paces on the ground" {
+  set_time_limit(120s)
+  tab = open_plaza()
+  tab.type("Height", "2")
+  tab.click("Pick one for me")
+  wait(100ms)
+  travel(tab, "Go to twin 1")
+  tile = marked(tab, ".twin")[0]
+  pace = tile[0].distance_to(tile[1]) / 2.618
+  distance = center_of(tab, ".original").distance_to(middle) / pace
+  radius = number(tab, ".likeness", "r") / pace
+  for (figure, expected) in [
+    (".twins strong", distance),
+    (".extent", radius),
+    ("#verdict", radius),
+  ] {
+    expect reading.numbers_in(tab.texts(css(figure))[0])[0].is_near(expected, 0.1)
+  }
+}
+
+test "turning to another tab in flight ends the trip, and keeps the patch" {
+  set_time_limit(120s)
+  tab = open_with_patch()
+  tab.click("Go to twin 6")
+  wait(800ms)
+  travel(tab, "Addresses")
+  expect tab.is_visible("On the ground") and tab.count(css(".likeness, .tracing, .sign")) == 0
+  tab.click("Twins")
+  expect tab.count(css("#plaza .twin")) == 6
+}

@@ -1,3 +1,4 @@
+import ./motifs
 import ./pavement { ground, levels }
 import ./plain
 import ./spot { Spot }
@@ -63,4 +64,30 @@ test "a patch has no twin nearer than its own width" {
 test "there are twins at the farthest that the camera goes" {
   stones = ground.stones_near(Spot { x: 1e12, y: -1e12 }, 2.0)
   expect Search(Patch.of(ground, stones) else panic("there's no patch"), 30.0).count > 5
+}
+
+// A Star fits any other in ten ways, which aren't all as good.
+test "the most alike twin is listed, and each faces the way that's most alike" {
+  star = motifs.find_nearest(:corner(:star), ground, Spot {})
+  search = Search(star.patch(:corner(:star)), 14.0)
+  best = search.listed.max_by(twin => twin.likeness.radius) else panic("a Star has twins")
+  laid = plain.survey(ground, star.spot(), best.likeness.radius + 16.0)
+  points = ground.stones_near(star.spot(), 13.0).flat_map(stone => ground.corners(stone).list())
+  for point in Set.of(points) {
+    other = motifs.Junction { on: ground, point }
+    if other == star or not other.motifs().has(:corner(:star)) { continue }
+    rival =
+      search.listed.first_where(it => it.patch.center.distance_to(other.spot()) < 0.01) else best
+    for way in 0..20 {
+      tracing = plain.Tracing {
+        from: star.spot(),
+        to: other.spot(),
+        is_mirrored: way >= 10,
+        degrees: 36.0 * F64(way),
+      }
+
+      around = ground.stones_near(star.spot(), rival.likeness.radius + 1.0)
+      expect around.any(stone => not laid.has(tracing.print(ground, stone)))
+    }
+  }
 }
