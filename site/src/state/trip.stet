@@ -1,8 +1,8 @@
 // The visitor's trip to a twin.
 import ../rules/layers
-import ../rules/spot { Spot }
 import ../rules/motion { Motion }
 import ../rules/patch { Patch }
+import ../rules/spot { Spot }
 import ../rules/twins { Twin }
 import ./viewpoint
 

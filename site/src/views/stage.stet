@@ -1,13 +1,13 @@
 // The picture of the plaza, and the gestures on it.
 import page
 import extra/gestures
-import ../state/trip
 import ../rules/spot { Spot }
+import ../state/activity
+import ../state/hunt
+import ../state/trip
 import ../state/viewpoint
 import ./address_panel { AddressMarks }
 import ./album_panel { AlbumMarks }
-import ../state/activity
-import ../state/hunt
 import ./paving { Paving }
 import ./twins_marks { TwinsMarks }
 
