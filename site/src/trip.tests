@@ -1,12 +1,13 @@
 import test_tabs { BrowserTab, css, wait }
 import ./reading { drag, marked, open_plaza, tap }
 import ./rules/pavement { ground }
-import ./rules/plain { Tracing, middle_of }
+import ./rules/plain { Chart, Tracing, middle_of }
 import ./rules/spot { Spot }
 
 with test_tabs
 
 const middle = Spot { x: 400.0, y: 300.0 }
+const chart = Chart { on: ground }
 
 fn open_with_patch() -> BrowserTab {
   tab = open_plaza()
@@ -115,11 +116,11 @@ test "at either end, the stones that are marked as different are those that a tr
 
   away = if is_at_twin { back } else { out }
   scale = center_of(tab, ".original").distance_to(center_of(tab, ".twin")) / home.distance_to(twin)
-  (there, drawn) = (plain.survey(ground, away.to, 12.0), faults(tab))
+  (there, drawn) = (chart.survey(away.to, 12.0), faults(tab))
   radius = number(tab, ".likeness", "r")
   for stone in ground.stones_near(away.from, min(300.0 / scale, 11.0)) {
     pixels = ground.outline(stone).map(spot => middle + (spot - away.from) * scale)
-    expect reading.has_shape(drawn, pixels) == not there.has(away.print(ground, stone))
+    expect reading.has_shape(drawn, pixels) == not there.has(away.print(chart, stone))
   }
 
   // The circle is clear of differences, and the first is just outside its mark.

@@ -17,10 +17,10 @@ test "there are just seven corners, and each is as common as it should be" {
 }
 
 fn looks_the_same_turned(junction: Junction, radius: F64) -> Bool {
-  middle = junction.spot()
+  (chart, middle) = (plain.Chart { on: junction.on }, junction.spot())
   tracing = plain.Tracing { from: middle, to: middle, is_mirrored: false, degrees: 72.0 }
-  laid = plain.survey(junction.on, middle, radius)
-  laid.all((_, stone) => laid.has(tracing.print(junction.on, stone)))
+  laid = chart.survey(middle, radius)
+  laid.all((_, stone) => laid.has(tracing.print(chart, stone)))
 }
 
 test "each rosette has fivefold symmetry, which doesn't reach to the next size" {

@@ -1,6 +1,7 @@
 // Slow, plain geometry in floats, to check the exact code against. It knows nothing of lanes or of
 // motions, and only looks at where stones are drawn.
 import ./pavement { Pavement }
+import ./point { Point }
 import ./spot { Spot }
 import ./stone { Stone }
 
@@ -18,8 +19,27 @@ pub fn print_of(outline: [Spot]) -> Print {
     .sorted()
 }
 
-pub fn survey(on: Pavement, middle: Spot, radius: F64) -> Map<Print, Stone> {
-  Map.of(on.stones_near(middle, radius), stone => (print_of(on.outline(stone)), stone))
+// A drawing of the pavement that's measured from `origin`. If that's close by, its floats are as
+// precise a trillion paces out as they are at the start.
+pub data Chart { on: Pavement, origin: Point = Point {} }
+
+pub fn Chart.beside(on: Pavement, stone: Stone) -> Chart { Chart { on, origin: on.tip(stone) } }
+
+pub fn Chart.outline(self, stone: Stone) -> List<Spot> {
+  @on.corners(stone).map(corner => @on.spot_of(corner.minus(@origin)))
+}
+
+pub fn Chart.center(self, stones: [Stone]) -> Spot {
+  middle_of(stones.flat_map(stone => @outline(stone)))
+}
+
+pub fn Chart.stones_near(self, middle: Spot, radius: F64) -> List<Stone> {
+  @on.stones_near(middle + @origin.spot(), radius + 0.1)
+    .filter(stone => @center([stone]).distance_to(middle) <= radius)
+}
+
+pub fn Chart.survey(self, middle: Spot, radius: F64) -> Map<Print, Stone> {
+  Map.of(@stones_near(middle, radius), stone => (print_of(@outline(stone)), stone))
 }
 
 // Tracing paper that's lifted at `from`, flipped, turned, and put down at `to`.
@@ -32,8 +52,8 @@ pub fn Tracing.carry(self, spot: Spot) -> Spot {
   @to + Spot { x: x * cosine - down * sine, y: x * sine + down * cosine }
 }
 
-pub fn Tracing.print(self, on: Pavement, stone: Stone) -> Print {
-  print_of(on.outline(stone).map(spot => @carry(spot)))
+pub fn Tracing.print(self, chart: Chart, stone: Stone) -> Print {
+  print_of(chart.outline(stone).map(spot => @carry(spot)))
 }
 
 pub fn middle_of(spots: [Spot]) -> Spot {
@@ -44,22 +64,23 @@ pub fn middle_of(spots: [Spot]) -> Spot {
 
 // How far off each separate copy of these stones is, nearest first.
 pub fn distances_to_copies(on: Pavement, stones: [Stone], reach: F64) -> List<F64> {
-  middle = middle_of(stones.map(stone => on.center(stone)))
-  laid = survey(on, middle, reach + 6.0)
+  chart = Chart.beside(on, stones[0])
+  (middle, from, own) = (chart.center(stones), chart.center(stones[..1]), Set.of(stones))
+  var spread = 0.0
+  for stone in stones {
+    spread = max(spread, chart.center([stone]).distance_to(middle))
+  }
+
+  laid = chart.survey(middle, reach + spread + 1.0)
   var copies = Map<List<Print>, F64>()
   for _, target in laid {
+    to = chart.center([target])
     for way in 0..20 {
-      tracing = Tracing {
-        from: on.center(stones[0]),
-        to: on.center(target),
-        is_mirrored: way >= 10,
-        degrees: 36.0 * F64(way),
-      }
-
+      tracing = Tracing { from, to, is_mirrored: way >= 10, degrees: 36.0 * F64(way) }
       if stones.all(
-        stone => laid.get(tracing.print(on, stone)) is some(it) and not stones.has(it)
+        stone => laid.get(tracing.print(chart, stone)) is some(it) and not own.has(it)
       ) {
-        copies[stones.map(stone => tracing.print(on, stone)).sorted()] =
+        copies[stones.map(stone => tracing.print(chart, stone)).sorted()] =
           tracing.carry(middle).distance_to(middle)
       }
     }

@@ -1,33 +1,45 @@
 import ./motifs
-import ./pavement { ground, levels }
-import ./plain
+import ./pavement { Level, ground, levels }
+import ./plain { Chart }
 import ./spot { Spot }
 
-fn expect_same_as_tracing(patch: Patch) {
-  expected = plain.distances_to_copies(patch.on, patch.stones, 14.0)
-  search = Search(patch, 14.0)
-  expect search.count == expected.size and search.count > 0
+fn round_patch(level: Level, middle: Spot, radius: F64) -> Patch {
+  Patch.of(levels[level], levels[level].stones_near(middle, radius)) else panic("there's no patch")
+}
+
+// A trillion paces out, the search's own floats are a ten-thousandth of a pace apart.
+fn blur_at(patch: Patch) -> F64 { max(1e-6, patch.center.length() * 1e-15) }
+
+// Returns how many twins there are.
+fn count_both_ways(patch: Patch, reach: F64) -> Int {
+  expected = plain.distances_to_copies(patch.on, patch.stones, reach)
+  search = Search(patch, reach)
+  expect search.count == expected.size and search.listed.is_empty() == expected.is_empty()
   distances = search.listed.map(twin => twin.patch.center.distance_to(patch.center))
-  expect distances == distances.sorted() and distances[0].is_near(expected[0], 1e-6)
+  expect distances == distances.sorted()
+  if expected.first() is some(nearest) { expect distances[0].is_near(nearest, blur_at(patch)) }
   stones = search.listed.flat_map(twin => twin.patch.stones)
   expect Set.of(stones).size == stones.size
   for twin in search.listed { expect_true_likeness(patch, twin) }
+  search.count
 }
 
 // This looks from the twin, where the code looks from the original.
 fn expect_true_likeness(patch: Patch, twin: Twin) {
-  (on, middle, radius) = (patch.on, twin.patch.center, twin.likeness.radius)
+  chart = Chart.beside(patch.on, patch.stones[0])
+  (home, middle) = (chart.center(patch.stones), chart.center(twin.patch.stones))
+  radius = twin.likeness.radius
   tracing = plain.Tracing {
-    from: patch.center,
+    from: home,
     to: middle,
     is_mirrored: twin.motion.is_mirrored,
     degrees: 36.0 * F64(twin.motion.tenths),
   }
 
-  traced = Set.of(on.stones_near(patch.center, radius + 3.0).map(stone => tracing.print(on, stone)))
+  traced = Set.of(chart.stones_near(home, radius + 3.0).map(stone => tracing.print(chart, stone)))
   var nearest = F64.infinity()
-  for stone in on.stones_near(middle, radius + 2.0) {
-    outline = on.outline(stone)
+  for stone in chart.stones_near(middle, radius + 2.0) {
+    outline = chart.outline(stone)
     if traced.has(plain.print_of(outline)) { continue }
     if middle.is_inside(outline) { nearest = 0.0 }
     for step in 0..400 {
@@ -36,24 +48,23 @@ fn expect_true_likeness(patch: Patch, twin: Twin) {
     }
   }
 
-  expect nearest.is_near(radius, 0.005)
-  expect on.stones_near(middle, radius - 1e-6).size
+  expect min(nearest, 128.0).is_near(radius, 0.005)
+  expect (twin.likeness.to_fault is none) == (nearest >= 128.0)
+  expect chart.stones_near(middle, radius - blur_at(patch)).size
     <= twin.likeness.stone_count
-    <= on.stones_near(middle, radius + 1e-6).size
+    <= chart.stones_near(middle, radius + blur_at(patch)).size
 }
 
 test "the search finds the same twins as sliding tracing paper about" {
   (level, x, radius) =
     each((0, 0.0, 0.8), (0, 3.0, 1.5), (0, -900.0, 3.0), (1, 7.0, 2.0), (24, 50.0, 2.5))
-  on = levels[level]
-  expect_same_as_tracing(
-    Patch.of(on, on.stones_near(Spot { x, y: 2.0 }, radius)) else panic("there's no patch")
-  )
+  expect count_both_ways(round_patch(level, Spot { x, y: 2.0 }, radius), 14.0) > 0
 }
 
 test "a lone stone has twins, and so do stones that don't touch" {
   stones = [0.0, 3.0, 7.0].map(x => ground.stone_under(Spot { x }))
-  expect_same_as_tracing(Patch.of(ground, stones[..each(1, 3)]) else panic("there's no patch"))
+  patch = Patch.of(ground, stones[..each(1, 3)]) else panic("there's no patch")
+  expect count_both_ways(patch, 14.0) > 0
 }
 
 test "a patch has no twin nearer than its own width" {
@@ -61,9 +72,24 @@ test "a patch has no twin nearer than its own width" {
   expect Search(patch, 14.0).count == 0
 }
 
-test "there are twins at the farthest that the camera goes" {
-  stones = ground.stones_near(Spot { x: 1e12, y: -1e12 }, 2.0)
-  expect Search(Patch.of(ground, stones) else panic("there's no patch"), 30.0).count > 5
+test "twins and their likenesses are true far out, up to the farthest that the camera goes" {
+  set_time_limit(120s)
+  (level, x, y) = each((0, 1e12, -1e12), (0, -1e12, 7e11), (0, 3e6, 2e6), (9, -4e9, -1e10))
+  expect count_both_ways(round_patch(level, Spot { x, y }, 2.0), 30.0) > 5
+}
+
+type Taps = List<(i8, i8)> where it.size <= 4
+
+test "so are those of any few stones, anywhere" (level: Level, x: i32, y: i32, taps: Taps) {
+  set_time_limit(120s)
+  on = levels[level]
+  middle = Spot { x: F64(x), y: F64(y) } * (465.0 / on.side())
+  var stones = Set.of(on.stones_near(middle, 1.0))
+  for (across, down) in taps {
+    stones.add(on.stone_under(middle + Spot { x: F64(across), y: F64(down) } / 40.0))
+  }
+
+  _ = count_both_ways(Patch.of(on, stones.keys()) else panic("there's no patch"), 6.283)
 }
 
 // A Star fits any other in ten ways, which aren't all as good.
@@ -71,7 +97,8 @@ test "the most alike twin is listed, and each faces the way that's most alike" {
   star = motifs.find_nearest(:corner(:star), ground, Spot {})
   search = Search(star.patch(:corner(:star)), 14.0)
   best = search.listed.max_by(twin => twin.likeness.radius) else panic("a Star has twins")
-  laid = plain.survey(ground, star.spot(), best.likeness.radius + 16.0)
+  chart = Chart { on: ground }
+  laid = chart.survey(star.spot(), best.likeness.radius + 16.0)
   points = ground.stones_near(star.spot(), 13.0).flat_map(stone => ground.corners(stone).list())
   for point in Set.of(points) {
     other = motifs.Junction { on: ground, point }
@@ -87,7 +114,7 @@ test "the most alike twin is listed, and each faces the way that's most alike" {
       }
 
       around = ground.stones_near(star.spot(), rival.likeness.radius + 1.0)
-      expect around.any(stone => not laid.has(tracing.print(ground, stone)))
+      expect around.any(stone => not laid.has(tracing.print(chart, stone)))
     }
   }
 }
