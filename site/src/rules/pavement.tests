@@ -52,15 +52,38 @@ test "the stones near a spot are those that trying every address finds" {
   expect ground.stones_near(middle, radius) == expected
 }
 
-test "a stone is one of two rhombuses, and is close to its crossing" (stone: Stone) {
-  [a, b, c, d] = ground.corners(stone)
+// A missing stone would leave its neighbors with a bare side. The tracing-paper model relies on
+// this, since it asks `stones_near` what there is to trace.
+test "the stones of the widest search have no hole among them, and reach its rim" {
+  set_time_limit(120s)
+  (level, middle) = each((0, Spot {}), (0, far_corner), (24, Spot { x: -9e6, y: 9e6 }))
+  (on, radius) = (levels[level], 260.0)
+  stones = on.stones_near(middle, radius)
+  var bare = Set<(Point, Point)>()
+  for stone in stones {
+    corners = on.corners(stone)
+    for index in 0..4 {
+      (from, to) = (corners[index], corners[(index + 1) % 4])
+      if bare.has((to, from)) { bare.swap_remove((to, from)) } else { bare.add((from, to)) }
+    }
+  }
+
+  expect stones.size > 260_000
+  for (from, _) in bare {
+    expect on.spot_of(from).distance_to(middle).is_near(radius, 1.0)
+  }
+}
+
+test "a stone is one of two rhombuses, and is close to its crossing" (level: Level, stone: Stone) {
+  on = levels[level]
+  [a, b, c, d] = on.corners(stone)
   for side in [b.minus(a), c.minus(b), d.minus(c), a.minus(d)] {
     expect side.spot().length().is_near(1.0, 1e-9)
   }
 
   area = b.minus(a).spot().cross(c.minus(b).spot())
   expect area.is_near(if stone.shape == :thick { 0.9510565 } else { 0.5877853 }, 1e-6)
-  expect ground.center(stone).distance_to(ground.rough_center(stone)) < most_stray
+  expect on.center(stone).distance_to(on.rough_center(stone)) < most_stray
 }
 
 // A stone that a tile's side cuts in half has its center on that side.

@@ -92,6 +92,41 @@ test "so are those of any few stones, anywhere" (level: Level, x: i32, y: i32, t
   _ = count_both_ways(Patch.of(on, stones.keys()) else panic("there's no patch"), 6.283)
 }
 
+// These are the stones that fill the page tests' picture at height 0.5.
+fn screenful() -> Patch {
+  corners = [(-1.0, -1.0), (1.0, -1.0), (1.0, 1.0), (-1.0, 1.0)]
+  Patch.inside(ground, corners.map(((x, y)) => Spot { x: 13.222 * x, y: 9.875 * y }))
+    else panic("there's no patch")
+}
+
+test "a screenful of stones has the twins that tracing finds, at each reach" {
+  set_time_limit(240s)
+  (reach, count) = each((25.0, 0), (50.0, 10), (100.0, 53), (200.0, 229))
+  expect screenful().stones.size == 647 and count_both_ways(screenful(), reach) == count
+}
+
+test "so do thousands of stones, near the start and far from it" {
+  set_time_limit(240s)
+  (middle, radius) = each((Spot {}, 36.0), (Spot { x: -1e12, y: -1e12 }, 22.0))
+  expect count_both_ways(round_patch(0, middle, radius), 100.0) > 0
+}
+
+// The search starts from a patch's first stone, which here is far from its center.
+test "so does a patch whose first stone is on its own" {
+  set_time_limit(120s)
+  stones = [ground.stone_under(Spot { x: 70.0 })] + ground.stones_near(Spot {}, 3.0)
+  expect count_both_ways(Patch.of(ground, stones) else panic("there's no patch"), 25.0) > 0
+}
+
+// Each of these is beside a Star of level 10, which the pavement turns about for hundreds of paces.
+test "a likeness runs past 128 sides, near the start and far from it" {
+  set_time_limit(120s)
+  patch = round_patch(0, Spot { x: each(-161.5, 983_934_955_184.6), y: -78.8 }, 2.6)
+  twin = Search(patch, 8.0).listed.first_where(it => it.likeness.to_fault is none)
+    else panic("every likeness failed")
+  expect_true_likeness(patch, twin)
+}
+
 // A Star fits any other in ten ways, which aren't all as good.
 test "the most alike twin is listed, and each faces the way that's most alike" {
   star = motifs.find_nearest(:corner(:star), ground, Spot {})
