@@ -8,6 +8,7 @@ with test_tabs
 
 const middle = Spot { x: 400.0, y: 300.0 }
 const triangle = [(320.0, 240.0), (500.0, 260.0), (380.0, 380.0)]
+const some_of_them = " Here are some of the nearest and the most alike."
 
 fn outline(tab: BrowserTab, route: [(F64, F64)]) {
   tab.click("Outline a patch")
@@ -26,9 +27,9 @@ test "an outline takes the stones inside it, and their twins are counted" {
 
   stones = inside.map(shape => ground.stone_under((middle_of(shape) - middle) / 38.0))
   count = plain.distances_to_copies(ground, stones, 25.0).size
-  expect tab.texts(css("#findings")) == [
-    "{count.with_commas()} twins within 25 paces. Here are some of the nearest and the most alike.",
-  ]
+  expect tab.texts(css("#findings"))
+    == ["{count.with_commas()} twins within 25 paces.{some_of_them}"]
+  expect not tab.is_visible("Search twice as far")
 }
 
 test "each twin is drawn where its row says, and faces as it says" {
@@ -61,7 +62,31 @@ test "the page says when it finds no twin, and can search farther" {
   expect tab.count(css(".twin")) == 0
   tab.click("Search twice as far")
   wait(100ms)
-  expect tab.has_text(css("#findings"), "twins within 50 paces.") and tab.count(css(".twin")) > 0
+  expect tab.is_visible("Your patch of 647 stones") and tab.count(css("#plaza .twin")) == 4
+  expect tab.texts(css("#findings")) == ["10 twins within 50 paces.{some_of_them}"]
+}
+
+test "a search is doubled three times, and each count is what tracing finds" {
+  set_time_limit(240s)
+  tab = open_plaza()
+  tab.resize(1968, 1600)
+  tab.type("Height", "0.5")
+  wait(100ms)
+  outline(tab, [(5.0, 5.0), (1595.0, 5.0), (1595.0, 1595.0), (5.0, 1595.0)])
+  half = 795.0 / 38.0 * 1.618034.sqrt()
+  stones = ground.stones_near(Spot {}, 40.0)
+    .filter(stone => max(ground.center(stone).x.abs(), ground.center(stone).y.abs()) < half)
+  expect tab.is_visible("Your patch of {stones.size.with_commas()} stones")
+
+  distances = plain.distances_to_copies(ground, stones, 200.0)
+  for reach in [25, 50, 100, 200] {
+    if reach > 25 { tab.click("Search twice as far") }
+    wait(100ms)
+    count = distances.count(distance => distance <= F64(reach))
+    found = if count == 0 { "No twin was found" } else { "{count} twins" }
+    expect tab.texts(css("#findings"))[0].starts_with("{found} within {reach} paces.")
+    expect tab.is_visible("Search twice as far") == (reach < 200)
+  }
 }
 
 test "taps add stones and take them out again" {

@@ -5,7 +5,11 @@ import ./motion { Motion, facings }
 import ./patch { Patch }
 import ./stone { Lane, Stone, crossing }
 
-pub const most_listed = 6
+const most_listed = 6
+
+// These are in sides of the patch's own tiles.
+pub const first_reach = 25.0
+const longest_reach = 200.0
 
 // `motion` takes the original patch to this one.
 pub data Twin { patch: Patch, motion: Motion, likeness: Likeness }
@@ -38,6 +42,12 @@ pub fn Search.new(take patch: Patch, reach: F64) -> Search {
   places = best_at_each_place(found)
   listed = shortlist(found, places).map(index => found[index])
   Search { patch, reach, count: places.size, listed }
+}
+
+// The reach of the next search to offer, if there's room for more twins and farther to go.
+pub fn Search.wider_reach(self) -> F64? {
+  if @listed.size >= most_listed or @reach >= longest_reach { return none }
+  min(@reach * 2.0, longest_reach)
 }
 
 // Every way in which the patch fits somewhere else, nearest first.

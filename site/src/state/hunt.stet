@@ -3,13 +3,9 @@ import worker
 import widgets/toasts
 import ../rules/patch { Patch }
 import ../rules/spot { Spot }
-import ../rules/twins { Search, Twin }
+import ../rules/twins { Search, Twin, first_reach }
 import ./trip { Trip }
 import ./viewpoint
-
-// These are in sides of the patch's own tiles.
-const first_reach = 25.0
-pub const longest_reach = 200.0
 
 pub var chosen: Patch? = none
 
@@ -54,7 +50,7 @@ pub fn come_home() {
 
 pub fn search_farther() {
   trip.end()
-  if @search is some(last) { look_for(last.patch, min(last.reach * 2.0, longest_reach)) }
+  if @search is some(last) and last.wider_reach() is some(reach) { look_for(last.patch, reach) }
 }
 
 pub fn set_outlining(is_on: Bool) {

@@ -1,6 +1,6 @@
 import icons { Icon }
 import ../rules/patch { Patch }
-import ../rules/twins { Search, Twin, most_listed }
+import ../rules/twins { Search, Twin }
 import ../state/hunt
 import ../state/trip { Trip }
 import ./patches { Portrait }
@@ -126,7 +126,7 @@ view TwinList(search: Search) {
       </li>
     }
   </ol>
-  if search.listed.size < most_listed and search.reach < hunt.longest_reach {
+  if search.wider_reach() is not none {
     <button on.click={hunt.search_farther()}>
       <Icon name={icons.telescope}/>"Search twice as far"
     </button>
