@@ -1,5 +1,6 @@
 import test_tabs { BrowserTab, css, wait }
 import ./reading { drag, marked, open_plaza, tap }
+import ./rules/address { read_address }
 import ./rules/pavement { ground }
 import ./rules/plain { Chart, Tracing, middle_of }
 import ./rules/spot { Spot }
@@ -135,6 +136,37 @@ test "at either end, the stones that are marked as different are those that a tr
     reading.numbers_in(tab.texts(css("#verdict"))[0]) else panic("it has two figures")
   expect paces.is_near(radius / scale, 0.05)
   expect stones == F64(ground.stones_near(away.from, radius / scale).size)
+}
+
+// This address is beside a Star of level 10, so some of its twins are alike for a long way.
+test "a likeness says “at least” just when it ran past 128 sides" {
+  set_time_limit(120s)
+  picked = ground.stones_near(read_address("C-63 D13").position(), 2.6)
+  [few, many] = [2.115, 128.0].map(radius => chart.stones_near(chart.center(picked), radius).size)
+    else panic("there are two circles")
+
+  tab = open_plaza("/?at=C-63,D13")
+  tab.set_reduced_motion(true)
+  travel(tab, "Twins")
+  travel(tab, "Pick one for me")
+  extents = tab.texts(css(".extent")).map(text => text.replace("alike for ", ""))
+  expect extents.sorted()
+    == List<Text>.filled(2, "2.1 paces") + List<Text>.filled(4, "at least 128 paces")
+
+  long = extents.find("at least 128 paces") else panic("no likeness is long")
+  travel(tab, css(".twins li:nth-child({long + 1}) button"))
+  expect tab.texts(css("#verdict")) == [
+    "The two places match for at least 128 paces in every direction, which takes in {many.with_commas()} stones. The comparison stops there.",
+  ]
+  expect not tab.is_visible("First difference") and tab.count(css(".first-fault, .to-fault")) == 0
+  expect tab.count(css(".faults .block")) > 0 and faults(tab).is_empty()
+
+  short = extents.find("2.1 paces") else panic("no likeness is short")
+  travel(tab, css(".twins li:nth-child({short + 1}) button"))
+  expect tab.texts(css("#verdict")) == [
+    "The two places match for 2.1 paces in every direction, which takes in {few} stones. Then the likeness fails.",
+  ]
+  expect tab.is_visible("First difference") and tab.count(css(".first-fault")) == 1
 }
 
 test "the stones stay apart on a trip, until they're too small to see" {
