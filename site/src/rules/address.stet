@@ -3,7 +3,7 @@
 import ./camera { farthest }
 import ./pavement { Level, levels }
 import ./spot { Spot }
-import ./stone { Lane, LaneNumber, Stone, crossing }
+import ./stone { Lane, Stone, crossing, last_inner_lane }
 
 const family_letters: [Str; 5] = ["A", "B", "C", "D", "E"]
 
@@ -33,6 +33,8 @@ pub fn Address.written(self) -> Text {
 pub fn Address.position(self) -> Spot { levels[@level].center(@stone) * levels[@level].side() }
 
 pub fn read_address(text: Str) -> Address fails Refusal {
+  claim if succeeds { result.stone.is_inner() }
+
   tidy = text.upper_ascii().replace(",", " ").replace("−", "-")
   words = tidy.split(' ').list().filter(word => not word.is_empty())
   if not (2 <= words.size <= 3) { fail Refusal.unreadable }
@@ -45,7 +47,8 @@ pub fn read_address(text: Str) -> Address fails Refusal {
 fn read_lane(word: Str) -> Lane fails Refusal {
   for family in 0..5 {
     if word.strip_prefix(family_letters[family])?.to_int() is some(number) {
-      return Lane { family, number: LaneNumber.of(number) else fail Refusal.too_far }
+      if not (-last_inner_lane <= number <= last_inner_lane) { fail Refusal.too_far }
+      return Lane { family, number }
     }
   }
 

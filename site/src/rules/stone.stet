@@ -6,6 +6,9 @@ import ./point { Direction }
 // This keeps every sum about a stone within the whole numbers that a browser is quick with.
 pub const last_lane = 10_000_000_000_000
 
+// The page keeps within this lane, so that each of its stones has neighbors with addresses.
+pub const last_inner_lane = 3_000_000_000_000
+
 pub type LaneNumber = Int where -last_lane <= it <= last_lane
 pub data Lane { family: Direction, number: LaneNumber }
 
@@ -27,6 +30,10 @@ pub fn Stone.second_lane(self) -> Lane {
 }
 
 pub fn Stone.is_on(self, lane: Lane) -> Bool { lane == @first_lane() or lane == @second_lane() }
+
+pub spec fn Stone.is_inner(self) -> Bool {
+  -last_inner_lane <= @first <= last_inner_lane and -last_inner_lane <= @second <= last_inner_lane
+}
 
 // The stone at which two lanes cross. Lanes of one family never do.
 pub fn crossing(one: Lane, other: Lane) -> Stone? {
