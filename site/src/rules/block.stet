@@ -14,9 +14,19 @@ pub data Block { level: Level, column: Int, row: Int }
 
 pub fn Block.name(self) -> Text { "{@level}/{@column}/{@row}" }
 
-pub fn Block.middle(self) -> Spot { Spot { x: F64(@column) + 0.5, y: F64(@row) + 0.5 } * width }
+pub fn Block.middle(self) -> Spot {
+  claim if @is_on_plaza() { result.is_within(2e12) }
+
+  Spot { x: F64(@column) + 0.5, y: F64(@row) + 0.5 } * width
+}
+
+pub spec fn Block.is_on_plaza(self) -> Bool {
+  -120_000_000_000 <= @column <= 120_000_000_000 and -120_000_000_000 <= @row <= 120_000_000_000
+}
 
 fn block_at(level: Level, spot: Spot) -> Block {
+  claim if spot.is_within(1.15e12) { result.is_on_plaza() }
+
   Block {
     level,
     column: (spot.x / width).floor().to_int_clamped(),
@@ -25,12 +35,20 @@ fn block_at(level: Level, spot: Spot) -> Block {
 }
 
 pub fn Block.stones(self) -> List<Stone> {
+  claim if @is_on_plaza() {
+    every stone in result { stone.is_inner() }
+  }
+
   on = levels[@level]
   on.stones_near(@middle(), width * 0.72)
     .filter(stone => block_at(@level, on.center(stone)) == self)
 }
 
 pub fn in_view(lens: Lens) -> List<Block> {
+  claim if lens.is_on_plaza() {
+    every block in result { block.is_on_plaza() }
+  }
+
   level = lens.on.level
   first = block_at(level, lens.spot_at(Spot {}) - overhang)
   last = block_at(level, lens.spot_at(lens.frame) + overhang)

@@ -19,10 +19,15 @@ pub type Camera {
   pub readonly height: F64 = 0.0,
   pub frame: Spot,
 }
+  // No gesture can take the camera out of the plaza, or leave it nowhere.
+  claim @center.is_within(1e12) and lowest <= @height <= highest
 
 pub fn Camera.new(frame: Spot) -> Camera { Camera { frame } }
 
 pub fn Camera.moved_to(self, center: Spot) -> Camera {
+  claim if center.is_within(1e12) { result.center == center }
+
+  if center.x.is_nan() or center.y.is_nan() { return self }
   within_reach = Spot {
     x: center.x.clamp(-farthest, farthest),
     y: center.y.clamp(-farthest, farthest),
@@ -32,11 +37,17 @@ pub fn Camera.moved_to(self, center: Spot) -> Camera {
 }
 
 pub fn Camera.at_height(self, height: F64) -> Camera {
+  claim if lowest <= height <= highest { result.height == height }
+
+  if height.is_nan() { return self }
   Camera { ..self, height: height.clamp(lowest, highest) }
 }
 
-// How many pixels there are in a pace on the ground.
-pub fn Camera.scale(self) -> F64 { side_pixels / phi.pow(@height) }
+// How many pixels there are in a pace on the ground. The prover can't follow `pow`, so this range
+// is checked on every call.
+pub type Scale = F64 where 1e-4 <= it <= 1e4
+
+pub fn Camera.scale(self) -> Scale { side_pixels / phi.pow(@height) }
 
 // The level whose tiles stand out most from this height.
 pub fn Camera.level(self) -> Level { (@height + 0.3).floor().to_int_clamped(0, top_level) }
@@ -70,10 +81,22 @@ pub fn Camera.toward(self, goal: Camera, share: F64) -> Camera {
 // pixels to each.
 pub data Lens { on: Pavement, center: Spot, scale: F64, frame: Spot }
 
+// Whether the picture ends close to where the camera can go.
+pub spec fn Lens.is_on_plaza(self) -> Bool {
+  @center.is_within(1.01e12) and 5e-5 <= @scale <= 2e10 and @frame.is_within(1e6)
+}
+
 pub fn Camera.lens(self, level: Level) -> Lens {
+  claim if @frame.is_within(1e6) { result.is_on_plaza() }
+
   on = levels[level]
   Lens { on, center: @center / on.side(), scale: @scale() * on.side(), frame: @frame }
 }
 
 pub fn Lens.pixel_of(self, spot: Spot) -> Spot { (spot - @center) * @scale + @frame / 2.0 }
-pub fn Lens.spot_at(self, pixel: Spot) -> Spot { @center + (pixel - @frame / 2.0) / @scale }
+
+pub fn Lens.spot_at(self, pixel: Spot) -> Spot {
+  claim if @is_on_plaza() and pixel.is_within(1e6) { result.is_within(1.1e12) }
+
+  @center + (pixel - @frame / 2.0) / @scale
+}

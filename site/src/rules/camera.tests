@@ -19,3 +19,16 @@ test "a circle that's shown is in the middle, and fits" {
   expect lens.pixel_of(middle).distance_to(Spot { x: 400.0, y: 300.0 }) < 1e-6
   expect radius * lens.scale < 300.0 and lens.scale < 38.001
 }
+
+test "a drag stops a trillion paces out, from any height" {
+  camera = start.at_height(F64(each(-3..=25)))
+  (across, down) = (each(1.0, -1.0), each(1.0, -1.0))
+  pixels = Spot { x: across, y: down } * each(1e15, F64.infinity())
+  expect camera.dragged(pixels).center == Spot { x: across, y: down } * -1e12
+}
+
+test "a gesture that isn't a number leaves the camera where it was" {
+  (camera, nan) = (start.moved_to(Spot { x: 7.0, y: 9.0 }).at_height(2.0), F64.nan())
+  expect camera.dragged(each(Spot { x: nan }, Spot { y: nan })) == camera
+  expect camera.zoomed(nan, camera.frame / 2.0) == camera
+}

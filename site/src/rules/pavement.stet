@@ -6,7 +6,7 @@ import ./golden { Golden }
 import ./grid
 import ./point { Direction, Point, paces }
 import ./spot { Spot }
-import ./stone { Lane, Shape, Stone }
+import ./stone { Lane, Shape, Stone, last_inner_lane }
 
 // The lines of a family are this many notches apart.
 pub const spacing = 55
@@ -51,8 +51,11 @@ fn stack_levels() -> List<Pavement> {
   stack
 }
 
-// The length of a tile's side, in paces on the ground.
-pub fn Pavement.side(self) -> F64 { golden.phi.powi(@level) }
+// The length of a tile's side, in paces on the ground. The prover can't follow `powi`, so this
+// range is checked on every call.
+pub type SideLength = F64 where 1.0 <= it <= 1e6
+
+pub fn Pavement.side(self) -> SideLength { golden.phi.powi(@level) }
 
 // How many notches a lane's line is from the origin.
 pub fn Pavement.notches(self, lane: Lane) -> Int { lane.number * spacing - @offsets[lane.family] }
@@ -148,8 +151,17 @@ fn Pavement.rough_center(self, stone: Stone) -> Spot {
   Spot { x: p * other.y - q * one.y, y: q * one.x - p * other.x } * scale
 }
 
+// This takes in every circle that the page looks at, with plenty to spare.
+pub spec fn is_inner_circle(middle: Spot, radius: F64) -> Bool {
+  middle.is_within(2e12) and 0.0 <= radius <= 1e11
+}
+
 // The first and last lanes of a family whose lines may come within `radius` of a spot.
 fn Pavement.lanes_near(self, family: Direction, middle: Spot, radius: F64) -> (Int, Int) {
+  claim if middle.is_within(2e12) and 0.0 <= radius <= 2e11 {
+    -last_inner_lane <= result.0 and result.1 <= last_inner_lane
+  }
+
   lane = middle.dot(paces[family]) / lane_gap + F64(@offsets[family]) / F64(spacing)
   reach = radius / lane_gap
   ((lane - reach).ceil().to_int_clamped(), (lane + reach).floor().to_int_clamped())
@@ -163,6 +175,10 @@ pub fn Pavement.candidates(
   middle: Spot,
   radius: F64,
 ) -> List<Stone> {
+  claim if is_inner_circle(middle, radius) {
+    every stone in result { stone.is_inner() }
+  }
+
   (first_from, first_to) = @lanes_near(family, middle, radius + most_stray)
   (second_from, second_to) = @lanes_near(shape.partner_of(family), middle, radius + most_stray)
   var stones = List<Stone>()
@@ -178,6 +194,10 @@ pub fn Pavement.candidates(
 
 // Every stone whose center is within `radius` of a spot.
 pub fn Pavement.stones_near(self, middle: Spot, radius: F64) -> List<Stone> {
+  claim if is_inner_circle(middle, radius) {
+    every stone in result { stone.is_inner() }
+  }
+
   var stones = List<Stone>()
   for shape in Shape.all {
     for family in 0..5 { stones.append(@candidates(shape, family, middle, radius)) }

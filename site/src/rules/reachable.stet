@@ -1,9 +1,11 @@
 // The proof of no gaps stops short of the last lane. This shows that the page does too.
 import ./address { read_address }
-import ./golden { Golden }
+import ./block { in_view }
+import ./camera { Camera }
+import ./golden
 import ./grid { crossing, line, passed }
 import ./no_gaps { has_side, is_short_of_last_lane }
-import ./pavement { Pavement }
+import ./pavement { Level, Pavement }
 import ./point { Direction }
 import ./stone { Stone, last_lane }
 
@@ -20,6 +22,20 @@ pub spec fn is_surrounded(on: Pavement, one: Stone) -> Bool {
 
 pub proof fn no_gaps_at_an_address(text: Str, on: Pavement) {
   claim if read_address(text) returns found { is_surrounded(on, found.stone) }
+
+  inner_stones_are_surrounded(on)
+}
+
+// This holds from any place and height, in a picture of up to a million pixels each way.
+pub proof fn no_gaps_in_view(camera: Camera, level: Level, on: Pavement) {
+  require camera.frame.is_within(1e6)
+  claim if in_view(camera.lens(level)) returns blocks {
+    every block in blocks {
+      if block.stones() returns drawn {
+        every one in drawn { is_surrounded(on, one) }
+      }
+    }
+  }
 
   inner_stones_are_surrounded(on)
 }

@@ -10,6 +10,9 @@ pub fn Spot.distance_to(self, other: Spot) -> F64 { (other - self).length() }
 pub fn Spot.dot(self, other: Spot) -> F64 { @x * other.x + @y * other.y }
 pub fn Spot.cross(self, other: Spot) -> F64 { @x * other.y - @y * other.x }
 
+// Whether this is at most `limit` from the origin, both across and down. A NaN isn't.
+pub fn Spot.is_within(self, limit: F64) -> Bool { -limit <= @x <= limit and -limit <= @y <= limit }
+
 // The direction in degrees, clockwise from north, which is up.
 pub fn Spot.bearing(self) -> F64 { (@x.atan2(-@y) * 180.0 / pi).floor_mod(360.0) }
 
