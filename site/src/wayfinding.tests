@@ -1,5 +1,7 @@
 import test_tabs { BrowserTab, css, wait }
 import ./reading { has_shape, marked, open_plaza, paving, tap }
+import ./rules/address { Address }
+import ./rules/pavement { ground }
 import ./rules/plain { middle_of }
 import ./rules/spot { Spot }
 
@@ -76,4 +78,16 @@ test "a bad address is explained and goes nowhere, until it's put right" {
   go_to(tab, "A5 B6")
   expect not tab.screen().contains("never cross")
   expect open_plaza("/?at=nowhere").has_text(css("#advice"), "An address is two lanes")
+}
+
+test "a stone that's seen past the edge has an address, but no link that would be refused" {
+  set_time_limit(120s)
+  tab = open_addresses()
+  go_to(tab, Address { level: 0, stone: ground.stone_under(Spot { x: 1e12 - 2.0 }) }.written())
+  expect tab.is_visible("Link to this address")
+  tap(tab, middle + Spot { x: 300.0 })
+  go_to(tab, tab.texts(css("#written"))[0])
+  expect tab.has_text(css("#advice"), "can only take you a trillion paces")
+  expect not tab.is_visible("Link to this address")
+  expect tab.is_visible("It’s just beyond where this page can take you, so it has no link.")
 }

@@ -32,6 +32,9 @@ pub fn Address.written(self) -> Text {
 // In paces on the ground, from the middle of the plaza.
 pub fn Address.position(self) -> Spot { levels[@level].center(@stone) * levels[@level].side() }
 
+// Whether the camera can go there. From the plaza's edge, a visitor can tap stones beyond that.
+pub fn Address.is_in_reach(self) -> Bool { @position().is_within(farthest) }
+
 pub fn read_address(text: Str) -> Address fails Refusal {
   claim if succeeds { result.stone.is_inner() }
 
@@ -40,7 +43,7 @@ pub fn read_address(text: Str) -> Address fails Refusal {
   if not (2 <= words.size <= 3) { fail Refusal.unreadable }
   stone = crossing(read_lane(words[0]), read_lane(words[1])) else fail Refusal.parallel
   found = Address { level: if words.size == 3 { read_level(words[2]) } else { 0 }, stone }
-  if max(found.position().x.abs(), found.position().y.abs()) > farthest { fail Refusal.too_far }
+  if not found.is_in_reach() { fail Refusal.too_far }
   found
 }
 

@@ -24,3 +24,13 @@ test "each mistake has its own refusal" {
     each("A10000000000000 C10000000000000", "A99999999999999 B0", "A9999999 B0 L24")
   ) fails Refusal.too_far
 }
+
+test "an address reads back up to a trillion paces each way, on any level, and no farther" {
+  on = levels[each(0, 1, 12, 24)]
+  way = each(Spot { x: 1.0 }, Spot { y: 1.0 }, Spot { x: 1.0, y: 1.0 }) * each(1.0, -1.0)
+  edge = 1e12 / on.side()
+  inside = Address { level: on.level, stone: on.stone_under(way * (edge - 2.0)) }
+  outside = Address { level: on.level, stone: on.stone_under(way * (edge + 2.0)) }
+  expect read_address(inside.written()) == inside
+  expect read_address(outside.written()) fails Refusal.too_far
+}

@@ -54,7 +54,11 @@ view Details(of: Address) {
       <li class="key-lane lane-{index}">"Lane {lane_name(lane)}"</li>
     }
   </ul>
-  <p><a href="?at={of.written()}">"Link to this address"</a></p>
+  if of.is_in_reach() {
+    <p><a href="?at={of.written()}">"Link to this address"</a></p>
+  } else {
+    <p>"It’s just beyond where this page can take you, so it has no link."</p>
+  }
 }
 
 pub view AddressMarks() {
