@@ -1,19 +1,36 @@
 // Whether a stone that's moved lands exactly on another.
+import ./landing
 import ./motion { Motion }
 import ./pavement { Pavement }
 import ./stone { Stone, crossing }
+import ./point { Point }
 
 // Each corner of `from` lands on a corner of `to`.
 pub spec fn lands_on(on: Pavement, motion: Motion, from: Stone, to: Stone) -> Bool {
   opaque
 
+  corners = on.corners(from)
   from.shape == to.shape
-    and every corner in on.corners(from) { on.corners(to).has(motion.apply(corner)) }
+    and lands_among(motion, corners[0], on.corners(to))
+    and lands_among(motion, corners[1], on.corners(to))
+    and lands_among(motion, corners[2], on.corners(to))
+    and lands_among(motion, corners[3], on.corners(to))
+}
+
+// A motion so long that it overflows lands nowhere.
+pub spec fn lands_among(motion: Motion, corner: Point, corners: [Point; 4]) -> Bool {
+  motion.apply(corner) returns _ and corners.has(motion.apply(corner))
 }
 
 // The stone that this one lands on, if it lands exactly on one.
 pub fn counterpart(on: Pavement, motion: Motion, from: Stone) -> Stone? {
   claim if result is some(to) { lands_on(on, motion, from, to) }
+  claim every to: Stone {
+    if lands_on(on, motion, from, to) { result == to }
+  } by {
+    landing.landing_fixes_tip(on, motion, from, to)
+    landing.tip_names_its_lanes(on, to)
+  }
 
   [a, b, c, d] = on.corners(from)
   moved = [motion.apply(a), motion.apply(b), motion.apply(c), motion.apply(d)]

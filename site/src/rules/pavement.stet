@@ -27,9 +27,11 @@ pub type Level = Int where 0 <= it <= top_level
 // Every level is a pavement in its own right, and measures in the sides of its own tiles. Each
 // family's lines are shifted back by its offset, in notches.
 pub type Pavement { pub readonly level: Level, pub readonly offsets: [Offset; 5] }
+  // The offsets add up to a whole number of spacings, which makes the pattern Penrose's.
+  claim @offsets.sum() % spacing == 0
 
-// The offsets add up to a whole spacing, which makes the pattern Penrose's. None is zero, so three
-// lines never meet. And they're lopsided, so the plaza as a whole has no symmetry.
+// No offset is zero, so three lines never meet. And they're lopsided, so the plaza as a whole has
+// no symmetry.
 pub const ground = Pavement { level: 0, offsets: [16, 1, 11, 21, 6] }
 pub const levels: List<Pavement> = stack_levels()
 
@@ -85,6 +87,8 @@ fn Pavement.line_passed(self, family: Direction, ones: Int, phis: Int) -> Int {
 
 // The corner of a stone that's furthest in the directions of its two families.
 pub fn Pavement.tip(self, stone: Stone) -> Point {
+  claim never panics
+  claim terminates
   claim grid.is_tip(self, stone, result)
 
   (p, q) = (@notches(stone.first_lane()), @notches(stone.second_lane()))

@@ -1,0 +1,186 @@
+// The proof that `counterpart` needs to try only one address. A moved stone's corners say where the
+// tip of any stone under it is, and which two families that has. And a tip names its own lanes.
+import ./golden { Golden }
+import ./grid { line, paces_in, passed }
+import ./matching { lands_on }
+import ./motion { Motion }
+import ./pavement { Pavement, spacing }
+import ./point { Direction, Point }
+import ./stone { Stone, last_lane }
+
+pub proof fn landing_fixes_tip(on: Pavement, motion: Motion, from: Stone, to: Stone) {
+  spec one = motion.apply_to_family(from.family)
+  spec other = motion.apply_to_family(from.second_lane().family)
+  spec families = (to.family, to.second_lane().family)
+
+  require lands_on(on, motion, from, to)
+
+  claim on.tip(to) == motion.apply(on.corners(from)[if motion.has_half_turn() { 2 } else { 0 }])
+  claim families == (one, other) or families == (other, one)
+
+  spec laid = on.corners(from)
+  spec (a, b, c, d) =
+    (motion.apply(laid[0]), motion.apply(laid[1]), motion.apply(laid[2]), motion.apply(laid[3]))
+  prove motion.apply(laid[0]) returns _ and motion.apply(laid[1]) returns _
+  prove motion.apply(laid[2]) returns _ and motion.apply(laid[3]) returns _
+  stones_are_rhombuses(on, from)
+  stones_are_rhombuses(on, to)
+  motion_keeps_pace(motion, laid[1], laid[0], from.family)
+  motion_keeps_pace(motion, laid[2], laid[3], from.family)
+  motion_keeps_pace(motion, laid[3], laid[0], from.second_lane().family)
+  motion_keeps_pace(motion, laid[2], laid[1], from.second_lane().family)
+  spec under = on.corners(to)
+  prove under.has(a) and under.has(b) and under.has(c) and under.has(d)
+  if motion.has_half_turn() {
+    corners_fix_rhombus([c, d, a, b], one, other, under, families.0, families.1)
+  } else {
+    corners_fix_rhombus([a, b, c, d], one, other, under, families.0, families.1)
+  }
+}
+
+// Whether one pace in a direction leads from one point to another.
+pub spec fn is_pace(from: Point, to: Point, direction: Direction) -> Bool {
+  opaque
+
+  (to.a - from.a, to.b - from.b, to.c - from.c, to.d - from.d) == match direction {
+    0 => (1, 0, 0, 0)
+    1 => (0, 1, 0, 0)
+    2 => (0, 0, 1, 0)
+    3 => (0, 0, 0, 1)
+    else => (-1, -1, -1, -1)
+  }
+}
+
+pub spec fn is_rhombus(corners: [Point; 4], one: Direction, other: Direction) -> Bool {
+  one != other
+    and is_pace(corners[1], corners[0], one)
+    and is_pace(corners[2], corners[3], one)
+    and is_pace(corners[3], corners[0], other)
+    and is_pace(corners[2], corners[1], other)
+}
+
+pub proof fn stones_are_rhombuses(on: Pavement, one: Stone) {
+  claim is_rhombus(
+    on.corners(one),
+    one.family,
+    (one.family + if one.shape == :thick { 1 } else { 2 }) % 5,
+  )
+  claim on.corners(one)[0] == on.tip(one)
+}
+
+proof fn motion_keeps_pace(motion: Motion, from: Point, to: Point, direction: Direction) {
+  spec (start, end) = (motion.apply(from), motion.apply(to))
+  spec turned = motion.apply_to_family(direction)
+
+  require is_pace(from, to, direction)
+
+  claim if motion.has_half_turn() {
+    is_pace(end, start, turned)
+  } else {
+    is_pace(start, end, turned)
+  } by {
+    cases motion.tenths
+  }
+}
+
+proof fn corners_fix_rhombus(
+  moved: [Point; 4],
+  one: Direction,
+  other: Direction,
+  under: [Point; 4],
+  first: Direction,
+  second: Direction,
+) {
+  require is_rhombus(moved, one, other), is_rhombus(under, first, second)
+  require under.has(moved[0]), under.has(moved[1]), under.has(moved[2]), under.has(moved[3])
+  claim under[0] == moved[0]
+  claim (first, second) == (one, other) or (first, second) == (other, one)
+
+  pace_is_side(under, first, second, moved[1], moved[0], one)
+  pace_is_side(under, first, second, moved[3], moved[0], other)
+}
+
+// No diagonal is a pace.
+proof fn pace_is_side(
+  corners: [Point; 4],
+  one: Direction,
+  other: Direction,
+  from: Point,
+  to: Point,
+  direction: Direction,
+) {
+  require is_rhombus(corners, one, other),
+    corners.has(from),
+    corners.has(to),
+    is_pace(from, to, direction)
+  claim (direction == one and (to == corners[0] or to == corners[3]))
+      or (direction == other and (to == corners[0] or to == corners[1])) by {
+    cases direction
+  }
+}
+
+// How far a stone's crossing is past the last line of a family.
+spec fn overshoot(on: Pavement, one: Stone, family: Direction) -> Golden {
+  grid.crossing(on, one).along(family).minus(line(on, family, passed(one, on.tip(one), family)))
+}
+
+pub proof fn tip_names_its_lanes(on: Pavement, one: Stone) {
+  require on.lane_before(on.tip(one), one.family) returns _
+  require on.lane_before(on.tip(one), one.second_lane().family) returns _
+  claim on.lane_before(on.tip(one), one.family) == one.first_lane()
+  claim on.lane_before(on.tip(one), one.second_lane().family) == one.second_lane()
+
+  spec (a, b, c, d, e) = (
+    overshoot(on, one, 0),
+    overshoot(on, one, 1),
+    overshoot(on, one, 2),
+    overshoot(on, one, 3),
+    overshoot(on, one, 4),
+  )
+  spec whole = Golden { ones: spacing }
+  grid.crossing_is_in_strips(on, one, on.tip(one))
+  five_add_up(a, b, c, d, e)
+  five_add_up(whole.minus(a), whole.minus(b), whole.minus(c), whole.minus(d), whole.minus(e))
+  spec total = a.plus(b).plus(c).plus(d).plus(e)
+  prove total.phis == 0
+  prove total != Golden {}
+  prove 0 < total.ones <= 5 * spacing
+  spec lift = passed(one, on.tip(one), 4)
+  sum_fixes_lift(on, on.tip(one), lift, one.family)
+  sum_fixes_lift(on, on.tip(one), lift, one.second_lane().family)
+}
+
+proof fn sum_fixes_lift(on: Pavement, tip: Point, lift: Int, family: Direction) {
+  require 0 < on.offsets.sum() - spacing * (tip.a + tip.b + tip.c + tip.d + 5 * lift) <= 5 * spacing
+  require on.lane_before(tip, family) returns _
+  require -last_lane <= paces_in(tip, family) + lift <= last_lane
+  claim on.lane_before(tip, family).number == paces_in(tip, family) + lift
+  claim on.lane_before(tip, family).family == family
+}
+
+proof fn five_add_up(a: Golden, b: Golden, c: Golden, d: Golden, e: Golden) {
+  spec total = a.plus(b).plus(c).plus(d).plus(e)
+
+  require a.is_nonnegative(),
+    b.is_nonnegative(),
+    c.is_nonnegative(),
+    d.is_nonnegative(),
+    e.is_nonnegative()
+
+  claim total.is_nonnegative()
+  claim if total == Golden {} { a == Golden {} and b == Golden {} and c == Golden {} }
+
+  two_add_up(a, b)
+  two_add_up(a.plus(b), c)
+  two_add_up(a.plus(b).plus(c), d)
+  two_add_up(a.plus(b).plus(c).plus(d), e)
+}
+
+proof fn two_add_up(x: Golden, y: Golden) {
+  require x.is_nonnegative(), y.is_nonnegative()
+  claim x.plus(y).is_nonnegative()
+  claim if x.plus(y) == Golden {} { x == Golden {} }
+
+  golden.sum_is_nonnegative(x, y)
+  golden.order_is_total(x, Golden {})
+}
