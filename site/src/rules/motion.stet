@@ -43,6 +43,16 @@ pub fn Motion.taking(self, from: Point, to: Point) -> Motion {
   Motion { ..self, slide: @slide.plus(to.minus(@apply(from))) }
 }
 
+pub spec fn Motion.faces_like(self, other: Motion) -> Bool {
+  @is_mirrored == other.is_mirrored and @tenths == other.tenths
+}
+
+// Only one motion faces a given way and takes `from` to `to`.
+pub proof fn one_point_fixes_slide(facing: Motion, motion: Motion, from: Point, to: Point) {
+  require motion.faces_like(facing), motion.apply(from) returns _, motion.apply(from) == to
+  claim if facing.taking(from, to) returns taken { taken == motion }
+}
+
 pub fn Motion.inverse(self) -> Motion {
   tenths = if @is_mirrored { @tenths } else { (10 - @tenths) % 10 }
   Motion { is_mirrored: @is_mirrored, tenths }.taking(@slide, Point {})

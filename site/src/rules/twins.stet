@@ -1,4 +1,5 @@
 // Finds a patch's twins.
+import ./landing
 import ./likeness { Likeness, Surroundings }
 import ./matching { counterpart, lands_on }
 import ./motion { Motion, facings }
@@ -27,6 +28,24 @@ spec fn is_twin(original: Patch, motion: Motion, twin: Patch) -> Bool {
     }
 }
 
+// Whether the search looks at a stone. Floats decide that, and only tests show that it takes in the
+// first stone of every twin within reach.
+spec fn is_surveyed(patch: Patch, reach: F64, stone: Stone) -> Bool {
+  opaque
+
+  patch.on.candidates(stone.shape, stone.family, patch.center, reach + patch.radius).has(stone)
+}
+
+// `copy_by` is proved to give a twin just when the motion leads to one.
+spec fn leads_to_nearby_twin(patch: Patch, reach: F64, motion: Motion) -> Bool {
+  opaque
+
+  copy_by(patch, motion) returns _
+    and copy_by(patch, motion) is some(twin)
+    and twin.center.distance_to(patch.center) <= reach
+    and is_surveyed(patch, reach, twin.stones[0])
+}
+
 // `count` twins have their centers within `reach` of the patch's. The page gets its twins only from
 // here.
 pub type Search {
@@ -36,6 +55,12 @@ pub type Search {
   pub readonly listed: List<Twin>,
 }
   claim every twin in @listed { is_twin(@patch, twin.motion, twin.patch) }
+  claim every twin in @listed { twin.patch.center.distance_to(@patch.center) <= @reach }
+  // The page says that it found no twin only if there's none to find, and otherwise shows one.
+  claim every motion: Motion {
+    if leads_to_nearby_twin(@patch, @reach, motion) { @count > 0 }
+  }
+  claim (@count == 0) == @listed.is_empty()
 
 pub fn Search.new(take patch: Patch, reach: F64) -> Search {
   found = twins_within(patch, reach)
@@ -53,10 +78,23 @@ pub fn Search.wider_reach(self) -> F64? {
 // Every way in which the patch fits somewhere else, nearest first.
 fn twins_within(patch: Patch, reach: F64) -> List<Twin> {
   claim every twin in result { is_twin(patch, twin.motion, twin.patch) }
+  claim every twin in result { twin.patch.center.distance_to(patch.center) <= reach }
+  claim every way: Motion {
+    if leads_to_nearby_twin(patch, reach, way) {
+      any twin in result { twin.motion == way }
+    }
+  }
 
   var found = List<Twin>(), surroundings = Surroundings(patch.on, patch.center)
-  for motion in facings.flat_map(facing => motions_to_try(patch, facing, reach)) {
+  motions = motions_to_try(patch, reach)
+  for done, motion in motions {
     invariant every twin in found { is_twin(patch, twin.motion, twin.patch) }
+    invariant every twin in found { twin.patch.center.distance_to(patch.center) <= reach }
+    invariant every i in 0..done {
+      if leads_to_nearby_twin(patch, reach, motions[i]) {
+        any twin in found { twin.motion == motions[i] }
+      }
+    }
 
     moved = copy_by(patch, motion) else continue
     if moved.center.distance_to(patch.center) <= reach {
@@ -71,6 +109,8 @@ fn twins_within(patch: Patch, reach: F64) -> List<Twin> {
 // A symmetric patch fits one place in several ways. This gives the index of the one that's most
 // alike.
 fn best_at_each_place(found: [Twin]) -> List<Int> {
+  claim result.is_empty() == found.is_empty()
+
   var best = Map<List<Stone>, Int>()
   for index, twin in found {
     place = twin.patch.stones.sorted_by(it => (Int(it.shape), it.family, it.first, it.second))
@@ -84,6 +124,8 @@ fn best_at_each_place(found: [Twin]) -> List<Int> {
 // Takes the nearest and the most alike by turns, and passes over any that overlaps one already
 // taken.
 fn shortlist(found: [Twin], places: [Int]) -> List<Int> {
+  claim result.is_empty() == places.is_empty()
+
   var left: List<Int> = places.list(), taken = List<Int>()
   while taken.size < most_listed {
     next = if taken.size % 2 == 0 {
@@ -101,25 +143,76 @@ fn shortlist(found: [Twin], places: [Int]) -> List<Int> {
   taken.sorted()
 }
 
+fn motions_to_try(patch: Patch, reach: F64) -> List<Motion> {
+  claim every way: Motion {
+    if leads_to_nearby_twin(patch, reach, way) { result.has(way) }
+  } by {
+    prove way.faces_like(facings[way.tenths + if way.is_mirrored { 10 } else { 0 }])
+  }
+
+  var motions = List<Motion>()
+  for done, facing in facings {
+    invariant every way: Motion {
+      every i in 0..done {
+        if leads_to_nearby_twin(patch, reach, way) and way.faces_like(facings[i]) {
+          motions.has(way)
+        }
+      }
+    }
+
+    motions.append(motions_facing(patch, facing, reach))
+  }
+
+  motions
+}
+
 // A twin has to have a stone where the patch's first one lands, so those are the places to try.
-fn motions_to_try(patch: Patch, facing: Motion, reach: F64) -> List<Motion> {
+fn motions_facing(patch: Patch, facing: Motion, reach: F64) -> List<Motion> {
+  claim every way: Motion {
+    if way.faces_like(facing) and leads_to_nearby_twin(patch, reach, way) { result.has(way) }
+  }
+
   (on, first) = (patch.on, patch.stones[0])
   turned = crossing(
     Lane { family: facing.apply_to_family(first.family), number: 0 },
     Lane { family: facing.apply_to_family(first.second_lane().family), number: 0 },
   ) else panic("a motion keeps two families apart")
   new_tip = on.corners(first)[if facing.has_half_turn() { 2 } else { 0 }]
-  on.candidates(turned.shape, turned.family, patch.center, reach + patch.radius)
-    .map(target => facing.taking(new_tip, on.tip(target)))
+  targets = on.candidates(turned.shape, turned.family, patch.center, reach + patch.radius)
+  motions = targets.map(target => facing.taking(new_tip, on.tip(target)))
+  prove every way: Motion {
+    if way.faces_like(facing) and leads_to_nearby_twin(patch, reach, way) { motions.has(way) }
+  } by {
+    if copy_by(patch, way) returns some(twin) {
+      spec target = twin.stones[0]
+      prove lands_on(on, way, first, target)
+      landing.landing_fixes_tip(on, way, first, target)
+      prove target.shape == turned.shape and target.family == turned.family
+      prove targets.has(target)
+      prove facing.taking(new_tip, on.tip(target)) returns _
+      prove way.apply(new_tip) returns _
+      motion.one_point_fixes_slide(facing, way, new_tip, on.tip(target))
+    }
+  }
+
+  motions
 }
 
 fn copy_by(patch: Patch, motion: Motion) -> Patch? {
   claim if result is some(twin) { is_twin(patch, motion, twin) }
+  claim every twin: Patch {
+    if is_twin(patch, motion, twin) { result is some(found) and found.stones == twin.stones }
+  }
 
   var stones = List<Stone>()
   for done, stone in patch.stones {
     invariant stones.size == done
     invariant every i in 0..done { lands_on(patch.on, motion, patch.stones[i], stones[i]) }
+    invariant every twin: Patch {
+      if is_twin(patch, motion, twin) {
+        every i in 0..done { stones[i] == twin.stones[i] }
+      }
+    }
 
     stones.push(try counterpart(patch.on, motion, stone))
   }
