@@ -1,5 +1,8 @@
 import test_tabs { css, wait }
 import ./reading { attribute, drag, has_shape, is_in_picture, open_plaza, paving, plaza }
+import ./rules/address { read_address }
+import ./rules/pavement { levels }
+import ./rules/plain { Chart }
 import ./rules/spot { Spot }
 
 with test_tabs
@@ -16,6 +19,22 @@ fn expect_paved(drawn: [List<Spot>]) {
 test "the picture is paved from edge to edge, one stone deep" {
   set_time_limit(120s)
   expect_paved(paving(open_plaza(), ".paving"))
+}
+
+test "far from the start, each stone is drawn where its exact corners are" {
+  set_time_limit(120s)
+  written = each("A399000000000 B-250000000000", "B-3000000 D2000000 L23")
+  address = read_address(written)
+  tab = open_plaza("/?at={written.replace(" ", ",")}")
+  drawn = paving(tab, ".level-{address.level}")
+
+  chart = Chart.beside(levels[address.level], address.stone)
+  center = chart.center([address.stone])
+  expected = chart.stones_near(center, 15.0).map(
+    stone => chart.outline(stone).map(spot => (spot - center) * 38.0 + Spot { x: 400.0, y: 300.0 })
+  )
+  expect expected.all(shape => not shape.any(is_in_picture) or has_shape(drawn, shape))
+  expect drawn.all(shape => not shape.any(is_in_picture) or has_shape(expected, shape))
 }
 
 test "the stones follow a drag, and are the same after going away and back" {
@@ -101,6 +120,17 @@ test "a pinch rises" {
   tab.finger_down(plaza, 600.0, 300.0, finger: 2)
   tab.finger_move(plaza, 350.0, 300.0, finger: 2)
   expect tab.is_visible("Level 2")
+}
+
+test "the wheel rises, and comes down again to the same stones" {
+  set_time_limit(120s)
+  tab = open_plaza()
+  before = paving(tab, ".paving")
+  for _ in 0..6 { tab.scroll_by(plaza, 0.0, 100.0) }
+  expect not tab.is_visible("On the ground")
+  for _ in 0..6 { tab.scroll_by(plaza, 0.0, -100.0) }
+  after = paving(tab, ".paving")
+  expect tab.is_visible("On the ground") and before.all(shape => has_shape(after, shape))
 }
 
 test "the page fits a phone, and a trip's verdict comes into view" {

@@ -8,6 +8,15 @@ test "stones lie where they always have" {
     == Point { a: -19, b: -29, c: -15, d: 3 }
   expect ground.tip(Stone { shape: :thin, family: 3, first: -2027, second: 108 })
     == Point { a: 3214, b: 6278, c: 4959, d: 1079 }
+  expect ground.tip(Stone {
+    shape: :thin,
+    family: 1,
+    first: -200_000_000_000,
+    second: 150_000_000_001,
+  }) == Point { a: -216_311_896_063, b: -373_606_797_749, c: -254_508_497_186, d: -23_606_797_748 }
+
+  expect levels[24].tip(Stone { shape: :thick, family: 2, first: 3_000_000, second: -1_234_567 })
+    == Point { a: 2_671_908, b: 6_851_675, c: 6_763_005, d: 2_528_438 }
 }
 
 fn expect_covered_once(spot: Spot) {
@@ -17,6 +26,14 @@ fn expect_covered_once(spot: Spot) {
 
 test "any spot is on just one stone" (x: i32, y: i32) {
   expect_covered_once(Spot { x: F64(x) * 0.137, y: F64(y) * 0.291 })
+}
+
+test "a tap just inside any corner of a stone is on that stone" {
+  for stone in ground.stones_near(each(Spot {}, far_corner), 4.0) {
+    for corner in ground.outline(stone) {
+      expect ground.stone_under(corner + (ground.center(stone) - corner) * 0.01) == stone
+    }
+  }
 }
 
 test "each side is shared by just two stones, however far out" {
@@ -103,6 +120,14 @@ test "a thick tile is two thick stones and a thin one, and a thin tile is one of
     }
 
     expect halves == if tile.shape == :thick { [4, 2] } else { [2, 2] }
+  }
+}
+
+test "the levels still line up with the ground a trillion paces out" {
+  on = levels[each(1..=top_level)]
+  for corner in on.outline(on.stone_under(far_corner / on.side())) {
+    spot = corner * on.side()
+    expect ground.outline(ground.stone_under(spot)).any(it => it.distance_to(spot) < 0.003)
   }
 }
 
