@@ -102,6 +102,16 @@ test "taps add stones and take them out again" {
   expect tab.is_visible("Every patch has a twin") and tab.count(css(".twin, .original")) == 0
 }
 
+test "a tap 20 paces off adds to the patch, and one 40 paces off starts a new one" {
+  set_time_limit(120s)
+  tab = open_plaza()
+  (screens, size) = each((1, "2 stones"), (2, "1 stone"))
+  tap(tab, middle)
+  for _ in 0..screens { drag(tab, [(20.0, 20.0), (780.0, 20.0)]) }
+  tap(tab, middle)
+  expect tab.is_visible("Your patch of {size}")
+}
+
 test "a tap on another level starts a patch of tiles, which is measured in paces too" {
   set_time_limit(120s)
   tab = open_plaza()
@@ -153,6 +163,18 @@ test "a patch that's cleared during its search leaves no twins behind" {
   tab.click("Clear the patch")
   wait(1s)
   expect tab.count(css(".twin")) == 0 and not tab.is_visible("Searching…")
+}
+
+test "a patch that's changed during its search gets its own twins, and not the last one's" {
+  set_time_limit(120s)
+  tab = open_plaza()
+  tab.click("Pick one for me")
+  expect tab.is_visible("Searching…")
+  tap(tab, middle + Spot { x: 5.0 * 38.0 })
+  wait(1s)
+  stones = ground.stones_near(Spot {}, 2.6) + [ground.stone_under(Spot { x: 5.0 })]
+  count = plain.distances_to_copies(ground, stones, 25.0).size
+  expect tab.texts(css("#findings")) == ["{count} twins within 25 paces.{some_of_them}"]
 }
 
 test "holding Shift outlines without the button" {

@@ -1,17 +1,17 @@
 import test_tabs { BrowserTab, css, wait }
 import ./reading { drag, marked, open_plaza, tap }
 import ./rules/address { read_address }
-import ./rules/pavement { ground }
+import ./rules/pavement { ground, levels }
 import ./rules/plain { Chart, Tracing, middle_of }
 import ./rules/spot { Spot }
 
 with test_tabs
 
 const middle = Spot { x: 400.0, y: 300.0 }
-const chart = Chart { on: ground }
 
-fn open_with_patch() -> BrowserTab {
+fn open_with_patch(level: Int = 0) -> BrowserTab {
   tab = open_plaza()
+  if level > 0 { tab.type("Height", "{level}") }
   tab.click("Pick one for me")
   wait(100ms)
   tab
@@ -97,13 +97,21 @@ fn faults(tab: BrowserTab) -> List<List<Spot>> {
   found
 }
 
+// Pixels are rounded too coarsely to lay a tracing by, so this asks which stones are drawn.
+fn exact_center(tab: BrowserTab, chart: Chart, mark: Str) -> Spot {
+  spots = marked(tab, mark).map(shape => (middle_of(shape) - middle) / 38.0)
+  chart.center(spots.map(spot => chart.on.stone_under(spot)))
+}
+
 test "at either end, the stones that are marked as different are those that a tracing shows to be" {
   set_time_limit(120s)
-  tab = open_with_patch()
+  (level, row, is_at_twin) = each((0, 1, true), (0, 1, false), (0, 2, true), (3, 1, true))
+  on = levels[level]
+  chart = Chart { on }
+  tab = open_with_patch(level)
   tab.set_reduced_motion(true)
-  (row, is_at_twin) = each((1, true), (1, false), (2, true))
-  home = (center_of(tab, ".original") - middle) / 38.0
-  twin = (center_of(tab, ".twin-{row}") - middle) / 38.0
+  home = exact_center(tab, chart, ".original")
+  twin = exact_center(tab, chart, ".twin-{row}")
   out = reading.tracing(tab.texts(css(".twins strong + small"))[row - 1], home, twin)
   back = Tracing {
     ..out,
@@ -119,8 +127,8 @@ test "at either end, the stones that are marked as different are those that a tr
   scale = center_of(tab, ".original").distance_to(center_of(tab, ".twin")) / home.distance_to(twin)
   (there, drawn) = (chart.survey(away.to, 12.0), faults(tab))
   radius = number(tab, ".likeness", "r")
-  for stone in ground.stones_near(away.from, min(300.0 / scale, 11.0)) {
-    pixels = ground.outline(stone).map(spot => middle + (spot - away.from) * scale)
+  for stone in on.stones_near(away.from, min(300.0 / scale, 11.0)) {
+    pixels = on.outline(stone).map(spot => middle + (spot - away.from) * scale)
     expect reading.has_shape(drawn, pixels) == not there.has(away.print(chart, stone))
   }
 
@@ -134,13 +142,14 @@ test "at either end, the stones that are marked as different are those that a tr
 
   [paces, stones] =
     reading.numbers_in(tab.texts(css("#verdict"))[0]) else panic("it has two figures")
-  expect paces.is_near(radius / scale, 0.05)
-  expect stones == F64(ground.stones_near(away.from, radius / scale).size)
+  expect paces.is_near(radius / scale * 1.618034.powi(level), 0.05)
+  expect stones == F64(on.stones_near(away.from, radius / scale).size)
 }
 
 // This address is beside a Star of level 10, so some of its twins are alike for a long way.
 test "a likeness says “at least” just when it ran past 128 sides" {
   set_time_limit(120s)
+  chart = Chart { on: ground }
   picked = ground.stones_near(read_address("C-63 D13").position(), 2.6)
   [few, many] = [2.115, 128.0].map(radius => chart.stones_near(chart.center(picked), radius).size)
     else panic("there are two circles")
@@ -195,10 +204,7 @@ test "a sign leads to the end of a likeness that's wider than the picture" {
 
 test "a trip among tiles is measured in paces on the ground" {
   set_time_limit(120s)
-  tab = open_plaza()
-  tab.type("Height", "2")
-  tab.click("Pick one for me")
-  wait(100ms)
+  tab = open_with_patch(level: 2)
   travel(tab, "Go to twin 1")
   tile = marked(tab, ".twin")[0]
   pace = tile[0].distance_to(tile[1]) / 2.618

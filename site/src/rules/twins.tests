@@ -135,6 +135,24 @@ test "a search can be doubled up to 200, while it lists fewer than six twins" {
   expect Search { ..full, reach, listed: full.listed[..each(0, 5)] }.wider_reach() == wider
 }
 
+test "the list takes the nearest and the most alike by turns, and skips any that overlaps" {
+  stones = ground.stones_near(Spot {}, 3.0)
+
+  // These are a stone and a likeness, nearest first. The third and the last share a stone with an
+  // earlier pick.
+  rows = [
+    (0, 1.0), (1, 2.0), (0, 3.0), (2, 4.0), (3, 5.0), (4, 60.0), (5, 80.0), (6, 50.0), (7, 70.0),
+    (5, 75.0),
+  ]
+  found = rows.map(((index, radius)) => Twin {
+    patch: Patch.of(ground, [stones[index]]) else panic("there's no patch"),
+    motion: Motion {},
+    likeness: Likeness { radius, stone_count: 0, to_fault: none },
+  })
+
+  expect shortlist(found, List.filled_by(found.size, index => index)) == [0, 1, 3, 5, 6, 8]
+}
+
 // A Star fits any other in ten ways, which aren't all as good.
 test "the most alike twin is listed, and each faces the way that's most alike" {
   star = motifs.find_nearest(:corner(:star), ground, Spot {})

@@ -26,6 +26,8 @@ pub fn way(step: Spot) -> Text {
 
 expect way(Spot { x: 3.0, y: 4.0 }) == "5 paces southeast"
 expect way(Spot { x: -0.1, y: -20.0 }) == "20 paces north"
+expect way(Spot { x: -3.0, y: 4.0 }) == "5 paces southwest"
+expect way(Spot { x: -2.0 }) == "2 paces west" and way(Spot { y: 2.0 }) == "2 paces south"
 
 pub fn stones(on: Pavement, count: Int) -> Text {
   if on.level == 0 { count.with_noun("stone", "stones") } else { count.with_noun("tile", "tiles") }
