@@ -79,6 +79,34 @@ test "the album outlasts a reload, and leads back to each find on its own level"
   expect tab.is_visible("Level 3") and paving(tab, ".level-3") == before
 }
 
+test "the album leads back to a find that's nearly a trillion paces out" {
+  set_time_limit(120s)
+  tab = open_plaza("/?at=A399000000000,B-250000000000")
+  tab.set_reduced_motion(true)
+  turn_to_album(tab)
+  collect(tab, "Daisy")
+  before = paving(tab, ".paving")
+  tab.visit("/")
+  turn_to_album(tab)
+  expect paving(tab, ".paving") != before
+  tab.click("Revisit your Daisy")
+  expect paving(tab, ".paving") == before and marked(tab, ".sighted").size == 30
+}
+
+// Visitors' browsers hold entries in this form.
+const saved_rose =
+  `{"motif":{"rosette":"rose"},"level":0,"x":-3.8354103242994886,"y":2.7865887129544116}`
+
+test "an album that was saved on an earlier visit still opens" {
+  set_time_limit(120s)
+  tab = open_album()
+  tab.store(:local, "album", `{"entries":[` + saved_rose + "]}")
+  tab.reload()
+  turn_to_album(tab)
+  tab.click("Revisit your Rose")
+  expect found(tab) == ["Rose"] and marked(tab, ".sighted").size == 70
+}
+
 test "two tabs fill one album" {
   set_time_limit(120s)
   (one, other) = (open_album(), open_album())
@@ -89,10 +117,10 @@ test "two tabs fill one album" {
   expect found(one) == ["Boat", "Crown"] and found(other) == ["Boat", "Crown"]
 }
 
-test "an album that can't be read starts afresh" {
+test "an album that can't be read, or has a kind twice, starts afresh" {
   set_time_limit(120s)
   tab = open_album()
-  tab.store(:local, "album", "[oops")
+  tab.store(:local, "album", each("[oops", `{"entries":[` + "{saved_rose},{saved_rose}]}"))
   tab.reload()
   turn_to_album(tab)
   collect(tab, "Box")

@@ -53,7 +53,9 @@ test "the page says what an address is and where" {
 test "both lanes run through the stone, with their rungs in their own letter's direction" {
   set_time_limit(120s)
   tab = open_addresses()
-  go_to(tab, "A2 D5")
+  level = each(0, 7)
+  go_to(tab, "A2 D5 L{level}")
+  drawn = paving(tab, ".level-{level}")
   for index, bearing in [0.0, 216.0] {
     var lane = List<List<Spot>>()
     for block in 1..=tab.count(css(".lanes .block")) {
@@ -61,6 +63,7 @@ test "both lanes run through the stone, with their rungs in their own letter's d
     }
 
     expect lane.size > 20 and has_shape(lane, marked(tab, ".addressed")[0])
+    expect lane.all(shape => has_shape(drawn, shape))
     rung = Spot.toward(bearing)
     for shape in lane {
       expect shape.any(corner => has_shape([shape], [corner + rung * 38.0]))
