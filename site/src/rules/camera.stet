@@ -90,6 +90,9 @@ pub fn Camera.lens(self, level: Level) -> Lens {
   claim if @frame.is_within(1e6) { result.is_on_plaza() }
 
   on = levels[level]
+
+  // No tile is smaller than a stone, so no level has more of them to the edge.
+  prove (@center / on.side()).is_within(1.01e12)
   Lens { on, center: @center / on.side(), scale: @scale() * on.side(), frame: @frame }
 }
 

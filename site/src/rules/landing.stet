@@ -23,12 +23,16 @@ pub proof fn landing_fixes_tip(on: Pavement, motion: Motion, from: Stone, to: St
     (motion.apply(laid[0]), motion.apply(laid[1]), motion.apply(laid[2]), motion.apply(laid[3]))
   prove motion.apply(laid[0]) returns _ and motion.apply(laid[1]) returns _
   prove motion.apply(laid[2]) returns _ and motion.apply(laid[3]) returns _
+
+  // Each side is still a pace after the motion, so the moved corners make a rhombus too.
   stones_are_rhombuses(on, from)
   stones_are_rhombuses(on, to)
   motion_keeps_pace(motion, laid[1], laid[0], from.family)
   motion_keeps_pace(motion, laid[2], laid[3], from.family)
   motion_keeps_pace(motion, laid[3], laid[0], from.second_lane().family)
   motion_keeps_pace(motion, laid[2], laid[1], from.second_lane().family)
+
+  // A half turn reverses every pace, which puts the tip at the opposite corner.
   spec under = on.corners(to)
   prove under.has(a) and under.has(b) and under.has(c) and under.has(d)
   if motion.has_half_turn() {
@@ -59,6 +63,7 @@ pub spec fn is_rhombus(corners: [Point; 4], one: Direction, other: Direction) ->
     and is_pace(corners[2], corners[1], other)
 }
 
+// A thick stone's sides are one fifth of a circle apart, and a thin one's are two.
 pub proof fn stones_are_rhombuses(on: Pavement, one: Stone) {
   claim is_rhombus(
     on.corners(one),
@@ -96,8 +101,8 @@ proof fn corners_fix_rhombus(
   claim under[0] == moved[0]
   claim (first, second) == (one, other) or (first, second) == (other, one)
 
-  pace_is_side(under, first, second, moved[1], moved[0], one)
-  pace_is_side(under, first, second, moved[3], moved[0], other)
+  pace_is_side(under, first, second, moved[1], moved[0], one)    // Two paces end at the moved tip,
+  pace_is_side(under, first, second, moved[3], moved[0], other)  // and only a tip has two.
 }
 
 // No diagonal is a pace.
@@ -114,9 +119,7 @@ proof fn pace_is_side(
     corners.has(to),
     is_pace(from, to, direction)
   claim (direction == one and (to == corners[0] or to == corners[3]))
-      or (direction == other and (to == corners[0] or to == corners[1])) by {
-    cases direction
-  }
+    or (direction == other and (to == corners[0] or to == corners[1]))
 }
 
 // How far a stone's crossing is past the last line of a family.
@@ -138,16 +141,19 @@ pub proof fn tip_names_its_lanes(on: Pavement, one: Stone) {
     overshoot(on, one, 4),
   )
   spec whole = Golden { ones: spacing }
+
+  // Each overshoot is from nothing to a whole spacing.
   grid.crossing_is_in_strips(on, one, on.tip(one))
   five_add_up(a, b, c, d, e)
   five_add_up(whole.minus(a), whole.minus(b), whole.minus(c), whole.minus(d), whole.minus(e))
   spec total = a.plus(b).plus(c).plus(d).plus(e)
-  prove total.phis == 0
-  prove total != Golden {}
+  prove total != Golden {}  // No three lines meet.
   prove 0 < total.ones <= 5 * spacing
+
+  // Adding one to all five counts would take the total out of that range.
   spec lift = passed(one, on.tip(one), 4)
   sum_fixes_lift(on, on.tip(one), lift, one.family)
-  sum_fixes_lift(on, on.tip(one), lift, one.second_lane().family)
+  sum_fixes_lift(on, on.tip(one), lift, one.second_lane().family)  // Likewise for the other lane.
 }
 
 proof fn sum_fixes_lift(on: Pavement, tip: Point, lift: Int, family: Direction) {
@@ -170,8 +176,8 @@ proof fn five_add_up(a: Golden, b: Golden, c: Golden, d: Golden, e: Golden) {
   claim total.is_nonnegative()
   claim if total == Golden {} { a == Golden {} and b == Golden {} and c == Golden {} }
 
-  two_add_up(a, b)
-  two_add_up(a.plus(b), c)
+  two_add_up(a, b)          // Start with two,
+  two_add_up(a.plus(b), c)  // and add the rest one at a time.
   two_add_up(a.plus(b).plus(c), d)
   two_add_up(a.plus(b).plus(c).plus(d), e)
 }
@@ -182,5 +188,4 @@ proof fn two_add_up(x: Golden, y: Golden) {
   claim if x.plus(y) == Golden {} { x == Golden {} }
 
   golden.sum_is_nonnegative(x, y)
-  golden.order_is_total(x, Golden {})
 }

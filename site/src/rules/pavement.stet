@@ -168,7 +168,17 @@ fn Pavement.lanes_near(self, family: Direction, middle: Spot, radius: F64) -> (I
 
   lane = middle.dot(paces[family]) / lane_gap + F64(@offsets[family]) / F64(spacing)
   reach = radius / lane_gap
-  ((lane - reach).ceil().to_int_clamped(), (lane + reach).floor().to_int_clamped())
+
+  // A pace is one unit long, which limits how many lanes out the middle is.
+  prove if middle.is_within(2e12) { -2e12 <= lane <= 2e12 } by { cases family }
+  whole_numbers_between(lane - reach, lane + reach)
+}
+
+fn whole_numbers_between(low: F64, high: F64) -> (Int, Int) {
+  claim if -2.5e12 <= low <= 2.5e12 { -last_inner_lane <= result.0 }
+  claim if -2.5e12 <= high <= 2.5e12 { result.1 <= last_inner_lane }
+
+  (low.ceil().to_int_clamped(), high.floor().to_int_clamped())
 }
 
 // The stones of one shape and family that may be within `radius` of a spot, and some that aren't.

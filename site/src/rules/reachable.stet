@@ -4,7 +4,7 @@ import ./block { in_view }
 import ./camera { Camera }
 import ./golden
 import ./grid { crossing, line, passed }
-import ./no_gaps { has_side, is_short_of_last_lane }
+import ./no_gaps { has_side }
 import ./pavement { Level, Pavement }
 import ./point { Direction }
 import ./stone { Stone, last_lane }

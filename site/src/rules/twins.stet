@@ -88,8 +88,6 @@ fn twins_within(patch: Patch, reach: F64) -> List<Twin> {
   var found = List<Twin>(), surroundings = Surroundings(patch.on, patch.center)
   motions = motions_to_try(patch, reach)
   for done, motion in motions {
-    invariant every twin in found { is_twin(patch, twin.motion, twin.patch) }
-    invariant every twin in found { twin.patch.center.distance_to(patch.center) <= reach }
     invariant every i in 0..done {
       if leads_to_nearby_twin(patch, reach, motions[i]) {
         any twin in found { twin.motion == motions[i] }
