@@ -84,6 +84,14 @@ test "a visitor who wanders off is shown the way back" {
   expect is_over(tab, ".original")
 }
 
+test "the wheel goes on rising when the patch's sign comes under the pointer" {
+  set_time_limit(120s)
+  tab = open_with_patch()
+  tab.type("Height", "1")
+  tab.scroll_by("Go to your patch", 0.0, 200.0)
+  expect tab.texts(css("#level strong")) == ["Level 2"]
+}
+
 fn number(tab: BrowserTab, selector: Str, name: Str) -> F64 {
   reading.attribute(tab, selector, name).to_float() else panic("it isn't a number")
 }
