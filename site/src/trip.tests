@@ -92,6 +92,28 @@ test "the wheel goes on rising when the patch's sign comes under the pointer" {
   expect tab.texts(css("#level strong")) == ["Level 2"]
 }
 
+fn center_of_box(tab: BrowserTab, target: Str) -> Spot {
+  box = tab.bounding_box(target)
+  Spot { x: box.x + box.width / 2.0, y: box.y + box.height / 2.0 }
+}
+
+test "the wheel zooms about the pointer, over the plaza and everything that floats on it" {
+  set_time_limit(120s)
+  tab = open_with_patch()
+  if each(false, true) { travel(tab, "Go to twin 6") }
+  corner = center_of_box(tab, reading.plaza) - middle
+  for index in 1..=tab.count(css(".scene > *")) {
+    part = css(".scene > :nth-child({index})")
+    pointer = center_of_box(tab, part) - corner
+    before = center_of(tab, ".original") - pointer
+    size = reading.numbers_in(reading.attribute(tab, "#plaza .original", "transform"))[2]
+    tab.scroll_by(part, 0.0, -10.0)
+    growth = reading.numbers_in(reading.attribute(tab, "#plaza .original", "transform"))[2] / size
+    expect growth > 1.01
+    expect center_of(tab, ".original").distance_to(pointer + before * growth) < 0.5
+  }
+}
+
 fn number(tab: BrowserTab, selector: Str, name: Str) -> F64 {
   reading.attribute(tab, selector, name).to_float() else panic("it isn't a number")
 }
