@@ -1,10 +1,12 @@
 import router
 import site
+import extra/gestures
 import widgets/tabs
 import widgets/toasts
 import ./state/activity { Activity }
 import ./state/collecting
 import ./state/hunt
+import ./state/viewpoint
 import ./state/wayfinding
 import ./views/address_panel { AddressPanel }
 import ./views/album_panel { AlbumPanel, motif_count }
@@ -25,10 +27,15 @@ task follow_link {
   wayfinding.go_to_written(written)
 }
 
+fn turn_wheel(event: PointerEvent) {
+  if hunt.trail.is_empty() { viewpoint.follow(gestures.wheel(event, always_zooms: true)) }
+}
+
 view Page() {
   <main class="app" on.keydown.escape={hunt.set_outlining(false)}>
     <Guide/>
-    <div class="scene">
+    // A rise draws the signs in under the pointer, so the wheel has to work over them too.
+    <div class="scene" on.wheel.prevent={turn_wheel(event)}>
       <Stage/>
       if hunt.is_outlining {
         <p class="hint plaque">"Draw a loop round any patch you like"</p>

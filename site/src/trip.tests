@@ -88,7 +88,7 @@ test "the wheel goes on rising when the patch's sign comes under the pointer" {
   set_time_limit(120s)
   tab = open_with_patch()
   tab.type("Height", "1")
-  tab.scroll_by("Go to your patch", 0.0, 200.0)
+  for _ in 0..2 { tab.scroll_by("Go to your patch", 0.0, 100.0) }
   expect tab.texts(css("#level strong")) == ["Level 2"]
 }
 

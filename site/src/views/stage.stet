@@ -93,9 +93,6 @@ pub view Stage() {
     on.pointerup={lift(event)}
     on.pointercancel={cancel(event)}
     on.keydown={press_key(event)}
-    on.wheel.prevent={
-      if not @has_trail { viewpoint.follow(gestures.wheel(event, always_zooms: true)) }
-    }
   >
     for layer in trip.layers_seen {
       <Paving lens={viewpoint.camera.lens(layer.level)} layer={layer}/>
