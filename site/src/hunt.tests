@@ -102,6 +102,14 @@ test "taps add stones and take them out again" {
   expect tab.is_visible("Every patch has a twin") and tab.count(css(".twin, .original")) == 0
 }
 
+test "a stone that touches the patch can be added, even if it's one of its twins" {
+  set_time_limit(120s)
+  tab = open_plaza()
+  tap(tab, middle)
+  tap(tab, middle_of(marked(tab, ".twin-1")[0]))
+  expect tab.is_visible("Your patch of 2 stones")
+}
+
 test "a tap 20 paces off adds to the patch, and one 40 paces off starts a new one" {
   set_time_limit(120s)
   tab = open_plaza()
