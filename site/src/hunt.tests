@@ -1,3 +1,4 @@
+import random
 import test_tabs { BrowserTab, css, wait }
 import ./reading { drag, has_shape, marked, open_plaza, paving, plaza, tap }
 import ./rules/pavement { ground }
@@ -108,6 +109,27 @@ test "a stone that touches the patch can be added, even if it's one of its twins
   tap(tab, middle)
   tap(tab, middle_of(marked(tab, ".twin-1")[0]))
   expect tab.is_visible("Your patch of 2 stones")
+}
+
+test "as a patch grows by taps, nothing covers a stone that's in it or touches it" {
+  set_time_limit(120s)
+  tab = open_plaza()
+  (height, level) = each(("0", 0), ("0.5", 0), ("3.5", 3))
+  tab.type("Height", height)
+  stones = paving(tab, ".level-{level}")
+  var rng = random.new(each(1, 2, 3))
+  var next = middle + Spot { x: rng.float(), y: rng.float() } * 60.0
+  for size in 1..=4 {
+    tap(tab, next)
+    patch = marked(tab, ".original")
+    expect patch.size == size
+    touching = stones.filter(shape => shape.any(corner => has_shape(patch, [corner])))
+
+    // This step fails if the pointer would hit anything but the plaza.
+    for shape in touching { tab.point_at(plaza, middle_of(shape).x, middle_of(shape).y) }
+    neighbors = touching.filter(shape => not has_shape(patch, shape))
+    next = middle_of(neighbors[rng.below(neighbors.size)])
+  }
 }
 
 test "a tap 20 paces off adds to the patch, and one 40 paces off starts a new one" {
