@@ -36,6 +36,11 @@ pub fn Patch.toggled(self, stone: Stone) -> Patch? {
   )
 }
 
+pub fn Patch.has_corner_near(self, spot: Spot, distance: F64) -> Bool {
+  @center.distance_to(spot) < @radius + distance
+    and @stones.any(stone => @on.outline(stone).any(corner => corner.distance_to(spot) < distance))
+}
+
 // The sides that have the patch on only one bank.
 pub fn Patch.rim(self) -> List<(Point, Point)> {
   var sides = List<(Point, Point)>()

@@ -7,6 +7,10 @@ import ../state/hunt
 import ../state/trip { Trip }
 import ../state/viewpoint
 
+// A stone that touches a patch has its center within one side of a corner, and a sign's radius is
+// up to 0.6 sides while taps go to that level.
+const room_for_taps = 1.6
+
 pub view Signs() {
   if trip.current is some(current) {
     <TripSigns current={current}/>
@@ -22,6 +26,8 @@ fn posts_for(original: Patch, spots: [Spot]) -> List<Signpost> {
 
 view TwinSigns(original: Patch) {
   live posts = posts_for(original, [original.center] + hunt.listed.map(twin => twin.patch.center))
+  live is_beside_patch =
+    hunt.listed.map(twin => original.has_corner_near(twin.patch.center, room_for_taps))
 
   // The patch needs no sign while it's in plain view, where one would be in the way of taps.
   if @posts[0].bearing is not none or viewpoint.lens.on != original.on {
@@ -30,6 +36,8 @@ view TwinSigns(original: Patch) {
     </Sign>
   }
   for index, post in @posts[1..] key index {
+    // Nor does a twin beside it, whose stones she may want to add.
+    if post.bearing is none and @is_beside_patch[index] { continue }
     <Sign post={post} aria-label="Go to twin {index + 1}" on.click={hunt.visit(index)}>
       {index + 1}
     </Sign>
