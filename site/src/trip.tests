@@ -41,6 +41,18 @@ test "each sign is on the way to its twin" {
   }
 }
 
+test "each sign is in the picture on a phone that's held sideways" {
+  set_time_limit(120s)
+  tab = open_with_patch()
+  tab.resize(667, 375)
+  wait(100ms)
+  picture = tab.bounding_box(reading.plaza)
+  for number in 1..=6 {
+    box = tab.bounding_box("Go to twin {number}")
+    expect picture.y <= box.y and box.y + box.height <= picture.y + picture.height
+  }
+}
+
 test "a sign takes the visitor to its twin, and she can go to and fro, and come back" {
   set_time_limit(120s)
   tab = open_with_patch()
