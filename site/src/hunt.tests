@@ -152,6 +152,21 @@ test "a tap on another level starts a patch of tiles, which is measured in paces
     and tab.has_text(css("#findings"), "within 65.5 paces")
 }
 
+test "a patch that's replaced by a tap from a little higher can be brought back" {
+  set_time_limit(120s)
+  tab = open_plaza()
+  tab.click("Pick one for me")
+  expect tab.is_visible("Tap the plaza to add or remove one.")
+  tab.type("Height", "0.75")
+  expect not tab.is_visible("Tap the plaza to add or remove one.")
+  tap(tab, Spot { x: 100.0, y: 300.0 })
+  expect tab.is_visible("Your patch of 1 tile")
+  tab.click("Bring it back")
+  wait(100ms)
+  expect tab.is_visible("Your patch of 26 stones")
+  expect tab.texts(css("#findings")) == ["97 twins within 25 paces.{some_of_them}"]
+}
+
 test "an empty outline is explained, and can be tried again" {
   set_time_limit(120s)
   tab = open_plaza()
