@@ -167,6 +167,28 @@ test "a patch that's replaced by a tap from a little higher can be brought back"
   expect tab.texts(css("#findings")) == ["97 twins within 25 paces.{some_of_them}"]
 }
 
+fn portrait(tab: BrowserTab) -> List<Text> {
+  ["thick", "thin"].map(shape => reading.attribute(tab, ".chosen .stone-{shape}", "d"))
+}
+
+test "from any place and height, a tap changes the patch by one stone, or else can be undone" {
+  set_time_limit(120s)
+  tab = open_plaza()
+  tab.type("Height", "1")
+  tab.click("Pick one for me")
+  (before, size) = (portrait(tab), marked(tab, ".original").size)
+  tab.type("Height", each("-2", "1.5", "1.75", "24"))
+  for _ in 0..each(0, 2) { drag(tab, [(20.0, 5.0), (780.0, 5.0)]) }
+  tab.press_in(plaza, "enter")
+  if (marked(tab, ".original").size - size).abs() == 1 { return }
+
+  // A second stray tap mustn't take the way back with it.
+  tab.type("Height", "9")
+  tab.press_in(plaza, "enter")
+  tab.click("Bring it back")
+  expect portrait(tab) == before
+}
+
 test "an empty outline is explained, and can be tried again" {
   set_time_limit(120s)
   tab = open_plaza()
