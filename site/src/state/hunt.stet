@@ -87,6 +87,15 @@ pub fn tap(pixel: Spot) {
       and old_patch.center.distance_to(spot) < old_patch.radius + first_reach {
     choose(old_patch.toggled(stone))
   } else {
+    if @chosen is some(replaced) and replaced.stones.size > 1 { offer_back(replaced) }
     choose(Patch.of(on, [stone]))
+  }
+}
+
+action offer_back(replaced: Patch) {
+  overlap if running
+
+  if await toasts.show_with_button("That tap replaced your patch.", "Bring it back") {
+    choose(replaced)
   }
 }

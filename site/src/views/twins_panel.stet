@@ -3,6 +3,7 @@ import ../rules/patch { Patch }
 import ../rules/twins { Search, Twin }
 import ../state/hunt
 import ../state/trip { Trip }
+import ../state/viewpoint
 import ./patches { Portrait }
 import ./welcome { Suggestions, Welcome }
 import ./wording
@@ -78,7 +79,13 @@ view Chosen(original: Patch) {
     <Portrait class="original" of={original}/>
     <div>
       <h2>"Your patch of {wording.stones(original.on, original.stones.size)}"</h2>
-      <small>"Tap the plaza to add or remove one."</small>
+      <small>
+        if viewpoint.lens.on == original.on {
+          "Tap the plaza to add or remove one."
+        } else {
+          "A tap on this level starts a new patch."
+        }
+      </small>
     </div>
     <button class="ghost icon" aria-label="Clear the patch" on.click={hunt.choose(none)}>
       <Icon name={icons.x}/>
