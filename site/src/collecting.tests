@@ -93,6 +93,18 @@ test "the album leads back to a find that's nearly a trillion paces out" {
   expect paving(tab, ".paving") == before and marked(tab, ".sighted").size == 30
 }
 
+test "a hint at the plaza's edge leads to a rosette that can be tapped" {
+  set_time_limit(120s)
+  tab = open_plaza("/?at=A399999999999,B123606797750")
+  tab.set_reduced_motion(true)
+  turn_to_album(tab)
+  drag(tab, [(20.0, 20.0), (780.0, 500.0)])
+  tab.click("Find a Sun")
+  expect reading.numbers_in(reading.attribute(tab, ".ring", "cy"))[0].is_near(300.0, 0.01)
+  tap(tab, middle)
+  expect found(tab) == ["Star", "Sun"]
+}
+
 // Visitors' browsers hold entries in this form.
 const saved_rose =
   `{"motif":{"rosette":"rose"},"level":0,"x":-3.8354103242994886,"y":2.7865887129544116}`

@@ -271,3 +271,17 @@ test "turning to another tab in flight ends the trip, and keeps the patch" {
   tab.click("Twins")
   expect tab.count(css("#plaza .twin")) == 6
 }
+
+const stopped_short = "That’s beyond the edge, so this is as near as the page can take you."
+
+test "a trip to a twin that's out of sight beyond the edge says so" {
+  set_time_limit(120s)
+  tab = open_plaza("/?at=A399999999999,B123606797750")
+  tab.set_reduced_motion(true)
+  tab.click("Twins")
+  drag(tab, [(20.0, 20.0), (780.0, 500.0)])
+  travel(tab, "Pick one for me")
+  tab.click(css(".twins li:nth-child(5) button"))
+  expect tab.is_visible("At twin 5") and not reading.is_in_picture(center_of(tab, ".twin"))
+  expect tab.is_visible(stopped_short)
+}
