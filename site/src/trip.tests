@@ -1,6 +1,6 @@
 import test_tabs { BrowserTab, css, wait }
 import ./reading { drag, marked, open_plaza, tap }
-import ./rules/address { read_address }
+import ./rules/address { Address, read_address }
 import ./rules/pavement { ground, levels }
 import ./rules/plain { Chart, Tracing, middle_of }
 import ./rules/spot { Spot }
@@ -284,4 +284,33 @@ test "a trip to a twin that's out of sight beyond the edge says so" {
   tab.click(css(".twins li:nth-child(5) button"))
   expect tab.is_visible("At twin 5") and not reading.is_in_picture(center_of(tab, ".twin"))
   expect tab.is_visible(stopped_short)
+}
+
+test "in any corner of the plaza, a trip ends where it was going, or else says why not" {
+  set_time_limit(120s)
+  (level, way) = each((0, Spot { x: 1.0, y: 1.0 }), (24, Spot { x: -1.0, y: -1.0 }))
+  on = levels[level]
+  corner = Address { level, stone: on.stone_under(way * (1e12 / on.side() - 2.0)) }
+  tab = open_plaza("/?at={corner.written().replace(" ", ",")}")
+  tab.set_reduced_motion(true)
+  tab.click("Twins")
+  travel(tab, "Pick one for me")
+  var arrivals = List<Bool>()
+  for row in 1..=6 {
+    for is_to_fault in [false, true] {
+      tab.click(
+        if is_to_fault { "First difference" } else { css(".twins li:nth-child({row}) button") }
+      )
+      mark = if is_to_fault { ".first-fault" } else { ".likeness" }
+      goal = Spot { x: number(tab, mark, "cx"), y: number(tab, mark, "cy") }
+      has_arrived = goal.distance_to(middle) < 0.01
+      expect tab.is_visible(stopped_short) == not has_arrived
+      arrivals.push(has_arrived)
+
+      // The notice goes by itself.
+      wait(6s)
+    }
+  }
+
+  expect arrivals.has(true) and arrivals.has(false)
 }

@@ -12,6 +12,9 @@ pub const highest = F64(top_level)
 // The pattern goes on, but beyond this many paces a float is too coarse to aim the camera with.
 pub const farthest = 1e12
 
+// Whether the camera can stand over a spot of a level. From the edge, it sees some that it can't.
+pub fn can_reach(on: Pavement, spot: Spot) -> Bool { (spot * on.side()).is_within(farthest) }
+
 // `center` is in paces on the ground, `height` is in levels, and `frame` is the picture's size in
 // pixels.
 pub type Camera {
@@ -38,6 +41,7 @@ pub fn Camera.moved_to(self, center: Spot) -> Camera {
 
 pub fn Camera.at_height(self, height: F64) -> Camera {
   claim if lowest <= height <= highest { result.height == height }
+  claim result.center == @center
 
   if height.is_nan() { return self }
   Camera { ..self, height: height.clamp(lowest, highest) }
@@ -63,6 +67,8 @@ pub fn Camera.zoomed(self, factor: F64, pixel: Spot) -> Camera {
 
 // Looks at a circle on one level, from that level's height or else high enough to see all of it.
 pub fn Camera.showing(self, on: Pavement, middle: Spot, radius: F64) -> Camera {
+  claim if can_reach(on, middle) { result.center == middle * on.side() }
+
   room = min(@frame.x, @frame.y) * 0.4
   extra = max(radius * side_pixels / room, 1.0).ln() / phi.ln()
   @moved_to(middle * on.side()).at_height(F64(on.level) + extra)

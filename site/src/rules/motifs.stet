@@ -1,5 +1,6 @@
 // The kinds of corner and rosette that there are to find.
 import json { Json }
+import ./camera
 import ./matching { counterpart }
 import ./motion { Motion }
 import ./patch { Patch }
@@ -101,6 +102,9 @@ pub fn Junction.patch(self, motif: Motif) -> Patch {
 
 // Every motif turns up near every spot, so this always ends.
 pub fn find_nearest(motif: Motif, on: Pavement, spot: Spot) -> Junction {
+  // A hint never leads where the camera can't go.
+  claim result.on == on and camera.can_reach(on, result.spot())
+
   var tried = Set<Point>(), radius = 6.0
   loop {
     points =
