@@ -1,6 +1,6 @@
 // An address is written as two lanes, such as "A12 C-7", and then a level such as "L3" if it's
 // above the ground.
-import ./camera { farthest }
+import ./camera
 import ./pavement { Level, levels }
 import ./spot { Spot }
 import ./stone { Lane, Stone, crossing, last_inner_lane }
@@ -33,7 +33,9 @@ pub fn Address.written(self) -> Text {
 pub fn Address.position(self) -> Spot { levels[@level].center(@stone) * levels[@level].side() }
 
 // Whether the camera can go there. From the plaza's edge, a visitor can tap stones beyond that.
-pub fn Address.is_in_reach(self) -> Bool { @position().is_within(farthest) }
+pub fn Address.is_in_reach(self) -> Bool {
+  camera.can_reach(levels[@level], levels[@level].center(@stone))
+}
 
 pub fn read_address(text: Str) -> Address fails Refusal {
   claim if succeeds { result.stone.is_inner() }

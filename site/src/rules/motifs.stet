@@ -100,7 +100,7 @@ pub fn Junction.patch(self, motif: Motif) -> Patch {
   Patch.of(@on, stones) else panic("stones meet at a junction")
 }
 
-// Every motif turns up near every spot, so this always ends.
+// Every motif turns up near every spot on the plaza, so this soon ends if it starts from one.
 pub fn find_nearest(motif: Motif, on: Pavement, spot: Spot) -> Junction {
   // A hint never leads where the camera can't go.
   claim result.on == on and camera.can_reach(on, result.spot())
@@ -112,7 +112,7 @@ pub fn find_nearest(motif: Motif, on: Pavement, spot: Spot) -> Junction {
     for point in points.sorted_by(it => on.spot_of(it).distance_to(spot)) {
       junction = Junction { on, point }
       if tried.has(point) or junction.spot().distance_to(spot) > radius { continue }
-      if junction.motifs().has(motif) { return junction }
+      if camera.can_reach(on, junction.spot()) and junction.motifs().has(motif) { return junction }
       tried.add(point)
     }
 

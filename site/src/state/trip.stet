@@ -55,8 +55,8 @@ action carry_tracing() {
 pub fn start(take next: Trip) {
   here = next.here()
   radius = max(here.radius, next.twin.likeness.radius + 1.0)
-  overview = viewpoint.camera.showing(here.on, here.center, radius)
-  viewpoint.fly_to(overview.at_height(min(overview.height, F64(here.on.level) + layers.most_held)))
+  ceiling = F64(here.on.level) + layers.most_held
+  viewpoint.fly_over(here.on, here.center, radius: radius, ceiling: ceiling)
   @current = next
   if not viewpoint.prefers_stillness() { carry_tracing() }
 }

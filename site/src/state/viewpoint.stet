@@ -1,6 +1,7 @@
 // Where the visitor is looking from, and how she gets from place to place.
 import extra/gestures { Motion }
-import ../rules/camera { Camera }
+import widgets/toasts
+import ../rules/camera { Camera, can_reach, highest }
 import ../rules/pavement { Pavement }
 import ../rules/spot { Spot }
 
@@ -41,13 +42,21 @@ fn pixels_to(place: Camera) -> F64 {
   @camera.center.distance_to(place.center) * min(@camera.scale(), place.scale())
 }
 
-pub fn fly_to(place: Camera) {
+fn fly_to(place: Camera) {
   halt()
   is_far = pixels_to(place) > longest_flight or (place.height - @camera.height).abs() > 5.0
   if is_far or prefers_stillness() { jump_to(place) } else { @goal = place }
 }
 
-pub fn fly_over(on: Pavement, spot: Spot) { fly_to(@camera.showing(on, spot, 0.0)) }
+// Flies high enough to see `radius` round the spot, but no higher than `ceiling`.
+pub fn fly_over(on: Pavement, spot: Spot, radius: F64 = 0.0, ceiling: F64 = highest) {
+  if not can_reach(on, spot) {
+    toasts.show("That’s beyond the edge, so this is as near as the page can take you.")
+  }
+
+  overview = @camera.showing(on, spot, radius)
+  fly_to(overview.at_height(min(overview.height, ceiling)))
+}
 
 // Goes up or down to the next whole level. In flight, that counts from where the flight would end.
 pub fn climb(is_up: Bool) {
