@@ -92,7 +92,7 @@ pub fn tap(pixel: Spot) {
   }
 }
 
-action offer_back(replaced: Patch) {
+action offer_back(take replaced: Patch) {
   overlap if running
 
   if await toasts.show_with_button("That tap replaced your patch.", "Bring it back") {
