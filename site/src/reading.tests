@@ -34,6 +34,17 @@ pub fn tap(tab: BrowserTab, pixel: Spot) {
   wait(100ms)
 }
 
+// Lets go while the pavement is moving west, so that it slides on for a second or so.
+pub fn flick(tab: BrowserTab) {
+  tab.finger_down(plaza, 200.0, 300.0)
+  for step in 1..=5 {
+    wait(16ms)
+    tab.finger_move(plaza, 200.0 - F64(step) * 15.0, 300.0)
+  }
+
+  tab.finger_up()
+}
+
 pub fn attribute(tab: BrowserTab, selector: Str, name: Str) -> Text {
   tab.attribute(css(selector), name) else panic("the element has no such attribute")
 }
