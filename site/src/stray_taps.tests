@@ -39,3 +39,76 @@ test "a tap that stops a slide collects nothing" {
   tap(tab, bare_spot)
   expect tab.texts(css("#tally")) == ["0/13"]
 }
+
+// A long press lasts until any slide or flight would be over.
+type Touch = click | shift_click | finger | long_press | enter_key
+
+fn touch(tab: BrowserTab, how: Touch) {
+  match how {
+    :click => tap(tab, bare_spot)
+    :shift_click => {
+      tab.key_down("shift")
+      tap(tab, bare_spot)
+      tab.key_up("shift")
+    }
+    :finger | :long_press => {
+      tab.finger_down(plaza, bare_spot.x, bare_spot.y)
+      if how == :long_press { wait(2s) }
+      tab.finger_up()
+    }
+    :enter_key => tab.press_in(plaza, "enter")
+  }
+}
+
+// The panel gives the patch, the album or the marked address.
+fn panel(tab: BrowserTab) -> List<Text> { tab.texts(css(".leaf")) }
+
+test "on every tab, a tap of any kind only stops a slide, and does nothing in flight" {
+  set_time_limit(120s)
+  tab = open_plaza()
+  tab.click(css("[role=tab]:nth-child({each(1..=3)})"))
+  before = panel(tab)
+  for how in Touch.all {
+    flick(tab)
+    wait(100ms)
+    stopped = placement(tab)
+    touch(tab, how)
+    wait(500ms)
+    expect placement(tab) == stopped and panel(tab) == before
+
+    tab.click("Descend")
+    wait(300ms)
+    touch(tab, how)
+    wait(1s)
+    expect tab.value("Height") == "-1" and panel(tab) == before
+    tab.type("Height", "0")
+  }
+
+  tap(tab, bare_spot)
+  expect panel(tab) != before
+}
+
+test "a drag, an outline, a pinch, the wheel or a key takes over from a flight" {
+  set_time_limit(120s)
+  tab = open_plaza()
+  tab.click("Rise")
+  wait(200ms)
+  match each(0..5) {
+    0 => reading.drag(tab, [(300.0, 300.0), (350.0, 300.0)])
+    1 => {
+      tab.key_down("shift")
+      reading.drag(tab, [(320.0, 240.0), (500.0, 260.0), (380.0, 380.0)])
+    }
+    2 => {
+      tab.finger_down(plaza, 200.0, 300.0)
+      tab.finger_down(plaza, 600.0, 300.0, finger: 2)
+      tab.finger_move(plaza, 640.0, 300.0, finger: 2)
+    }
+    3 => tab.scroll_by(plaza, 0.0, -10.0)
+    else => tab.press_in(plaza, "right")
+  }
+
+  taken = placement(tab)
+  wait(2s)
+  expect placement(tab) == taken and tab.is_visible("On the ground")
+}
