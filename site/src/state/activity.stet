@@ -3,6 +3,7 @@ import ../rules/spot { Spot }
 import ./collecting
 import ./hunt
 import ./trip
+import ./viewpoint
 import ./wayfinding
 
 pub table Activity | title: Str {
@@ -22,7 +23,13 @@ pub fn switch_to(next: Activity) {
 
 pub live can_outline = @current == :twins and trip.current is none
 
+// Nobody can aim at moving pavement, so there a tap only stops a slide, and lets a flight go on.
 pub fn tap(pixel: Spot) {
+  if viewpoint.is_moving {
+    viewpoint.stop_sliding()
+    return
+  }
+
   match @current {
     :twins => hunt.tap(pixel)
     :album => collecting.tap(pixel)

@@ -21,9 +21,13 @@ pub live lens = @camera.lens(@camera.level())
 
 pub fn resize(frame: Spot) { @camera.frame = frame }
 
+pub live is_moving = @goal is not none or @drift is not none
+
+pub fn stop_sliding() { @drift = none }
+
 pub fn halt() {
   @goal = none
-  @drift = none
+  stop_sliding()
 }
 
 pub fn jump_to(place: Camera) {

@@ -20,6 +20,9 @@ pub view Stage() {
   var pointers = gestures.Pointers.new()
   var flick = gestures.Flick.new()
   var is_tracing = false
+
+  // A press can still become a drag, but it's no tap if the pavement was moving as it landed.
+  var can_tap = false
   live has_trail = not hunt.trail.is_empty()
 
   task fit_frame {
@@ -32,7 +35,8 @@ pub view Stage() {
 
   // A second finger turns an outline into a pinch.
   fn press(event: PointerEvent) {
-    viewpoint.halt()
+    @can_tap = not viewpoint.is_moving
+    viewpoint.stop_sliding()
     hunt.drop_trail()
     @pointers.press(event)
     @flick = gestures.Flick.new()
@@ -47,6 +51,7 @@ pub view Stage() {
       @flick.add(motion, event.time_stamp)
       viewpoint.follow(motion)
     } else if @has_trail {
+      viewpoint.halt()
       hunt.extend_trail(pixel_of(event))
     }
   }
@@ -55,7 +60,7 @@ pub view Stage() {
     is_last = @pointers.count() == 1
     if @pointers.lift(event) {
       hunt.drop_trail()
-      activity.tap(pixel_of(event))
+      if @can_tap { activity.tap(pixel_of(event)) }
     } else if @has_trail {
       hunt.close_trail()
     } else if is_last and @flick.speed(event.time_stamp) is some((x, y)) {
