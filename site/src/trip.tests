@@ -78,6 +78,25 @@ test "a change of mind in flight goes to the second twin" {
   expect tab.is_visible("At twin 2") and is_over(tab, ".twin") and tab.count(css(".tracing")) == 0
 }
 
+// The pointer stays where it is, whatever comes under it.
+fn click_twice(tab: BrowserTab, control: Str, pause: Duration) {
+  tab.hover(control)
+  tab.pointer_down()
+  tab.pointer_up()
+  wait(pause)
+  tab.pointer_down()
+  tab.pointer_up()
+}
+
+test "a double click on a sign or a row goes to its twin" {
+  set_time_limit(120s)
+  tab = open_with_patch()
+  (control, number) = each(("Go to twin 6", 6), (css(".twins li:nth-child(2) button"), 2))
+  click_twice(tab, control, 150ms)
+  wait(3s)
+  expect tab.is_visible("At twin {number}") and is_over(tab, ".twin")
+}
+
 test "a stray tap on a trip leaves the patch alone" {
   set_time_limit(120s)
   tab = open_with_patch()
