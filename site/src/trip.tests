@@ -78,6 +78,8 @@ test "a change of mind in flight goes to the second twin" {
   expect tab.is_visible("At twin 2") and is_over(tab, ".twin") and tab.count(css(".tracing")) == 0
 }
 
+fn twin_row(number: Int) -> Text { css(".twins li:nth-child({number}) button") }
+
 // The pointer stays where it is, whatever comes under it.
 fn click_twice(tab: BrowserTab, control: Str, pause: Duration) {
   tab.hover(control)
@@ -91,10 +93,42 @@ fn click_twice(tab: BrowserTab, control: Str, pause: Duration) {
 test "a double click on a sign or a row goes to its twin" {
   set_time_limit(120s)
   tab = open_with_patch()
-  (control, number) = each(("Go to twin 6", 6), (css(".twins li:nth-child(2) button"), 2))
+  (control, number) = each(("Go to twin 6", 6), (twin_row(2), 2))
   click_twice(tab, control, 150ms)
   wait(3s)
   expect tab.is_visible("At twin {number}") and is_over(tab, ".twin")
+}
+
+// What the page says, and where the camera is.
+fn outcome(tab: BrowserTab) -> (Text, Text) {
+  (tab.screen(), reading.attribute(tab, "#plaza .original", "transform"))
+}
+
+// With no flights, a second click finds the pavement at rest, and the next signs in place.
+test "a double click on anything that leads to a twin or back does what one click does" {
+  set_time_limit(120s)
+  tab = open_with_patch()
+  tab.set_reduced_motion(true)
+  rows = List.filled_by(6, index => twin_row(index + 1))
+  signs = List.filled_by(6, index => "Go to twin {index + 1}")
+  (is_on_trip, height, controls) = each(
+    (false, "0", rows),
+    (false, "3", signs + ["Go to your patch"]),
+    (true, "0", rows[..2].list() + ["Go to the other end", "Go to the first difference", "Back"]),
+  )
+  for control in controls {
+    var outcomes = List<(Text, Text)>()
+    for is_double in [false, true] {
+      travel(tab, twin_row(6))
+      if not is_on_trip { travel(tab, "Back") }
+      tab.type("Height", height)
+      if is_double { click_twice(tab, control, 400ms) } else { tab.click(control) }
+      wait(1s)
+      outcomes.push(outcome(tab))
+    }
+
+    expect outcomes[1] == outcomes[0]
+  }
 }
 
 test "a stray tap on a trip leaves the patch alone" {
