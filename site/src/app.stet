@@ -5,6 +5,7 @@ import widgets/tabs
 import widgets/toasts
 import ./state/activity { Activity }
 import ./state/collecting
+import ./state/double_click
 import ./state/hunt
 import ./state/viewpoint
 import ./state/wayfinding
@@ -32,7 +33,11 @@ fn turn_wheel(event: PointerEvent) {
 }
 
 view Page() {
-  <main class="app" on.keydown.escape={hunt.set_outlining(false)}>
+  <main
+    class="app"
+    on.keydown.escape={hunt.set_outlining(false)}
+    on.pointerdown={double_click.hear_press(event)}
+  >
     <Guide/>
     // A rise draws the signs in under the pointer, so the wheel has to work over them too.
     <div class="scene" on.wheel.prevent={turn_wheel(event)}>

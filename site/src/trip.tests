@@ -111,15 +111,16 @@ test "a double click on anything that leads to a twin or back does what one clic
   tab.set_reduced_motion(true)
   rows = List.filled_by(6, index => twin_row(index + 1))
   signs = List.filled_by(6, index => "Go to twin {index + 1}")
-  (is_on_trip, height, controls) = each(
-    (false, "0", rows),
-    (false, "3", signs + ["Go to your patch"]),
-    (true, "0", rows[..2].list() + ["Go to the other end", "Go to the first difference", "Back"]),
+  (twin, is_on_trip, height, controls) = each(
+    (1, false, "0", rows),
+    (1, false, "3", signs + ["Go to your patch"]),
+    (1, true, "0", rows[2..4].list() + ["Back"]),
+    (6, true, "0", rows[..1].list() + ["Go to the other end", "Go to the first difference"]),
   )
   for control in controls {
     var outcomes = List<(Text, Text)>()
     for is_double in [false, true] {
-      travel(tab, twin_row(6))
+      travel(tab, twin_row(twin))
       if not is_on_trip { travel(tab, "Back") }
       tab.type("Height", height)
       if is_double { click_twice(tab, control, 400ms) } else { tab.click(control) }
@@ -129,6 +130,44 @@ test "a double click on anything that leads to a twin or back does what one clic
 
     expect outcomes[1] == outcomes[0]
   }
+}
+
+test "a double tap on a phone counts once, though the finger lands a little way off" {
+  set_time_limit(120s)
+  tab = open_with_patch()
+  tab.set_reduced_motion(true)
+  tab.resize(360, 700)
+  for (control, heading) in [(twin_row(1), "At twin 1"), ("Back", "Your patch of 26 stones")] {
+    tab.focus(control)
+    spot = center_of_box(tab, control)
+    for drift in [0.0, 15.0] {
+      tab.finger_down(css(".app"), spot.x + drift, spot.y)
+      tab.finger_up()
+      wait(200ms)
+    }
+
+    expect tab.texts(css("h2")) == [heading] and tab.count(css(".outlining")) == 0
+    wait(1s)
+  }
+}
+
+test "only a second half is dropped, and not a later click, a key or a drag" {
+  set_time_limit(120s)
+  tab = open_with_patch()
+  click_twice(tab, twin_row(2), 600ms)
+  expect tab.is_visible("At twin 1")
+  click_twice(tab, twin_row(3), 150ms)
+  tab.press_in(twin_row(4), "enter")
+  expect tab.is_visible("At twin 4")
+
+  travel(tab, "Back")
+  tab.click("Go to twin 6")
+  wait(300ms)
+  tab.pointer_down()
+  tab.point_at(reading.plaza, 600.0, 400.0)
+  held = center_of(tab, ".twin")
+  wait(3s)
+  expect center_of(tab, ".twin") == held and not is_over(tab, ".twin")
 }
 
 test "a stray tap on a trip leaves the patch alone" {

@@ -3,6 +3,7 @@ import icons { Icon }
 import ../rules/patch { Patch }
 import ../rules/signposts { Signpost }
 import ../rules/spot { Spot }
+import ../state/double_click
 import ../state/hunt
 import ../state/trip { Trip }
 import ../state/viewpoint
@@ -66,12 +67,16 @@ view TripSigns(current: Trip) {
   }
 }
 
-view Sign(post: Signpost, children: view(), ...button) {
+view Sign(post: Signpost, children: view(), on.click, ...button) {
   <button
     class="plain numeral sign"
     class.pointing={post.bearing is not none}
     style.left="{post.pixel.x}px"
     style.top="{post.pixel.y}px"
+    on.click={
+      double_click.drop_second_half(event)
+      on.click()
+    }
     ...
   >
     if post.bearing is some(bearing) { <span class="pointer" style.rotate="{bearing}deg"></span> }

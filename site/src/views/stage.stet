@@ -3,6 +3,7 @@ import page
 import extra/gestures
 import ../rules/spot { Spot }
 import ../state/activity
+import ../state/double_click
 import ../state/hunt
 import ../state/trip
 import ../state/viewpoint
@@ -60,7 +61,7 @@ pub view Stage() {
     is_last = @pointers.count() == 1
     if @pointers.lift(event) {
       hunt.drop_trail()
-      if @can_tap { activity.tap(pixel_of(event)) }
+      if @can_tap and not double_click.is_second_half { activity.tap(pixel_of(event)) }
     } else if @has_trail {
       hunt.close_trail()
     } else if is_last and @flick.speed(event.time_stamp) is some((x, y)) {

@@ -1,6 +1,7 @@
 import icons { Icon }
 import ../rules/patch { Patch }
 import ../rules/twins { Search, Twin }
+import ../state/double_click
 import ../state/hunt
 import ../state/trip { Trip }
 import ../state/viewpoint
@@ -30,7 +31,14 @@ view Visiting(current: Trip) {
     </li>
   </ul>
   <div class="row">
-    <button on.click={hunt.come_home()}><Icon name={icons.arrow_left}/>"Back"</button>
+    <button
+      on.click={
+        double_click.drop_second_half(event)
+        hunt.come_home()
+      }
+    >
+      <Icon name={icons.arrow_left}/>"Back"
+    </button>
     <button on.click={trip.go_to_other_end()}>
       if current.is_at_twin { "Compare from your patch" } else { "Compare from the twin" }
     </button>
@@ -116,6 +124,7 @@ view TwinList(search: Search) {
           class="plain"
           aria-pressed={trip.current?.index == index}
           on.click={
+            double_click.drop_second_half(event)
             hunt.visit(index)
             Window.scroll_into_view("verdict")
           }
