@@ -164,11 +164,12 @@
   font-weight: 700;
 }
 
-.sign { position: absolute; width: 2rem; height: 2rem; translate: -50% -50%; box-shadow: 0 0 0 2px white }
+/* A sign is sized in pixels, since rules/signposts.stet makes room for it by these figures. */
+.sign { position: absolute; width: 32px; height: 32px; translate: -50% -50%; box-shadow: 0 0 0 2px white }
 .sign.pointing { background: white; color: var(--ink); box-shadow: 0 0 0 2px var(--ink) }
 .sign.to-fault { background: var(--first-fault); color: white }
 .sign:hover { scale: 1.15 }
-.pointer { position: absolute; inset: -0.9rem; background: var(--ink); clip-path: polygon(50% 0, 66% 20%, 34% 20%) }
+.pointer { position: absolute; inset: -14.4px; background: var(--ink); clip-path: polygon(50% 0, 66% 20%, 34% 20%) }
 
 @media (max-width: 980px) {
   .lift { gap: 0.4rem; padding: 0.35rem 0.4rem 0.35rem 0.8rem }

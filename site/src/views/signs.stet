@@ -1,7 +1,8 @@
 // The signs that show the way to the patch, its twins, and the end of a likeness.
 import icons { Icon }
+import page { Rect }
 import ../rules/patch { Patch }
-import ../rules/signposts { Signpost }
+import ../rules/signposts { Signpost, Target }
 import ../rules/spot { Spot }
 import ../state/double_click
 import ../state/hunt
@@ -20,25 +21,55 @@ pub view Signs() {
   }
 }
 
-fn posts_for(original: Patch, spots: [Spot]) -> List<Signpost> {
-  lens = viewpoint.camera.lens(original.on.level)
-  signposts.place(spots.map(spot => lens.pixel_of(spot)), lens.frame)
+// Where the picture is in the window, and the things that float over it.
+var picture: Rect? = none
+var controls: Rect? = none
+var notices: Rect? = none
+
+task watch_picture { await page.watch_rect("#plaza", box => @picture = box) }
+task watch_controls { await page.watch_rect(".lift", box => @controls = box) }
+task watch_notices { await page.watch_rect(".toasts", box => @notices = box) }
+
+live covers: List<Rect> = match @picture {
+  some(frame) => [@controls, @notices]
+    .filter_map(box => box)
+    .filter(box => box.height > 0.0)
+    .map(box => Rect { ..box, x: box.x - frame.x, y: box.y - frame.y })
+  none => []
+}
+
+fn target(original: Patch, spot: Spot, is_signed_in_view: Bool = true) -> Target {
+  Target { pixel: viewpoint.camera.lens(original.on.level).pixel_of(spot), is_signed_in_view }
+}
+
+fn posts_for(targets: [Target]) -> List<Signpost?> {
+  signposts.place(targets, viewpoint.camera.frame, @covers)
 }
 
 view TwinSigns(original: Patch) {
-  live posts = posts_for(original, [original.center] + hunt.listed.map(twin => twin.patch.center))
+  // The patch needs no sign while it's in plain view, where one would be in the way of taps.
+  live home = target(original, original.center, is_signed_in_view: viewpoint.lens.on != original.on)
+
+  // Nor does a twin beside it, whose stones she may want to add.
   live is_beside_patch =
     hunt.listed.map(twin => original.has_corner_near(twin.patch.center, room_for_taps))
+  live twins = List.filled_by(
+    hunt.listed.size,
+    index => target(
+      original,
+      hunt.listed[index].patch.center,
+      is_signed_in_view: not @is_beside_patch[index],
+    ),
+  )
+  live posts = posts_for([@home] + @twins)
 
-  // The patch needs no sign while it's in plain view, where one would be in the way of taps.
-  if @posts[0].bearing is not none or viewpoint.lens.on != original.on {
-    <Sign post={@posts[0]} aria-label="Go to your patch" on.click={hunt.come_home()}>
+  if @posts[0] is some(post) {
+    <Sign post={post} aria-label="Go to your patch" on.click={hunt.come_home()}>
       <Icon name={icons.house}/>
     </Sign>
   }
-  for index, post in @posts[1..] key index {
-    // Nor does a twin beside it, whose stones she may want to add.
-    if post.bearing is none and @is_beside_patch[index] { continue }
+  for index, found in @posts[1..] key index {
+    post = found else continue
     <Sign post={post} aria-label="Go to twin {index + 1}" on.click={hunt.visit(index)}>
       {index + 1}
     </Sign>
@@ -46,16 +77,19 @@ view TwinSigns(original: Patch) {
 }
 
 view TripSigns(current: Trip) {
-  live other_end = current.there().center
+  live other_end = target(current.original, current.there().center)
   live posts = match current.first_fault() {
-    some(fault) => posts_for(current.original, [@other_end, fault])
-    none => posts_for(current.original, [@other_end])
+    some(fault) =>
+      posts_for([@other_end, target(current.original, fault, is_signed_in_view: false)])
+    none => posts_for([@other_end])
   }
 
-  <Sign post={@posts[0]} aria-label="Go to the other end" on.click={trip.go_to_other_end()}>
-    if current.is_at_twin { <Icon name={icons.house}/> } else { {current.index + 1} }
-  </Sign>
-  if @posts.get(1) is some(post) and post.bearing is not none {
+  if @posts[0] is some(post) {
+    <Sign post={post} aria-label="Go to the other end" on.click={trip.go_to_other_end()}>
+      if current.is_at_twin { <Icon name={icons.house}/> } else { {current.index + 1} }
+    </Sign>
+  }
+  if @posts is [_, some(post)] {
     <Sign
       post={post}
       class="to-fault"
