@@ -1,5 +1,5 @@
 import test_tabs { BrowserTab, css, wait }
-import ./reading { has_shape, marked, open_plaza, paving, tap }
+import ./reading { drag, has_shape, marked, open_plaza, paving, tap }
 import ./rules/address { Address }
 import ./rules/pavement { ground }
 import ./rules/plain { middle_of }
@@ -93,4 +93,19 @@ test "a stone that's seen past the edge has an address, but no link that would b
   expect tab.has_text(css("#advice"), "can only take you a trillion paces")
   expect not tab.is_visible("Link to this address")
   expect tab.is_visible("It’s just beyond where this page can take you, so it has no link.")
+}
+
+fn is_over_marked_stone(tab: BrowserTab) -> Bool {
+  middle_of(marked(tab, ".addressed")[0]).distance_to(middle) < 0.5
+}
+
+test "the link brings the visitor back, even if the browser is already at it" {
+  set_time_limit(120s)
+  tab = open_addresses()
+  go_to(tab, "A12 C-7")
+  tab.click("Link to this address")
+  drag(tab, [(700.0, 300.0), (100.0, 300.0)])
+  expect not is_over_marked_stone(tab)
+  tab.click("Link to this address")
+  expect is_over_marked_stone(tab) and tab.texts(css("#written")) == ["A12 C-7"]
 }
