@@ -109,3 +109,26 @@ test "the link brings the visitor back, even if the browser is already at it" {
   tab.click("Link to this address")
   expect is_over_marked_stone(tab) and tab.texts(css("#written")) == ["A12 C-7"]
 }
+
+test "every control that leads to a stone does so each time, however the visitor has left it" {
+  set_time_limit(120s)
+  tab = open_plaza(each("/", "/?at=A12%20C-7"))
+  tab.set_reduced_motion(true)
+  tab.click("Addresses")
+  go_to(tab, "A12 C-7")
+  for control in ["Link to this address", "Go", "Back to the start"] {
+    tab.click(control)
+    written = tab.texts(css("#written"))
+    for way in 0..3 {
+      match way {
+        0 => drag(tab, [(700.0, 300.0), (100.0, 300.0)])
+        1 => tab.type("Height", "9")
+        else => tab.press_in(reading.plaza, "left")
+      }
+
+      tab.click(control)
+      expect is_over_marked_stone(tab) and tab.value("Height") == "0"
+      expect tab.texts(css("#written")) == written
+    }
+  }
+}
