@@ -19,7 +19,7 @@ pub fn tap(pixel: Spot) {
   mark(Address { level: lens.on.level, stone: lens.on.stone_under(lens.spot_at(pixel)) })
 }
 
-fn go_to(found: Address) {
+pub fn go_to(found: Address) {
   mark(found)
   on = levels[found.level]
   viewpoint.fly_over(on, on.center(found.stone))

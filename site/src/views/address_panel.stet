@@ -45,6 +45,12 @@ pub view AddressPanel() {
 }
 
 view Details(of: Address) {
+  // The browser may be at this link already, and then only the click says to go. With a key held,
+  // the link opens somewhere else.
+  fn follow(event: PointerEvent) {
+    if not (event.ctrl or event.meta or event.shift or event.alt) { wayfinding.go_to(of) }
+  }
+
   <h2 id="written">{of.written()}</h2>
   <p id="whereabouts">
     "A {of.stone.shape.name} {if of.level == 0 { "stone" } else { "tile" }}, {wording.way(of.position())} of the start."
@@ -55,7 +61,7 @@ view Details(of: Address) {
     }
   </ul>
   if of.is_in_reach() {
-    <p><a href="?at={of.written()}">"Link to this address"</a></p>
+    <p><a href="?at={of.written()}" on.click={follow(event)}>"Link to this address"</a></p>
   } else {
     <p>"It’s just beyond where this page can take you, so it has no link."</p>
   }
