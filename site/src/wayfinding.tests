@@ -132,3 +132,24 @@ test "every control that leads to a stone does so each time, however the visitor
     }
   }
 }
+
+test "a pasted address goes to its stone, whatever its spaces and dashes" {
+  set_time_limit(120s)
+  tab = open_addresses()
+  for pasted in ["A12 C\u{2013}7", "A12C-7", "A12\tC-7", "A12\u{a0}C-7"] {
+    tab.click("Back to the start")
+    tab.type("Go to an address", "")
+    tab.paste("Go to an address", pasted)
+    tab.click("Go")
+    expect tab.texts(css("#written, #whereabouts"))
+      == ["A12 C-7", "A thin stone, 31.1 paces north of the start."]
+    expect is_over_marked_stone(tab)
+  }
+
+  go_to(tab, "A12C-7L2")
+  expect tab.texts(css("#written")) == ["A12 C-7 L2"]
+  go_to(tab, "A1A2")
+  expect tab.has_text(css("#advice"), "Lanes with the same letter never cross.")
+  go_to(tab, "A12C")
+  expect tab.texts(css("#advice")) == ["An address is two lanes from A to E, such as A12 C-7."]
+}
