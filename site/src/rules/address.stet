@@ -40,13 +40,29 @@ pub fn Address.is_in_reach(self) -> Bool {
 pub fn read_address(text: Str) -> Address fails Refusal {
   claim if succeeds { result.stone.is_inner() }
 
-  tidy = text.upper_ascii().replace(",", " ").replace("−", "-")
+  tidy = tidied(text)
   words = tidy.split(' ').list().filter(word => not word.is_empty())
   if not (2 <= words.size <= 3) { fail Refusal.unreadable }
   stone = crossing(read_lane(words[0]), read_lane(words[1])) else fail Refusal.parallel
   found = Address { level: if words.size == 3 { read_level(words[2]) } else { 0 }, stone }
   if not found.is_in_reach() { fail Refusal.too_far }
   found
+}
+
+// Pasted text may have no-break spaces, and a minus sign or an en dash. A letter starts a new word,
+// with or without a space.
+fn tidied(text: Str) -> Text {
+  var tidy = ""
+  for char in text.upper_ascii().chars {
+    match char {
+      ',' | '\t' | '\u{a0}' | '\u{202f}' => tidy.push(' ')
+      '\u{2212}' | '\u{2013}' => tidy.push('-')
+      'A'..='Z' => tidy.add(" {char}")
+      else => tidy.push_char(char)
+    }
+  }
+
+  tidy
 }
 
 fn read_lane(word: Str) -> Lane fails Refusal {
