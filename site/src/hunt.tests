@@ -59,7 +59,9 @@ test "the page says when it finds no twin, and can search farther" {
   tab = open_plaza()
   tab.type("Height", "0.5")
   outline(tab, [(5.0, 5.0), (795.0, 5.0), (795.0, 595.0), (5.0, 595.0)])
-  expect tab.has_text(css("#findings"), "No twin was found within 25 paces.")
+  expect tab.texts(css("#findings")) == [
+    "No twin was found within 25 paces. Copies that overlap your patch don’t count. There are twins farther off, and a smaller patch has nearer ones.",
+  ]
   expect tab.count(css(".twin")) == 0
   tab.click("Search twice as far")
   wait(100ms)
