@@ -104,7 +104,7 @@ view Chosen(original: Patch) {
 fn findings(search: Search) -> Text {
   reach = wording.paces(search.reach * search.patch.on.side())
   if search.count == 0 {
-    return "No twin was found within {reach}. There are some farther off, and a smaller patch has nearer ones."
+    return "No twin was found within {reach}. Copies that overlap your patch don’t count. There are twins farther off, and a smaller patch has nearer ones."
   }
 
   next = if search.count > search.listed.size {
