@@ -312,6 +312,24 @@ test "a likeness says “at least” just when it ran past 128 sides" {
   expect tab.is_visible("First difference") and tab.count(css(".first-fault")) == 1
 }
 
+test "a twin of a patch in pieces may differ at its middle, and the row and the trip say so" {
+  set_time_limit(120s)
+  tab = open_plaza()
+  tab.set_reduced_motion(true)
+  tap(tab, Spot { x: 250.0, y: 300.0 })
+  tap(tab, Spot { x: 550.0, y: 330.0 })
+  expect tab.texts(css("#findings"))[0].starts_with("1,781 twins within 25 paces.")
+  expect tab.texts(css(".extent"))[..3]
+    == ["alike for 4.3 paces", "differs at its middle", "differs at its middle"]
+  for number in [2, 3] {
+    travel(tab, twin_row(number))
+    expect tab.texts(css("h2, #verdict")) == [
+      "At twin {number}",
+      "Your patch matches stone for stone, but the pavement at its middle is laid differently.",
+    ]
+  }
+}
+
 test "the stones stay apart on a trip, until they're too small to see" {
   set_time_limit(120s)
   tab = open_with_patch()
