@@ -1,3 +1,5 @@
+import ../rules/likeness { Likeness }
+import ../rules/motion { Motion }
 import ../rules/pavement { ground, levels }
 import ../rules/spot { Spot }
 
@@ -19,4 +21,21 @@ test "on any level and at any reach, the findings mention overlapping copies jus
     expect findings(search).contains("Copies that overlap your patch don’t count.")
       == (search.count == 0)
   }
+}
+
+// A figure shows to a tenth of a pace, and a tile's side is many paces.
+test "on any level, a verdict gives a figure above 0, or else says that the middle differs" {
+  on = levels[each(0, 1, 7, 24)]
+  paces = each(0.0, 1e-9, 0.049, 0.051, 0.5, 10.0, 100.0)
+  radius = paces / on.side()
+  twin = Twin {
+    patch: Patch.of(on, [on.stone_under(Spot {})]) else panic("there's no patch"),
+    motion: Motion {},
+    likeness: Likeness { radius, stone_count: 0, to_fault: Spot { x: radius } },
+  }
+
+  said = verdict(twin)
+  expect not said.contains(" 0 paces")
+  expect said.contains("at its middle") == (paces < 0.05)
+  expect said.starts_with("The two places match for ") == (paces > 0.05)
 }
