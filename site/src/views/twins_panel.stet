@@ -50,7 +50,14 @@ fn extent(twin: Twin) -> Text {
   if twin.likeness.to_fault is none { "at least {radius}" } else { radius }
 }
 
+// A likeness is measured from the center, which may not be in the patch, and so may not match.
+fn differs_at_middle(twin: Twin) -> Bool { extent(twin) == wording.paces(0.0) }
+
 fn verdict(twin: Twin) -> Text {
+  if differs_at_middle(twin) {
+    return "Your patch matches stone for stone, but the pavement at its middle is laid differently."
+  }
+
   stones = wording.stones(twin.patch.on, twin.likeness.stone_count)
   ending = if twin.likeness.to_fault is none {
     "The comparison stops there."
@@ -137,7 +144,13 @@ view TwinList(search: Search) {
             </strong>
             <small>{wording.facing(twin.motion)}</small>
           </span>
-          <span class="lines extent"><small>"alike for"</small>{extent(twin)}</span>
+          <span class="lines extent">
+            if differs_at_middle(twin) {
+              "differs at its middle"
+            } else {
+              <small>"alike for"</small>{extent(twin)}
+            }
+          </span>
         </button>
       </li>
     }
