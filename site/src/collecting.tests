@@ -138,3 +138,23 @@ test "an album that can't be read, or has a kind twice, starts afresh" {
   collect(tab, "Box")
   expect found(tab) == ["Box"]
 }
+
+const starts_afresh = "Your saved album couldn’t be read, so it starts afresh."
+
+fn reopen(tab: BrowserTab) {
+  tab.reload()
+  turn_to_album(tab)
+}
+
+test "the page says that an album couldn't be read until the next find, and puts its text aside" {
+  set_time_limit(120s)
+  tab = open_album()
+  tab.store(:local, "album", "[oops")
+  reopen(tab)
+  expect tab.texts(css("#tally")) == ["0/13"] and tab.is_visible(starts_afresh)
+  collect(tab, "Box")
+  expect not tab.is_visible(starts_afresh)
+  reopen(tab)
+  expect found(tab) == ["Box"] and not tab.is_visible(starts_afresh)
+  expect tab.stored(:local, "album.unread") == "[oops"
+}
