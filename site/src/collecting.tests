@@ -158,3 +158,37 @@ test "the page says that an album couldn't be read until the next find, and puts
   expect found(tab) == ["Box"] and not tab.is_visible(starts_afresh)
   expect tab.stored(:local, "album.unread") == "[oops"
 }
+
+fn album_of(entries: Str) -> Text { `{"entries":[` + entries + "]}" }
+
+test "the message shows just when something was saved that can't be opened, until a find" {
+  set_time_limit(120s)
+  tab = open_album()
+  expect not tab.is_visible(starts_afresh)
+  rose = album_of(saved_rose)
+  damaged = [
+    "",
+    "null",
+    "7",
+    rose.first_bytes(40),
+    album_of("{saved_rose},{saved_rose}"),
+    rose.replace(`"rose"`, `"tulip"`),
+    rose.replace(`"level":0`, `"level":25`),
+    rose.replace("-3.8354103242994886", "1e13"),
+  ].map(text => copy text)
+  for text in [rose, album_of("")].list() + damaged.list() {
+    tab.store(:local, "album", text)
+    reopen(tab)
+    expect tab.is_visible(starts_afresh) == damaged.has(text)
+    expect found(tab).size == if text == rose { 1 } else { 0 }
+  }
+
+  // A hint and a reload aren't finds. One that can't be saved is.
+  tab.click("Find a Box")
+  expect tab.is_visible(starts_afresh)
+  reopen(tab)
+  expect tab.is_visible(starts_afresh)
+  tab.set_storage_full(true)
+  collect(tab, "Box")
+  expect found(tab) == ["Box"] and not tab.is_visible(starts_afresh)
+}
