@@ -10,6 +10,9 @@ import ./viewpoint
 live saved = storage.slot("album", Album())
 pub live found_count = @saved.value.entries.size
 
+// The next find ends this, even if storage is too full to save it.
+pub live is_unreadable = @saved.is_unreadable and @found_count == 0
+
 // `news` has the motifs that this sighting added to the album.
 pub type Focus =
   | nothing

@@ -27,6 +27,9 @@ fn specimen_of(motif: Motif) -> Specimen {
 }
 
 pub view AlbumPanel() {
+  if collecting.is_unreadable {
+    <p class="alert warning" role="alert">"Your saved album couldn’t be read, so it starts afresh."</p>
+  }
   <p id="sighting" role="status">
     match collecting.focus {
       :nothing => "Tap any point where stones meet to collect it. Press a blank card for a hint, or a full one to go back to it."
