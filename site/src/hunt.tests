@@ -92,6 +92,24 @@ test "a search is doubled three times, and each count is what tracing finds" {
   }
 }
 
+test "no search is offered beyond 200 paces, however few twins are listed" {
+  set_time_limit(240s)
+  tab = open_plaza()
+  tab.resize(3568, 3200)
+  tab.type("Height", "0.5")
+  wait(100ms)
+  outline(tab, [(5.0, 5.0), (3195.0, 5.0), (3195.0, 3195.0), (5.0, 3195.0)])
+  expect tab.is_visible("Your patch of 14,056 stones")
+  for reach in [25, 50, 100] {
+    expect tab.texts(css("#findings"))[0].starts_with("No twin was found within {reach} paces.")
+    tab.click("Search twice as far")
+    wait(100ms)
+  }
+
+  expect tab.texts(css("#findings")) == ["13 twins within 200 paces.{some_of_them}"]
+  expect tab.count(css(".twins li")) == 3 and not tab.is_visible("Search twice as far")
+}
+
 test "taps add stones and take them out again" {
   set_time_limit(120s)
   tab = open_plaza()
