@@ -132,10 +132,18 @@ fn point_to(target: Spot, frame: Spot, is_free: pure fn(Signpost) -> Bool) -> Si
   }
 
   // The picture is too small for the queue, so take the nearest place that's free, if there's one.
-  places(frame)
-    .map(place => pointing(place, target))
-    .filter(is_free)
-    .min_by(sign => sign.pixel.distance_to(edge))
+  // This runs at every frame, so it only tries a place that would be nearer.
+  var nearest: Signpost? = none
+  for place in places(frame) {
+    if nearest is some(best) and best.pixel.distance_to(edge) <= place.distance_to(edge) {
+      continue
+    }
+
+    sign = pointing(place, target)
+    if is_free(sign) { nearest = sign }
+  }
+
+  nearest
 }
 
 fn places(frame: Spot) -> List<Spot> {
