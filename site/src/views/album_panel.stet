@@ -28,7 +28,9 @@ fn specimen_of(motif: Motif) -> Specimen {
 
 pub view AlbumPanel() {
   if collecting.is_unreadable {
-    <p class="alert warning" role="alert">"Your saved album couldn’t be read, so it starts afresh."</p>
+    <p class="alert warning" role="alert">
+      "Your saved album couldn’t be read, so it starts afresh."
+    </p>
   }
   <p id="sighting" role="status">
     match collecting.focus {
