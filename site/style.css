@@ -85,14 +85,15 @@
   align-items: center;
   gap: 0.6rem;
   width: fit-content;
+  max-width: 100%;
   margin: auto;
   padding: 0.5rem 0.6rem 0.5rem 1rem;
 }
 
-.lift p { display: grid; width: 11.5rem; margin: 0; line-height: 1.25 }
+.lift p { display: grid; flex: none; width: 11.5rem; margin: 0; line-height: 1.25 }
 .lift strong { font-family: var(--font-heading); font-size: 1.05rem }
 .lift small { color: var(--muted-foreground) }
-.lift input { width: 9rem }
+.lift input { width: 9rem; min-width: 0 }
 
 .hint { inset: 1rem 0 auto; width: fit-content; margin: auto; padding: 0.6rem 1.1rem; pointer-events: none }
 .toasts { --toasts-inset: 1rem 1rem auto auto }
@@ -186,4 +187,16 @@
   .guide h1 { padding: 0.7rem 1.25rem 0; font-size: 1.25rem }
   .guide h1 em { display: inline }
   .guide > footer { display: none }
+}
+
+/* In a wide window the guide is beside the plaza, even on a phone, and takes at most half. */
+@media (orientation: landscape) and (min-width: 560px) {
+  .app { grid-template: minmax(0, 1fr) / min(368px, 50%) minmax(0, 1fr) }
+  .guide { order: 0 }
+}
+
+@media (orientation: landscape) and (560px <= width <= 720px) {
+  .app { grid-template-columns: 280px minmax(0, 1fr) }
+  .guide h1, .guide [role="tablist"], .leaf { padding-inline: 0.75rem }
+  .twins .portrait { width: 2rem; height: 2rem }
 }

@@ -173,3 +173,51 @@ test "a flick slides on, and comes to rest" {
   wait(1s)
   expect attribute(tab, "#plaza .original", "transform") == rested
 }
+
+test "the panel is beside the picture in a wide window of 560 pixels or more, and takes at most half" {
+  set_time_limit(120s)
+  tab = open_plaza()
+  for (width, height, is_beside) in [
+    (667, 375, true),
+    (560, 559, true),
+    (560, 240, true),
+    (720, 400, true),
+    (721, 400, true),
+    (1168, 600, true),
+    (559, 375, false),
+    (600, 600, false),
+    (390, 844, false),
+  ] {
+    tab.resize(width, height)
+    wait(100ms)
+    [panel, picture, controls] = [css(".guide"), plaza, css(".lift")].map(
+      it => tab.bounding_box(it)
+    ) else panic("there are three parts")
+    if is_beside {
+      expect panel.x + panel.width <= picture.x and picture.height == F64(height)
+      expect picture.width >= F64(width) / 2.0
+    } else {
+      expect picture.width == F64(width) and picture.y + picture.height <= panel.y
+    }
+
+    expect picture.x <= controls.x and controls.x + controls.width <= picture.x + picture.width
+    expect not tab.overflows_horizontally(css(".lift"))
+  }
+}
+
+test "on a phone that's held sideways, every tab's panel fits" {
+  set_time_limit(120s)
+  tab = open_plaza()
+  tab.resize(667, 375)
+  tab.click("Pick one for me")
+  wait(100ms)
+  tab.click(css(".twins li:last-child button"))
+  wait(3s)
+  expect tab.bounding_box(plaza).width >= 334.0
+  for number in 1..=3 {
+    tab.click(css("[role=tab]:nth-child({number})"))
+    for part in ["html", ".leaf", "[role=tablist]"] {
+      expect not tab.overflows_horizontally(css(part))
+    }
+  }
+}
