@@ -354,6 +354,41 @@ test "a sign leads to the end of a likeness that's wider than the picture" {
   expect faults(tab).any(shape => middle_of(shape).distance_to(middle) < 38.0)
 }
 
+// How many pixels the circle could grow by, and still be in the picture and above the controls.
+fn room_to_spare(tab: BrowserTab) -> F64 {
+  (picture, controls) = (tab.bounding_box(reading.plaza), tab.bounding_box(css(".lift")))
+  center = Spot { x: number(tab, ".likeness", "cx"), y: number(tab, ".likeness", "cy") }
+  expect center.distance_to(Spot { x: picture.width, y: picture.height } / 2.0) < 0.01
+  min(center.x, controls.y - picture.y - center.y) - number(tab, ".likeness", "r")
+}
+
+test "Whole circle shows all of a wide likeness from either end, and goes no higher than it may" {
+  set_time_limit(120s)
+  (width, height, level) = each((1168, 600, 0), (390, 844, 3))
+  tab = open_with_patch(level)
+  tab.resize(width, height)
+  travel(tab, twin_row(6))
+  for _ in 0..2 {
+    expect room_to_spare(tab) < 0.0
+    drag(tab, [(20.0, 20.0), (200.0, 100.0)])
+    travel(tab, "Whole circle")
+    expect 10.0 <= room_to_spare(tab) < 0.618 * number(tab, ".likeness", "r")
+    expect tab.count(css(".first-fault")) == 1 and tab.count(css(".to-fault")) == 0
+    expect not tab.bounding_box(css(".first-fault")).overlaps(tab.bounding_box(css(".lift")))
+    expect not tab.is_visible("Comparing")
+    travel(tab, css("button", showing: "Compare from"))
+  }
+}
+
+test "Whole circle comes no lower than the patch's level" {
+  set_time_limit(120s)
+  tab = open_with_patch()
+  travel(tab, twin_row(1))
+  tab.type("Height", each("-2", "9"))
+  travel(tab, "Whole circle")
+  expect tab.value("Height") == "0" and is_over(tab, ".twin")
+}
+
 test "a trip among tiles is measured in paces on the ground" {
   set_time_limit(120s)
   tab = open_with_patch(level: 2)

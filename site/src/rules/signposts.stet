@@ -32,14 +32,14 @@ fn Signpost.fits(self, frame: Spot, taken: [Rect]) -> Bool {
   is_in_frame(box, frame) and not taken.any(other => other.overlaps(box))
 }
 
-fn is_in_frame(box: Rect, frame: Spot) -> Bool {
+pub fn is_in_frame(box: Rect, frame: Spot) -> Bool {
   0.0 <= box.x and box.x + box.width <= frame.x and 0.0 <= box.y and box.y + box.height <= frame.y
 }
 
 fn standing_on(target: Target) -> Signpost { Signpost { pixel: target.pixel, bearing: none } }
 
 // `covers` float over the picture, and hide a target that's under them.
-fn is_in_view(target: Target, frame: Spot, covers: [Rect]) -> Bool {
+pub fn is_in_view(target: Target, frame: Spot, covers: [Rect]) -> Bool {
   overshoot(target.pixel, frame) <= 1.0 and standing_on(target).fits(frame, covers)
 }
 

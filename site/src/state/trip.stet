@@ -1,9 +1,12 @@
 // The visitor's trip to a twin.
+import ../rules/framing { Subject }
 import ../rules/layers
 import ../rules/motion { Motion }
 import ../rules/patch { Patch }
+import ../rules/signposts { Target }
 import ../rules/spot { Spot }
 import ../rules/twins { Twin }
+import ./covers
 import ./viewpoint
 
 // `index` is the twin's place in the list.
@@ -68,6 +71,24 @@ pub fn go_to_other_end() {
 pub fn go_to_first_fault() {
   if @current is some(it) and it.first_fault() is some(spot) {
     viewpoint.fly_over(it.original.on, spot)
+  }
+}
+
+// Where there's height to spare, the first difference is far enough in to need no sign.
+fn whole_circle_height(of: Trip) -> F64 {
+  (here, controls) = (of.here(), covers.controls)
+  whole = Subject(viewpoint.camera, here, of.twin.likeness.radius, controls).whole(camera => {
+    fault = of.first_fault() else return true
+    pixel = camera.lens(here.on.level).pixel_of(fault)
+    signposts.is_in_view(Target { pixel }, camera.frame, controls)
+  })
+
+  whole.height
+}
+
+pub fn show_whole_circle() {
+  if @current is some(it) {
+    viewpoint.fly_above(it.here().on, it.here().center, whole_circle_height(it))
   }
 }
 

@@ -52,14 +52,17 @@ fn fly_to(place: Camera) {
   if is_far or prefers_stillness() { jump_to(place) } else { @goal = place }
 }
 
-// Flies high enough to see `radius` round the spot, but no higher than `ceiling`.
-pub fn fly_over(on: Pavement, spot: Spot, radius: F64 = 0.0, ceiling: F64 = highest) {
+pub fn fly_above(on: Pavement, spot: Spot, height: F64) {
   if not can_reach(on, spot) {
     toasts.show("That’s beyond the edge, so this is as near as the page can take you.")
   }
 
-  overview = @camera.showing(on, spot, radius)
-  fly_to(overview.at_height(min(overview.height, ceiling)))
+  fly_to(@camera.moved_to(spot * on.side()).at_height(height))
+}
+
+// Flies high enough to see `radius` round the spot, but no higher than `ceiling`.
+pub fn fly_over(on: Pavement, spot: Spot, radius: F64 = 0.0, ceiling: F64 = highest) {
+  fly_above(on, spot, min(@camera.showing(on, spot, radius).height, ceiling))
 }
 
 // Goes up or down to the next whole level. In flight, that counts from where the flight would end.

@@ -1,9 +1,9 @@
 // The signs that show the way to the patch, its twins, and the end of a likeness.
 import icons { Icon }
-import page { Rect }
 import ../rules/patch { Patch }
 import ../rules/signposts { Signpost, Target }
 import ../rules/spot { Spot }
+import ../state/covers
 import ../state/double_click
 import ../state/hunt
 import ../state/trip { Trip }
@@ -21,29 +21,12 @@ pub view Signs() {
   }
 }
 
-// Where the picture is in the window, and the things that float over it.
-var picture: Rect? = none
-var controls: Rect? = none
-var notices: Rect? = none
-
-task watch_picture { await page.watch_rect("#plaza", box => @picture = box) }
-task watch_controls { await page.watch_rect(".lift", box => @controls = box) }
-task watch_notices { await page.watch_rect(".toasts", box => @notices = box) }
-
-live covers: List<Rect> = match @picture {
-  some(frame) => [@controls, @notices]
-    .filter_map(box => box)
-    .filter(box => box.height > 0.0)
-    .map(box => Rect { ..box, x: box.x - frame.x, y: box.y - frame.y })
-  none => []
-}
-
 fn target(original: Patch, spot: Spot, is_signed_in_view: Bool = true) -> Target {
   Target { pixel: viewpoint.camera.lens(original.on.level).pixel_of(spot), is_signed_in_view }
 }
 
 fn posts_for(targets: [Target]) -> List<Signpost?> {
-  signposts.place(targets, viewpoint.camera.frame, @covers)
+  signposts.place(targets, viewpoint.camera.frame, covers.all)
 }
 
 view TwinSigns(original: Patch) {

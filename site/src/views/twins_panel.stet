@@ -31,6 +31,9 @@ view Visiting(current: Trip) {
     </li>
   </ul>
   <div class="row">
+    <button on.click={trip.show_whole_circle()}><Icon name={icons.scan}/>"Whole circle"</button>
+  </div>
+  <div class="row">
     <button
       on.click={
         double_click.drop_second_half(event)
