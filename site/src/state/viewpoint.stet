@@ -1,14 +1,16 @@
 // Where the visitor is looking from, and how she gets from place to place.
 import extra/gestures { Motion }
 import widgets/toasts
-import ../rules/camera { Camera, can_reach, highest }
+import ../rules/camera { Camera, highest }
+import ../rules/outlook { Outlook }
 import ../rules/pavement { Pavement }
 import ../rules/spot { Spot }
 
 // A longer flight than this, in pixels, would only be a blur, so it's skipped.
 const longest_flight = 9000.0
 
-pub var camera = Camera(Spot { x: 900.0, y: 700.0 })
+pub var outlook = Outlook(Spot { x: 900.0, y: 700.0 })
+pub live camera = @outlook.camera
 
 // Where the camera is flying to, if it's on its way somewhere.
 var goal: Camera? = none
@@ -19,7 +21,7 @@ var drift: Spot? = none
 // The view of the level that a tap or an outline applies to.
 pub live lens = @camera.lens(@camera.level())
 
-pub fn resize(frame: Spot) { @camera.frame = frame }
+pub fn resize(size: Spot) { @outlook = @outlook.resized(size) }
 
 pub live is_moving = @goal is not none or @drift is not none
 
@@ -30,9 +32,11 @@ pub fn halt() {
   stop_sliding()
 }
 
+fn stand_at(place: Camera) { @outlook = @outlook.placed_like(place) }
+
 pub fn jump_to(place: Camera) {
   halt()
-  @camera = @camera.placed_like(place)
+  stand_at(place)
 }
 
 pub fn follow(motion: Motion) {
@@ -53,11 +57,11 @@ fn fly_to(place: Camera) {
 }
 
 pub fn fly_above(on: Pavement, spot: Spot, height: F64) {
-  if not can_reach(on, spot) {
+  if not @outlook.allows(spot * on.side()) {
     toasts.show("That’s beyond the edge, so this is as near as the page can take you.")
   }
 
-  fly_to(@camera.moved_to(spot * on.side()).at_height(height))
+  fly_to(@outlook.placed_like(@camera.moved_to(spot * on.side()).at_height(height)).camera)
 }
 
 // Flies high enough to see `radius` round the spot, but no higher than `ceiling`.
@@ -91,7 +95,7 @@ task fly {
 
   place = @goal else return
   (start, duration) = (@camera, 1100.0 + min(pixels_to(place) / 3.0, 800.0))
-  await ease(duration, share => @camera = @camera.placed_like(start.toward(place, share)))
+  await ease(duration, share => stand_at(start.toward(place, share)))
   jump_to(place)
 }
 
@@ -104,7 +108,7 @@ task coast {
     now = await Window.next_frame()
     elapsed = min(now - last_frame, 50.0)
     last_frame = now
-    @camera = @camera.dragged(speed * elapsed)
+    stand_at(@camera.dragged(speed * elapsed))
     speed *= (-elapsed / 280.0).exp()
   }
 
