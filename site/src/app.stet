@@ -3,10 +3,12 @@ import site
 import extra/gestures
 import widgets/tabs
 import widgets/toasts
+import ./rules/spot { Spot }
 import ./state/activity { Activity }
 import ./state/collecting
 import ./state/double_click
 import ./state/hunt
+import ./state/trip
 import ./state/viewpoint
 import ./state/wayfinding
 import ./views/address_panel { AddressPanel }
@@ -29,13 +31,20 @@ task follow_link {
 }
 
 fn turn_wheel(event: PointerEvent) {
-  if hunt.trail.is_empty() { viewpoint.follow(gestures.wheel(event, always_zooms: true)) }
+  corner = viewpoint.outlook.corner_under(Spot { x: event.x, y: event.y })
+  if hunt.trail.is_empty() { viewpoint.follow(gestures.wheel(event, always_zooms: true), corner) }
+}
+
+fn escape() {
+  double_click.forget_first_half()
+  hunt.set_outlining(false)
+  trip.join()
 }
 
 view Page() {
   <main
     class="app"
-    on.keydown.escape={hunt.set_outlining(false)}
+    on.keydown.escape={escape()}
     on.pointerdown={double_click.hear_press(event)}
   >
     <Guide/>

@@ -1,5 +1,8 @@
 // The things that float over the picture, as boxes in its own pixels.
 import page { Rect }
+import ../rules/outlook { Side }
+import ../rules/spot { Spot }
+import ./viewpoint
 
 var picture: Rect? = none
 var lift: Rect? = none
@@ -17,5 +20,14 @@ fn in_picture(boxes: [Rect?]) -> List<Rect> {
     .map(box => Rect { ..box, x: box.x - frame.x, y: box.y - frame.y })
 }
 
-pub live controls = in_picture([@lift])
+// These are in the pixels of a half whose top left is at `corner`.
+fn in_half(boxes: [Rect], corner: Spot) -> List<Rect> {
+  boxes.map(box => Rect { ..box, x: box.x - corner.x, y: box.y - corner.y })
+}
+
+// The halves show the same thing, so it has to be clear of the controls as they lie in each.
+pub fn controls() -> List<Rect> {
+  Side.all.flat_map(side => in_half(in_picture([@lift]), viewpoint.outlook.half(side).corner))
+}
+
 pub live all = in_picture([@lift, @notices])

@@ -1,7 +1,9 @@
 // The visitor's trip to a twin.
 import ../rules/framing { Subject }
 import ../rules/layers
+import ../rules/link { Link }
 import ../rules/motion { Motion }
+import ../rules/outlook { Side }
 import ../rules/patch { Patch }
 import ../rules/signposts { Target }
 import ../rules/spot { Spot }
@@ -9,7 +11,7 @@ import ../rules/twins { Twin }
 import ./covers
 import ./viewpoint
 
-// `index` is the twin's place in the list.
+// `index` is the twin's place in the list. In a split, `is_at_twin` says which end she came from.
 pub data Trip { original: Patch, twin: Twin, index: Int, is_at_twin: Bool = true }
 
 pub fn Trip.here(self) -> read Patch {
@@ -30,7 +32,16 @@ pub fn Trip.first_fault(self) -> Spot? {
   @here().center + if @is_at_twin { @twin.motion.apply_to_step(step) } else { step }
 }
 
+pub fn Trip.seen_from(self, side: Side) -> Trip { Trip { ..self, is_at_twin: side == :twin } }
+
+fn Trip.link(self) -> Link { Link.between(@original, @twin.patch, @twin.motion) }
+
+pub fn Trip.can_split(self) -> Bool { @link().allows(@link().from) }
+
 pub var current: Trip? = none
+
+// The trip as it's seen from the end that the camera is over. In a split, that's the patch's.
+live in_view: Trip? = if viewpoint.is_split { @current?.seen_from(:original) } else { @current }
 
 // A likeness can be wide, so on a trip the stones don't merge until they're very small.
 pub live is_holding =
@@ -55,11 +66,25 @@ action carry_tracing() {
   @carried = none
 }
 
+fn stop_tracing() {
+  carry_tracing.stop()
+  @carried = none
+}
+
+// From any higher, the stones would merge.
+fn Trip.ceiling(self) -> F64 { F64(@original.on.level) + layers.most_held }
+
 pub fn start(take next: Trip) {
+  if viewpoint.is_split and next.can_split() and @current is some(last) {
+    @current = Trip { ..next, is_at_twin: last.is_at_twin }
+    split()
+    return
+  }
+
+  join()
   here = next.here()
   radius = max(here.radius, next.twin.likeness.radius + 1.0)
-  ceiling = F64(here.on.level) + layers.most_held
-  viewpoint.fly_over(here.on, here.center, radius: radius, ceiling: ceiling)
+  viewpoint.fly_over(here.on, here.center, radius: radius, ceiling: next.ceiling())
   @current = next
   if not viewpoint.prefers_stillness() { carry_tracing() }
 }
@@ -69,14 +94,14 @@ pub fn go_to_other_end() {
 }
 
 pub fn go_to_first_fault() {
-  if @current is some(it) and it.first_fault() is some(spot) {
+  if @in_view is some(it) and it.first_fault() is some(spot) {
     viewpoint.fly_over(it.original.on, spot)
   }
 }
 
 // Where there's height to spare, the first difference is far enough in to need no sign.
 fn whole_circle_height(of: Trip) -> F64 {
-  (here, controls) = (of.here(), covers.controls)
+  (here, controls) = (of.here(), covers.controls())
   whole = Subject(viewpoint.camera, here, of.twin.likeness.radius, controls).whole(camera => {
     fault = of.first_fault() else return true
     pixel = camera.lens(here.on.level).pixel_of(fault)
@@ -87,19 +112,33 @@ fn whole_circle_height(of: Trip) -> F64 {
 }
 
 pub fn show_whole_circle() {
-  if @current is some(it) {
+  if @in_view is some(it) {
     viewpoint.fly_above(it.here().on, it.here().center, whole_circle_height(it))
   }
 }
 
+pub fn split() {
+  shown = @current?.seen_from(:original) else return
+  stop_tracing()
+  viewpoint.split(shown.link())
+  viewpoint.jump_to(viewpoint.camera.at_height(min(whole_circle_height(shown), shown.ceiling())))
+}
+
+pub fn join() {
+  if viewpoint.is_split and @current is some(it) {
+    viewpoint.join(if it.is_at_twin { :twin } else { :original })
+  }
+}
+
 pub fn end() {
+  join()
+
   // Come down to where the stones stay apart by themselves, so that they don't all merge at once.
   if @is_holding and @current is some(last) {
     height = min(viewpoint.camera.height, F64(last.original.on.level))
     viewpoint.jump_to(viewpoint.camera.at_height(height))
   }
 
-  carry_tracing.stop()
-  @carried = none
+  stop_tracing()
   @current = none
 }

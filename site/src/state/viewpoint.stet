@@ -2,7 +2,8 @@
 import extra/gestures { Motion }
 import widgets/toasts
 import ../rules/camera { Camera, highest }
-import ../rules/outlook { Outlook }
+import ../rules/link { Link }
+import ../rules/outlook { Outlook, Side }
 import ../rules/pavement { Pavement }
 import ../rules/spot { Spot }
 
@@ -39,9 +40,22 @@ pub fn jump_to(place: Camera) {
   stand_at(place)
 }
 
-pub fn follow(motion: Motion) {
+pub live is_split = @outlook.link is not none
+
+pub fn split(link: Link) {
+  halt()
+  @outlook = @outlook.split(link) else panic("both centers are within the edge")
+}
+
+pub fn join(side: Side) {
+  halt()
+  @outlook = @outlook.joined(side)
+}
+
+// The motion is in the picture's pixels, and `corner` is the top left of the half that it's in.
+pub fn follow(motion: Motion, corner: Spot) {
   dragged = @camera.dragged(Spot { x: motion.dx, y: motion.dy })
-  jump_to(dragged.zoomed(motion.scale, Spot { x: motion.x, y: motion.y }))
+  jump_to(dragged.zoomed(motion.scale, Spot { x: motion.x, y: motion.y } - corner))
 }
 
 pub fn prefers_stillness() -> Bool { Window.matches_media("(prefers-reduced-motion: reduce)") }

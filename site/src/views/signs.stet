@@ -14,6 +14,7 @@ import ../state/viewpoint
 const room_for_taps = 1.6
 
 pub view Signs() {
+  if viewpoint.is_split { return }
   if trip.current is some(current) {
     <TripSigns current={current}/>
   } else if hunt.chosen is some(original) {

@@ -9,6 +9,7 @@ import ../state/trip
 import ../state/viewpoint
 import ./address_panel { AddressMarks }
 import ./album_panel { AlbumMarks }
+import ./halves { Halves }
 import ./paving { Paving }
 import ./twins_marks { TwinsMarks }
 
@@ -21,6 +22,9 @@ pub view Stage() {
   var pointers = gestures.Pointers.new()
   var flick = gestures.Flick.new()
   var is_tracing = false
+
+  // A gesture belongs to the half that was last pressed, even if it strays into the other.
+  var corner = Spot {}
 
   // A press can still become a drag, but it's no tap if the pavement was moving as it landed.
   var can_tap = false
@@ -40,6 +44,7 @@ pub view Stage() {
     viewpoint.stop_sliding()
     hunt.drop_trail()
     @pointers.press(event)
+    @corner = viewpoint.outlook.corner_under(pixel_of(event))
     @flick = gestures.Flick.new()
     @is_tracing =
       @pointers.count() == 1 and (hunt.is_outlining or (event.shift and activity.can_outline))
@@ -50,7 +55,7 @@ pub view Stage() {
     motion = @pointers.move(event) else return
     if not @is_tracing {
       @flick.add(motion, event.time_stamp)
-      viewpoint.follow(motion)
+      viewpoint.follow(motion, @corner)
     } else if @has_trail {
       viewpoint.halt()
       hunt.extend_trail(pixel_of(event))
@@ -61,7 +66,7 @@ pub view Stage() {
     is_last = @pointers.count() == 1
     if @pointers.lift(event) {
       hunt.drop_trail()
-      if @can_tap and not double_click.is_second_half { activity.tap(pixel_of(event)) }
+      if @can_tap and not double_click.is_second_half { activity.tap(pixel_of(event) - @corner) }
     } else if @has_trail {
       hunt.close_trail()
     } else if is_last and @flick.speed(event.time_stamp) is some((x, y)) {
@@ -100,17 +105,25 @@ pub view Stage() {
     on.pointercancel={cancel(event)}
     on.keydown={press_key(event)}
   >
-    for layer in trip.layers_seen {
-      <Paving lens={viewpoint.camera.lens(layer.level)} layer={layer}/>
+    if viewpoint.is_split and trip.current is some(current) {
+      <Halves current={current}/>
+    } else {
+      <OnePicture/>
     }
-    match activity.current {
-      :twins => <TwinsMarks/>
-      :album => <AlbumMarks/>
-      :addresses => <AddressMarks/>
-    }
-    if @has_trail {
-      <polygon class="trail" points={hunt.trail.map(pixel => "{pixel.x},{pixel.y}").join(" ")}/>
-    }
-    <circle class="sight" cx="50%" cy="50%" r="5"/>
   </svg>
+}
+
+view OnePicture() {
+  for layer in trip.layers_seen {
+    <Paving lens={viewpoint.camera.lens(layer.level)} layer={layer}/>
+  }
+  match activity.current {
+    :twins => <TwinsMarks/>
+    :album => <AlbumMarks/>
+    :addresses => <AddressMarks/>
+  }
+  if not hunt.trail.is_empty() {
+    <polygon class="trail" points={hunt.trail.map(pixel => "{pixel.x},{pixel.y}").join(" ")}/>
+  }
+  <circle class="sight" cx="50%" cy="50%" r="5"/>
 }

@@ -17,7 +17,13 @@ pub view TwinsPanel() {
 
 view Visiting(current: Trip) {
   <h2>
-    if current.is_at_twin { "At twin {current.index + 1}" } else { "At your patch" }
+    if viewpoint.is_split {
+      "Your patch and twin {current.index + 1}"
+    } else if current.is_at_twin {
+      "At twin {current.index + 1}"
+    } else {
+      "At your patch"
+    }
   </h2>
   <p id="verdict" role="status">{verdict(current.twin)}</p>
   <ul class="legend">
@@ -31,8 +37,21 @@ view Visiting(current: Trip) {
     </li>
   </ul>
   <div class="row">
+    <button
+      disabled={not current.can_split()}
+      on.click={
+        double_click.drop_second_half(event)
+        if viewpoint.is_split { trip.join() } else { trip.split() }
+      }
+    >
+      <Icon name={if viewpoint.is_split { icons.square } else { icons.columns_2 }}/>
+      if viewpoint.is_split { "One picture" } else { "Side by side" }
+    </button>
     <button on.click={trip.show_whole_circle()}><Icon name={icons.scan}/>"Whole circle"</button>
   </div>
+  if not current.can_split() {
+    <p role="status">"That’s beyond the edge, so the two can’t be shown side by side."</p>
+  }
   <div class="row">
     <button
       on.click={
@@ -42,9 +61,11 @@ view Visiting(current: Trip) {
     >
       <Icon name={icons.arrow_left}/>"Back"
     </button>
-    <button on.click={trip.go_to_other_end()}>
-      if current.is_at_twin { "Compare from your patch" } else { "Compare from the twin" }
-    </button>
+    if not viewpoint.is_split {
+      <button on.click={trip.go_to_other_end()}>
+        if current.is_at_twin { "Compare from your patch" } else { "Compare from the twin" }
+      </button>
+    }
   </div>
 }
 

@@ -1,0 +1,191 @@
+import test_tabs { BrowserTab, css, wait }
+import ./halves {
+  center_in, circle_in, corner_of, drag_in, expect_in_step, is_split, open_split, open_trip,
+  pixel_of, press, purple_in, row, shapes_in, size_of,
+}
+import ./reading { has_shape, marked, plaza }
+import ./rules/outlook { Side }
+import ./rules/plain { middle_of }
+import ./rules/spot { Spot }
+
+with test_tabs
+
+fn is_in_half(point: Spot) -> Bool { point.x.abs() < 200.0 and point.y.abs() < 300.0 }
+
+test "each half opens on its own patch, marks no other, and has all of a circle that can fit" {
+  set_time_limit(120s)
+  tab = open_split(1)
+  for number in 1..=6 {
+    press(tab, row(number))
+    expect expect_in_step(tab).length() < 0.1 and tab.is_visible("Comparing")
+    expect tab.count(css("#plaza :is(.original, .twin, .route, .tracing)")) == 2
+    expect tab.count(css(".paving")) == 2 and tab.count(css(".level-0")) == 2
+    (fault, _) = circle_in(tab, :original, ".first-fault")
+    for side in Side.all {
+      (center, radius) = circle_in(tab, side, ".likeness")
+      expect center.length() < 0.01 and (radius < 200.0) == (number <= 4)
+      expect circle_in(tab, side, ".first-fault").0.distance_to(fault) < 0.01
+      expect size_of(tab, side) == Spot { x: 400.0, y: 600.0 }
+    }
+  }
+
+  expect corner_of(tab, :original) == Spot {} and corner_of(tab, :twin) == Spot { x: 400.0 }
+  expect not tab.is_visible("Side by side") and not tab.is_visible("Compare from your patch")
+}
+
+test "each half has its own place's stones, which are purple if unmatched, and else share a shade" {
+  set_time_limit(120s)
+  (number, level, address) = each((1, 0, ""), (2, 0, ""), (3, 3, "A12 C-7 L3"))
+  tab = open_trip(number, address)
+  facing = tab.texts(css(".twins strong + small"))[number - 1]
+  press(tab, "Side by side")
+  press(tab, "First difference")
+  drag_in(tab, :twin, Spot {}, Spot { x: 17.0, y: 24.0 })
+  shaded = Side.all.map(
+    side => List.filled_by(5, shade => shapes_in(tab, side, ".level-{level} .block", [
+      ".stone-thick.shade-{shade}",
+      ".stone-thin.shade-{shade}",
+    ]))
+  )
+  laid = shaded.map(shades => shades.flat_map(shapes => shapes))
+  for index, side in Side.all {
+    purple = purple_in(tab, side)
+    expect purple.any(shape => shape.any(is_in_half))
+    for shade in 0..5 {
+      for shape in shaded[index][shade].filter(
+        it => it.any(is_in_half) and is_in_half(middle_of(it))
+      ) {
+        is_matched = has_shape(laid[1 - index], shape)
+        expect has_shape(purple, shape) == not is_matched
+        expect has_shape(shaded[1 - index][shade], shape) == is_matched
+      }
+    }
+
+    for column in -10..=10 {
+      for line in -15..=15 {
+        point = Spot { x: F64(column), y: F64(line) } * 19.99
+        expect laid[index].count(shape => point.is_inside(shape)) == 1
+      }
+    }
+  }
+
+  // With north up again, the same stones are there, turned as the twin's row says.
+  press(tab, "One picture")
+  whole = reading.paving(tab, ".level-{level}")
+  tracing = reading.tracing(facing, Spot {}, Spot { x: 400.0, y: 300.0 })
+  for shape in laid[1].filter(it => middle_of(it).length() < 280.0 and it.any(is_in_half)) {
+    expect has_shape(whole, shape.map(point => tracing.carry(point)))
+  }
+}
+
+test "from high up, the twin's half has the larger tiles of its own place" {
+  set_time_limit(120s)
+  tab = open_split(2)
+  tab.type("Height", "4")
+  tiles =
+    shapes_in(tab, :twin, ".level-4 .block", List.filled_by(10, i => "path:nth-of-type({i + 1})"))
+  expect tab.is_visible("Level 4") and tab.count(css(".level-0")) == 0
+  press(tab, "One picture")
+  whole = reading.paving(tab, ".level-4")
+  tracing = reading.tracing("Mirrored, then 144° left", Spot {}, Spot { x: 400.0, y: 300.0 })
+  for shape in tiles.filter(it => middle_of(it).length() < 200.0) {
+    expect has_shape(whole, shape.map(point => tracing.carry(point)))
+  }
+}
+
+test "a drag, an arrow, the wheel or a pinch in either half moves both, under the hand" {
+  set_time_limit(120s)
+  tab = open_split(2)
+  for side in Side.all {
+    press(tab, row(2))
+    drag_in(tab, side, Spot {}, Spot { x: -250.0, y: 40.0 })
+    expect expect_in_step(tab).distance_to(Spot { x: -250.0, y: 40.0 }) < 0.1
+    tab.press_in(plaza, "left")
+    center = expect_in_step(tab)
+    expect center.distance_to(Spot { x: -230.0, y: 40.0 }) < 0.1
+
+    // The wheel turns over Rise or over the level's name, which are in different halves.
+    part = if side == :twin { "Rise".text() } else { css("#level") }
+    (box, radius) = (tab.bounding_box(part), circle_in(tab, side, ".likeness").1)
+    pointer = Spot { x: box.x + box.width / 2.0 - 368.0, y: box.y + box.height / 2.0 }
+      - pixel_of(tab, side, Spot {})
+    tab.scroll_by(part, 0.0, -50.0)
+    growth = circle_in(tab, side, ".likeness").1 / radius
+    expect growth > 1.05
+    expect expect_in_step(tab).distance_to(pointer + (center - pointer) * growth) < 0.5
+
+    (before, held) = (center_in(tab, side), pixel_of(tab, side, Spot { y: -100.0 }))
+    tab.finger_down(plaza, held.x, held.y)
+    tab.finger_down(plaza, held.x, held.y + 100.0, finger: 2)
+    tab.finger_move(plaza, held.x, held.y + 150.0, finger: 2)
+    wait(300ms)
+    tab.finger_up(finger: 2)
+    tab.finger_up()
+    expect expect_in_step(tab).distance_to(before * 1.5 + Spot { y: 50.0 }) < 0.5
+  }
+}
+
+fn center_of(tab: BrowserTab, mark: Str) -> Spot {
+  middle_of(marked(tab, mark).map(shape => middle_of(shape))) - Spot { x: 400.0, y: 300.0 }
+}
+
+test "One picture returns to the end that she came from, even after another row" {
+  set_time_limit(120s)
+  tab = open_trip(1)
+  press(tab, "Compare from your patch")
+  press(tab, "Side by side")
+  press(tab, row(2))
+  tab.type("Height", "1")
+  drag_in(tab, :twin, Spot {}, Spot { x: 70.0, y: -30.0 })
+  press(tab, "One picture")
+  expect not is_split(tab) and tab.is_visible("At your patch") and tab.value("Height") == "1"
+  expect center_of(tab, ".original").distance_to(Spot { x: 70.0, y: -30.0 }) < 0.1
+  press(tab, "Compare from the twin")
+  expect tab.is_visible("At twin 2")
+}
+
+test "Back or another tab ends the split with the trip" {
+  set_time_limit(120s)
+  tab = open_split(2)
+  match each(0..3) {
+    0 => press(tab, "Back")
+    1 => press(tab, "Addresses")
+    else => {
+      press(tab, css("[role=tab]:nth-child(2)"))
+      expect tab.texts(css("#tally")) == ["0/13"]
+    }
+  }
+
+  expect not is_split(tab) and tab.is_visible("On the ground")
+  press(tab, "Twins")
+  expect tab.count(css("#plaza .twin")) == 6 and tab.count(css(".likeness")) == 0
+  press(tab, row(1))
+  expect not is_split(tab) and center_of(tab, ".twin").length() < 0.1
+}
+
+test "a split in flight opens at rest, and a double click splits or joins once" {
+  set_time_limit(120s)
+  tab = open_trip(1)
+  tab.click(row(5))
+  wait(600ms)
+  for is_splitting in [true, false] {
+    tab.hover(if is_splitting { "Side by side" } else { "One picture" })
+    for _ in 0..2 {
+      tab.pointer_down()
+      tab.pointer_up()
+      wait(400ms)
+    }
+
+    wait(2s)
+    expect is_split(tab) == is_splitting and tab.count(css(".tracing")) == 0
+    if is_splitting { expect expect_in_step(tab).length() < 0.1 }
+  }
+
+  expect center_of(tab, ".twin").length() < 0.1
+  for _ in 0..2 {
+    tab.click("Side by side")
+    expect is_split(tab)
+    tab.press("escape")
+    expect not is_split(tab)
+  }
+}
