@@ -95,6 +95,17 @@
 .lift small { color: var(--muted-foreground) }
 .lift input { width: 9rem; min-width: 0 }
 
+/* What floats over each half of a split picture. The twin's shadow divides them. */
+.half { position: absolute; pointer-events: none }
+.half-twin { box-shadow: 0 0 0 3px var(--ink) }
+.half .sign { pointer-events: auto }
+.label { inset: 6px auto auto 6px; display: flex; flex-wrap: wrap; align-items: center; max-width: calc(100% - 12px) }
+.label strong { padding-inline: 0.25rem 0.6rem; font-family: var(--font-heading) }
+.compass { width: 52px; height: 52px; fill: currentColor; font-size: 12px; font-weight: 700 }
+.compass line { stroke: currentColor; stroke-width: 1.5; stroke-linecap: round }
+.compass text { text-anchor: middle; dominant-baseline: central }
+.compass .north { color: light-dark(#a9552c, #e69a72) }
+
 .hint { inset: 1rem 0 auto; width: fit-content; margin: auto; padding: 0.6rem 1.1rem; pointer-events: none }
 .toasts { --toasts-inset: 1rem 1rem auto auto }
 

@@ -1,5 +1,7 @@
 import test_tabs { BoundingBox, BrowserTab, css, wait }
+import ./halves { circle_in, drag_in, expect_in_step, open_split, press, row }
 import ./reading { open_plaza }
+import ./rules/outlook { Side }
 import ./rules/spot { Spot }
 
 with test_tabs
@@ -45,8 +47,7 @@ test "on a phone that's held sideways, all six signs are clear of each other and
 }
 
 // A sign's disc, and then the tip of its arrow if it has one.
-fn parts_of(tab: BrowserTab, number: Int) -> List<BoundingBox> {
-  sign = ".sign:nth-of-type({number})"
+fn parts_of(tab: BrowserTab, sign: Str) -> List<BoundingBox> {
   disc = tab.bounding_box(css(sign))
   if tab.count(css("{sign} .pointer")) == 0 { return [disc] }
   bearing = reading.numbers_in(reading.attribute(tab, "{sign} .pointer", "style"))[0]
@@ -54,12 +55,14 @@ fn parts_of(tab: BrowserTab, number: Int) -> List<BoundingBox> {
   [disc, BoundingBox { x: tip.x - 0.5, y: tip.y - 0.5, width: 1.0, height: 1.0 }]
 }
 
-fn expect_all_whole(tab: BrowserTab) {
-  picture = tab.bounding_box(reading.plaza)
-  var taken = tab.bounding_boxes(css(".lift, .toasts")).filter(box => box.height > 0.0)
-  expect tab.count(css(".sign")) > 0
-  for number in 1..=tab.count(css(".sign")) {
-    parts = parts_of(tab, number)
+// `within` is the whole picture, or a half.
+fn expect_all_whole(tab: BrowserTab, within: Str = ".scene") {
+  picture = tab.bounding_box(css(within))
+  var taken =
+    tab.bounding_boxes(css(".lift, .toasts, .label, .label > *")).filter(box => box.height > 0.0)
+  expect tab.count(css("{within} .sign")) > 0
+  for number in 1..=tab.count(css("{within} .sign")) {
+    parts = parts_of(tab, "{within} .sign:nth-of-type({number})")
     for part in parts {
       expect picture.x <= part.x and part.x + part.width <= picture.x + picture.width
       expect picture.y <= part.y and part.y + part.height <= picture.y + picture.height
@@ -97,5 +100,73 @@ test "signs keep clear of a notice" {
     reading.drag(tab, [(2.0, picture.height - 2.0), (picture.width * 0.2, picture.height * 0.8)])
     expect tab.is_visible("Bring it back")
     expect_all_whole(tab)
+  }
+}
+
+// The bearings of a compass's N and E, clockwise from up.
+fn compass_in(tab: BrowserTab, side: Side) -> List<F64> {
+  expect tab.texts(css("#label-{side.name} text")) == ["E", "N"]
+  ["north", "east"].map(needle => {
+    [x, y] = ["x", "y"].map(
+      name => reading.attribute(tab, "#label-{side.name} .{needle} text", name).to_float()
+        else panic("it isn't a number")
+    ) else panic("there are two")
+    Spot { x, y }.bearing().round() % 360.0
+  })
+}
+
+test "each half has a label and a compass, which follow the twin's row" {
+  set_time_limit(120s)
+  tab = open_split(1)
+  expect tab.texts(css(".label strong")) == ["Your patch", "Twin 1"]
+  expect compass_in(tab, :original) == [0.0, 90.0] and compass_in(tab, :twin) == [36.0, 126.0]
+  press(tab, row(2))
+  expect tab.texts(css(".label strong")) == ["Your patch", "Twin 2"]
+  expect compass_in(tab, :original) == [0.0, 90.0] and compass_in(tab, :twin) == [216.0, 126.0]
+  expect tab.name_of(css("#label-twin .compass"))
+    == "North is 144° left of up, and east is 126° right of up."
+}
+
+test "each half's signs lead both halves to the first difference, and back to the center" {
+  set_time_limit(120s)
+  tab = open_split(6)
+  for side in Side.all {
+    expect tab.count(css(".sign")) == 2 and tab.count(css(".to-fault")) == 2
+    bearing = reading.numbers_in(reading.attribute(tab, ".half-{side.name} .pointer", "style"))[0]
+    expect bearing.is_near(circle_in(tab, side, ".first-fault").0.bearing(), 0.1)
+    press(tab, css(".half-{side.name} .to-fault"))
+    expect Side.all.all(it => circle_in(tab, it, ".first-fault").0.length() < 0.01)
+    expect tab.count(css(".sign")) == 2 and tab.count(css(".to-fault")) == 0
+    press(tab, if side == :twin { "Go to twin 6" } else { "Go to your patch" })
+    expect expect_in_step(tab).length() < 0.1
+  }
+}
+
+test "in any window, a half's signs are whole, and clear of its label, its compass and the controls" {
+  set_time_limit(120s)
+  (width, height) = each((1168, 600), (667, 375), (390, 844), (568, 320))
+  tab = open_with_patch(width, height)
+  for control in [row(2), "Side by side", "Whole circle"] { press(tab, control) }
+
+  // In the smallest window, a sign on the first difference would touch the label, so it's pointed
+  // to.
+  expect tab.count(css(".sign")) == if width == 568 { 1 } else { 0 }
+  size = halves.size_of(tab, :twin)
+
+  // The center goes under the label, and then out past each corner. Each drag starts clear of the
+  // controls.
+  for (x, y) in [(-0.3, -0.42), (-0.8, -0.6), (0.8, -0.6), (0.8, 0.6), (-0.8, 0.6), (0.0, 0.6)] {
+    press(tab, "Whole circle")
+    way = Spot { x: x * size.x, y: y * size.y }
+    drag_in(
+      tab,
+      :original,
+      Spot { x: -way.x / 2.0, y: -way.y * if y < 0.0 { 0.3 } else { 0.7 } },
+      way,
+    )
+
+    // A sign grows while the pointer is on it.
+    tab.hover(css("h1"))
+    for side in Side.all { expect_all_whole(tab, within: ".half-{side.name}") }
   }
 }

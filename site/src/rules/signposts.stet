@@ -2,10 +2,10 @@
 import page { Rect }
 import ./spot { Spot }
 
-// Signs keep this many pixels from the edges and from the bottom, but a small picture still has
-// `least_room` on each side of its middle.
-const margin = 36.0
-const bottom_margin = 104.0
+// Signs keep this many pixels from the edges, and `bottom` from the bottom, but a small picture
+// still has `least_room` on each side of its middle.
+pub const margin = 36.0
+pub const usual_bottom = 104.0
 const least_room = 40.0
 
 // A sign's ring and its arrow reach this many pixels from its middle, as style.css draws them.
@@ -39,8 +39,8 @@ pub fn is_in_frame(box: Rect, frame: Spot) -> Bool {
 fn standing_on(target: Target) -> Signpost { Signpost { pixel: target.pixel, bearing: none } }
 
 // `covers` float over the picture, and hide a target that's under them.
-pub fn is_in_view(target: Target, frame: Spot, covers: [Rect]) -> Bool {
-  overshoot(target.pixel, frame) <= 1.0 and standing_on(target).fits(frame, covers)
+pub fn is_in_view(target: Target, frame: Spot, covers: [Rect], bottom: F64) -> Bool {
+  overshoot(target.pixel, frame, bottom) <= 1.0 and standing_on(target).fits(frame, covers)
 }
 
 fn is_in_way(other: Signpost?, sign: Signpost) -> Bool {
@@ -65,11 +65,16 @@ spec fn stands_or_gives_way(signs: [Signpost?], index: Int, target: Target) -> B
 }
 
 // Gives each target's sign, or none if it's left out.
-pub fn place(targets: [Target], frame: Spot, covers: [Rect]) -> List<Signpost?> {
+pub fn place(
+  targets: [Target],
+  frame: Spot,
+  covers: [Rect],
+  bottom: F64 = usual_bottom,
+) -> List<Signpost?> {
   claim result.size == targets.size
   claim every i in 0..result.size { is_whole(result, i, frame, covers) }
   claim every i in 0..result.size {
-    if targets[i].is_signed_in_view and is_in_view(targets[i], frame, covers) {
+    if targets[i].is_signed_in_view and is_in_view(targets[i], frame, covers, bottom) {
       stands_or_gives_way(result, i, targets[i])
     }
   }
@@ -79,17 +84,18 @@ pub fn place(targets: [Target], frame: Spot, covers: [Rect]) -> List<Signpost?> 
     invariant signs.size == done
     invariant every i in 0..done { is_whole(signs, i, frame, covers) }
     invariant every i in 0..done {
-      if targets[i].is_signed_in_view and is_in_view(targets[i], frame, covers) {
+      if targets[i].is_signed_in_view and is_in_view(targets[i], frame, covers, bottom) {
         stands_or_gives_way(signs, i, targets[i])
       }
     }
 
     standing = standing_on(target)
     var sign: Signpost? = none
-    if not is_in_view(target, frame, covers) {
+    if not is_in_view(target, frame, covers, bottom) {
       sign = point_to(
         target.pixel,
         frame,
+        bottom,
         it => it.fits(frame, covers)
           and it.fits(frame, bare)
           and not signs.any(other => is_in_way(other, it)),
@@ -107,9 +113,9 @@ pub fn place(targets: [Target], frame: Spot, covers: [Rect]) -> List<Signpost?> 
 }
 
 // How many times as far from the middle a pixel is as a sign may stand in that direction.
-fn overshoot(pixel: Spot, frame: Spot) -> F64 {
+fn overshoot(pixel: Spot, frame: Spot, bottom: F64) -> F64 {
   way = pixel - frame / 2.0
-  room = frame / 2.0 - Spot { x: margin, y: if way.y > 0.0 { bottom_margin } else { margin } }
+  room = frame / 2.0 - Spot { x: margin, y: if way.y > 0.0 { bottom } else { margin } }
   max(way.x.abs() / max(room.x, least_room), way.y.abs() / max(room.y, least_room))
 }
 
@@ -118,23 +124,28 @@ fn pointing(pixel: Spot, target: Spot) -> Signpost {
 }
 
 // Signs that point the same way queue up from the edge.
-fn point_to(target: Spot, frame: Spot, is_free: pure fn(Signpost) -> Bool) -> Signpost? {
+fn point_to(
+  target: Spot,
+  frame: Spot,
+  bottom: F64,
+  is_free: pure fn(Signpost) -> Bool,
+) -> Signpost? {
   claim if result is some(sign) { is_free(sign) }
 
   way = target - frame / 2.0
-  edge = frame / 2.0 + way / max(overshoot(target, frame), 1.0)
+  edge = frame / 2.0 + way / max(overshoot(target, frame, bottom), 1.0)
   var pixel = edge
   loop {
     sign = pointing(pixel, target)
     if is_free(sign) { return sign }
     pixel -= Spot.toward(way.bearing()) * step
-    if not (overshoot(pixel, frame) <= 1.0) { break }
+    if not (overshoot(pixel, frame, bottom) <= 1.0) { break }
   }
 
   // The picture is too small for the queue, so take the nearest place that's free, if there's one.
   // This runs at every frame, so it only tries a place that would be nearer.
   var nearest: Signpost? = none
-  for place in places(frame) {
+  for place in places(frame, bottom) {
     if nearest is some(best) and best.pixel.distance_to(edge) <= place.distance_to(edge) {
       continue
     }
@@ -146,7 +157,7 @@ fn point_to(target: Spot, frame: Spot, is_free: pure fn(Signpost) -> Bool) -> Si
   nearest
 }
 
-fn places(frame: Spot) -> List<Spot> {
+fn places(frame: Spot, bottom: F64) -> List<Spot> {
   var found = List<Spot>()
   for row in 0..=(frame.y / step).to_int_clamped() {
     for column in 0..=(frame.x / step).to_int_clamped() {
@@ -154,7 +165,7 @@ fn places(frame: Spot) -> List<Spot> {
     }
   }
 
-  found.filter(pixel => overshoot(pixel, frame) <= 1.0)
+  found.filter(pixel => overshoot(pixel, frame, bottom) <= 1.0)
 }
 
 test "signs for targets that are out of view line up at the edge" {

@@ -1,33 +1,37 @@
-// The things that float over the picture, as boxes in its own pixels.
+// The things that float over the picture. Each box is in the pixels of one half of it, and a picture
+// that isn't split counts as the patch's half.
 import page { Rect }
 import ../rules/outlook { Side }
-import ../rules/spot { Spot }
+import ../rules/signposts
 import ./viewpoint
 
+// These are in the window's pixels.
 var picture: Rect? = none
 var lift: Rect? = none
 var notices: Rect? = none
+var original_label: Rect? = none
+var twin_label: Rect? = none
 
 task watch_picture { await page.watch_rect("#plaza", box => @picture = box) }
 task watch_lift { await page.watch_rect(".lift", box => @lift = box) }
 task watch_notices { await page.watch_rect(".toasts", box => @notices = box) }
+task watch_original_label { await page.watch_rect("#label-original", box => @original_label = box) }
+task watch_twin_label { await page.watch_rect("#label-twin", box => @twin_label = box) }
 
-fn in_picture(boxes: [Rect?]) -> List<Rect> {
-  frame = @picture else return []
+fn in_half(boxes: [Rect?], side: Side) -> List<Rect> {
+  (frame, corner) = (@picture else return [], viewpoint.outlook.half(side).corner)
   boxes
     .filter_map(box => box)
     .filter(box => box.height > 0.0)
-    .map(box => Rect { ..box, x: box.x - frame.x, y: box.y - frame.y })
+    .map(box => Rect { ..box, x: box.x - frame.x - corner.x, y: box.y - frame.y - corner.y })
 }
 
-// These are in the pixels of a half whose top left is at `corner`.
-fn in_half(boxes: [Rect], corner: Spot) -> List<Rect> {
-  boxes.map(box => Rect { ..box, x: box.x - corner.x, y: box.y - corner.y })
+pub fn over(side: Side) -> List<Rect> {
+  in_half([@lift, @notices, @original_label, @twin_label], side)
 }
 
 // The halves show the same thing, so it has to be clear of the controls as they lie in each.
-pub fn controls() -> List<Rect> {
-  Side.all.flat_map(side => in_half(in_picture([@lift]), viewpoint.outlook.half(side).corner))
-}
+pub fn controls() -> List<Rect> { Side.all.flat_map(side => in_half([@lift], side)) }
 
-pub live all = in_picture([@lift, @notices])
+// A half can't spare the strip that signs usually leave for the controls, which may not be in it.
+pub live bottom = if viewpoint.is_split { signposts.margin } else { signposts.usual_bottom }

@@ -101,11 +101,11 @@ pub fn go_to_first_fault() {
 
 // Where there's height to spare, the first difference is far enough in to need no sign.
 fn whole_circle_height(of: Trip) -> F64 {
-  (here, controls) = (of.here(), covers.controls())
+  (here, controls, bottom) = (of.here(), covers.controls(), covers.bottom)
   whole = Subject(viewpoint.camera, here, of.twin.likeness.radius, controls).whole(camera => {
     fault = of.first_fault() else return true
     pixel = camera.lens(here.on.level).pixel_of(fault)
-    signposts.is_in_view(Target { pixel }, camera.frame, controls)
+    signposts.is_in_view(Target { pixel }, camera.frame, controls, bottom)
   })
 
   whole.height
@@ -117,11 +117,17 @@ pub fn show_whole_circle() {
   }
 }
 
+fn opening_height(of: Trip) -> F64 { min(whole_circle_height(of), of.ceiling()) }
+
 pub fn split() {
   shown = @current?.seen_from(:original) else return
   stop_tracing()
   viewpoint.split(shown.link())
-  viewpoint.jump_to(viewpoint.camera.at_height(min(whole_circle_height(shown), shown.ceiling())))
+  viewpoint.jump_to(viewpoint.camera.at_height(opening_height(shown)))
+}
+
+pub fn go_to_center() {
+  if @in_view is some(it) { viewpoint.fly_above(it.here().on, it.here().center, opening_height(it)) }
 }
 
 pub fn join() {

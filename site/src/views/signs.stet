@@ -1,5 +1,6 @@
 // The signs that show the way to the patch, its twins, and the end of a likeness.
 import icons { Icon }
+import ../rules/outlook { Side }
 import ../rules/patch { Patch }
 import ../rules/signposts { Signpost, Target }
 import ../rules/spot { Spot }
@@ -8,15 +9,19 @@ import ../state/double_click
 import ../state/hunt
 import ../state/trip { Trip }
 import ../state/viewpoint
+import ./compass { Compass }
 
 // A stone that touches a patch has its center within one side of a corner, and a sign's radius is
 // up to 0.6 sides while taps go to that level.
 const room_for_taps = 1.6
 
 pub view Signs() {
-  if viewpoint.is_split { return }
   if trip.current is some(current) {
-    <TripSigns current={current}/>
+    if viewpoint.is_split {
+      for side in Side.all { <HalfSigns current={current} side={side}/> }
+    } else {
+      <TripSigns current={current}/>
+    }
   } else if hunt.chosen is some(original) {
     <TwinSigns original={original}/>
   }
@@ -26,8 +31,8 @@ fn target(original: Patch, spot: Spot, is_signed_in_view: Bool = true) -> Target
   Target { pixel: viewpoint.camera.lens(original.on.level).pixel_of(spot), is_signed_in_view }
 }
 
-fn posts_for(targets: [Target]) -> List<Signpost?> {
-  signposts.place(targets, viewpoint.camera.frame, covers.all)
+fn posts_for(targets: [Target], side: Side = :original) -> List<Signpost?> {
+  signposts.place(targets, viewpoint.camera.frame, covers.over(side), bottom: covers.bottom)
 }
 
 view TwinSigns(original: Patch) {
@@ -73,16 +78,47 @@ view TripSigns(current: Trip) {
       if current.is_at_twin { <Icon name={icons.house}/> } else { {current.index + 1} }
     </Sign>
   }
-  if @posts is [_, some(post)] {
-    <Sign
-      post={post}
-      class="to-fault"
-      aria-label="Go to the first difference"
-      on.click={trip.go_to_first_fault()}
-    >
-      <Icon name={icons.equal_not}/>
-    </Sign>
-  }
+  if @posts is [_, some(post)] { <FaultSign post={post}/> }
+}
+
+// What floats over one half. Its targets are at the same pixels as the other half's.
+view HalfSigns(current: Trip, side: Side) {
+  live corner = viewpoint.outlook.half(side).corner
+  live facing = viewpoint.outlook.half(side).facing
+  live spots = [some(current.original.center), current.seen_from(:original).first_fault()].filter_map(spot => spot)
+  live posts = posts_for(@spots.map(spot => target(current.original, spot, is_signed_in_view: false)), side: side)
+  live name = if side == :twin { "Twin {current.index + 1}" } else { "Your patch".text() }
+
+  <div
+    class="half half-{side.name}"
+    role="group"
+    aria-label={@name}
+    style.left="{@corner.x}px"
+    style.top="{@corner.y}px"
+    style.width="{viewpoint.camera.frame.x}px"
+    style.height="{viewpoint.camera.frame.y}px"
+  >
+    <div id="label-{side.name}" class="label plaque">
+      <Compass facing={@facing}/><strong>{@name}</strong>
+    </div>
+    if @posts[0] is some(post) {
+      <Sign post={post} aria-label="Go to {@name.lower_ascii()}" on.click={trip.go_to_center()}>
+        if side == :twin { {current.index + 1} } else { <Icon name={icons.house}/> }
+      </Sign>
+    }
+    if @posts is [_, some(post)] { <FaultSign post={post}/> }
+  </div>
+}
+
+view FaultSign(post: Signpost) {
+  <Sign
+    post={post}
+    class="to-fault"
+    aria-label="Go to the first difference"
+    on.click={trip.go_to_first_fault()}
+  >
+    <Icon name={icons.equal_not}/>
+  </Sign>
 }
 
 view Sign(post: Signpost, children: view(), on.click, ...button) {
