@@ -63,6 +63,9 @@
 .faults { fill: var(--fault); stroke: #e6dcf5; stroke-width: 40; stroke-linejoin: bevel }
 .likeness { fill: none; stroke: var(--ink); stroke-width: 2.5 }
 .first-fault { fill: var(--first-fault); stroke: white; stroke-width: 3 }
+.compared path { fill: none; vector-effect: non-scaling-stroke; stroke-linejoin: round }
+.compared .under { stroke: var(--ink); stroke-width: 8 }
+.compared .over { stroke: #7dffb0; stroke-width: 4 }
 .sheer { fill-opacity: 0.35; stroke-opacity: 0.5 }
 .tracing { opacity: 0.85 }
 #plaza:focus:not(:focus-visible) { outline: none }
@@ -139,6 +142,7 @@
 .key-first::before { border-radius: 50%; background: var(--first-fault) }
 .key-lane::before { background: var(--lane); transform: skewX(-18deg) }
 .key-fault::before { background: var(--fault); transform: skewX(-18deg) }
+#pair { box-sizing: content-box; min-height: 2lh; align-content: center; padding: 0.4rem 0.6rem; border-radius: 0.6rem; background: var(--muted) }
 #sighting { position: sticky; top: -1rem; min-height: 3lh; align-content: center; background: var(--background) }
 .cards { display: grid; grid-template-columns: repeat(auto-fill, minmax(4.4rem, 1fr)); gap: 0.4rem }
 .cards button { display: grid; justify-items: center; gap: 0; padding: 0.3rem; border: 1px solid var(--border); border-radius: 0.6rem; font-size: 0.8rem }

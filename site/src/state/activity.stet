@@ -31,6 +31,7 @@ pub fn tap(pixel: Spot) {
   }
 
   match @current {
+    :twins if viewpoint.is_split => trip.compare_at(pixel)
     :twins => hunt.tap(pixel)
     :album => collecting.tap(pixel)
     :addresses => wayfinding.tap(pixel)

@@ -4,6 +4,7 @@ import ../rules/layers
 import ../rules/link { Link }
 import ../rules/motion { Motion }
 import ../rules/outlook { Side }
+import ../rules/pair { Pair }
 import ../rules/patch { Patch }
 import ../rules/signposts { Target }
 import ../rules/spot { Spot }
@@ -39,6 +40,9 @@ fn Trip.link(self) -> Link { Link.between(@original, @twin.patch, @twin.motion) 
 pub fn Trip.can_split(self) -> Bool { @link().allows(@link().from) }
 
 pub var current: Trip? = none
+
+// The stones that were last tapped in a split.
+pub var compared: Pair? = none
 
 // The trip as it's seen from the end that the camera is over. In a split, that's the patch's.
 live in_view: Trip? = if viewpoint.is_split { @current?.seen_from(:original) } else { @current }
@@ -76,6 +80,7 @@ fn Trip.ceiling(self) -> F64 { F64(@original.on.level) + layers.most_held }
 
 pub fn start(take next: Trip) {
   if viewpoint.is_split and next.can_split() and @current is some(last) {
+    if next.index != last.index { @compared = none }
     @current = Trip { ..next, is_at_twin: last.is_at_twin }
     split()
     return
@@ -130,7 +135,17 @@ pub fn go_to_center() {
   if @in_view is some(it) { viewpoint.fly_above(it.here().on, it.here().center, opening_height(it)) }
 }
 
+// The pixel is a half's, and it's the same point in either.
+pub fn compare_at(pixel: Spot) {
+  if @current is some(it) {
+    on = it.original.on
+    @compared = Pair.at(on, it.link(), viewpoint.camera.lens(on.level).spot_at(pixel))
+    Window.scroll_into_view("pair")
+  }
+}
+
 pub fn join() {
+  @compared = none
   if viewpoint.is_split and @current is some(it) {
     viewpoint.join(if it.is_at_twin { :twin } else { :original })
   }

@@ -1,9 +1,12 @@
 // The two halves of a split picture.
+import ../rules/camera { Lens }
 import ../rules/outlook { Half, Side }
+import ../rules/stone { Stone }
 import ../state/trip { Trip }
 import ../state/viewpoint
 import ./faults { Likeness }
 import ./patches { Marked }
+import ./paths
 import ./paving { Paving }
 
 pub view Halves(current: Trip) {
@@ -26,7 +29,19 @@ view Place(half: Half, end: Trip) {
       }
       <Likeness current={end} lens={@lens}/>
       <Marked class={if end.is_at_twin { "twin" } else { "original" }} of={end.here()} lens={@lens}/>
+      if trip.compared is some(pair) { <Compared stone={pair.stone_at(half.side)} lens={@lens}/> }
     </g>
     <circle class="sight" cx="50%" cy="50%" r="5"/>
   </svg>
+}
+
+// A dark line under a light one shows on any stone.
+view Compared(stone: Stone, lens: Lens) {
+  live center = lens.on.center(stone)
+  live outline = paths.of_stones(lens.on, [stone], @center)
+
+  <g class="compared" transform={paths.placement(lens, @center)}>
+    <path class="under" d={@outline}/>
+    <path class="over" d={@outline}/>
+  </g>
 }

@@ -1,5 +1,7 @@
 import icons { Icon }
+import ../rules/address { Address }
 import ../rules/patch { Patch }
+import ../rules/stone { Stone }
 import ../rules/twins { Search, Twin }
 import ../state/double_click
 import ../state/hunt
@@ -26,6 +28,16 @@ view Visiting(current: Trip) {
     }
   </h2>
   <p id="verdict" role="status">{verdict(current.twin)}</p>
+  if viewpoint.is_split {
+    <p id="pair" role="status">
+      if trip.compared is some(pair) {
+        <strong>if pair.is_same { "Same:" } else { "Laid differently:" }</strong>
+        " {named(current, pair.original)} at your patch, {named(current, pair.twin)} at the twin."
+      } else {
+        "Tap a stone in either half to compare the two."
+      }
+    </p>
+  }
   <ul class="legend">
     if current.twin.likeness.to_fault is not none {
       <li class="key-first">
@@ -67,6 +79,10 @@ view Visiting(current: Trip) {
       </button>
     }
   </div>
+}
+
+fn named(current: Trip, stone: Stone) -> Text {
+  "{stone.shape.name} {Address { level: current.original.on.level, stone }.written()}"
 }
 
 fn extent(twin: Twin) -> Text {
