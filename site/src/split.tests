@@ -189,3 +189,120 @@ test "a split in flight opens at rest, and a double click splits or joins once" 
     expect not is_split(tab)
   }
 }
+
+fn expect_whole_circles(tab: BrowserTab) {
+  (picture, controls) = (tab.bounding_box(plaza), tab.bounding_box(css(".lift")))
+  for side in Side.all {
+    (center, radius) = circle_in(tab, side, ".likeness")
+    size = size_of(tab, side)
+    expect center.length() < 0.01 and radius + 9.5 < min(size.x, size.y) / 2.0
+    expect picture.y + pixel_of(tab, side, center).y + radius + 9.5 < controls.y
+    expect circle_in(tab, side, ".first-fault").0.length().is_near(radius, 0.01)
+  }
+
+  // From a level lower, the twin's circle would be out of its half, or under the controls.
+  lower = circle_in(tab, :twin, ".likeness").1 * 1.618
+  expect lower
+    > min(size_of(tab, :twin).x / 2.0, controls.y - picture.y - pixel_of(tab, :twin, Spot {}).y)
+}
+
+test "Whole circle shows a wide likeness in each half, clear of the controls" {
+  set_time_limit(120s)
+  tab = open_trip(6)
+  for control in ["Whole circle", "Side by side"] { press(tab, control) }
+  expect tab.is_visible("Comparing") and circle_in(tab, :twin, ".likeness").1 > 200.0
+  press(tab, "Whole circle")
+  expect_whole_circles(tab)
+}
+
+test "on a phone the halves follow the picture's shape, and every button can be reached" {
+  set_time_limit(120s)
+  tab = open_split(2)
+  for (width, height, corner) in [(390, 844, Spot { y: 236.3 }), (667, 375, Spot { x: 193.5 })] {
+    tab.resize(width, height)
+    press(tab, "Whole circle")
+    expect corner_of(tab, :twin).distance_to(corner) < 0.1 and corner_of(tab, :original) == Spot {}
+    expect_whole_circles(tab)
+    drag_in(tab, :twin, Spot {}, Spot { x: 30.0, y: -20.0 })
+    expect expect_in_step(tab).distance_to(Spot { x: 30.0, y: -20.0 }) < 0.1
+
+    // A pointer can only be put on what's in the window and isn't covered.
+    for number in 1..=6 { tab.hover(row(number)) }
+    for control in [
+      "First difference", "One picture", "Whole circle", "Back", "Twins", "Addresses",
+    ] {
+      tab.hover(control)
+    }
+
+    expect not tab.overflows_horizontally(css(".leaf"))
+    tab.hover(row(6))
+    reading.tap(tab, pixel_of(tab, :twin, Spot {}))
+    (pair, leaf) = (tab.bounding_box(css("#pair")), tab.bounding_box(css(".leaf")))
+    expect leaf.y - 1.0 < pair.y and pair.y + pair.height < leaf.y + leaf.height + 1.0
+  }
+}
+
+const cannot_split = "That’s beyond the edge, so the two can’t be shown side by side."
+const stopped_short = "That’s beyond the edge, so this is as near as the page can take you."
+
+test "the halves stay in step at the edge, and a twin beyond it ends the split" {
+  set_time_limit(120s)
+  tab = open_split(2, address: "A399999999998 B123606797749")
+  expect halves.patch_in(tab, :original).size == 24 and not tab.is_visible(cannot_split)
+  tab.type("Height", "0")
+  drag_in(tab, :original, Spot {}, Spot { x: -150.0 })
+
+  // The twin is 0.7 paces from the edge, and its north is 72° right of up.
+  expect (expect_in_step(tab) / -38.0).dot(Spot.toward(72.0)).is_near(0.7, 0.05)
+  tab.press_in(plaza, "enter")
+  expect tab.texts(css("#pair"))[0].starts_with("Same")
+
+  tab.click(row(6))
+  wait(2s)
+  expect not is_split(tab) and tab.is_visible("At twin 6") and tab.is_visible(stopped_short)
+  expect tab.is_disabled("Side by side") and tab.is_visible(cannot_split)
+  press(tab, row(2))
+  expect not is_split(tab) and tab.is_enabled("Side by side") and not tab.is_visible(cannot_split)
+}
+
+test "in a split by the edge, a trip to the first difference arrives, or else says why not" {
+  set_time_limit(120s)
+  tab = open_split(2, address: "A399999999998 B123606797749")
+  var arrivals = Set<Bool>()
+  for number in 1..=5 {
+    press(tab, row(number))
+    if not is_split(tab) {
+      if tab.is_disabled("Side by side") { continue }
+      press(tab, "Side by side")
+    }
+
+    // Any earlier notice goes by itself.
+    wait(6s)
+    press(tab, "First difference")
+    expect_in_step(tab)
+    has_arrived = circle_in(tab, :twin, ".first-fault").0.length() < 0.1
+    expect tab.is_visible(stopped_short) == not has_arrived
+    arrivals.add(has_arrived)
+  }
+
+  expect arrivals.size == 2
+}
+
+test "a patch whose center is beyond the edge can't be split from a twin that's within it" {
+  set_time_limit(120s)
+  tab = reading.open_plaza("/?at=A399999999998,B123606797749")
+  tab.set_reduced_motion(true)
+  press(tab, "Twins")
+  reading.drag(tab, [(400.0, 20.0), (400.0, 500.0)])
+  reading.tap(tab, Spot { x: 400.0, y: 250.0 })
+  south = tab.texts(css(".twins strong")).find_last_where(way => way.contains("south"))
+    else panic("no twin is to the south")
+  press(tab, row(south + 1))
+  expect center_of(tab, ".twin").length() < 0.1 and not tab.is_visible(stopped_short)
+  expect tab.is_disabled("Side by side") and tab.is_visible(cannot_split)
+}
+
+test "pressing things at random in a split breaks nothing" {
+  set_time_limit(120s)
+  open_split(2).run_random_steps(40)
+}
