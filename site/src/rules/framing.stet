@@ -80,6 +80,15 @@ pub fn Subject.whole(self, is_tidy: pure fn(Camera) -> Bool) -> Camera {
   claim if can_reach(@patch.on, @patch.center) { result.center == @patch.center * @patch.on.side() }
   claim result.height >= F64(@patch.on.level)
 
+  // If any rung shows it all, so does the result, which is less than a level above that one.
+  claim every rung in 0..=@top_rung() {
+    if @shows(rung) {
+      any chosen in 0..rung + rungs_to_a_level {
+        @shows(chosen) and identical(result, @seen_from(chosen))
+      }
+    }
+  }
+
   @seen_from(@best_rung(is_tidy))
 }
 
