@@ -32,7 +32,9 @@ task follow_link {
 
 fn turn_wheel(event: PointerEvent) {
   corner = viewpoint.outlook.corner_under(Spot { x: event.x, y: event.y })
-  if hunt.trail.is_empty() { viewpoint.follow(gestures.wheel(event, always_zooms: true), corner) }
+  if hunt.trail.is_empty() {
+    viewpoint.follow(gestures.wheel(event, always_zooms: true), corner)
+  }
 }
 
 fn escape() {
@@ -42,11 +44,7 @@ fn escape() {
 }
 
 view Page() {
-  <main
-    class="app"
-    on.keydown.escape={escape()}
-    on.pointerdown={double_click.hear_press(event)}
-  >
+  <main class="app" on.keydown.escape={escape()} on.pointerdown={double_click.hear_press(event)}>
     <Guide/>
     // A rise draws the signs in under the pointer, so the wheel has to work over them too.
     <div class="scene" on.wheel.prevent={turn_wheel(event)}>

@@ -36,7 +36,9 @@ fn pair_of(tab: BrowserTab, selector: Str, across: Str, down: Str) -> Spot {
   Spot { x, y }
 }
 
-pub fn corner_of(tab: BrowserTab, side: Side) -> Spot { pair_of(tab, "#half-{side.name}", "x", "y") }
+pub fn corner_of(tab: BrowserTab, side: Side) -> Spot {
+  pair_of(tab, "#half-{side.name}", "x", "y")
+}
 
 pub fn size_of(tab: BrowserTab, side: Side) -> Spot {
   pair_of(tab, "#half-{side.name}", "width", "height")
@@ -49,9 +51,9 @@ pub fn pixel_of(tab: BrowserTab, side: Side, point: Spot) -> Spot {
 
 // Takes what a half draws to the points where it shows.
 fn turning(tab: BrowserTab, side: Side) -> Tracing {
-  [x, y, degrees, flip, _, back_x, back_y] =
-    numbers_in(attribute(tab, "#half-{side.name} .place", "transform"))
-      else panic("the transform has another form")
+  [x, y, degrees, flip, _, back_x, back_y] = numbers_in(
+    attribute(tab, "#half-{side.name} .place", "transform")
+  ) else panic("the transform has another form")
   Tracing {
     from: Spot { x: -back_x, y: -back_y },
     to: Spot { x, y } - size_of(tab, side) / 2.0,
@@ -69,7 +71,8 @@ pub fn shapes_in(tab: BrowserTab, side: Side, group: Str, paths: [Text]) -> List
     [selector].list()
   }
 
-  groups.flat_map(one => paths.flat_map(path => reading.shapes(tab, one, path)))
+  groups
+    .flat_map(one => paths.flat_map(path => reading.shapes(tab, one, path)))
     .map(shape => shape.map(spot => turn.carry(spot)))
 }
 
@@ -88,7 +91,10 @@ pub fn purple_in(tab: BrowserTab, side: Side) -> List<List<Spot>> {
 // The center and the radius of one of a half's circles.
 pub fn circle_in(tab: BrowserTab, side: Side, mark: Str) -> (Spot, F64) {
   selector = "#half-{side.name} {mark}"
-  (turning(tab, side).carry(pair_of(tab, selector, "cx", "cy")), numbers_in(attribute(tab, selector, "r"))[0])
+  (
+    turning(tab, side).carry(pair_of(tab, selector, "cx", "cy")),
+    numbers_in(attribute(tab, selector, "r"))[0],
+  )
 }
 
 pub fn drag_in(tab: BrowserTab, side: Side, from: Spot, way: Spot) {

@@ -1,5 +1,5 @@
-// The things that float over the picture. Each box is in the pixels of one half of it, and a picture
-// that isn't split counts as the patch's half.
+// The things that float over the picture. Each box is in the pixels of one half of it, and a
+// picture that isn't split counts as the patch's half.
 import page { Rect }
 import ../rules/outlook { Side }
 import ../rules/signposts
@@ -15,8 +15,14 @@ var twin_label: Rect? = none
 task watch_picture { await page.watch_rect("#plaza", box => @picture = box) }
 task watch_lift { await page.watch_rect(".lift", box => @lift = box) }
 task watch_notices { await page.watch_rect(".toasts", box => @notices = box) }
-task watch_original_label { await page.watch_rect("#label-original", box => @original_label = box) }
-task watch_twin_label { await page.watch_rect("#label-twin", box => @twin_label = box) }
+
+task watch_original_label {
+  await page.watch_rect("#label-original", box => @original_label = box)
+}
+
+task watch_twin_label {
+  await page.watch_rect("#label-twin", box => @twin_label = box)
+}
 
 fn in_half(boxes: [Rect?], side: Side) -> List<Rect> {
   (frame, corner) = (@picture else return [], viewpoint.outlook.half(side).corner)

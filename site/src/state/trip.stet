@@ -132,7 +132,9 @@ pub fn split() {
 }
 
 pub fn go_to_center() {
-  if @in_view is some(it) { viewpoint.fly_above(it.here().on, it.here().center, opening_height(it)) }
+  if @in_view is some(it) {
+    viewpoint.fly_above(it.here().on, it.here().center, opening_height(it))
+  }
 }
 
 // The pixel is a half's, and it's the same point in either.

@@ -19,17 +19,30 @@ pub view Halves(current: Trip) {
 view Place(half: Half, end: Trip) {
   live size = viewpoint.camera.frame
   live lens = half.camera.lens(end.original.on.level)
-  live turn = "rotate({half.facing.degrees()}) scale({if half.facing.is_mirrored { -1 } else { 1 }} 1)"
+  live turn =
+    "rotate({half.facing.degrees()}) scale({if half.facing.is_mirrored { -1 } else { 1 }} 1)"
   live back = "translate({-half.camera.frame.x / 2.0} {-half.camera.frame.y / 2.0})"
 
-  <svg id="half-{half.side.name}" x={half.corner.x} y={half.corner.y} width={@size.x} height={@size.y}>
+  <svg
+    id="half-{half.side.name}"
+    x={half.corner.x}
+    y={half.corner.y}
+    width={@size.x}
+    height={@size.y}
+  >
     <g class="place" transform="translate({@size.x / 2.0} {@size.y / 2.0}) {@turn} {@back}">
       for layer in trip.layers_seen {
         <Paving lens={half.camera.lens(layer.level)} layer={layer} facing={half.facing}/>
       }
       <Likeness current={end} lens={@lens}/>
-      <Marked class={if end.is_at_twin { "twin" } else { "original" }} of={end.here()} lens={@lens}/>
-      if trip.compared is some(pair) { <Compared stone={pair.stone_at(half.side)} lens={@lens}/> }
+      <Marked
+        class={if end.is_at_twin { "twin" } else { "original" }}
+        of={end.here()}
+        lens={@lens}
+      />
+      if trip.compared is some(pair) {
+        <Compared stone={pair.stone_at(half.side)} lens={@lens}/>
+      }
     </g>
     <circle class="sight" cx="50%" cy="50%" r="5"/>
   </svg>

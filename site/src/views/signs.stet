@@ -85,8 +85,14 @@ view TripSigns(current: Trip) {
 view HalfSigns(current: Trip, side: Side) {
   live corner = viewpoint.outlook.half(side).corner
   live facing = viewpoint.outlook.half(side).facing
-  live spots = [some(current.original.center), current.seen_from(:original).first_fault()].filter_map(spot => spot)
-  live posts = posts_for(@spots.map(spot => target(current.original, spot, is_signed_in_view: false)), side: side)
+  live spots = [
+    some(current.original.center),
+    current.seen_from(:original).first_fault(),
+  ].filter_map(spot => spot)
+  live posts = posts_for(
+    @spots.map(spot => target(current.original, spot, is_signed_in_view: false)),
+    side: side,
+  )
   live name = if side == :twin { "Twin {current.index + 1}" } else { "Your patch".text() }
 
   <div

@@ -31,7 +31,9 @@ view Visiting(current: Trip) {
   if viewpoint.is_split {
     <p id="pair" role="status">
       if trip.compared is some(pair) {
-        <strong>if pair.is_same { "Same:" } else { "Laid differently:" }</strong>
+        <strong>
+          if pair.is_same { "Same:" } else { "Laid differently:" }
+        </strong>
         " {named(current, pair.original)} at your patch, {named(current, pair.twin)} at the twin."
       } else {
         "Tap a stone in either half to compare the two."
