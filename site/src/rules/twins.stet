@@ -6,18 +6,18 @@ import ./motion { Motion, facings }
 import ./patch { Patch }
 import ./stone { Lane, Stone, crossing }
 
-const most_listed = 6
+pub const most_listed = 6
 
 // These are in sides of the patch's own tiles.
 pub const first_reach = 25.0
-const longest_reach = 200.0
+pub const longest_reach = 200.0
 
 // `motion` takes the original patch to this one.
 pub data Twin { patch: Patch, motion: Motion, likeness: Likeness }
 
 // One motion lands every stone of the original exactly on a stone of the twin, and the two have no
 // stone in common.
-spec fn is_twin(original: Patch, motion: Motion, twin: Patch) -> Bool {
+pub spec fn is_twin(original: Patch, motion: Motion, twin: Patch) -> Bool {
   opaque
 
   twin.on == original.on
@@ -46,8 +46,7 @@ spec fn leads_to_nearby_twin(patch: Patch, reach: F64, motion: Motion) -> Bool {
     and is_surveyed(patch, reach, twin.stones[0])
 }
 
-// `count` twins have their centers within `reach` of the patch's. The page gets its twins only from
-// here.
+// `count` twins have their centers within `reach` of the patch's.
 pub type Search {
   pub readonly patch: Patch,
   pub readonly reach: F64,
@@ -67,12 +66,6 @@ pub fn Search.new(take patch: Patch, reach: F64) -> Search {
   places = best_at_each_place(found)
   listed = shortlist(found, places).map(index => found[index])
   Search { patch, reach, count: places.size, listed }
-}
-
-// The reach of the next search to offer, if there's room for more twins and farther to go.
-pub fn Search.wider_reach(self) -> F64? {
-  if @listed.size >= most_listed or @reach >= longest_reach { return none }
-  min(@reach * 2.0, longest_reach)
 }
 
 // Every way in which the patch fits somewhere else, nearest first.

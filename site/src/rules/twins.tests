@@ -127,14 +127,6 @@ test "a likeness runs past 128 sides, near the start and far from it" {
   expect_true_likeness(patch, twin)
 }
 
-test "a search can be doubled up to 200, while it lists fewer than six twins" {
-  full = Search(round_patch(0, Spot {}, 1.0), 10.0)
-  expect full.listed.size == 6 and full.wider_reach() is none
-  (reach, wider) =
-    each((25.0, some(50.0)), (50.0, some(100.0)), (100.0, some(200.0)), (200.0, none))
-  expect Search { ..full, reach, listed: full.listed[..each(0, 5)] }.wider_reach() == wider
-}
-
 test "the list takes the nearest and the most alike by turns, and skips any that overlaps" {
   stones = ground.stones_near(Spot {}, 3.0)
 

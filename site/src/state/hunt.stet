@@ -2,16 +2,17 @@
 import worker
 import widgets/toasts
 import ../rules/patch { Patch }
+import ../rules/roster { Roster }
 import ../rules/spot { Spot }
-import ../rules/twins { Search, Twin, first_reach }
+import ../rules/twins { Twin, first_reach }
 import ./trip { Trip }
 import ./viewpoint
 
 pub var chosen: Patch? = none
 
 // This is none while the search is under way.
-pub var search: Search? = none
-pub live listed: List<Twin> = @search?.listed else []
+pub var roster: Roster? = none
+pub live rows: List<Twin?> = @roster?.rows else []
 
 // Whether the next drag draws an outline, and doesn't pan.
 pub var is_outlining = false
@@ -22,24 +23,24 @@ pub var trail = List<Spot>()
 action look_for(original: Patch, reach: F64) {
   restart if running
 
-  @search = none
-  found = await worker.run(() => Search(original, reach))
-  @search = found else Search(original, reach)
+  @roster = none
+  found = await worker.run(() => Roster(original, reach))
+  @roster = found else Roster(original, reach)
 }
 
 pub fn choose(next: Patch?) {
   look_for.stop()
   trip.end()
   @chosen = next
-  @search = none
+  @roster = none
   @is_outlining = false
   if next is some(original) { look_for(original, first_reach) }
 }
 
 pub fn visit(index: Int) {
   set_outlining(false)
-  if @search is some(found) {
-    trip.start(Trip { original: found.patch, twin: found.listed[index], index })
+  if @roster is some(found) and found.rows[index] is some(twin) {
+    trip.start(Trip { original: found.patch, twin, index })
   }
 }
 
@@ -50,7 +51,7 @@ pub fn come_home() {
 
 pub fn search_farther() {
   trip.end()
-  if @search is some(last) and last.wider_reach() is some(reach) { look_for(last.patch, reach) }
+  if @roster is some(last) and last.wider_reach() is some(reach) { look_for(last.patch, reach) }
 }
 
 pub fn set_outlining(is_on: Bool) {

@@ -40,16 +40,14 @@ view TwinSigns(original: Patch) {
   live home = target(original, original.center, is_signed_in_view: viewpoint.lens.on != original.on)
 
   // Nor does a twin beside it, whose stones she may want to add.
-  live is_beside_patch =
-    hunt.listed.map(twin => original.has_corner_near(twin.patch.center, room_for_taps))
+  live centers = hunt.rows.filter_map(row => row?.patch.center)
+  live is_beside_patch = @centers.map(center => original.has_corner_near(center, room_for_taps))
   live twins = List.filled_by(
-    hunt.listed.size,
-    index => target(
-      original,
-      hunt.listed[index].patch.center,
-      is_signed_in_view: not @is_beside_patch[index],
-    ),
+    @centers.size,
+    place => target(original, @centers[place], is_signed_in_view: not @is_beside_patch[place]),
   )
+  live indexes =
+    List.filled_by(hunt.rows.size, index => index).filter(index => hunt.rows[index] is not none)
   live posts = posts_for([@home] + @twins)
 
   if @posts[0] is some(post) {
@@ -57,8 +55,8 @@ view TwinSigns(original: Patch) {
       <Icon name={icons.house}/>
     </Sign>
   }
-  for index, found in @posts[1..] key index {
-    post = found else continue
+  for place, index in @indexes key index {
+    post = @posts[place + 1] else continue
     <Sign post={post} aria-label="Go to twin {index + 1}" on.click={hunt.visit(index)}>
       {index + 1}
     </Sign>

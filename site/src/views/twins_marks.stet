@@ -12,7 +12,8 @@ pub view TwinsMarks() {
     if trip.current is some(current) {
       <TripMarks current={current} lens={lens}/>
     } else {
-      for index, twin in hunt.listed key index {
+      for index, row in hunt.rows key index {
+        twin = row else continue
         <Marked class="twin twin-{index + 1}" of={twin.patch} lens={lens}/>
       }
       <Marked class="original" of={original} lens={lens}/>

@@ -1,8 +1,9 @@
 import icons { Icon }
 import ../rules/address { Address }
 import ../rules/patch { Patch }
+import ../rules/roster { Roster }
 import ../rules/stone { Stone }
-import ../rules/twins { Search, Twin }
+import ../rules/twins { Twin }
 import ../state/double_click
 import ../state/hunt
 import ../state/trip { Trip }
@@ -11,9 +12,11 @@ import ./patches { Portrait }
 import ./welcome { Suggestions, Welcome }
 import ./wording
 
+const searching = "Searching…"
+
 pub view TwinsPanel() {
   if trip.current is some(current) { <Visiting current={current}/> } else { <Choosing/> }
-  if hunt.search is some(search) { <TwinList search={search}/> }
+  if hunt.roster is some(roster) { <TwinList roster={roster}/> }
   if hunt.chosen is none { <Suggestions/> }
 }
 
@@ -123,10 +126,10 @@ view Choosing() {
     <button on.click={hunt.choose_middle()}>"Pick one for me"</button>
   </div>
   <p id="findings" role="status">
-    if hunt.search is some(search) {
-      {findings(search)}
+    if hunt.roster is some(roster) {
+      {findings(roster)}
     } else if hunt.chosen is not none {
-      "Searching…"
+      {searching}
     }
   </p>
 }
@@ -150,24 +153,26 @@ view Chosen(original: Patch) {
   </div>
 }
 
-fn findings(search: Search) -> Text {
-  reach = wording.paces(search.reach * search.patch.on.side())
-  if search.count == 0 {
+fn findings(roster: Roster) -> Text {
+  count = roster.count else return searching
+  reach = wording.paces(roster.reach * roster.patch.on.side())
+  if count == 0 {
     return "No twin was found within {reach}. Copies that overlap your patch don’t count. There are twins farther off, and a smaller patch has nearer ones."
   }
 
-  next = if search.count > search.listed.size {
+  next = if count > roster.rows.size {
     " Here are some of the nearest and the most alike."
   } else {
     ""
   }
 
-  "{search.count.with_noun("twin", "twins")} within {reach}.{next}"
+  "{count.with_noun("twin", "twins")} within {reach}.{next}"
 }
 
-view TwinList(search: Search) {
+view TwinList(roster: Roster) {
   <ol class="twins">
-    for index, twin in search.listed key index {
+    for index, row in roster.rows key index {
+      twin = row else continue
       <li>
         <button
           class="plain"
@@ -182,7 +187,7 @@ view TwinList(search: Search) {
           <Portrait class="twin" of={twin.patch}/>
           <span class="lines">
             <strong>
-              {wording.way((twin.patch.center - search.patch.center) * twin.patch.on.side())}
+              {wording.way((twin.patch.center - roster.patch.center) * twin.patch.on.side())}
             </strong>
             <small>{wording.facing(twin.motion)}</small>
           </span>
@@ -197,7 +202,7 @@ view TwinList(search: Search) {
       </li>
     }
   </ol>
-  if search.wider_reach() is not none {
+  if roster.wider_reach() is not none {
     <button on.click={hunt.search_farther()}>
       <Icon name={icons.telescope}/>"Search twice as far"
     </button>
