@@ -28,6 +28,10 @@ pub fn Patch.inside(on: Pavement, outline: [Spot]) -> Patch? {
   Patch.of(on, on.stones_near(center, radius).filter(stone => on.center(stone).is_inside(outline)))
 }
 
+pub fn Patch.plus(self, stone: Stone) -> Patch {
+  Patch.of(@on, @stones + [stone]) else panic("it has a stone")
+}
+
 // Adds a stone, or takes it out if it's already in.
 pub fn Patch.toggled(self, stone: Stone) -> Patch? {
   Patch.of(

@@ -1,7 +1,10 @@
 // The numbered list of twins that the page shows. A search chooses it, and then it's kept as the
 // patch grows.
+import ./likeness { Surroundings }
+import ./matching { counterpart, lands_on }
 import ./patch { Patch }
-import ./twins { Search, Twin, is_twin, longest_reach, most_listed }
+import ./stone { Stone }
+import ./twins { Search, Twin, can_join, is_twin, longest_reach, most_listed }
 
 // A row is none once it's no longer a twin, so that the others keep their numbers. `count` is how
 // many twins there are within `reach`, and is none until they've been counted.
@@ -30,4 +33,72 @@ pub fn Roster.new(take patch: Patch, reach: F64) -> Roster {
 pub fn Roster.wider_reach(self) -> F64? {
   if @rows.count(row => row is not none) >= most_listed or @reach >= longest_reach { return none }
   min(@reach * 2.0, longest_reach)
+}
+
+pub type Refusal = already_in | too_far | laid_differently | overlapping
+
+// Why a stone can't be added while this twin is on show, if it can't.
+pub fn refusal(patch: Patch, twin: Twin, stone: Stone) -> Refusal? {
+  claim (result is none)
+    == (not patch.stones.has(stone)
+      and can_join(patch, patch.on.center(stone))
+      and can_follow(patch, twin, stone))
+
+  if patch.stones.has(stone) { return :already_in }
+  if not can_join(patch, patch.on.center(stone)) { return :too_far }
+  other = counterpart(patch.on, twin.motion, stone) else return :laid_differently
+  if would_overlap(patch, twin, stone, other) { :overlapping } else { none }
+}
+
+// The twin has a stone where this one lands, and with those two, the patch and the twin still have
+// none in common.
+spec fn can_follow(patch: Patch, twin: Twin, stone: Stone) -> Bool {
+  any other: Stone {
+    lands_on(patch.on, twin.motion, stone, other)
+      and every mine in patch.stones + [stone] { not (twin.patch.stones + [other]).has(mine) }
+  }
+}
+
+fn would_overlap(patch: Patch, twin: Twin, stone: Stone, other: Stone) -> Bool {
+  other == stone or patch.stones.has(other) or twin.patch.stones.has(stone)
+}
+
+// Adds a stone to the patch, and its match to each twin. They then have to be counted again.
+pub fn Roster.plus(self, stone: Stone) -> Roster {
+  claim result.patch.on == @patch.on and result.patch.stones == @patch.stones + [stone]
+  claim identical(result.reach, @reach) and result.rows.size == @rows.size
+  claim every i in 0..@rows.size {
+    (result.rows[i] is not none) == (@rows[i] is some(twin) and can_follow(@patch, twin, stone))
+  }
+
+  // No row comes to mean another place, or to face another way.
+  claim every i in 0..@rows.size {
+    if result.rows[i] is some(grown) {
+      @rows[i] is some(twin)
+        and grown.motion == twin.motion
+        and grown.patch.stones[..twin.patch.stones.size] == twin.patch.stones
+    }
+  }
+
+  patch = @patch.plus(stone)
+  var surroundings = Surroundings(patch.on, patch.center), rows = List<Twin?>()
+  for row in @rows {
+    if row is some(twin)
+        and counterpart(patch.on, twin.motion, stone) is some(other)
+        and not would_overlap(@patch, twin, stone, other) {
+      likeness = surroundings.compare(twin.motion)
+      rows.push(Twin { patch: twin.patch.plus(other), motion: twin.motion, likeness })
+    } else {
+      rows.push(none)
+    }
+  }
+
+  Roster { patch, reach: @reach, count: none, rows }
+}
+
+pub fn Roster.counted(self) -> Roster {
+  claim result.count is not none
+  claim identical(result, Roster { ..self, count: result.count })
+
+  Roster { ..self, count: Search(@patch, @reach).count }
 }

@@ -4,6 +4,7 @@ import ./likeness { Likeness, Surroundings }
 import ./matching { counterpart, lands_on }
 import ./motion { Motion, facings }
 import ./patch { Patch }
+import ./spot { Spot }
 import ./stone { Lane, Stone, crossing }
 
 pub const most_listed = 6
@@ -11,6 +12,11 @@ pub const most_listed = 6
 // These are in sides of the patch's own tiles.
 pub const first_reach = 25.0
 pub const longest_reach = 200.0
+
+// Whether a stone here can join the patch. One that's farther off starts a new one.
+pub fn can_join(patch: Patch, spot: Spot) -> Bool {
+  patch.center.distance_to(spot) < patch.radius + first_reach
+}
 
 // `motion` takes the original patch to this one.
 pub data Twin { patch: Patch, motion: Motion, likeness: Likeness }

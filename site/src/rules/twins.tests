@@ -3,7 +3,7 @@ import ./pavement { Level, ground, levels }
 import ./plain { Chart }
 import ./spot { Spot }
 
-fn round_patch(level: Level, middle: Spot, radius: F64) -> Patch {
+pub fn round_patch(level: Level, middle: Spot, radius: F64) -> Patch {
   Patch.of(levels[level], levels[level].stones_near(middle, radius)) else panic("there's no patch")
 }
 
@@ -25,7 +25,7 @@ fn count_both_ways(patch: Patch, reach: F64) -> Int {
 }
 
 // This looks from the twin, where the code looks from the original.
-fn expect_true_likeness(patch: Patch, twin: Twin) {
+pub fn expect_true_likeness(patch: Patch, twin: Twin) {
   chart = Chart.beside(patch.on, patch.stones[0])
   (home, middle) = (chart.center(patch.stones), chart.center(twin.patch.stones))
   radius = twin.likeness.radius

@@ -4,7 +4,7 @@ import widgets/toasts
 import ../rules/patch { Patch }
 import ../rules/roster { Roster }
 import ../rules/spot { Spot }
-import ../rules/twins { Twin, first_reach }
+import ../rules/twins { Twin, can_join, first_reach }
 import ./trip { Trip }
 import ./viewpoint
 
@@ -83,9 +83,7 @@ pub fn tap(pixel: Spot) {
   if trip.current is not none { return }
   (on, spot) = (viewpoint.lens.on, viewpoint.lens.spot_at(pixel))
   stone = on.stone_under(spot)
-  if @chosen is some(old_patch)
-      and old_patch.on == on
-      and old_patch.center.distance_to(spot) < old_patch.radius + first_reach {
+  if @chosen is some(old_patch) and old_patch.on == on and can_join(old_patch, spot) {
     choose(old_patch.toggled(stone))
   } else {
     if @chosen is some(replaced) and replaced.stones.size > 1 { offer_back(replaced) }
