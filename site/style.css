@@ -142,7 +142,9 @@
 .key-first::before { border-radius: 50%; background: var(--first-fault) }
 .key-lane::before { background: var(--lane); transform: skewX(-18deg) }
 .key-fault::before { background: var(--fault); transform: skewX(-18deg) }
-#pair { box-sizing: content-box; min-height: 2lh; align-content: center; padding: 0.4rem 0.6rem; border-radius: 0.6rem; background: var(--muted) }
+#comparison { display: grid; grid-template-columns: auto 1fr; align-items: center; gap: 0.4rem 0.6rem }
+#refusal { line-height: 1.2 }
+#pair { grid-column: 1 / -1; box-sizing: content-box; min-height: 2lh; align-content: center; padding: 0.4rem 0.6rem; border-radius: 0.6rem; background: var(--muted) }
 #sighting { position: sticky; top: -1rem; min-height: 3lh; align-content: center; background: var(--background) }
 .cards { display: grid; grid-template-columns: repeat(auto-fill, minmax(4.4rem, 1fr)); gap: 0.4rem }
 .cards button { display: grid; justify-items: center; gap: 0; padding: 0.3rem; border: 1px solid var(--border); border-radius: 0.6rem; font-size: 0.8rem }
@@ -164,7 +166,9 @@
 .chosen { display: flex; align-items: center; gap: 0.6rem }
 .chosen > div { flex: 1 }
 .leaf .twins { display: grid; margin: 0 -0.5rem; padding: 0; list-style: none }
-.twins button { display: flex; align-items: center; gap: 0.5rem; width: 100%; padding: 0.15rem 0.5rem; border-radius: 0.6rem }
+.twins :is(button, .former) { display: flex; align-items: center; gap: 0.5rem; width: 100%; padding: 0.15rem 0.5rem; border-radius: 0.6rem }
+.former { min-height: 3.3rem; color: var(--muted-foreground) }
+.former .numeral { opacity: 0.4 }
 .twins button:hover { background: var(--muted) }
 .twins button[aria-pressed="true"] { background: #ffc53140 }
 

@@ -23,13 +23,23 @@ pub var trail = List<Spot>()
 action look_for(original: Patch, reach: F64) {
   restart if running
 
+  recount.stop()
   @roster = none
   found = await worker.run(() => Roster(original, reach))
   @roster = found else Roster(original, reach)
 }
 
+// The list stays on show meanwhile.
+action recount(grown: Roster) {
+  restart if running
+
+  counted = await worker.run(() => grown.counted())
+  @roster = counted else grown.counted()
+}
+
 pub fn choose(next: Patch?) {
   look_for.stop()
+  recount.stop()
   trip.end()
   @chosen = next
   @roster = none
@@ -41,6 +51,21 @@ pub fn visit(index: Int) {
   set_outlining(false)
   if @roster is some(found) and found.rows[index] is some(twin) {
     trip.start(Trip { original: found.patch, twin, index })
+  }
+}
+
+// Adds the marked pair's stones to the patch and the twin, and keeps the trip and the list.
+pub fn add_compared() {
+  if trip.refusal is none
+      and trip.compared is some(pair)
+      and trip.current is some(current)
+      and @roster is some(last) {
+    grown = last.plus(pair.original)
+    twin = grown.rows[current.index] else panic("the twin on show can take the stone")
+    @chosen = grown.patch
+    @roster = grown
+    trip.carry_on(grown.patch, twin)
+    recount(grown)
   }
 }
 

@@ -6,6 +6,7 @@ import ../rules/motion { Motion }
 import ../rules/outlook { Side }
 import ../rules/pair { Pair }
 import ../rules/patch { Patch }
+import ../rules/roster { Refusal }
 import ../rules/signposts { Target }
 import ../rules/spot { Spot }
 import ../rules/twins { Twin }
@@ -43,6 +44,13 @@ pub var current: Trip? = none
 
 // The stones that were last tapped in a split.
 pub var compared: Pair? = none
+
+// Why the compared stone can't be added to the patch, if it can't.
+pub live refusal: Refusal? = if @current is some(it) and @compared is some(pair) {
+  roster.refusal(it.original, it.twin, pair.original)
+} else {
+  none
+}
 
 // The trip as it's seen from the end that the camera is over. In a split, that's the patch's.
 live in_view: Trip? = if viewpoint.is_split { @current?.seen_from(:original) } else { @current }
@@ -94,6 +102,13 @@ pub fn start(take next: Trip) {
   if not viewpoint.prefers_stillness() { carry_tracing() }
 }
 
+// Goes on with a larger patch and twin. The same motion links them, so neither half has to move. A
+// flight stops, since it may be bound for the smaller patch's center or first difference.
+pub fn carry_on(take original: Patch, take twin: Twin) {
+  viewpoint.halt()
+  if @current is some(last) { @current = Trip { ..last, original, twin } }
+}
+
 pub fn go_to_other_end() {
   if @current is some(last) { start(Trip { ..last, is_at_twin: not last.is_at_twin }) }
 }
@@ -142,7 +157,7 @@ pub fn compare_at(pixel: Spot) {
   if @current is some(it) {
     on = it.original.on
     @compared = Pair.at(on, it.link(), viewpoint.camera.lens(on.level).spot_at(pixel))
-    Window.scroll_into_view("pair")
+    Window.scroll_into_view("comparison")
   }
 }
 

@@ -1,7 +1,7 @@
 import icons { Icon }
 import ../rules/address { Address }
 import ../rules/patch { Patch }
-import ../rules/roster { Roster }
+import ../rules/roster { Refusal, Roster }
 import ../rules/stone { Stone }
 import ../rules/twins { Twin }
 import ../state/double_click
@@ -31,18 +31,7 @@ view Visiting(current: Trip) {
     }
   </h2>
   <p id="verdict" role="status">{verdict(current.twin)}</p>
-  if viewpoint.is_split {
-    <p id="pair" role="status">
-      if trip.compared is some(pair) {
-        <strong>
-          if pair.is_same { "Same:" } else { "Laid differently:" }
-        </strong>
-        " {named(current, pair.original)} at your patch, {named(current, pair.twin)} at the twin."
-      } else {
-        "Tap a stone in either half to compare the two."
-      }
-    </p>
-  }
+  if viewpoint.is_split { <Comparison current={current}/> }
   <ul class="legend">
     if current.twin.likeness.to_fault is not none {
       <li class="key-first">
@@ -84,6 +73,43 @@ view Visiting(current: Trip) {
       </button>
     }
   </div>
+}
+
+view Comparison(current: Trip) {
+  <div id="comparison">
+    <p id="pair" role="status">
+      if trip.compared is some(pair) {
+        <strong>
+          if pair.is_same { "Same:" } else { "Laid differently:" }
+        </strong>
+        " {named(current, pair.original)} at your patch, {named(current, pair.twin)} at the twin."
+      } else {
+        "Tap a stone in either half to compare the two."
+      }
+    </p>
+    if trip.compared is not none {
+      <button
+        disabled={trip.refusal is not none}
+        aria-describedby="refusal"
+        on.click={
+          double_click.drop_second_half(event)
+          hunt.add_compared()
+        }
+      >
+        <Icon name={icons.plus}/>"Add to my patch"
+      </button>
+      <small id="refusal" role="status">
+        if trip.refusal is some(refusal) { {reason(refusal)} }
+      </small>
+    }
+  </div>
+}
+
+table reason(refusal: Refusal) -> Str {
+  :already_in => "It’s in your patch."
+  :too_far => "It’s too far from your patch."
+  :laid_differently => "The two would no longer match."
+  :overlapping => "Your patch and the twin would overlap."
 }
 
 fn named(current: Trip, stone: Stone) -> Text {
@@ -172,33 +198,17 @@ fn findings(roster: Roster) -> Text {
 view TwinList(roster: Roster) {
   <ol class="twins">
     for index, row in roster.rows key index {
-      twin = row else continue
       <li>
-        <button
-          class="plain"
-          aria-pressed={trip.current?.index == index}
-          on.click={
-            double_click.drop_second_half(event)
-            hunt.visit(index)
-            Window.scroll_into_view("verdict")
-          }
-        >
-          <span class="numeral">{index + 1}</span>
-          <Portrait class="twin" of={twin.patch}/>
-          <span class="lines">
-            <strong>
-              {wording.way((twin.patch.center - roster.patch.center) * twin.patch.on.side())}
-            </strong>
-            <small>{wording.facing(twin.motion)}</small>
-          </span>
-          <span class="lines extent">
-            if differs_at_middle(twin) {
-              "differs at its middle"
-            } else {
-              <small>"alike for"</small>{extent(twin)}
-            }
-          </span>
-        </button>
+        if row is some(twin) {
+          <TwinRow original={roster.patch} twin={twin} index={index}/>
+        } else {
+          <div class="former">
+            <span class="numeral">{index + 1}</span>
+            <span class="lines">
+              "No longer a twin"<small>"It differs from your larger patch, or overlaps it."</small>
+            </span>
+          </div>
+        }
       </li>
     }
   </ol>
@@ -207,4 +217,32 @@ view TwinList(roster: Roster) {
       <Icon name={icons.telescope}/>"Search twice as far"
     </button>
   }
+}
+
+view TwinRow(original: Patch, twin: Twin, index: Int) {
+  <button
+    class="plain"
+    aria-pressed={trip.current?.index == index}
+    on.click={
+      double_click.drop_second_half(event)
+      hunt.visit(index)
+      Window.scroll_into_view("verdict")
+    }
+  >
+    <span class="numeral">{index + 1}</span>
+    <Portrait class="twin" of={twin.patch}/>
+    <span class="lines">
+      <strong>
+        {wording.way((twin.patch.center - original.center) * twin.patch.on.side())}
+      </strong>
+      <small>{wording.facing(twin.motion)}</small>
+    </span>
+    <span class="lines extent">
+      if differs_at_middle(twin) {
+        "differs at its middle"
+      } else {
+        <small>"alike for"</small>{extent(twin)}
+      }
+    </span>
+  </button>
 }

@@ -1,0 +1,211 @@
+import test_tabs { BrowserTab, css, wait }
+import ./halves {
+  circle_in, expect_in_step, is_split, open_split, patch_in, pixel_of, press, row, shapes_in,
+}
+import ./reading { has_shape, marked, plaza }
+import ./rules/address { read_address }
+import ./rules/outlook { Side }
+import ./rules/pavement { ground }
+import ./rules/plain { middle_of }
+import ./rules/spot { Spot }
+
+with test_tabs
+
+const add = "Add to my patch"
+
+fn text_of(tab: BrowserTab, selector: Str) -> Text { tab.texts(css(selector))[0] }
+
+fn tap_at(tab: BrowserTab, x: F64, y: F64) -> ignorable Text {
+  reading.tap(tab, pixel_of(tab, :original, Spot { x, y }))
+  text_of(tab, "#pair")
+}
+
+fn open_at_ground(twin: Int) -> BrowserTab {
+  tab = open_split(twin)
+  tab.type("Height", "0")
+  tab
+}
+
+fn ways(tab: BrowserTab) -> List<Text> { tab.texts(css(".twins strong")) }
+
+fn facings(tab: BrowserTab) -> List<Text> { tab.texts(css(".twins strong + small")) }
+
+fn expect_halves_mark(tab: BrowserTab, size: Int) {
+  expect_in_step(tab)
+  expect Side.all.all(side => patch_in(tab, side).size == size)
+}
+
+fn expect_patch(tab: BrowserTab, size: Str, twins: Int) {
+  expect tab.is_visible("Your patch of {size}")
+  expect text_of(tab, "#findings").starts_with("{twins} twins within ")
+}
+
+// Where each half's pavement is drawn.
+fn placements(tab: BrowserTab) -> List<Text> {
+  Side.all.flat_map(
+    side => [".place", ".paving:first-of-type .block:first-of-type"].map(
+      part => reading.attribute(tab, "#half-{side.name} {part}", "transform")
+    )
+  )
+}
+
+fn expect_first_rows(tab: BrowserTab) {
+  expect ways(tab) == [
+    "6.5 paces north", "7.9 paces south", "10.8 paces northeast", "15.9 paces south",
+    "18.2 paces north", "17.9 paces southeast",
+  ]
+  expect tab.texts(css(".twins .extent")).map(text => reading.numbers_in(text)[0])
+    == [4.3, 12.2, 9.1, 12.2, 70.4, 81.1]
+}
+
+fn open_with_one_added() -> BrowserTab {
+  tab = open_at_ground(3)
+  tap_at(tab, 103.0, 34.0)
+  press(tab, add)
+  tab
+}
+
+test "an added stone joins both halves, and nothing moves or is renumbered" {
+  set_time_limit(120s)
+  tab = open_at_ground(3)
+  pair = tap_at(tab, 103.0, 34.0)
+  expect pair == "Same: thick A0 E-1 at your patch, thick D-5 E-1 at the twin."
+  (placed, turns, before) = (placements(tab), facings(tab), patch_in(tab, :original))
+  press(tab, add)
+  expect_halves_mark(tab, 27)
+  expect placements(tab) == placed and tab.value("Height") == "0"
+  expect tab.is_visible("Twin 3") and text_of(tab, "#pair") == pair
+  expect tab.is_disabled(add) and text_of(tab, "#refusal") == "It’s in your patch."
+  expect text_of(tab, "#verdict").starts_with(
+    "The two places match for 9.1 paces in every direction, which takes in 317 stones."
+  )
+  expect_first_rows(tab)
+  expect facings(tab) == turns
+  for side in Side.all {
+    expect (before + shapes_in(tab, side, ".compared", [".over"])).all(
+      shape => has_shape(patch_in(tab, side), shape)
+    )
+
+    (center, radius) = circle_in(tab, side, ".likeness")
+    expect center.distance_to(expect_in_step(tab)) < 0.1 and center.length() > 3.0
+    expect (radius / 38.0).is_near(9.1, 0.05)
+    expect circle_in(tab, side, ".first-fault").0.distance_to(center).is_near(radius, 0.01)
+  }
+
+  for number in 1..=6 {
+    paths = ["thick", "thin"].map(
+      shape => reading.attribute(tab, ".twins li:nth-child({number}) .stone-{shape}", "d")
+    )
+    expect paths.join("").bytes.count(byte => byte == 'M') == 27
+  }
+
+  // The sign to the center leads to the new one.
+  press(tab, "First difference")
+  press(tab, "Go to your patch")
+  expect expect_in_step(tab).length() < 0.1
+}
+
+test "a second stone is added to every twin, and the list outlasts the trip" {
+  set_time_limit(120s)
+  tab = open_with_one_added()
+  expect tap_at(tab, 69.0, -81.0) == "Same: thick B1 C0 at your patch, thick A5 B3 at the twin."
+  press(tab, add)
+  expect ways(tab)[4] == "18.1 paces north"
+  press(tab, row(5))
+  expect_halves_mark(tab, 28)
+  expect text_of(tab, "#verdict").starts_with("The two places match for 70.5 paces")
+  press(tab, "Back")
+  expect_patch(tab, "28 stones", 97)
+  expect ways(tab)[2] == "10.8 paces northeast"
+}
+
+test "after the trip, a tap chooses the list afresh" {
+  set_time_limit(120s)
+  tab = open_with_one_added()
+  press(tab, "Back")
+  expect_patch(tab, "27 stones", 48)
+  expect_first_rows(tab)
+  pixel = Spot { x: 400.0, y: 300.0 }
+    + (ground.center(read_address("A0 E-1").stone) - center_of(["A0 E-1"])) * 38.0
+  reading.tap(tab, pixel)
+  expect_patch(tab, "26 stones", 97)
+  expect ways(tab)[2] == "10.7 paces northeast"
+  reading.tap(tab, pixel)
+  expect_patch(tab, "27 stones", 48)
+  expect ways(tab)[5] == "18.2 paces north"
+}
+
+// The center of the picked patch, with these stones added.
+fn center_of(added: [Text]) -> Spot {
+  stones = ground.stones_near(Spot {}, 2.6) + added.map(written => read_address(written).stone)
+  middle_of(stones.map(stone => ground.center(stone)))
+}
+
+test "there's no button without a pair, and it's disabled in the patch or far from it" {
+  set_time_limit(120s)
+  tab = open_split(6)
+  expect not tab.is_visible(add)
+  tab.press_in(plaza, "enter")
+  expect tab.is_disabled(add) and text_of(tab, "#refusal") == "It’s in your patch."
+  press(tab, "First difference")
+  expect tap_at(tab, -100.0, 0.0)
+    == "Same: thick C-26 D12 at your patch, thick D12 E-33 at the twin."
+  expect tab.is_disabled(add) and text_of(tab, "#refusal") == "It’s too far from your patch."
+  press(tab, "Back")
+  expect_patch(tab, "26 stones", 97)
+}
+
+test "a tile is added from above its level" {
+  set_time_limit(120s)
+  tab = open_split(3, address: "A12 C-7 L3")
+  tab.type("Height", "5")
+  expect tap_at(tab, 31.0, 23.0)
+    == "Same: thick C-6 D-10 L3 at your patch, thick D-9 E4 L3 at the twin."
+  press(tab, add)
+  expect tab.value("Height") == "5" and ways(tab)[2] == "26 paces northwest"
+  expect reading.numbers_in(tab.texts(css(".twins .extent"))[2]) == [62.0]
+  press(tab, "Back")
+  expect_patch(tab, "27 tiles", 165)
+}
+
+test "a double click or a key adds once, even if Escape and Back follow at once" {
+  set_time_limit(120s)
+  tab = open_at_ground(2)
+  (is_by_key, pause) = (each(false, true), each(0s, 2s))
+  tap_at(tab, 60.0, -80.0)
+
+  // Asking for a box moves the test to Chromium, where a disabled button loses the focus.
+  expect tab.bounding_box(add).height > 0.0
+  if is_by_key { tab.press_in(add, "enter") } else { tab.double_click(add) }
+  wait(pause)
+  tab.press("escape")
+  expect tab.is_visible("At twin 2") and marked(tab, ".twin").size == 27
+  expect text_of(tab, "#verdict").starts_with(
+    "The two places match for 12.2 paces in every direction, which takes in 565 stones."
+  )
+  wait(pause)
+  tab.click("Back")
+  expect not text_of(tab, "#findings").starts_with("97")
+  wait(2s)
+  expect_patch(tab, "27 stones", 98)
+}
+
+test "on a phone, a tap brings the pair's words and the button into view" {
+  set_time_limit(120s)
+  tab = open_split(2)
+  (width, height) = each((390, 844), (667, 375))
+  tab.resize(width, height)
+  for control in ["One picture", "Side by side"] { press(tab, control) }
+  if each(false, true) { tab.hover(row(6)) }
+  scale = circle_in(tab, :original, ".likeness").1 / 12.2
+  point = (ground.center(read_address("B1 C0").stone) - center_of([])) * scale
+  expect tap_at(tab, point.x, point.y).starts_with("Same: thick B1 C0 at your patch")
+  leaf = tab.bounding_box(css(".leaf"))
+  for box in [tab.bounding_box(css("#pair")), tab.bounding_box(add)] {
+    expect leaf.y - 1.0 < box.y and box.y + box.height < leaf.y + leaf.height + 1.0
+  }
+
+  expect not tab.overflows_horizontally(css(".leaf"))
+  press(tab, add)
+  expect_halves_mark(tab, 27)
+}
