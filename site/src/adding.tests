@@ -209,3 +209,85 @@ test "on a phone, a tap brings the pair's words and the button into view" {
   press(tab, add)
   expect_halves_mark(tab, 27)
 }
+
+test "a stone can't be added if the twin on show would differ there, or would overlap the patch" {
+  set_time_limit(120s)
+  tab = open_at_ground(1)
+  expect tap_at(tab, -100.0, -160.0).starts_with("Laid differently: thin A2 C-2 at your patch")
+  expect tab.is_disabled(add) and text_of(tab, "#refusal") == "The two would no longer match."
+  expect tap_at(tab, -62.0, 168.0).starts_with("Same: thin B-1 D2 at your patch")
+  expect tab.is_disabled(add)
+  expect text_of(tab, "#refusal") == "Your patch and the twin would overlap."
+  tap_at(tab, 60.0, -80.0)
+  expect tab.is_enabled(add) and text_of(tab, "#refusal") == ""
+}
+
+test "another twin that can't take the stone keeps only its number, until the list is chosen afresh" {
+  set_time_limit(120s)
+  tab = open_at_ground(3)
+  (written, number) = each(("A2 C-2", 1), ("A-1 D2", 2))
+  point = (ground.center(read_address(written).stone) - center_of([])) * 38.0
+  expect tap_at(tab, point.x, point.y).starts_with("Same: thin {written} at your patch")
+  var turns = facings(tab)
+  _ = turns.remove(number - 1)
+  press(tab, add)
+  expect tab.is_visible("Twin 3") and facings(tab) == turns
+  expect tab.texts(css(".twins .numeral")) == ["1", "2", "3", "4", "5", "6"]
+  expect text_of(tab, ".twins li:nth-child({number})").contains("No longer a twin")
+  expect tab.count(css(".twins li:nth-child({number}) :is(button, svg, .extent)")) == 0
+
+  press(tab, "Back")
+  stones = ground.stones_near(Spot {}, 2.6) + [read_address(written).stone]
+  expect_patch(tab, "27 stones", plain.distances_to_copies(ground, stones, 25.0).size)
+  expect tab.count(css("#plaza .twin")) == 5 and tab.count(css("#plaza .twin-{number}")) == 0
+  expect not tab.is_visible("Go to twin {number}")
+  press(tab, "Go to twin 5")
+  expect tab.is_visible("At twin 5") and marked(tab, ".twin").size == 27
+
+  press(tab, "Search twice as far")
+  expect_patch(tab, "27 stones", plain.distances_to_copies(ground, stones, 50.0).size)
+  expect ways(tab).size == 6 and tab.count(css(".former")) == 0
+}
+
+test "a count that's under way gives way to another stone, a wider search or a cleared patch" {
+  set_time_limit(120s)
+  tab = open_at_ground(3)
+  tab.set_reduced_motion(true)
+  tap_at(tab, -100.0, -160.0)
+  tab.click(add)
+  var stones = ground.stones_near(Spot {}, 2.6) + [read_address("A2 C-2").stone]
+  match each(0..3) {
+    0 => {
+      pixel = pixel_of(tab, :original, Spot { x: 103.0, y: 34.0 })
+      tab.point_at(plaza, pixel.x, pixel.y)
+      tab.pointer_down()
+      tab.pointer_up()
+      tab.click(add)
+      stones.push(read_address("A0 E-1").stone)
+      press(tab, "Back")
+      expect_patch(tab, "28 stones", plain.distances_to_copies(ground, stones, 25.0).size)
+    }
+    1 => {
+      press(tab, "Search twice as far")
+      expect_patch(tab, "27 stones", plain.distances_to_copies(ground, stones, 50.0).size)
+    }
+    else => {
+      tab.click("Back")
+      expect text_of(tab, "#findings") == "Searching…" and ways(tab).size == 5
+      press(tab, "Clear the patch")
+      expect tab.count(css(".twin, .twins")) == 0 and text_of(tab, "#findings") == ""
+    }
+  }
+}
+
+test "an added stone stops a flight where it is" {
+  set_time_limit(120s)
+  tab = open_at_ground(3)
+  tap_at(tab, 103.0, 34.0)
+  tab.click("First difference")
+  wait(600ms)
+  placed = placements(tab)
+  press(tab, add)
+  expect placements(tab) == placed and expect_in_step(tab).length() > 20.0
+  expect_halves_mark(tab, 27)
+}

@@ -27,7 +27,7 @@ pub fn drop_second_half(event: PointerEvent) {
   if event.click_count > 0 { @first_half = click_of(event) }
 }
 
-// Escape undoes a split, so the next click on Side by side is a new one.
+// After Escape, the next click on Side by side is a new one. So is one on Add after another pair.
 pub fn forget_first_half() { @first_half = none }
 
 // Call this at every press on the page.

@@ -11,6 +11,7 @@ import ../rules/signposts { Target }
 import ../rules/spot { Spot }
 import ../rules/twins { Twin }
 import ./covers
+import ./double_click
 import ./viewpoint
 
 // `index` is the twin's place in the list. In a split, `is_at_twin` says which end she came from.
@@ -157,6 +158,7 @@ pub fn compare_at(pixel: Spot) {
   if @current is some(it) {
     on = it.original.on
     @compared = Pair.at(on, it.link(), viewpoint.camera.lens(on.level).spot_at(pixel))
+    double_click.forget_first_half()
     Window.scroll_into_view("comparison")
   }
 }

@@ -106,10 +106,10 @@ view Comparison(current: Trip) {
 }
 
 table reason(refusal: Refusal) -> Str {
-  :already_in => "It’s in your patch."
-  :too_far => "It’s too far from your patch."
+  :already_in       => "It’s in your patch."
+  :too_far          => "It’s too far from your patch."
   :laid_differently => "The two would no longer match."
-  :overlapping => "Your patch and the twin would overlap."
+  :overlapping      => "Your patch and the twin would overlap."
 }
 
 fn named(current: Trip, stone: Stone) -> Text {
@@ -182,17 +182,29 @@ view Chosen(original: Patch) {
 fn findings(roster: Roster) -> Text {
   count = roster.count else return searching
   reach = wording.paces(roster.reach * roster.patch.on.side())
-  if count == 0 {
-    return "No twin was found within {reach}. Copies that overlap your patch don’t count. There are twins farther off, and a smaller patch has nearer ones."
+
+  // An added stone moves the centers, and may take a listed twin out of reach.
+  var strays = "", listed_within = 0
+  for index, row in roster.rows {
+    twin = row else continue
+    if twin.patch.center.distance_to(roster.patch.center) <= roster.reach {
+      listed_within += 1
+    } else {
+      strays.add(" Twin {index + 1} is now more than {reach} away.")
+    }
   }
 
-  next = if count > roster.rows.size {
+  if count == 0 {
+    return "No twin was found within {reach}. Copies that overlap your patch don’t count. There are twins farther off, and a smaller patch has nearer ones.{strays}"
+  }
+
+  next = if count > listed_within {
     " Here are some of the nearest and the most alike."
   } else {
     ""
   }
 
-  "{count.with_noun("twin", "twins")} within {reach}.{next}"
+  "{count.with_noun("twin", "twins")} within {reach}.{next}{strays}"
 }
 
 view TwinList(roster: Roster) {
@@ -232,9 +244,7 @@ view TwinRow(original: Patch, twin: Twin, index: Int) {
     <span class="numeral">{index + 1}</span>
     <Portrait class="twin" of={twin.patch}/>
     <span class="lines">
-      <strong>
-        {wording.way((twin.patch.center - original.center) * twin.patch.on.side())}
-      </strong>
+      <strong>{wording.way((twin.patch.center - original.center) * twin.patch.on.side())}</strong>
       <small>{wording.facing(twin.motion)}</small>
     </span>
     <span class="lines extent">

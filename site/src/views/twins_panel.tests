@@ -12,6 +12,30 @@ test "the findings say “some” only if there are twins that aren't listed" {
     == "17 twins within 25 paces. Here are some of the nearest and the most alike."
 }
 
+// The one twin is 16.08 paces off, and these stones move the two centers together or apart.
+test "the findings name a listed twin that an added stone took out of reach, and don't count it" {
+  patch = Patch.of(ground, ground.stones_near(Spot {}, 8.0)) else panic("there's no patch")
+  first = Roster(patch, 16.1)
+  var seen = Set<Bool>()
+  for stone in ground.stones_near(Spot {}, 9.0) {
+    if patch.stones.has(stone) { continue }
+    grown = first.plus(stone)
+    expect findings(grown) == "Searching…"
+    twin = grown.rows[0] else continue
+    is_within = twin.patch.center.distance_to(grown.patch.center) <= 16.1
+    if not seen.add(is_within) { continue }
+    words = findings(grown.counted())
+    if is_within {
+      expect words == "1 twin within 16.1 paces."
+    } else {
+      expect words.starts_with("No twin was found within 16.1 paces.")
+      expect words.ends_with(" Twin 1 is now more than 16.1 paces away.")
+    }
+  }
+
+  expect seen.size == 2
+}
+
 test "on any level and at any reach, the findings mention overlapping copies just when there's no twin" {
   on = levels[each(0, 1, 24)]
   patch = Patch.of(on, on.stones_near(Spot {}, 8.0)) else panic("there's no patch")
