@@ -291,3 +291,36 @@ test "an added stone stops a flight where it is" {
   expect placements(tab) == placed and expect_in_step(tab).length() > 20.0
   expect_halves_mark(tab, 27)
 }
+
+test "a trip withdraws the offer of a replaced patch, which would change this one" {
+  set_time_limit(120s)
+  tab = reading.open_plaza()
+  tab.click("Pick one for me")
+  tab.type("Height", "1")
+  tab.press_in(plaza, "enter")
+  wait(1s)
+  expect tab.is_visible("Bring it back")
+  press(tab, row(1))
+  expect tab.is_visible("At twin 1") and not tab.is_visible("Bring it back")
+  press(tab, "Back")
+  expect tab.is_visible("Your patch of 1 tile")
+}
+
+test "a split stays open, and can be left, when added stones take a center beyond the edge" {
+  set_time_limit(120s)
+  tab = open_split(2, address: "A399999999998 B123606797749")
+  tab.type("Height", "3")
+
+  // The twin is 0.7 paces from the edge, which is 72° right of up. A pace is 9 pixels.
+  (outward, placed) = (Spot.toward(72.0), placements(tab))
+  for pixels in [180.0, 165.0, 150.0, 135.0, 120.0] {
+    tap_at(tab, outward.x * pixels, outward.y * pixels)
+    if tab.is_enabled(add) { press(tab, add) }
+  }
+
+  expect expect_in_step(tab).dot(outward) > 9.0 and placements(tab) == placed
+  expect is_split(tab) and not tab.has_text(css(".leaf"), "beyond the edge")
+  press(tab, "One picture")
+  expect tab.is_visible("At twin 2") and tab.is_disabled("Side by side")
+  expect tab.has_text(css(".leaf"), "beyond the edge")
+}

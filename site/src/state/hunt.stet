@@ -50,6 +50,8 @@ pub fn choose(next: Patch?) {
 pub fn visit(index: Int) {
   set_outlining(false)
   if @roster is some(found) and found.rows[index] is some(twin) {
+    // Taking up the offer would change the patch during the trip.
+    offer_back.stop()
     trip.start(Trip { original: found.patch, twin, index })
   }
 }

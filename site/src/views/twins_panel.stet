@@ -21,6 +21,9 @@ pub view TwinsPanel() {
 }
 
 view Visiting(current: Trip) {
+  // An added stone can take a center beyond the edge, but a split that's open stays so.
+  live is_split_barred = not viewpoint.is_split and not current.can_split()
+
   <h2>
     if viewpoint.is_split {
       "Your patch and twin {current.index + 1}"
@@ -44,7 +47,7 @@ view Visiting(current: Trip) {
   </ul>
   <div class="row">
     <button
-      disabled={not current.can_split()}
+      disabled={@is_split_barred}
       on.click={
         double_click.drop_second_half(event)
         if viewpoint.is_split { trip.join() } else { trip.split() }
@@ -55,7 +58,7 @@ view Visiting(current: Trip) {
     </button>
     <button on.click={trip.show_whole_circle()}><Icon name={icons.scan}/>"Whole circle"</button>
   </div>
-  if not current.can_split() {
+  if @is_split_barred {
     <p role="status">"That’s beyond the edge, so the two can’t be shown side by side."</p>
   }
   <div class="row">
