@@ -29,6 +29,8 @@ pub fn Patch.inside(on: Pavement, outline: [Spot]) -> Patch? {
 }
 
 pub fn Patch.plus(self, stone: Stone) -> Patch {
+  claim result.on == @on and result.stones == @stones + [stone]
+
   Patch.of(@on, @stones + [stone]) else panic("it has a stone")
 }
 

@@ -39,32 +39,57 @@ pub type Refusal = already_in | too_far | laid_differently | overlapping
 
 // Why a stone can't be added while this twin is on show, if it can't.
 pub fn refusal(patch: Patch, twin: Twin, stone: Stone) -> Refusal? {
-  claim (result is none)
-    == (not patch.stones.has(stone)
-      and can_join(patch, patch.on.center(stone))
-      and can_follow(patch, twin, stone))
+  claim if is_twin(patch, twin.motion, twin.patch) {
+    (result is none)
+      == (not patch.stones.has(stone)
+        and can_join(patch, patch.on.center(stone))
+        and can_follow(patch, twin, stone))
+  }
 
   if patch.stones.has(stone) { return :already_in }
   if not can_join(patch, patch.on.center(stone)) { return :too_far }
-  other = counterpart(patch.on, twin.motion, stone) else return :laid_differently
-  if would_overlap(patch, twin, stone, other) { :overlapping } else { none }
+  if gained_by(twin, patch, stone) is not none { return none }
+  if counterpart(patch.on, twin.motion, stone) is none { :laid_differently } else { :overlapping }
 }
 
 // The twin has a stone where this one lands, and with those two, the patch and the twin still have
 // none in common.
 spec fn can_follow(patch: Patch, twin: Twin, stone: Stone) -> Bool {
+  opaque
+
   any other: Stone {
     lands_on(patch.on, twin.motion, stone, other)
       and every mine in patch.stones + [stone] { not (twin.patch.stones + [other]).has(mine) }
   }
 }
 
-fn would_overlap(patch: Patch, twin: Twin, stone: Stone, other: Stone) -> Bool {
-  other == stone or patch.stones.has(other) or twin.patch.stones.has(stone)
+// The stone that a twin gains when the patch gains this one, if it's still a twin then.
+fn gained_by(twin: Twin, patch: Patch, stone: Stone) -> Stone? {
+  claim if is_twin(patch, twin.motion, twin.patch) {
+    (result is not none) == can_follow(patch, twin, stone)
+  }
+
+  claim if is_twin(patch, twin.motion, twin.patch) and result is some(other) {
+    is_twin(patch.plus(stone), twin.motion, twin.patch.plus(other))
+  }
+
+  other = try counterpart(patch.on, twin.motion, stone)
+  if other == stone or patch.stones.has(other) or twin.patch.stones.has(stone) { return none }
+  other
+}
+
+spec fn grew_from(grown: Twin, twin: Twin) -> Bool {
+  opaque
+
+  size = twin.patch.stones.size
+  grown.motion == twin.motion
+    and grown.patch.stones.size == size + 1
+    and grown.patch.stones[..size] == twin.patch.stones
 }
 
 // Adds a stone to the patch, and its match to each twin. They then have to be counted again.
 pub fn Roster.plus(self, stone: Stone) -> Roster {
+  require not @patch.stones.has(stone)
   claim result.patch.on == @patch.on and result.patch.stones == @patch.stones + [stone]
   claim identical(result.reach, @reach) and result.rows.size == @rows.size
   claim every i in 0..@rows.size {
@@ -73,19 +98,26 @@ pub fn Roster.plus(self, stone: Stone) -> Roster {
 
   // No row comes to mean another place, or to face another way.
   claim every i in 0..@rows.size {
-    if result.rows[i] is some(grown) {
-      @rows[i] is some(twin)
-        and grown.motion == twin.motion
-        and grown.patch.stones[..twin.patch.stones.size] == twin.patch.stones
-    }
+    if result.rows[i] is some(grown) { @rows[i] is some(twin) and grew_from(grown, twin) }
   }
 
   patch = @patch.plus(stone)
   var surroundings = Surroundings(patch.on, patch.center), rows = List<Twin?>()
-  for row in @rows {
-    if row is some(twin)
-        and counterpart(patch.on, twin.motion, stone) is some(other)
-        and not would_overlap(@patch, twin, stone, other) {
+  for done, row in @rows {
+    invariant rows.size == done
+    invariant every i in 0..done {
+      (rows[i] is not none) == (@rows[i] is some(twin) and can_follow(@patch, twin, stone))
+    }
+
+    invariant every i in 0..done {
+      if rows[i] is some(grown) {
+        @rows[i] is some(twin)
+          and grew_from(grown, twin)
+          and is_twin(patch, grown.motion, grown.patch)
+      }
+    }
+
+    if row is some(twin) and gained_by(twin, @patch, stone) is some(other) {
       likeness = surroundings.compare(twin.motion)
       rows.push(Twin { patch: twin.patch.plus(other), motion: twin.motion, likeness })
     } else {
