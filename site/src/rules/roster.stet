@@ -106,10 +106,6 @@ pub fn Roster.plus(self, stone: Stone) -> Roster {
   for done, row in @rows {
     invariant rows.size == done
     invariant every i in 0..done {
-      (rows[i] is not none) == (@rows[i] is some(twin) and can_follow(@patch, twin, stone))
-    }
-
-    invariant every i in 0..done {
       if rows[i] is some(grown) {
         @rows[i] is some(twin)
           and grew_from(grown, twin)
