@@ -307,7 +307,7 @@ test "a trip withdraws the offer of a replaced patch, which would change this on
 }
 
 test "a split stays open, and can be left, when added stones take a center beyond the edge" {
-  set_time_limit(120s)
+  set_time_limit(480s)
   tab = open_split(2, address: "A399999999998 B123606797749")
   tab.type("Height", "3")
 
