@@ -1,6 +1,7 @@
 // Slow, plain geometry in floats, to check the exact code against. It knows nothing of lanes or of
 // motions, and only looks at where stones are drawn.
-import ./pavement { Pavement }
+import ./motifs { Junction }
+import ./pavement { Pavement, ground }
 import ./point { Point }
 import ./spot { Spot }
 import ./stone { Stone }
@@ -62,7 +63,44 @@ pub fn middle_of(spots: [Spot]) -> Spot {
   sum / F64(spots.size)
 }
 
-// How far off each separate copy of these stones is, nearest first.
+// The stones on the ground beneath a chart. Its spots and outlines are in that chart's units.
+pub data Underlay { tiles: Chart, stones: Chart }
+
+// The two charts are measured from the same corner.
+pub fn Underlay.of(tiles: Chart) -> Underlay {
+  corner = Junction.nearest(ground, tiles.on.spot_of(tiles.origin) * tiles.on.side())
+  Underlay { tiles, stones: Chart { on: ground, origin: corner.point } }
+}
+
+fn Underlay.outlines_near(self, spot: Spot, paces: F64) -> List<List<Spot>> {
+  (side, above, below) = (@tiles.on.side(), @tiles.on.spot_of(Point {}), ground.spot_of(Point {}))
+  @stones
+    .stones_near((spot - above) * side + below, paces)
+    .map(stone => @stones.outline(stone).map(corner => (corner - below) / side + above))
+}
+
+// The stones within so many paces of a spot that are under a tile, or that its edge cuts.
+pub fn Underlay.under(self, tile: Stone, spot: Spot, paces: F64) -> List<List<Spot>> {
+  edge = @tiles.outline(tile)
+  @outlines_near(spot, paces)
+    .filter(stone => stone.any(corner => (middle_of(stone) * 0.9 + corner * 0.1).is_inside(edge)))
+}
+
+// Whether the tracing lays this outline on a stone.
+pub fn Underlay.matches(self, tracing: Tracing, outline: [Spot]) -> Bool {
+  (moved, hair) = (outline.map(spot => tracing.carry(spot)), 0.001 / @tiles.on.side())
+  @outlines_near(middle_of(moved), 0.1)
+    .any(stone => moved.all(spot => stone.any(corner => corner.distance_to(spot) < hair)))
+}
+
+// The stones under these tiles. Above level 3 they're too many, so it's just those by the corners.
+fn Underlay.sample(self, tiles: [Stone]) -> List<List<Spot>> {
+  if @tiles.on == ground { return [] }
+  tiles.flat_map(tile => @tiles.outline(tile).flat_map(corner => @under(tile, corner, 3.0)))
+}
+
+// How far off each separate copy of these stones is, nearest first. A copy of tiles has to have the
+// same stones under them too.
 pub fn distances_to_copies(on: Pavement, stones: [Stone], reach: F64) -> List<F64> {
   chart = Chart.beside(on, stones[0])
   (middle, from, own) = (chart.center(stones), chart.center(stones[..1]), Set.of(stones))
@@ -72,14 +110,16 @@ pub fn distances_to_copies(on: Pavement, stones: [Stone], reach: F64) -> List<F6
   }
 
   laid = chart.survey(middle, reach + spread + 1.0)
+  underlay = Underlay.of(chart)
+  beneath = underlay.sample(stones)
   var copies = Map<List<Print>, F64>()
   for _, target in laid {
     to = chart.center([target])
     for way in 0..20 {
       tracing = Tracing { from, to, is_mirrored: way >= 10, degrees: 36.0 * F64(way) }
-      if stones.all(
-        stone => laid.get(tracing.print(chart, stone)) is some(it) and not own.has(it)
-      ) {
+      fits =
+        stones.all(stone => laid.get(tracing.print(chart, stone)) is some(it) and not own.has(it))
+      if fits and beneath.all(outline => underlay.matches(tracing, outline)) {
         copies[stones.map(stone => tracing.print(chart, stone)).sorted()] =
           tracing.carry(middle).distance_to(middle)
       }

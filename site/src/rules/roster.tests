@@ -2,7 +2,7 @@ import ./address { read_address }
 import ./pavement { Level, ground, levels }
 import ./plain { Chart, Tracing }
 import ./spot { Spot }
-import ./twins { expect_true_likeness, round_patch }
+import ./twins { expect_same_ground, expect_true_likeness, round_patch }
 
 test "a search can be doubled up to 200, while it lists fewer than six twins" {
   full = Roster(round_patch(0, Spot {}, 1.0), 10.0)
@@ -46,6 +46,7 @@ fn add_both_ways(edit roster: Roster, stone: Stone) -> List<Refusal?> {
     if roster.rows[index] is some(grown) {
       expect grown.patch.stones == stones and grown.motion == twin.motion
       expect_true_likeness(roster.patch, grown)
+      expect_same_ground(roster.patch, grown, 0.5, 0.5, 3.0)
     }
   }
 

@@ -1,7 +1,7 @@
 // Finds a patch's twins.
 import ./landing
 import ./likeness { Likeness, Surroundings }
-import ./matching { counterpart, lands_on }
+import ./matching { counterpart, lands_on, lands_same_way }
 import ./motion { Motion, facings }
 import ./patch { Patch }
 import ./spot { Spot }
@@ -21,15 +21,15 @@ pub fn can_join(patch: Patch, spot: Spot) -> Bool {
 // `motion` takes the original patch to this one.
 pub data Twin { patch: Patch, motion: Motion, likeness: Likeness }
 
-// One motion lands every stone of the original exactly on a stone of the twin, and the two have no
-// stone in common.
+// One motion lands every stone of the original exactly on a stone of the twin, and every tile the
+// same way round. The two have none in common.
 pub spec fn is_twin(original: Patch, motion: Motion, twin: Patch) -> Bool {
   opaque
 
   twin.on == original.on
     and twin.stones.size == original.stones.size
     and every i in 0..original.stones.size {
-      lands_on(original.on, motion, original.stones[i], twin.stones[i])
+      lands_same_way(original.on, motion, original.stones[i], twin.stones[i])
         and not original.stones.has(twin.stones[i])
     }
 }

@@ -1,6 +1,6 @@
 import ./motifs
 import ./pavement { Level, ground, levels }
-import ./plain { Chart }
+import ./plain { Chart, Tracing, Underlay }
 import ./spot { Spot }
 
 pub fn round_patch(level: Level, middle: Spot, radius: F64) -> Patch {
@@ -24,18 +24,21 @@ fn count_both_ways(patch: Patch, reach: F64) -> Int {
   search.count
 }
 
-// This looks from the twin, where the code looks from the original.
-pub fn expect_true_likeness(patch: Patch, twin: Twin) {
-  chart = Chart.beside(patch.on, patch.stones[0])
-  (home, middle) = (chart.center(patch.stones), chart.center(twin.patch.stones))
-  radius = twin.likeness.radius
-  tracing = plain.Tracing {
-    from: home,
-    to: middle,
+// Does as the twin's row says.
+fn tracing_to(twin: Twin, patch: Patch, chart: Chart) -> Tracing {
+  Tracing {
+    from: chart.center(patch.stones),
+    to: chart.center(twin.patch.stones),
     is_mirrored: twin.motion.is_mirrored,
     degrees: 36.0 * F64(twin.motion.tenths),
   }
+}
 
+// This looks from the twin, where the code looks from the original.
+pub fn expect_true_likeness(patch: Patch, twin: Twin) {
+  chart = Chart.beside(patch.on, patch.stones[0])
+  tracing = tracing_to(twin, patch, chart)
+  (home, middle, radius) = (tracing.from, tracing.to, twin.likeness.radius)
   traced = Set.of(chart.stones_near(home, radius + 3.0).map(stone => tracing.print(chart, stone)))
   var nearest = F64.infinity()
   for stone in chart.stones_near(middle, radius + 2.0) {
@@ -90,6 +93,42 @@ test "so are those of any few stones, anywhere" (level: Level, x: i32, y: i32, t
   }
 
   _ = count_both_ways(Patch.of(on, stones.keys()) else panic("there's no patch"), 6.283)
+}
+
+// Tries the stones within so many paces of a point in each tile. `across` and `along` say how far
+// that is along two of its sides.
+pub fn expect_same_ground(patch: Patch, twin: Twin, across: F64, along: F64, paces: F64) {
+  chart = Chart.beside(patch.on, patch.stones[0])
+  (underlay, tracing) = (Underlay.of(chart), tracing_to(twin, patch, chart))
+  for tile in patch.stones {
+    edge = chart.outline(tile)
+    spot = edge[0] + (edge[1] - edge[0]) * across + (edge[3] - edge[0]) * along
+    stones = underlay.under(tile, spot, paces)
+    expect not stones.is_empty() and stones.all(stone => underlay.matches(tracing, stone))
+  }
+}
+
+test "up to level 7, every stone under a patch's tiles has its match in every twin" {
+  set_time_limit(120s)
+  patch = round_patch(each(1..=7), Spot { x: 7.0, y: 2.0 }, each(0.6, 1.0))
+  found = twins_within(patch, 6.0)
+  expect found.size > 5
+  for twin in found { expect_same_ground(patch, twin, 0.5, 0.5, patch.on.side()) }
+}
+
+test "on any level, anywhere, so do the stones round any point in its tiles" (
+  level: Level,
+  x: i32,
+  y: i32,
+  across: u8,
+  along: u8,
+) {
+  set_time_limit(120s)
+  middle = Spot { x: F64(x), y: F64(y) } * (465.0 / levels[level].side())
+  patch = Patch.of(levels[level], [levels[level].stone_under(middle)]) else panic("it has a tile")
+  for twin in twins_within(patch, 3.0) {
+    expect_same_ground(patch, twin, F64(across) / 255.0, F64(along) / 255.0, 3.0)
+  }
 }
 
 // These are the stones that fill the page tests' picture at height 0.5.
