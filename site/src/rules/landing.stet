@@ -16,6 +16,8 @@ pub proof fn landing_fixes_tip(on: Pavement, motion: Motion, from: Stone, to: St
   require lands_on(on, motion, from, to)
 
   claim on.tip(to) == motion.apply(on.corners(from)[if motion.has_half_turn() { 2 } else { 0 }])
+  claim on.corners(to)[2]
+    == motion.apply(on.corners(from)[if motion.has_half_turn() { 0 } else { 2 }])
   claim families == (one, other) or families == (other, one)
 
   spec laid = on.corners(from)
@@ -98,7 +100,7 @@ proof fn corners_fix_rhombus(
 ) {
   require is_rhombus(moved, one, other), is_rhombus(under, first, second)
   require under.has(moved[0]), under.has(moved[1]), under.has(moved[2]), under.has(moved[3])
-  claim under[0] == moved[0]
+  claim under[0] == moved[0] and under[2] == moved[2]
   claim (first, second) == (one, other) or (first, second) == (other, one)
 
   pace_is_side(under, first, second, moved[1], moved[0], one)    // Two paces end at the moved tip,
@@ -127,11 +129,17 @@ spec fn overshoot(on: Pavement, one: Stone, family: Direction) -> Golden {
   grid.crossing(on, one).along(family).minus(line(on, family, passed(one, on.tip(one), family)))
 }
 
-pub proof fn tip_names_its_lanes(on: Pavement, one: Stone) {
-  require on.lane_before(on.tip(one), one.family) returns _
-  require on.lane_before(on.tip(one), one.second_lane().family) returns _
-  claim on.lane_before(on.tip(one), one.family) == one.first_lane()
-  claim on.lane_before(on.tip(one), one.second_lane().family) == one.second_lane()
+// How much farther it could be. It's on its own two lines, and short of the next of the others.
+spec fn room(on: Pavement, one: Stone, family: Direction) -> Golden {
+  is_own = family == one.family or family == one.second_lane().family
+  Golden { ones: if is_own { 0 } else { spacing } }.minus(overshoot(on, one, family))
+}
+
+// The five overshoots add up to one spacing or two.
+pub proof fn tip_is_just_past_its_lines(on: Pavement, one: Stone) {
+  spec tip = on.tip(one)
+  spec lines = tip.a + tip.b + tip.c + tip.d + 5 * passed(one, tip, 4)
+  claim 0 < on.offsets.sum() - spacing * lines < 3 * spacing
 
   spec (a, b, c, d, e) = (
     overshoot(on, one, 0),
@@ -140,17 +148,29 @@ pub proof fn tip_names_its_lanes(on: Pavement, one: Stone) {
     overshoot(on, one, 3),
     overshoot(on, one, 4),
   )
-  spec whole = Golden { ones: spacing }
 
-  // Each overshoot is from nothing to a whole spacing.
-  grid.crossing_is_in_strips(on, one, on.tip(one))
+  grid.crossing_is_in_strips(on, one, tip)
   five_add_up(a, b, c, d, e)
-  five_add_up(whole.minus(a), whole.minus(b), whole.minus(c), whole.minus(d), whole.minus(e))
+  five_add_up(
+    room(on, one, 0),
+    room(on, one, 1),
+    room(on, one, 2),
+    room(on, one, 3),
+    room(on, one, 4),
+  )
   spec total = a.plus(b).plus(c).plus(d).plus(e)
   prove total != Golden {}  // No three lines meet.
-  prove 0 < total.ones <= 5 * spacing
+  prove 0 < total.ones < 3 * spacing
+}
 
-  // Adding one to all five counts would take the total out of that range.
+pub proof fn tip_names_its_lanes(on: Pavement, one: Stone) {
+  require on.lane_before(on.tip(one), one.family) returns _
+  require on.lane_before(on.tip(one), one.second_lane().family) returns _
+  claim on.lane_before(on.tip(one), one.family) == one.first_lane()
+  claim on.lane_before(on.tip(one), one.second_lane().family) == one.second_lane()
+
+  // Adding one to all five counts would take the overshoots' total out of its range.
+  tip_is_just_past_its_lines(on, one)
   spec lift = passed(one, on.tip(one), 4)
   sum_fixes_lift(on, on.tip(one), lift, one.family)
   sum_fixes_lift(on, on.tip(one), lift, one.second_lane().family)  // Likewise for the other lane.

@@ -22,19 +22,6 @@ pub spec fn lands_among(motion: Motion, corner: Point, corners: [Point; 4]) -> B
   motion.apply(corner) returns _ and corners.has(motion.apply(corner))
 }
 
-// A tile's outline is the same after a half turn, but the stones under it aren't. They're fixed by
-// its shape and its head, which is its one corner of rank 1 or 4. Only tests show that.
-pub fn head(on: Pavement, tile: Stone) -> Point {
-  on.corners(tile)[if on.rank(on.tip(tile)) == 1 { 0 } else { 2 }]
-}
-
-// A stone lands on a stone, or a tile lands on a tile with its head on that one's head.
-pub spec fn lands_same_way(on: Pavement, motion: Motion, from: Stone, to: Stone) -> Bool {
-  opaque
-
-  lands_on(on, motion, from, to) and (on.level == 0 or motion.apply(head(on, from)) == head(on, to))
-}
-
 // The stone that this one lands on, if it lands exactly on one.
 pub fn counterpart(on: Pavement, motion: Motion, from: Stone) -> Stone? {
   claim if result is some(to) { lands_on(on, motion, from, to) }

@@ -133,12 +133,6 @@ pub fn Pavement.lane_before(self, corner: Point, family: Direction) -> Lane {
   Lane { family, number: counts[family] + extra }
 }
 
-// De Bruijn's index of a corner, which is from 1 to 4. A pace in any of the five directions takes
-// one off it.
-pub fn Pavement.rank(self, corner: Point) -> Int {
-  (@offsets.sum() / spacing - corner.a - corner.b - corner.c - corner.d).floor_mod(5)
-}
-
 // Where a corner is drawn. The shift by the offsets lines the stones up with the grid.
 pub fn Pavement.spot_of(self, corner: Point) -> Spot {
   [a, b, c, d, e] = @offsets

@@ -74,8 +74,7 @@ pub fn Underlay.of(tiles: Chart) -> Underlay {
 
 fn Underlay.outlines_near(self, spot: Spot, paces: F64) -> List<List<Spot>> {
   (side, above, below) = (@tiles.on.side(), @tiles.on.spot_of(Point {}), ground.spot_of(Point {}))
-  @stones
-    .stones_near((spot - above) * side + below, paces)
+  @stones.stones_near((spot - above) * side + below, paces)
     .map(stone => @stones.outline(stone).map(corner => (corner - below) / side + above))
 }
 

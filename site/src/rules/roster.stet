@@ -1,5 +1,6 @@
 // The numbered list of twins that the page shows. A search chooses it, and then it's kept as the
 // patch grows.
+import ./heads
 import ./likeness { Surroundings }
 import ./matching { counterpart, lands_on }
 import ./patch { Patch }
@@ -75,6 +76,13 @@ fn gained_by(twin: Twin, patch: Patch, stone: Stone) -> Stone? {
 
   other = try counterpart(patch.on, twin.motion, stone)
   if other == stone or patch.stones.has(other) or twin.patch.stones.has(stone) { return none }
+
+  // The motion lays the patch's tiles the same way round, and so this one too.
+  proof if is_twin(patch, twin.motion, twin.patch) {
+    heads.motion_decides_way(patch.on, twin.motion, patch.stones[0], twin.patch.stones[0])
+    heads.motion_decides_way(patch.on, twin.motion, stone, other)
+  }
+
   other
 }
 

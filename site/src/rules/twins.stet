@@ -1,7 +1,8 @@
 // Finds a patch's twins.
+import ./heads { keeps_ways, lands_same_way }
 import ./landing
 import ./likeness { Likeness, Surroundings }
-import ./matching { counterpart, lands_on, lands_same_way }
+import ./matching { counterpart, lands_on }
 import ./motion { Motion, facings }
 import ./patch { Patch }
 import ./spot { Spot }
@@ -201,6 +202,16 @@ fn copy_by(patch: Patch, motion: Motion) -> Patch? {
     if is_twin(patch, motion, twin) { result is some(found) and found.stones == twin.stones }
   }
 
+  is_same_way = keeps_ways(patch.on, motion)
+  prove every from: Stone, to: Stone {
+    if lands_on(patch.on, motion, from, to) {
+      lands_same_way(patch.on, motion, from, to) == is_same_way
+    }
+  } by {
+    heads.motion_decides_way(patch.on, motion, from, to)
+  }
+
+  if not is_same_way { return none }
   var stones = List<Stone>()
   for done, stone in patch.stones {
     invariant stones.size == done
