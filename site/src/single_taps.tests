@@ -75,3 +75,77 @@ test "a tap near the side of the picture moves nothing, and a later one on the s
   tap(tab, :finger, point_of(tab, "Go to your patch"), pause: 3s)
   expect middle_of(marked(tab, ".original")[0]).distance_to(point_of(tab, reading.plaza)) < 0.5
 }
+
+// A finger that lands this near a control is taken to mean it.
+fn is_near(box: BoundingBox, point: Spot) -> Bool {
+  box.overlaps(BoundingBox { x: point.x - 16.0, y: point.y - 16.0, width: 32.0, height: 32.0 })
+}
+
+// The points of bare pavement where signs and notices come: all round the picture, and on each
+// button of a notice.
+fn risky_points(tab: BrowserTab) -> List<Spot> {
+  tab.press_in(reading.plaza, "enter")
+  wait(1s)
+  var points = tab.bounding_boxes(css(".toasts button")).map(center_of)
+  tab.press_in(bring_back, "enter")
+  wait(1s)
+  (picture, covers) = (tab.bounding_box(reading.plaza), tab.bounding_boxes(css(".sign, .lift")))
+  for across in 0..=2 {
+    for down in 0..=3 {
+      points.push(Spot {
+        x: picture.x + 28.0 + (picture.width - 56.0) * F64(across) / 2.0,
+        y: picture.y + 28.0 + (picture.height - 56.0) * F64(down) / 3.0,
+      })
+    }
+  }
+
+  points.filter(point => not covers.any(box => is_near(box, point)))
+}
+
+test "in any window, a tap on the pavement chooses the tile there, and does nothing more" {
+  set_time_limit(240s)
+  (width, height, pointer) =
+    each((390, 844, Pointer.finger), (667, 375, Pointer.finger), (667, 375, Pointer.mouse))
+  tab = open_window(width, height, pointer)
+  rise_over_patch(tab)
+  (points, picture, before) = (risky_points(tab), tab.bounding_box(reading.plaza), placement(tab))
+  expect points.size >= 8
+  for point in points {
+    tap(tab, pointer, point)
+    expect (point - Spot { x: picture.x, y: picture.y }).is_inside(marked(tab, ".original")[0])
+    expect tab.is_visible("Your patch of 1 tile") and placement(tab) == before
+    tab.press_in(bring_back, "enter")
+    wait(100ms)
+  }
+}
+
+test "nor does the second half of a double tap press what the first half made appear" {
+  set_time_limit(240s)
+  pointer = each(Pointer.finger, Pointer.mouse)
+  tab = open_window(390, 844, pointer)
+  rise_over_patch(tab)
+  (points, before) = (risky_points(tab), placement(tab))
+  for point in points {
+    for pause in [200ms, 1s] { tap(tab, pointer, point, pause) }
+    expect tab.is_visible(bring_back) and placement(tab) == before
+    tab.press_in(bring_back, "enter")
+    wait(100ms)
+  }
+}
+
+test "a press that began before a sign or a row came doesn't go to its twin" {
+  set_time_limit(120s)
+  pointer = each(Pointer.finger, Pointer.mouse)
+  tab = open_window(1168, 600, pointer)
+  press(tab, "Pick one for me")
+  for point in ["Go to twin 5", halves.row(1), halves.row(3)].map(it => point_of(tab, it)) {
+    tab.press_in("Pick one for me", "enter")
+    put_down(tab, pointer, point)
+    expect tab.is_visible("Searching…")
+    wait(100ms)
+    expect tab.count(css(".twins button")) == 6
+    lift(tab, pointer)
+    wait(1s)
+    expect tab.has_text(css("h2"), "Your patch of ")
+  }
+}
