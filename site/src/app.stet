@@ -5,6 +5,7 @@ import widgets/tabs
 import widgets/toasts
 import ./rules/spot { Spot }
 import ./state/activity { Activity }
+import ./state/aim
 import ./state/collecting
 import ./state/double_click
 import ./state/hunt

@@ -11,12 +11,15 @@ const longest_pause = 500.0
 const mouse_slack = 6.0
 const finger_slack = 24.0
 
-data Click { pixel: Spot, time: F64 }
+data Click { pixel: Spot, time: F64, is_on_pavement: Bool = false }
 
 var first_half: Click? = none
 
 // Whether the latest press is a second half. It may still become a drag.
-pub var is_second_half = false
+var is_second_half = false
+
+// Quick taps on the pavement all count.
+pub live drops_tap = @is_second_half and @first_half?.is_on_pavement != true
 
 fn click_of(event: PointerEvent) -> Click {
   Click { pixel: Spot { x: event.client_x, y: event.client_y }, time: event.time_stamp }
@@ -25,6 +28,11 @@ fn click_of(event: PointerEvent) -> Click {
 // Call this from the first click's handler. A key's click has no count, and no second half.
 pub fn drop_second_half(event: PointerEvent) {
   if event.click_count > 0 { @first_half = click_of(event) }
+}
+
+// Call this at a tap on the pavement, which may bring a sign or a notice up under the pointer.
+pub fn keep_second_half_on_pavement(event: PointerEvent) {
+  @first_half = Click { ..click_of(event), is_on_pavement: true }
 }
 
 // After Escape, the next click on Side by side is a new one. So is one on Add after another pair.

@@ -66,7 +66,10 @@ pub view Stage() {
     is_last = @pointers.count() == 1
     if @pointers.lift(event) {
       hunt.drop_trail()
-      if @can_tap and not double_click.is_second_half { activity.tap(pixel_of(event) - @corner) }
+      if @can_tap and not double_click.drops_tap {
+        double_click.keep_second_half_on_pavement(event)
+        activity.tap(pixel_of(event) - @corner)
+      }
     } else if @has_trail {
       hunt.close_trail()
     } else if is_last and @flick.speed(event.time_stamp) is some((x, y)) {
