@@ -126,7 +126,7 @@ test "nor does the second half of a double tap press what the first half made ap
   rise_over_patch(tab)
   (points, before) = (risky_points(tab), placement(tab))
   for point in points {
-    for pause in [200ms, 1s] { tap(tab, pointer, point, pause) }
+    tap_twice(tab, pointer, point)
     expect tab.is_visible(bring_back) and placement(tab) == before
     tab.press_in(bring_back, "enter")
     wait(100ms)
@@ -148,4 +148,24 @@ test "a press that began before a sign or a row came doesn't go to its twin" {
     wait(1s)
     expect tab.has_text(css("h2"), "Your patch of ")
   }
+}
+
+fn tap_twice(tab: BrowserTab, pointer: Pointer, point: Spot) {
+  for pause in [200ms, 1s] { tap(tab, pointer, point, pause) }
+}
+
+test "a double click on Bring it back gives the old patch, and one on × keeps the new" {
+  set_time_limit(120s)
+  pointer = each(Pointer.mouse, Pointer.finger)
+  tab = open_window(1168, 600, pointer)
+  rise_over_patch(tab)
+  tap(tab, pointer, Spot { x: 450.0, y: 450.0 })
+  (descends, button, size) = each(
+    (true, bring_back, "26 stones"),
+    (false, bring_back, "26 stones"),
+    (false, "Dismiss", "1 tile"),
+  )
+  if descends { press(tab, "Descend") }
+  tap_twice(tab, pointer, point_of(tab, button))
+  expect tab.texts(css("h2")) == ["Your patch of {size}"] and not tab.is_visible(bring_back)
 }
