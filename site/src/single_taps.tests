@@ -169,3 +169,42 @@ test "a double click on Bring it back gives the old patch, and one on × keeps t
   tap_twice(tab, pointer, point_of(tab, button))
   expect tab.texts(css("h2")) == ["Your patch of {size}"] and not tab.is_visible(bring_back)
 }
+
+// Each way to get a notice. With two, the second moves into the place of the first.
+type Notice = offer | two_offers | empty_outline
+
+fn bring_up(tab: BrowserTab, notice: Notice) {
+  tab.click("Pick one for me")
+  if notice == :empty_outline {
+    tab.click("Outline a patch")
+    reading.drag(tab, [(100.0, 200.0), (200.0, 200.0)])
+  } else {
+    for height in 1..=(if notice == :offer { 1 } else { 2 }) {
+      if height == 2 { tab.click("Pick one for me") }
+      tab.type("Height", "{height}")
+      tab.press_in(reading.plaza, "enter")
+    }
+  }
+
+  wait(1s)
+}
+
+test "a double click on any part of any notice does what one click does" {
+  set_time_limit(240s)
+  (width, height, pointer) = each((1168, 600, Pointer.mouse), (390, 844, Pointer.finger))
+  (tab, notice) = (open_window(width, height, pointer), each(Notice.all))
+  bring_up(tab, notice)
+  first = tab.bounding_box(css(".toasts > :first-child"))
+  buttons = tab.bounding_boxes(css(".toasts > :first-child button"))
+  for point in buttons.map(center_of) + [Spot { x: first.x + 30.0, y: center_of(first).y }] {
+    var outcomes = List<(Text, Text)>()
+    for is_double in [false, true] {
+      tab.reload()
+      bring_up(tab, notice)
+      if is_double { tap_twice(tab, pointer, point) } else { tap(tab, pointer, point) }
+      outcomes.push((tab.screen(), placement(tab)))
+    }
+
+    expect outcomes[1] == outcomes[0]
+  }
+}
