@@ -57,7 +57,7 @@ view Page() {
       }
       <Lift/>
     </div>
-    <toasts.ToastList/>
+    <toasts.ToastList on.pointerup={double_click.drop_second_half_after_lift(event)}/>
   </main>
 }
 

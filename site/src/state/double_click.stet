@@ -1,6 +1,7 @@
-// A click that starts or ends a trip moves things about, so the second half of a double click would
-// land on something else. This drops it, wherever on the page that is. Stet drops some by
-// itself, but not one on the plaza, on the same sign, or that the browser counts as a single click.
+// A click that starts or ends a trip, or closes a notice, moves things about, so the second half of
+// a double click would land on something else. This drops it, wherever on the page that is. Stet
+// drops some by itself, but not one on the plaza, on the same sign, or that the browser counts as a
+// single click.
 import browser
 import ../rules/spot { Spot }
 
@@ -28,6 +29,11 @@ fn click_of(event: PointerEvent) -> Click {
 // Call this from the first click's handler. A key's click has no count, and no second half.
 pub fn drop_second_half(event: PointerEvent) {
   if event.click_count > 0 { @first_half = click_of(event) }
+}
+
+// A notice's list doesn't hear the click that closes it, but does hear the pointer lift.
+pub fn drop_second_half_after_lift(event: PointerEvent) {
+  if not @is_second_half { @first_half = click_of(event) }
 }
 
 // Call this at a tap on the pavement, which may bring a sign or a notice up under the pointer.
