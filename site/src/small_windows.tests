@@ -1,0 +1,60 @@
+// The panel in a window that's small, or zoomed.
+import test_tabs { BoundingBox, BrowserTab, css, wait }
+import ./reading { open_plaza }
+import ./rules/motifs { corners, rosettes }
+import ./rules/spot { Spot }
+
+with test_tabs
+
+fn open_album(width: Int, height: Int) -> BrowserTab {
+  tab = open_plaza()
+  tab.set_reduced_motion(true)
+  tab.resize(width, height)
+  tab.click(css("[role=tab]:nth-child(2)"))
+  tab
+}
+
+fn bottom_of(box: BoundingBox) -> F64 { box.y + box.height }
+
+// Whether a box is all in the part of the panel that shows, to within a pixel.
+fn shows(tab: BrowserTab, box: BoundingBox) -> Bool {
+  (leaf, window) = (tab.bounding_box(css(".leaf")), tab.bounding_box(css(".app")))
+  leaf.y - 1.0 < box.y and bottom_of(box) < min(bottom_of(leaf), bottom_of(window)) + 1.0
+}
+
+// Turns the wheel until what's at this height in the window is at the panel's foot, if it can be.
+fn scroll_to(tab: BrowserTab, y: F64) {
+  tab.scroll_by(css(".leaf"), 0.0, y - bottom_of(tab.bounding_box(css(".leaf"))))
+  wait(100ms)
+}
+
+// Scrolls to a card's name, which is at its foot, and gives the middle of that.
+fn reach_name(tab: BrowserTab, card: Str) -> Spot {
+  scroll_to(tab, bottom_of(tab.bounding_box(card)))
+  box = tab.bounding_box(card)
+  name = BoundingBox { ..box, y: bottom_of(box) - 26.0, height: 22.0 }
+  expect shows(tab, name) and not name.overlaps(tab.bounding_box(css("#sighting")))
+  Spot { x: name.x + name.width / 2.0, y: name.y + name.height / 2.0 }
+}
+
+// This presses whatever is on top at that point of the window.
+fn click_at(tab: BrowserTab, point: Spot, pause: Duration = 1s) {
+  tab.point_at(css(".app"), point.x, point.y)
+  tab.pointer_down()
+  tab.pointer_up()
+  wait(pause)
+}
+
+fn shows_message(tab: BrowserTab, words: Str) -> Bool {
+  tab.texts(css("#sighting")) == [words] and shows(tab, tab.bounding_box(css("#sighting")))
+}
+
+test "in a zoomed window, each card's name can be scrolled to, and the Star's hint can be read" {
+  set_time_limit(120s)
+  (width, height) = each((546, 260), (480, 240))
+  tab = open_album(width, height)
+  for motif in corners + rosettes { _ = reach_name(tab, "Find a {motif.title()}") }
+  click_at(tab, reach_name(tab, "Find a Star"))
+  expect tab.count(css(".ring")) == 1
+  expect shows_message(tab, "There’s a Star at the ring. Tap it to collect it.")
+}
