@@ -130,7 +130,7 @@
 .guide small, .guide > footer { color: var(--muted-foreground) }
 .guide > footer { padding: 0.7rem 1.25rem; border-top: 1px solid var(--border); font-size: 0.8rem }
 
-.leaf { display: grid; flex: 1; align-content: start; gap: 0.8rem; padding: 1rem 1.25rem; overflow-y: auto }
+.leaf { display: grid; flex: 1; align-content: start; gap: 0.8rem; padding: 1rem 1.25rem; overflow-y: auto; container-type: size }
 .leaf :is(h2, h3, p, ol, ul, dl) { margin: 0 }
 .leaf .stack { --gap: 0.6rem }
 .leaf form { gap: 0.4rem; margin-top: 0.6rem }
@@ -145,7 +145,12 @@
 #comparison { display: grid; grid-template-columns: auto 1fr; align-items: center; gap: 0.4rem 0.6rem }
 #refusal { line-height: 1.2 }
 #pair { grid-column: 1 / -1; box-sizing: content-box; min-height: 2lh; align-content: center; padding: 0.4rem 0.6rem; border-radius: 0.6rem; background: var(--muted) }
-#sighting { position: sticky; top: -1rem; min-height: 3lh; align-content: center; background: var(--background) }
+
+/* The album's message stays over its cards only if the leaf has room for both. */
+@container (height >= 8rem) {
+  #sighting { position: sticky; top: -1rem; min-height: 3lh; align-content: center; background: var(--background) }
+}
+
 .cards { display: grid; grid-template-columns: repeat(auto-fill, minmax(4.4rem, 1fr)); gap: 0.4rem }
 .cards button { display: grid; justify-items: center; gap: 0; padding: 0.3rem; border: 1px solid var(--border); border-radius: 0.6rem; font-size: 0.8rem }
 .cards button:hover { border-color: var(--primary) }

@@ -21,6 +21,12 @@ pub type Focus =
 
 pub var focus = Focus.nothing
 
+// In a short panel, the words about it may have been scrolled away.
+fn focus_on(take next: Focus) {
+  @focus = next
+  Window.scroll_into_view("sighting")
+}
+
 pub fn is_found(motif: Motif) -> Bool { @saved.value.entry_for(motif) is not none }
 
 pub fn tap(pixel: Spot) {
@@ -33,7 +39,7 @@ pub fn tap(pixel: Spot) {
   }
 
   grandest = seen[seen.size - 1]
-  @focus = :sighting(junction.patch(grandest), grandest, news)
+  focus_on(:sighting(junction.patch(grandest), grandest, news))
 }
 
 // A hint's ring is this many pixels in radius, and a tap anywhere in it counts, from any height.
@@ -55,11 +61,11 @@ pub fn pixel_of(junction: Junction) -> Spot {
 pub fn seek(motif: Motif) {
   if @saved.value.entry_for(motif) is some(entry) {
     junction = Junction.nearest(levels[entry.level], Spot { x: entry.x, y: entry.y })
-    @focus = :sighting(junction.patch(motif), motif, [])
+    focus_on(:sighting(junction.patch(motif), motif, []))
     viewpoint.fly_over(junction.on, junction.spot())
   } else {
     junction = motifs.find_nearest(motif, viewpoint.lens.on, viewpoint.lens.center)
-    @focus = :hint(junction, motif)
+    focus_on(:hint(junction, motif))
     viewpoint.fly_over(junction.on, junction.spot())
   }
 }

@@ -1,7 +1,7 @@
-// A click that starts or ends a trip, or closes a notice, moves things about, so the second half of
-// a double click would land on something else. This drops it, wherever on the page that is. Stet
-// drops some by itself, but not one on the plaza, on the same sign, or that the browser counts as a
-// single click.
+// A click that starts or ends a trip, closes a notice or scrolls the album moves things about, so
+// the second half of a double click would land on something else. This drops it, wherever on the
+// page that is. Stet drops some by itself, but not one on the plaza, on the same sign, or that the
+// browser counts as a single click.
 import browser
 import ../rules/spot { Spot }
 

@@ -2,6 +2,7 @@ import ../rules/motifs { Junction, Motif, corners, rosettes }
 import ../rules/pavement { ground }
 import ../rules/spot { Spot }
 import ../state/collecting
+import ../state/double_click
 import ../state/viewpoint
 import ./patches { Marked, Portrait }
 import ./wording
@@ -74,7 +75,10 @@ view Cards(title: Str, specimens: [Specimen]) {
         class="plain"
         class.found={is_found}
         aria-label={if is_found { "Revisit your {name}" } else { "Find a {name}" }}
-        on.click={collecting.seek(specimen.motif)}
+        on.click={
+          double_click.drop_second_half(event)
+          collecting.seek(specimen.motif)
+        }
       >
         <Picture of={specimen}/>
         {name}
