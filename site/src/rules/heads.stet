@@ -31,11 +31,13 @@ pub spec fn lands_same_way(on: Pavement, motion: Motion, from: Stone, to: Stone)
 }
 
 // Whether the tiles that a motion lands on tiles lie the same way round. Either all do or none
-// does, since it shifts every rank alike. It has to keep them, or in a half turn reverse them.
+// does, since it shifts every rank alike. It has to keep them, or in a half turn reverse them. A
+// stone on the ground has nothing under it, so either way will do.
 pub fn keeps_ways(on: Pavement, motion: Motion) -> Bool {
+  if on.level == 0 { return true }
   paces = i128(motion.slide.a) + motion.slide.b + motion.slide.c + motion.slide.d
   needed = if motion.has_half_turn() { 2 * (on.offsets.sum() / spacing) } else { 0 }
-  on.level == 0 or (paces - needed) % 5 == 0
+  (paces - needed) % 5 == 0
 }
 
 pub proof fn motion_decides_way(on: Pavement, motion: Motion, from: Stone, to: Stone) {
@@ -43,7 +45,6 @@ pub proof fn motion_decides_way(on: Pavement, motion: Motion, from: Stone, to: S
   claim lands_same_way(on, motion, from, to) == keeps_ways(on, motion)
 
   spec (mine, under) = (on.corners(from), on.corners(to))
-  prove motion.apply(mine[0]) returns _ and motion.apply(mine[2]) returns _
   landing.landing_fixes_tip(on, motion, from, to)
   ends_have_ranks(on, from)
   ends_have_ranks(on, to)
@@ -59,9 +60,6 @@ pub proof fn motion_decides_way(on: Pavement, motion: Motion, from: Stone, to: S
   spec kept = if is_reversed { 5 - rank(on, near) } else { rank(on, near) }
   prove kept == if head(on, from) == near { 1 } else { 2 }
   prove rank(on, under[0]) == if head(on, to) == under[0] { 1 } else { 2 }
-  prove keeps_ways(on, motion) == (on.level == 0 or rank(on, under[0]) == kept)
-  prove motion.apply(head(on, from)) returns _
-  prove (motion.apply(head(on, from)) == head(on, to)) == (rank(on, under[0]) == kept)
 }
 
 proof fn ends_have_ranks(on: Pavement, tile: Stone) {
