@@ -208,3 +208,27 @@ test "a double click on any part of any notice does what one click does" {
     expect outcomes[1] == outcomes[0]
   }
 }
+
+test "a notice that came up under a finger lasts its ten seconds" {
+  set_time_limit(120s)
+  tab = open_window(390, 844, :finger)
+  rise_over_patch(tab)
+  tap(tab, :finger, Spot { x: each(352.0, 272.0), y: 56.0 }, pause: 9s)
+  expect tab.is_visible(bring_back)
+  wait(2s)
+  expect not tab.is_visible(bring_back)
+}
+
+test "quick taps on the pavement all count, and a finger may just miss a button" {
+  set_time_limit(120s)
+  tab = open_window(390, 844, :finger)
+  press(tab, "Pick one for me")
+  for size in [25, 26, 25] {
+    tap(tab, :finger, point_of(tab, reading.plaza), pause: 200ms)
+    expect tab.is_visible("Your patch of {size} stones")
+  }
+
+  button = tab.bounding_box("Outline a patch")
+  tap(tab, :finger, Spot { x: button.x - 3.0, y: center_of(button).y })
+  expect tab.is_visible("Stop outlining")
+}
