@@ -44,32 +44,46 @@ pub proof fn motion_decides_way(on: Pavement, motion: Motion, from: Stone, to: S
   require lands_on(on, motion, from, to)
   claim lands_same_way(on, motion, from, to) == keeps_ways(on, motion)
 
-  spec (mine, under) = (on.corners(from), on.corners(to))
   landing.landing_fixes_tip(on, motion, from, to)
   ends_have_ranks(on, from)
   ends_have_ranks(on, to)
+  ranks_decide_heads(on, motion, on.corners(from), head(on, from), on.corners(to), head(on, to))
+}
 
-  // `near` is the end that lands on the other tile's tip.
-  spec is_reversed = motion.has_half_turn()
-  spec (near, far) = if is_reversed { (mine[2], mine[0]) } else { (mine[0], mine[2]) }
-  prove motion.apply(near) == under[0] and motion.apply(far) == under[2]
-  prove mine[0] != mine[2] and under[0] != under[2]
-  motion_shifts_rank(on, motion, near, under[0])
+// A tile's ends have ranks 1 and 3, or else 2 and 4.
+spec fn is_head(on: Pavement, corners: [Point; 4], corner: Point) -> Bool {
+  opaque
 
-  // Each of those two is its tile's head just if its rank, as the motion should leave it, is 1.
-  spec kept = if is_reversed { 5 - rank(on, near) } else { rank(on, near) }
-  prove kept == if head(on, from) == near { 1 } else { 2 }
-  prove rank(on, under[0]) == if head(on, to) == under[0] { 1 } else { 2 }
+  (rank(on, corners[0]), rank(on, corners[2]), corner) == (1, 3, corners[0])
+    or (rank(on, corners[0]), rank(on, corners[2]), corner) == (2, 4, corners[2])
 }
 
 proof fn ends_have_ranks(on: Pavement, tile: Stone) {
-  spec (tip, far) = (on.corners(tile)[0], on.corners(tile)[2])
-  claim tip == on.tip(tile)
-  claim (rank(on, tip), rank(on, far), head(on, tile)) == (1, 3, tip)
-    or (rank(on, tip), rank(on, far), head(on, tile)) == (2, 4, far)
+  claim on.corners(tile)[0] == on.tip(tile) and is_head(on, on.corners(tile), head(on, tile))
 
   landing.tip_is_just_past_its_lines(on, tile)
   landing.stones_are_rhombuses(on, tile)
+}
+
+proof fn ranks_decide_heads(
+  on: Pavement,
+  motion: Motion,
+  mine: [Point; 4],
+  my_head: Point,
+  under: [Point; 4],
+  its_head: Point,
+) {
+  spec near = mine[if motion.has_half_turn() { 2 } else { 0 }]
+  spec far = mine[if motion.has_half_turn() { 0 } else { 2 }]
+
+  require is_head(on, mine, my_head), is_head(on, under, its_head)
+  require motion.apply(near) returns _, motion.apply(near) == under[0]
+  require motion.apply(far) returns _, motion.apply(far) == under[2]
+
+  claim motion.apply(my_head) returns _
+  claim keeps_ways(on, motion) == (on.level == 0 or motion.apply(my_head) == its_head)
+
+  motion_shifts_rank(on, motion, near, under[0])
 }
 
 proof fn motion_shifts_rank(on: Pavement, motion: Motion, from: Point, to: Point) {
