@@ -1,6 +1,5 @@
-import ./patch { Patch }
 import ./pavement { Level, levels }
-import ./twins { Search }
+import ./twins { Search, round_patch }
 
 type Move = drag(i16, i16) | zoom(i8, u8, u8) | resize(u8, u8)
 
@@ -30,7 +29,7 @@ test "after any moves, a corner and the one that it lands on are at the same poi
 ) {
   on = levels[level]
   place = if is_by_edge { Spot { x: 1.0, y: -1.0 } * (1e12 / on.side() - 9.0) } else { Spot {} }
-  patch = Patch.of(on, on.stones_near(place, 1.5)) else panic("there's no patch")
+  patch = round_patch(level, place, 1.5)
   twin = Search(patch, 8.0).listed.get(row) else return
   var split = Outlook(Spot { x: 800.0, y: 600.0 })
       .split(Link.between(patch, twin.patch, twin.motion))

@@ -1,7 +1,6 @@
-import ./patch { Patch }
 import ./pavement { levels }
-import ./plain { Chart, Tracing, middle_of, print_of }
-import ./twins { Search }
+import ./plain { Chart, middle_of, print_of }
+import ./twins { Search, round_patch, tracing_to }
 
 // Whether a spot is in a shape, or within a hair of it.
 fn touches(outline: [Spot], spot: Spot) -> Bool {
@@ -12,18 +11,12 @@ fn touches(outline: [Spot], spot: Spot) -> Bool {
 test "in a stone, on a joint or at a corner, a pair is under the point, and is judged as a tracing is" {
   (level, place) = each((0, Spot {}), (3, Spot { x: 40.0 }), (0, Spot { x: 9e11, y: -9e11 }))
   on = levels[level]
-  patch = Patch.of(on, on.stones_near(place, 1.5)) else panic("there's no patch")
+  patch = round_patch(level, place, 1.5)
   chart = Chart.beside(on, patch.stones[0])
   var verdicts = Set<Bool>()
   for twin in Search(patch, 10.0).listed {
     link = Link.between(patch, twin.patch, twin.motion)
-    tracing = Tracing {
-      from: chart.center(patch.stones),
-      to: chart.center(twin.patch.stones),
-      is_mirrored: twin.motion.is_mirrored,
-      degrees: F64(twin.motion.degrees()),
-    }
-
+    tracing = tracing_to(twin, patch, chart)
     laid = chart.survey(tracing.to, 9.0)
     traced = Set.of(chart.stones_near(tracing.from, 9.0).map(stone => tracing.print(chart, stone)))
     for stone in chart.stones_near(tracing.from, 5.0) {

@@ -1,8 +1,8 @@
 import ./address { read_address }
 import ./pavement { Level, ground, levels }
-import ./plain { Chart, Tracing }
+import ./plain { Chart }
 import ./spot { Spot }
-import ./twins { expect_same_ground, expect_true_likeness, round_patch }
+import ./twins { expect_same_ground, expect_true_likeness, round_patch, tracing_to }
 
 test "a search can be doubled up to 200, while it lists fewer than six twins" {
   full = Roster(round_patch(0, Spot {}, 1.0), 10.0)
@@ -25,13 +25,7 @@ fn add_both_ways(edit roster: Roster, stone: Stone) -> List<Refusal?> {
       continue
     }
 
-    tracing = Tracing {
-      from: chart.center(before.patch.stones),
-      to: chart.center(twin.patch.stones),
-      is_mirrored: twin.motion.is_mirrored,
-      degrees: F64(twin.motion.degrees()),
-    }
-
+    tracing = tracing_to(twin, before.patch, chart)
     laid = chart.survey(tracing.carry(chart.center([stone])), 1.0)
     stones = laid.get(tracing.print(chart, stone)).map(other => twin.patch.stones + [other])
     expected: Refusal? = match stones {
@@ -69,7 +63,7 @@ test "a twin gains the stone that tracing finds, unless there's none or the two 
 
 type Taps = List<(i8, i8)> where it.size <= 5
 
-test "so it does for any few stones, anywhere, and the count is tracing's" (
+test "when any few stones are added, anywhere, the rows and the count are those that tracing finds" (
   level: Level,
   x: i32,
   y: i32,

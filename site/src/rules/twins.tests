@@ -25,7 +25,7 @@ fn count_both_ways(patch: Patch, reach: F64) -> Int {
 }
 
 // Does as the twin's row says.
-fn tracing_to(twin: Twin, patch: Patch, chart: Chart) -> Tracing {
+pub fn tracing_to(twin: Twin, patch: Patch, chart: Chart) -> Tracing {
   Tracing {
     from: chart.center(patch.stones),
     to: chart.center(twin.patch.stones),
@@ -71,8 +71,7 @@ test "a lone stone has twins, and so do stones that don't touch" {
 }
 
 test "a patch has no twin nearer than its own width" {
-  patch = Patch.of(ground, ground.stones_near(Spot {}, 8.0)) else panic("there's no patch")
-  expect Search(patch, 14.0).count == 0
+  expect Search(round_patch(0, Spot {}, 8.0), 14.0).count == 0
 }
 
 test "twins and their likenesses are true far out, up to the farthest that the camera goes" {
@@ -83,7 +82,12 @@ test "twins and their likenesses are true far out, up to the farthest that the c
 
 type Taps = List<(i8, i8)> where it.size <= 4
 
-test "so are those of any few stones, anywhere" (level: Level, x: i32, y: i32, taps: Taps) {
+test "the twins and likenesses of any few stones, anywhere, are those that tracing finds" (
+  level: Level,
+  x: i32,
+  y: i32,
+  taps: Taps,
+) {
   set_time_limit(120s)
   on = levels[level]
   middle = Spot { x: F64(x), y: F64(y) } * (465.0 / on.side())
@@ -116,7 +120,7 @@ test "up to level 7, every stone under a patch's tiles has its match in every tw
   for twin in found { expect_same_ground(patch, twin, 0.5, 0.5, patch.on.side()) }
 }
 
-test "on any level, anywhere, so do the stones round any point in its tiles" (
+test "on any level, anywhere, the stones round any point in a tile have their matches in every twin" (
   level: Level,
   x: i32,
   y: i32,
@@ -144,14 +148,14 @@ test "a screenful of stones has the twins that tracing finds, at each reach" {
   expect screenful().stones.size == 647 and count_both_ways(screenful(), reach) == count
 }
 
-test "so do thousands of stones, near the start and far from it" {
+test "thousands of stones have the twins that tracing finds, near the start and far from it" {
   set_time_limit(240s)
   (middle, radius) = each((Spot {}, 36.0), (Spot { x: -1e12, y: -1e12 }, 22.0))
   expect count_both_ways(round_patch(0, middle, radius), 100.0) > 0
 }
 
 // The search starts from a patch's first stone, which here is far from its center.
-test "so does a patch whose first stone is on its own" {
+test "a patch whose first stone is on its own has the twins that tracing finds" {
   set_time_limit(120s)
   stones = [ground.stone_under(Spot { x: 70.0 })] + ground.stones_near(Spot {}, 3.0)
   expect count_both_ways(Patch.of(ground, stones) else panic("there's no patch"), 25.0) > 0
