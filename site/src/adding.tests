@@ -1,8 +1,8 @@
 import test_tabs { BrowserTab, css, wait }
-import ./halves {
-  circle_in, expect_in_step, is_split, open_split, patch_in, pixel_of, press, row, shapes_in,
-}
-import ./reading { has_shape, marked, plaza }
+import ./helpers/acting { plaza, press, row, tap }
+import ./helpers/drawing { attribute, has_shape, marked, numbers_in }
+import ./helpers/halves { circle_in, expect_in_step, is_split, patch_in, pixel_of, shapes_in }
+import ./helpers/opening { open_plaza, open_split }
 import ./rules/address { read_address }
 import ./rules/outlook { Side }
 import ./rules/pavement { ground }
@@ -16,7 +16,7 @@ const add = "Add to my patch"
 fn text_of(tab: BrowserTab, selector: Str) -> Text { tab.texts(css(selector))[0] }
 
 fn tap_at(tab: BrowserTab, x: F64, y: F64) -> ignorable Text {
-  reading.tap(tab, pixel_of(tab, :original, Spot { x, y }))
+  tap(tab, pixel_of(tab, :original, Spot { x, y }))
   text_of(tab, "#pair")
 }
 
@@ -44,7 +44,7 @@ fn expect_patch(tab: BrowserTab, size: Str, twins: Int) {
 fn placements(tab: BrowserTab) -> List<Text> {
   Side.all.flat_map(
     side => [".place", ".paving:first-of-type .block:first-of-type"].map(
-      part => reading.attribute(tab, "#half-{side.name} {part}", "transform")
+      part => attribute(tab, "#half-{side.name} {part}", "transform")
     )
   )
 }
@@ -54,7 +54,7 @@ fn expect_first_rows(tab: BrowserTab) {
     "6.5 paces north", "7.9 paces south", "10.8 paces northeast", "15.9 paces south",
     "18.2 paces north", "17.9 paces southeast",
   ]
-  expect tab.texts(css(".twins .extent")).map(text => reading.numbers_in(text)[0])
+  expect tab.texts(css(".twins .extent")).map(text => numbers_in(text)[0])
     == [4.3, 12.2, 9.1, 12.2, 70.4, 81.1]
 }
 
@@ -94,7 +94,7 @@ test "an added stone joins both halves, and nothing moves or is renumbered" {
 
   for number in 1..=6 {
     paths = ["thick", "thin"].map(
-      shape => reading.attribute(tab, ".twins li:nth-child({number}) .stone-{shape}", "d")
+      shape => attribute(tab, ".twins li:nth-child({number}) .stone-{shape}", "d")
     )
     expect paths.join("").bytes.count(byte => byte == 'M') == 27
   }
@@ -127,10 +127,10 @@ test "after the trip, a tap chooses the list afresh" {
   expect_first_rows(tab)
   pixel = Spot { x: 400.0, y: 300.0 }
     + (ground.center(read_address("A0 E-1").stone) - center_of(["A0 E-1"])) * 38.0
-  reading.tap(tab, pixel)
+  tap(tab, pixel)
   expect_patch(tab, "26 stones", 97)
   expect ways(tab)[2] == "10.7 paces northeast"
-  reading.tap(tab, pixel)
+  tap(tab, pixel)
   expect_patch(tab, "27 stones", 48)
   expect ways(tab)[5] == "18.2 paces north"
 }
@@ -163,7 +163,7 @@ test "a tile is added from above its level" {
     == "Same: thick C-6 D-10 L3 at your patch, thick D-9 E4 L3 at the twin."
   press(tab, add)
   expect tab.value("Height") == "5" and ways(tab)[2] == "26 paces northwest"
-  expect reading.numbers_in(tab.texts(css(".twins .extent"))[2]) == [62.0]
+  expect numbers_in(tab.texts(css(".twins .extent"))[2]) == [62.0]
   press(tab, "Back")
   expect_patch(tab, "27 tiles", 165)
 }
@@ -294,7 +294,7 @@ test "an added stone stops a flight where it is" {
 
 test "a trip withdraws the offer of a replaced patch, which would change this one" {
   set_time_limit(120s)
-  tab = reading.open_plaza()
+  tab = open_plaza()
   tab.click("Pick one for me")
   tab.type("Height", "1")
   tab.press_in(plaza, "enter")

@@ -1,5 +1,7 @@
 import test_tabs { css, wait }
-import ./reading { attribute, drag, has_shape, is_in_picture, open_plaza, paving, plaza }
+import ./helpers/acting { drag, plaza, row, tap }
+import ./helpers/drawing { attribute, has_shape, is_in_picture, marked, numbers_in, paving }
+import ./helpers/opening { open_plaza }
 import ./rules/address { read_address }
 import ./rules/pavement { levels }
 import ./rules/plain { Chart }
@@ -105,7 +107,7 @@ test "the keys walk, tap and rise" {
   shape = paving(tab, ".paving").first_where(it => Spot { x: 400.0, y: 300.0 }.is_inside(it))
     else panic("there's a gap")
   tab.press_in(plaza, "enter")
-  expect has_shape(reading.marked(tab, ".original"), shape)
+  expect has_shape(marked(tab, ".original"), shape)
   tab.press_in(plaza, "right")
   expect has_shape(paving(tab, ".paving"), shape.map(spot => spot - Spot { x: 20.0 }))
   tab.press_in(plaza, "-")
@@ -158,7 +160,7 @@ test "pressing things at random breaks nothing" {
 test "a flick slides on, and comes to rest" {
   set_time_limit(120s)
   tab = open_plaza()
-  reading.tap(tab, Spot { x: 400.0, y: 300.0 })
+  tap(tab, Spot { x: 400.0, y: 300.0 })
   place = attribute(tab, "#plaza .original", "transform")
   tab.finger_down(plaza, 10.0, 10.0)
   for step in 1..=5 {
@@ -169,7 +171,7 @@ test "a flick slides on, and comes to rest" {
   tab.finger_up()
   wait(4s)
   rested = attribute(tab, "#plaza .original", "transform")
-  expect reading.numbers_in(rested)[0] - reading.numbers_in(place)[0] > 300.0
+  expect numbers_in(rested)[0] - numbers_in(place)[0] > 300.0
   wait(1s)
   expect attribute(tab, "#plaza .original", "transform") == rested
 }

@@ -1,5 +1,7 @@
 import test_tabs { BrowserTab, css, wait }
-import ./reading { drag, has_shape, marked, open_plaza, paving, tap }
+import ./helpers/acting { drag, tap }
+import ./helpers/drawing { attribute, has_shape, marked, numbers_in, paving }
+import ./helpers/opening { open_plaza }
 import ./rules/spot { Spot }
 
 with test_tabs
@@ -100,7 +102,7 @@ test "a hint at the plaza's edge leads to a rosette that can be tapped" {
   turn_to_album(tab)
   drag(tab, [(20.0, 20.0), (780.0, 500.0)])
   tab.click("Find a Sun")
-  expect reading.numbers_in(reading.attribute(tab, ".ring", "cy"))[0].is_near(300.0, 0.01)
+  expect numbers_in(attribute(tab, ".ring", "cy"))[0].is_near(300.0, 0.01)
   tap(tab, middle)
   expect found(tab) == ["Star", "Sun"]
 }

@@ -1,9 +1,10 @@
 import test_tabs { BrowserTab, css, wait }
-import ./halves {
-  circle_in, drag_in, expect_in_step, is_split, open_split, patch_in, pixel_of, press, purple_in,
-  row, shapes_in,
+import ./helpers/acting { flick, plaza, press, row, tap }
+import ./helpers/drawing { has_shape }
+import ./helpers/halves {
+  circle_in, drag_in, expect_in_step, is_split, patch_in, pixel_of, purple_in, shapes_in,
 }
-import ./reading { has_shape, open_plaza, plaza }
+import ./helpers/opening { open_plaza, open_split }
 import ./rules/address { read_address }
 import ./rules/outlook { Side }
 import ./rules/patch { Patch }
@@ -25,8 +26,8 @@ fn outlined(tab: BrowserTab, side: Side) -> List<Spot> {
 fn tap_at(tab: BrowserTab, x: F64, y: F64) -> Text {
   var answers = List<Text>()
   for side in Side.all {
-    reading.tap(tab, pixel_of(tab, side, Spot { x: 120.0, y: 120.0 }))
-    reading.tap(tab, pixel_of(tab, side, Spot { x, y }))
+    tap(tab, pixel_of(tab, side, Spot { x: 120.0, y: 120.0 }))
+    tap(tab, pixel_of(tab, side, Spot { x, y }))
     expect Side.all.all(it => Spot { x, y }.is_inside(outlined(tab, it)))
     answers.push(said(tab))
   }
@@ -128,7 +129,7 @@ test "at the corner where a star's five stones meet, one of them is paired with 
   listed = Search(Patch.of(ground, star) else panic("it has stones"), 25.0).listed
   tab = open_plaza()
   for (x, y) in [(425.0, 331.0), (389.0, 331.0), (437.0, 366.0), (407.0, 387.0), (378.0, 366.0)] {
-    reading.tap(tab, Spot { x, y })
+    tap(tab, Spot { x, y })
   }
 
   expect tab.texts(css("#findings"))[0].starts_with("133 twins")
@@ -146,10 +147,10 @@ test "at the corner where a star's five stones meet, one of them is paired with 
 test "a tap stops both halves' slide and marks nothing, and Escape leaves at the end she came from" {
   set_time_limit(120s)
   tab = open_split(2)
-  reading.flick(tab)
+  flick(tab)
   wait(100ms)
   stopped = expect_in_step(tab)
-  reading.tap(tab, Spot { x: 600.0, y: 100.0 })
+  tap(tab, Spot { x: 600.0, y: 100.0 })
   wait(2s)
   expect stopped.x < -75.0 and expect_in_step(tab) == stopped
   expect_no_pair(tab)
@@ -157,7 +158,7 @@ test "a tap stops both halves' slide and marks nothing, and Escape leaves at the
   // Nor does a tap or Enter mark anything in flight.
   tab.click("Whole circle")
   wait(300ms)
-  reading.tap(tab, Spot { x: 600.0, y: 100.0 })
+  tap(tab, Spot { x: 600.0, y: 100.0 })
   expect enter(tab) == no_pair
   wait(2s)
   expect expect_in_step(tab).length() < 0.1

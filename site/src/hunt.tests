@@ -1,6 +1,8 @@
 import random
 import test_tabs { BrowserTab, css, wait }
-import ./reading { drag, has_shape, marked, open_plaza, paving, plaza, tap }
+import ./helpers/acting { drag, plaza, tap }
+import ./helpers/drawing { attribute, has_shape, marked, numbers_in, paving, tracing }
+import ./helpers/opening { open_plaza }
 import ./rules/pavement { ground }
 import ./rules/plain { middle_of }
 import ./rules/spot { Spot }
@@ -44,11 +46,11 @@ test "each twin is drawn where its row says, and faces as it says" {
     twin = marked(tab, ".twin-{index + 1}")
     (from, to) =
       (middle_of(original.map(it => middle_of(it))), middle_of(twin.map(it => middle_of(it))))
-    tracing = reading.tracing(facing, from, to)
+    tracing = tracing(facing, from, to)
     expect original.all(shape => has_shape(twin, shape.map(spot => tracing.carry(spot))))
 
     heading = (to - from) / from.distance_to(to)
-    expect reading.numbers_in(ways[index])[0].is_near(from.distance_to(to) / 38.0, 0.051)
+    expect numbers_in(ways[index])[0].is_near(from.distance_to(to) / 38.0, 0.051)
     expect ways[index].contains("north") == (heading.y < -0.3827)
     expect ways[index].contains("east") == (heading.x > 0.3827)
   }
@@ -188,7 +190,7 @@ test "a patch that's replaced by a tap from a little higher can be brought back"
 }
 
 fn portrait(tab: BrowserTab) -> List<Text> {
-  ["thick", "thin"].map(shape => reading.attribute(tab, ".chosen .stone-{shape}", "d"))
+  ["thick", "thin"].map(shape => attribute(tab, ".chosen .stone-{shape}", "d"))
 }
 
 test "from any place and height, a tap changes the patch by one stone, or else can be undone" {

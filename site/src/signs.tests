@@ -1,6 +1,8 @@
 import test_tabs { BoundingBox, BrowserTab, css, wait }
-import ./halves { circle_in, drag_in, expect_in_step, open_split, press, row }
-import ./reading { open_plaza }
+import ./helpers/acting { drag, plaza, press, row }
+import ./helpers/drawing { attribute, numbers_in }
+import ./helpers/halves { circle_in, drag_in, expect_in_step, size_of }
+import ./helpers/opening { open_plaza, open_split }
 import ./rules/outlook { Side }
 import ./rules/spot { Spot }
 
@@ -50,7 +52,7 @@ test "on a phone that's held sideways, all six signs are clear of each other and
 fn parts_of(tab: BrowserTab, sign: Str) -> List<BoundingBox> {
   disc = tab.bounding_box(css(sign))
   if tab.count(css("{sign} .pointer")) == 0 { return [disc] }
-  bearing = reading.numbers_in(reading.attribute(tab, "{sign} .pointer", "style"))[0]
+  bearing = numbers_in(attribute(tab, "{sign} .pointer", "style"))[0]
   tip = Spot { x: disc.x + 16.0, y: disc.y + 16.0 } + Spot.toward(bearing) * 30.0
   [disc, BoundingBox { x: tip.x - 0.5, y: tip.y - 0.5, width: 1.0, height: 1.0 }]
 }
@@ -92,12 +94,12 @@ test "signs keep clear of a notice" {
   (width, height) = each((1168, 600), (667, 375), (360, 700))
   tab = open_with_patch(width, height)
   tab.type("Height", "1")
-  tab.press_in(reading.plaza, "enter")
-  picture = tab.bounding_box(reading.plaza)
+  tab.press_in(plaza, "enter")
+  picture = tab.bounding_box(plaza)
 
   // Each drag takes the patch and its twins farther toward the notice, and then beyond it.
   for _ in 0..6 {
-    reading.drag(tab, [(2.0, picture.height - 2.0), (picture.width * 0.2, picture.height * 0.8)])
+    drag(tab, [(2.0, picture.height - 2.0), (picture.width * 0.2, picture.height * 0.8)])
     expect tab.is_visible("Bring it back")
     expect_all_whole(tab)
   }
@@ -108,7 +110,7 @@ fn compass_in(tab: BrowserTab, side: Side) -> List<F64> {
   expect tab.texts(css("#label-{side.name} text")) == ["E", "N"]
   ["north", "east"].map(needle => {
     [x, y] = ["x", "y"].map(
-      name => reading.attribute(tab, "#label-{side.name} .{needle} text", name).to_float()
+      name => attribute(tab, "#label-{side.name} .{needle} text", name).to_float()
         else panic("it isn't a number")
     ) else panic("there are two")
     Spot { x, y }.bearing().round() % 360.0
@@ -132,7 +134,7 @@ test "each half's signs lead both halves to the first difference, and back to th
   tab = open_split(6)
   for side in Side.all {
     expect tab.count(css(".sign")) == 2 and tab.count(css(".to-fault")) == 2
-    bearing = reading.numbers_in(reading.attribute(tab, ".half-{side.name} .pointer", "style"))[0]
+    bearing = numbers_in(attribute(tab, ".half-{side.name} .pointer", "style"))[0]
     expect bearing.is_near(circle_in(tab, side, ".first-fault").0.bearing(), 0.1)
     press(tab, css(".half-{side.name} .to-fault"))
     expect Side.all.all(it => circle_in(tab, it, ".first-fault").0.length() < 0.01)
@@ -151,7 +153,7 @@ test "in any window, a half's signs are whole, and clear of its label, its compa
   // In the smallest window, a sign on the first difference would touch the label, so it's pointed
   // to.
   expect tab.count(css(".sign")) == if width == 568 { 1 } else { 0 }
-  size = halves.size_of(tab, :twin)
+  size = size_of(tab, :twin)
 
   // The center goes under the label, and then out past each corner. Each drag starts clear of the
   // controls.

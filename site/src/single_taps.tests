@@ -1,8 +1,8 @@
 // One tap or click acts once, and only on what was there when it began. A point is in pixels from
 // the window's top left.
 import test_tabs { BoundingBox, BrowserTab, css, open_blank_tab, wait }
-import ./halves { press }
-import ./reading { marked }
+import ./helpers/acting { drag, plaza, press, row }
+import ./helpers/drawing { attribute, marked }
 import ./rules/plain { middle_of }
 import ./rules/spot { Spot }
 
@@ -53,7 +53,7 @@ fn rise_over_patch(tab: BrowserTab) {
 }
 
 fn placement(tab: BrowserTab) -> Text {
-  reading.attribute(tab, ".paving:first-of-type .block:first-of-type", "transform")
+  attribute(tab, ".paving:first-of-type .block:first-of-type", "transform")
 }
 
 test "a tap where the notice's buttons are about to appear leaves the old patch on offer" {
@@ -73,7 +73,7 @@ test "a tap near the side of the picture moves nothing, and a later one on the s
   tap(tab, :finger, Spot { x: each(28.0, 362.0), y: 236.0 }, pause: 3s)
   expect tab.is_visible("Your patch of 1 stone") and placement(tab) == before
   tap(tab, :finger, point_of(tab, "Go to your patch"), pause: 3s)
-  expect middle_of(marked(tab, ".original")[0]).distance_to(point_of(tab, reading.plaza)) < 0.5
+  expect middle_of(marked(tab, ".original")[0]).distance_to(point_of(tab, plaza)) < 0.5
 }
 
 // A finger that lands this near a control is taken to mean it.
@@ -84,12 +84,12 @@ fn is_near(box: BoundingBox, point: Spot) -> Bool {
 // The points of bare pavement where signs and notices come: all round the picture, and on each
 // button of a notice.
 fn risky_points(tab: BrowserTab) -> List<Spot> {
-  tab.press_in(reading.plaza, "enter")
+  tab.press_in(plaza, "enter")
   wait(1s)
   var points = tab.bounding_boxes(css(".toasts button")).map(center_of)
   tab.press_in(bring_back, "enter")
   wait(1s)
-  (picture, covers) = (tab.bounding_box(reading.plaza), tab.bounding_boxes(css(".sign, .lift")))
+  (picture, covers) = (tab.bounding_box(plaza), tab.bounding_boxes(css(".sign, .lift")))
   for across in 0..=2 {
     for down in 0..=3 {
       points.push(Spot {
@@ -108,7 +108,7 @@ test "in any window, a tap on the pavement chooses the tile there, and does noth
     each((390, 844, Pointer.finger), (667, 375, Pointer.finger), (667, 375, Pointer.mouse))
   tab = open_window(width, height, pointer)
   rise_over_patch(tab)
-  (points, picture, before) = (risky_points(tab), tab.bounding_box(reading.plaza), placement(tab))
+  (points, picture, before) = (risky_points(tab), tab.bounding_box(plaza), placement(tab))
   expect points.size >= 8
   for point in points {
     tap(tab, pointer, point)
@@ -138,7 +138,7 @@ test "a press that began before a sign or a row came doesn't go to its twin" {
   pointer = each(Pointer.finger, Pointer.mouse)
   tab = open_window(1168, 600, pointer)
   press(tab, "Pick one for me")
-  for point in ["Go to twin 5", halves.row(1), halves.row(3)].map(it => point_of(tab, it)) {
+  for point in ["Go to twin 5", row(1), row(3)].map(it => point_of(tab, it)) {
     tab.press_in("Pick one for me", "enter")
     put_down(tab, pointer, point)
     expect tab.is_visible("Searching…")
@@ -177,12 +177,12 @@ fn bring_up(tab: BrowserTab, notice: Notice) {
   tab.click("Pick one for me")
   if notice == :empty_outline {
     tab.click("Outline a patch")
-    reading.drag(tab, [(100.0, 200.0), (200.0, 200.0)])
+    drag(tab, [(100.0, 200.0), (200.0, 200.0)])
   } else {
     for height in 1..=(if notice == :offer { 1 } else { 2 }) {
       if height == 2 { tab.click("Pick one for me") }
       tab.type("Height", "{height}")
-      tab.press_in(reading.plaza, "enter")
+      tab.press_in(plaza, "enter")
     }
   }
 
@@ -224,7 +224,7 @@ test "quick taps on the pavement all count, and a finger may just miss a button"
   tab = open_window(390, 844, :finger)
   press(tab, "Pick one for me")
   for size in [25, 26, 25] {
-    tap(tab, :finger, point_of(tab, reading.plaza), pause: 200ms)
+    tap(tab, :finger, point_of(tab, plaza), pause: 200ms)
     expect tab.is_visible("Your patch of {size} stones")
   }
 

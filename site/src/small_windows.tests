@@ -1,6 +1,7 @@
 // The panel in a window that's small, or zoomed.
 import test_tabs { BoundingBox, BrowserTab, css, wait }
-import ./reading { open_plaza }
+import ./helpers/acting { plaza }
+import ./helpers/opening { open_plaza }
 import ./rules/motifs { corners, rosettes }
 import ./rules/spot { Spot }
 
@@ -93,7 +94,7 @@ test "in any window, every card can be pressed, and every message can be read" {
 
   // This is the longest message, and it comes while the panel is scrolled away from it.
   _ = reach_name(tab, "Find a Sun")
-  tab.press_in(reading.plaza, "enter")
+  tab.press_in(plaza, "enter")
   expect tab.has_text(css("#sighting"), "New: Star and Sun!")
   expect_readable(tab)
   for card in ["Find a Box", "Revisit your Sun"] { _ = reach_name(tab, card) }

@@ -1,9 +1,11 @@
 import test_tabs { BrowserTab, css, wait }
-import ./halves {
-  center_in, circle_in, corner_of, drag_in, expect_in_step, is_split, open_split, open_trip,
-  pixel_of, press, purple_in, row, shapes_in, size_of,
+import ./helpers/acting { drag, plaza, press, row, tap }
+import ./helpers/drawing { has_shape, marked, paving, tracing }
+import ./helpers/halves {
+  center_in, circle_in, corner_of, drag_in, expect_in_step, is_split, patch_in, pixel_of, purple_in,
+  shapes_in, size_of,
 }
-import ./reading { has_shape, marked, plaza }
+import ./helpers/opening { open_plaza, open_split, open_trip }
 import ./rules/outlook { Side }
 import ./rules/plain { middle_of }
 import ./rules/spot { Spot }
@@ -71,8 +73,8 @@ test "each half has its own place's stones, which are purple if unmatched, and e
 
   // With north up again, the same stones are there, turned as the twin's row says.
   press(tab, "One picture")
-  whole = reading.paving(tab, ".level-{level}")
-  tracing = reading.tracing(facing, Spot {}, Spot { x: 400.0, y: 300.0 })
+  whole = paving(tab, ".level-{level}")
+  tracing = tracing(facing, Spot {}, Spot { x: 400.0, y: 300.0 })
   for shape in laid[1].filter(it => middle_of(it).length() < 280.0 and it.any(is_in_half)) {
     expect has_shape(whole, shape.map(point => tracing.carry(point)))
   }
@@ -86,8 +88,8 @@ test "from high up, the twin's half has the larger tiles of its own place" {
     shapes_in(tab, :twin, ".level-4 .block", List.filled_by(10, i => "path:nth-of-type({i + 1})"))
   expect tab.is_visible("Level 4") and tab.count(css(".level-0")) == 0
   press(tab, "One picture")
-  whole = reading.paving(tab, ".level-4")
-  tracing = reading.tracing("Mirrored, then 144° left", Spot {}, Spot { x: 400.0, y: 300.0 })
+  whole = paving(tab, ".level-4")
+  tracing = tracing("Mirrored, then 144° left", Spot {}, Spot { x: 400.0, y: 300.0 })
   for shape in tiles.filter(it => middle_of(it).length() < 200.0) {
     expect has_shape(whole, shape.map(point => tracing.carry(point)))
   }
@@ -236,7 +238,7 @@ test "on a phone the halves follow the picture's shape, and every button can be 
 
     expect not tab.overflows_horizontally(css(".leaf"))
     tab.hover(row(6))
-    reading.tap(tab, pixel_of(tab, :twin, Spot {}))
+    tap(tab, pixel_of(tab, :twin, Spot {}))
     (pair, leaf) = (tab.bounding_box(css("#pair")), tab.bounding_box(css(".leaf")))
     expect leaf.y - 1.0 < pair.y and pair.y + pair.height < leaf.y + leaf.height + 1.0
   }
@@ -248,7 +250,7 @@ const stopped_short = "That’s beyond the edge, so this is as near as the page 
 test "the halves stay in step at the edge, and a twin beyond it ends the split" {
   set_time_limit(120s)
   tab = open_split(2, address: "A399999999998 B123606797749")
-  expect halves.patch_in(tab, :original).size == 24 and not tab.is_visible(cannot_split)
+  expect patch_in(tab, :original).size == 24 and not tab.is_visible(cannot_split)
   tab.type("Height", "0")
   drag_in(tab, :original, Spot {}, Spot { x: -150.0 })
 
@@ -290,11 +292,11 @@ test "in a split by the edge, a trip to the first difference arrives, or else sa
 
 test "a patch whose center is beyond the edge can't be split from a twin that's within it" {
   set_time_limit(120s)
-  tab = reading.open_plaza("/?at=A399999999998,B123606797749")
+  tab = open_plaza("/?at=A399999999998,B123606797749")
   tab.set_reduced_motion(true)
   press(tab, "Twins")
-  reading.drag(tab, [(400.0, 20.0), (400.0, 500.0)])
-  reading.tap(tab, Spot { x: 400.0, y: 250.0 })
+  drag(tab, [(400.0, 20.0), (400.0, 500.0)])
+  tap(tab, Spot { x: 400.0, y: 250.0 })
   south = tab.texts(css(".twins strong")).find_last_where(way => way.contains("south"))
     else panic("no twin is to the south")
   press(tab, row(south + 1))

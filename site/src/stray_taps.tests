@@ -1,5 +1,7 @@
 import test_tabs { BrowserTab, css, wait }
-import ./reading { flick, has_shape, marked, open_plaza, paving, plaza, tap }
+import ./helpers/acting { drag, flick, plaza, tap }
+import ./helpers/drawing { attribute, has_shape, marked, paving }
+import ./helpers/opening { open_plaza }
 import ./rules/plain { middle_of }
 import ./rules/spot { Spot }
 
@@ -9,7 +11,7 @@ const bare_spot = Spot { x: 600.0, y: 300.0 }
 
 // This changes whenever the pavement moves.
 fn placement(tab: BrowserTab) -> Text {
-  reading.attribute(tab, ".paving:first-of-type .block:first-of-type", "transform")
+  attribute(tab, ".paving:first-of-type .block:first-of-type", "transform")
 }
 
 test "a tap that stops a slide leaves the patch alone, and the next one adds a stone" {
@@ -94,10 +96,10 @@ test "a drag, an outline, a pinch, the wheel or a key takes over from a flight" 
   tab.click("Rise")
   wait(200ms)
   match each(0..5) {
-    0 => reading.drag(tab, [(300.0, 300.0), (350.0, 300.0)])
+    0 => drag(tab, [(300.0, 300.0), (350.0, 300.0)])
     1 => {
       tab.key_down("shift")
-      reading.drag(tab, [(320.0, 240.0), (500.0, 260.0), (380.0, 380.0)])
+      drag(tab, [(320.0, 240.0), (500.0, 260.0), (380.0, 380.0)])
     }
     2 => {
       tab.finger_down(plaza, 200.0, 300.0)

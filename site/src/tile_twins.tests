@@ -1,7 +1,9 @@
 // Twins of patches of tiles, which have to be made of the same stones too.
 import test_tabs { BrowserTab, css, wait }
-import ./halves { patch_in, pixel_of, press, row, shapes_in }
-import ./reading { has_shape, marked, open_plaza }
+import ./helpers/acting { drag, press, row, tap }
+import ./helpers/drawing { has_shape, marked }
+import ./helpers/halves { patch_in, pixel_of, shapes_in }
+import ./helpers/opening { open_plaza }
 import ./rules/address { read_address }
 import ./rules/outlook { Side }
 import ./rules/plain { middle_of }
@@ -27,7 +29,7 @@ fn open_with_star(level: Int) -> BrowserTab {
   }
 
   circle = List.filled_by(12, step => middle + Spot.toward(30.0 * F64(step)) * 36.0)
-  reading.drag(tab, circle.map(spot => (spot.x, spot.y)))
+  drag(tab, circle.map(spot => (spot.x, spot.y)))
   tab
 }
 
@@ -82,7 +84,7 @@ test "a Star of tiles is a twin only of those Stars that have the same stones" {
 test "a lone tile's twin is shown the way round in which its stones match" {
   set_time_limit(120s)
   tab = open_at("A1 E0 L3")
-  reading.tap(tab, middle)
+  tap(tab, middle)
   expect findings(tab).starts_with("1,499 twins within 106 paces.")
   north = ways(tab).find("4 paces north") else panic("it's the nearest")
   center = middle_of(marked(tab, ".twin-{north + 1}")[0])
@@ -98,17 +100,17 @@ test "a lone tile's twin is shown the way round in which its stones match" {
 test "two tiles have the same twins, whether the second is tapped or added from a split" {
   set_time_limit(120s)
   tab = open_at("A1 E0 L3")
-  reading.tap(tab, middle)
+  tap(tab, middle)
   beside = step("A1 E0 L3", "A1 B1 L3")
   if each(false, true) {
     widest = extents(tab).find("alike for at least 542 paces") else panic("one row is")
     for control in [row(widest + 1), "Side by side"] { press(tab, control) }
     tab.type("Height", "3")
-    reading.tap(tab, pixel_of(tab, :original, beside))
+    tap(tab, pixel_of(tab, :original, beside))
     expect tab.has_text(css("#pair"), "A1 B1 L3 at your patch")
     for control in ["Add to my patch", "Back"] { press(tab, control) }
   } else {
-    reading.tap(tab, middle + beside)
+    tap(tab, middle + beside)
   }
 
   expect tab.is_visible("Your patch of 2 tiles")

@@ -1,5 +1,9 @@
 import test_tabs { BrowserTab, css, wait }
-import ./reading { drag, marked, open_plaza, tap }
+import ./helpers/acting { drag, plaza, tap }
+import ./helpers/drawing {
+  attribute, has_shape, is_in_picture, marked, numbers_in, shapes, tracing,
+}
+import ./helpers/opening { open_plaza }
 import ./rules/address { Address, read_address }
 import ./rules/pavement { ground, levels }
 import ./rules/plain { Chart, Tracing, middle_of }
@@ -31,11 +35,11 @@ fn is_over(tab: BrowserTab, mark: Str) -> Bool { center_of(tab, mark).distance_t
 test "each sign is on the way to its twin" {
   set_time_limit(120s)
   tab = open_with_patch()
-  picture = tab.bounding_box(reading.plaza)
+  picture = tab.bounding_box(plaza)
   for number in 1..=6 {
     box = tab.bounding_box("Go to twin {number}")
     sign = Spot { x: box.x + box.width / 2.0 - picture.x, y: box.y + box.height / 2.0 }
-    expect reading.is_in_picture(sign)
+    expect is_in_picture(sign)
     expect (sign - middle).bearing()
       .is_near((center_of(tab, ".twin-{number}") - middle).bearing(), 0.5)
   }
@@ -46,7 +50,7 @@ test "each sign is in the picture on a phone that's held sideways" {
   tab = open_with_patch()
   tab.resize(667, 375)
   wait(100ms)
-  picture = tab.bounding_box(reading.plaza)
+  picture = tab.bounding_box(plaza)
   for number in 1..=6 {
     box = tab.bounding_box("Go to twin {number}")
     expect picture.y <= box.y and box.y + box.height <= picture.y + picture.height
@@ -101,7 +105,7 @@ test "a double click on a sign or a row goes to its twin" {
 
 // What the page says, and where the camera is.
 fn outcome(tab: BrowserTab) -> (Text, Text) {
-  (tab.screen(), reading.attribute(tab, "#plaza .original", "transform"))
+  (tab.screen(), attribute(tab, "#plaza .original", "transform"))
 }
 
 // With no flights, a second click finds the pavement at rest, and the next signs in place.
@@ -164,7 +168,7 @@ test "only a second half is dropped, and not a later click, a key or a drag" {
   tab.click("Go to twin 6")
   wait(300ms)
   tab.pointer_down()
-  tab.point_at(reading.plaza, 600.0, 400.0)
+  tab.point_at(plaza, 600.0, 400.0)
   held = center_of(tab, ".twin")
   wait(3s)
   expect center_of(tab, ".twin") == held and not is_over(tab, ".twin")
@@ -205,27 +209,27 @@ test "the wheel zooms about the pointer, over the plaza and everything that floa
   set_time_limit(120s)
   tab = open_with_patch()
   if each(false, true) { travel(tab, "Go to twin 6") }
-  corner = center_of_box(tab, reading.plaza) - middle
+  corner = center_of_box(tab, plaza) - middle
   for index in 1..=tab.count(css(".scene > *")) {
     part = css(".scene > :nth-child({index})")
     pointer = center_of_box(tab, part) - corner
     before = center_of(tab, ".original") - pointer
-    size = reading.numbers_in(reading.attribute(tab, "#plaza .original", "transform"))[2]
+    size = numbers_in(attribute(tab, "#plaza .original", "transform"))[2]
     tab.scroll_by(part, 0.0, -10.0)
-    growth = reading.numbers_in(reading.attribute(tab, "#plaza .original", "transform"))[2] / size
+    growth = numbers_in(attribute(tab, "#plaza .original", "transform"))[2] / size
     expect growth > 1.01
     expect center_of(tab, ".original").distance_to(pointer + before * growth) < 0.5
   }
 }
 
 fn number(tab: BrowserTab, selector: Str, name: Str) -> F64 {
-  reading.attribute(tab, selector, name).to_float() else panic("it isn't a number")
+  attribute(tab, selector, name).to_float() else panic("it isn't a number")
 }
 
 fn faults(tab: BrowserTab) -> List<List<Spot>> {
   var found = List<List<Spot>>()
   for block in 1..=tab.count(css(".faults .block")) {
-    found.append(reading.shapes(tab, ".faults .block:nth-of-type({block})", "path"))
+    found.append(shapes(tab, ".faults .block:nth-of-type({block})", "path"))
   }
 
   found
@@ -246,7 +250,7 @@ test "at either end, the stones that are marked as different are those that a tr
   tab.set_reduced_motion(true)
   home = exact_center(tab, chart, ".original")
   twin = exact_center(tab, chart, ".twin-{row}")
-  out = reading.tracing(tab.texts(css(".twins strong + small"))[row - 1], home, twin)
+  out = tracing(tab.texts(css(".twins strong + small"))[row - 1], home, twin)
   back = Tracing {
     ..out,
     from: twin,
@@ -263,7 +267,7 @@ test "at either end, the stones that are marked as different are those that a tr
   radius = number(tab, ".likeness", "r")
   for stone in on.stones_near(away.from, min(300.0 / scale, 11.0)) {
     pixels = on.outline(stone).map(spot => middle + (spot - away.from) * scale)
-    expect reading.has_shape(drawn, pixels) == not there.has(away.print(chart, stone))
+    expect has_shape(drawn, pixels) == not there.has(away.print(chart, stone))
   }
 
   // The circle is clear of differences, and the first is just outside its mark.
@@ -274,8 +278,7 @@ test "at either end, the stones that are marked as different are those that a tr
     (first + Spot.toward(F64(turn) * 18.0)).is_inside(shape)
   })
 
-  [paces, stones] =
-    reading.numbers_in(tab.texts(css("#verdict"))[0]) else panic("it has two figures")
+  [paces, stones] = numbers_in(tab.texts(css("#verdict"))[0]) else panic("it has two figures")
   expect paces.is_near(radius / scale * 1.618034.powi(level), 0.05)
   expect stones == F64(on.stones_near(away.from, radius / scale).size)
 }
@@ -356,7 +359,7 @@ test "a sign leads to the end of a likeness that's wider than the picture" {
 
 // How many pixels the circle could grow by, and still be in the picture and above the controls.
 fn room_to_spare(tab: BrowserTab) -> F64 {
-  (picture, controls) = (tab.bounding_box(reading.plaza), tab.bounding_box(css(".lift")))
+  (picture, controls) = (tab.bounding_box(plaza), tab.bounding_box(css(".lift")))
   center = Spot { x: number(tab, ".likeness", "cx"), y: number(tab, ".likeness", "cy") }
   expect center.distance_to(Spot { x: picture.width, y: picture.height } / 2.0) < 0.01
   min(center.x, controls.y - picture.y - center.y) - number(tab, ".likeness", "r")
@@ -402,7 +405,7 @@ test "a trip among tiles is measured in paces on the ground" {
     (".extent", radius),
     ("#verdict", radius),
   ] {
-    expect reading.numbers_in(tab.texts(css(figure))[0])[0].is_near(expected, 0.1)
+    expect numbers_in(tab.texts(css(figure))[0])[0].is_near(expected, 0.1)
   }
 }
 
@@ -427,7 +430,7 @@ test "a trip to a twin that's out of sight beyond the edge says so" {
   drag(tab, [(20.0, 20.0), (780.0, 500.0)])
   travel(tab, "Pick one for me")
   tab.click(css(".twins li:nth-child(5) button"))
-  expect tab.is_visible("At twin 5") and not reading.is_in_picture(center_of(tab, ".twin"))
+  expect tab.is_visible("At twin 5") and not is_in_picture(center_of(tab, ".twin"))
   expect tab.is_visible(stopped_short)
 }
 

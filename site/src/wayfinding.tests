@@ -1,5 +1,7 @@
 import test_tabs { BrowserTab, css, wait }
-import ./reading { drag, has_shape, marked, open_plaza, paving, tap }
+import ./helpers/acting { drag, plaza, tap }
+import ./helpers/drawing { has_shape, marked, numbers_in, paving, shapes }
+import ./helpers/opening { open_plaza }
 import ./rules/address { Address }
 import ./rules/pavement { ground }
 import ./rules/plain { middle_of }
@@ -46,7 +48,7 @@ test "the page says what an address is and where" {
   go_to(tab, "b-20 a40")
   said = tab.texts(css("#whereabouts"))[0]
   expect said.starts_with("A thick stone, ") and said.ends_with(" paces northwest of the start.")
-  expect reading.numbers_in(said)[0].is_near(131.0, 2.0)
+  expect numbers_in(said)[0].is_near(131.0, 2.0)
   expect tab.texts(css(".legend li")) == ["Lane A40", "Lane B-20"]
 }
 
@@ -59,7 +61,7 @@ test "both lanes run through the stone, with their rungs in their own letter's d
   for index, bearing in [0.0, 216.0] {
     var lane = List<List<Spot>>()
     for block in 1..=tab.count(css(".lanes .block")) {
-      lane.append(reading.shapes(tab, ".lanes .block:nth-of-type({block})", ".lane-{index}"))
+      lane.append(shapes(tab, ".lanes .block:nth-of-type({block})", ".lane-{index}"))
     }
 
     expect lane.size > 20 and has_shape(lane, marked(tab, ".addressed")[0])
@@ -123,7 +125,7 @@ test "every control that leads to a stone does so each time, however the visitor
       match way {
         0 => drag(tab, [(700.0, 300.0), (100.0, 300.0)])
         1 => tab.type("Height", "9")
-        else => tab.press_in(reading.plaza, "left")
+        else => tab.press_in(plaza, "left")
       }
 
       tab.click(control)

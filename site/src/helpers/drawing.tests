@@ -1,49 +1,7 @@
-// Helpers that read the drawing back from the page, and act on it as a visitor would.
-import test_tabs { BrowserTab, css, open_blank_tab, wait }
-import ./rules/plain { Tracing }
-import ./rules/spot { Spot }
-
-pub const plaza = "The plaza"
-
-// The picture is 800 by 600 pixels.
-pub fn open_plaza(address: Str = "/") -> BrowserTab {
-  tab = open_blank_tab()
-  tab.resize(1168, 600)
-  tab.visit(address)
-  tab.set_frame_rate(10)
-  wait(100ms)
-  tab
-}
-
-pub fn drag(tab: BrowserTab, route: [(F64, F64)]) {
-  for index, (x, y) in route {
-    tab.point_at(plaza, x, y)
-    if index == 0 { tab.pointer_down() }
-  }
-
-  // A pause before letting go keeps the drag from being a flick.
-  wait(300ms)
-  tab.pointer_up()
-  wait(100ms)
-}
-
-pub fn tap(tab: BrowserTab, pixel: Spot) {
-  tab.point_at(plaza, pixel.x, pixel.y)
-  tab.pointer_down()
-  tab.pointer_up()
-  wait(100ms)
-}
-
-// Lets go while the pavement is moving west, so that it slides on for a second or so.
-pub fn flick(tab: BrowserTab) {
-  tab.finger_down(plaza, 200.0, 300.0)
-  for step in 1..=5 {
-    wait(16ms)
-    tab.finger_move(plaza, 200.0 - F64(step) * 15.0, 300.0)
-  }
-
-  tab.finger_up()
-}
+// Helpers that read the drawing back from the page.
+import test_tabs { BrowserTab, css }
+import ../rules/plain { Tracing }
+import ../rules/spot { Spot }
 
 pub fn attribute(tab: BrowserTab, selector: Str, name: Str) -> Text {
   tab.attribute(css(selector), name) else panic("the element has no such attribute")

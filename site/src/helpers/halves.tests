@@ -1,32 +1,10 @@
 // Helpers that read a split picture back, and act on it. A point is in pixels from a half's middle.
-import test_tabs { BrowserTab, css, wait }
-import ./reading { attribute, numbers_in, open_plaza }
-import ./rules/outlook { Side }
-import ./rules/plain { Tracing, middle_of }
-import ./rules/spot { Spot }
-
-// The pause keeps this from being half of a double click.
-pub fn press(tab: BrowserTab, control: Str) {
-  tab.click(control)
-  wait(2s)
-}
-
-pub fn row(number: Int) -> Text { css(".twins li:nth-child({number}) button") }
-
-pub fn open_trip(twin: Int, address: Str = "") -> BrowserTab {
-  tab = open_plaza(if address.is_empty() { "/" } else { "/?at={address.replace(" ", ",")}" })
-  wait(2s)
-  press(tab, "Twins")
-  press(tab, "Pick one for me")
-  press(tab, row(twin))
-  tab
-}
-
-pub fn open_split(twin: Int, address: Str = "") -> BrowserTab {
-  tab = open_trip(twin, address)
-  press(tab, "Side by side")
-  tab
-}
+import test_tabs { BrowserTab, css }
+import ../rules/outlook { Side }
+import ../rules/plain { Tracing, middle_of }
+import ../rules/spot { Spot }
+import ./acting { drag }
+import ./drawing { attribute, has_shape, numbers_in, shapes }
 
 pub fn is_split(tab: BrowserTab) -> Bool { tab.count(css("#plaza .place")) == 2 }
 
@@ -72,7 +50,7 @@ pub fn shapes_in(tab: BrowserTab, side: Side, group: Str, paths: [Text]) -> List
   }
 
   groups
-    .flat_map(one => paths.flat_map(path => reading.shapes(tab, one, path)))
+    .flat_map(one => paths.flat_map(path => shapes(tab, one, path)))
     .map(shape => shape.map(spot => turn.carry(spot)))
 }
 
@@ -99,12 +77,12 @@ pub fn circle_in(tab: BrowserTab, side: Side, mark: Str) -> (Spot, F64) {
 
 pub fn drag_in(tab: BrowserTab, side: Side, from: Spot, way: Spot) {
   start = pixel_of(tab, side, from)
-  reading.drag(tab, [(start.x, start.y), (start.x + way.x, start.y + way.y)])
+  drag(tab, [(start.x, start.y), (start.x + way.x, start.y + way.y)])
 }
 
 // Gives where the two patches' centers are.
 pub fn expect_in_step(tab: BrowserTab) -> ignorable Spot {
   (mine, twins) = (patch_in(tab, :original), patch_in(tab, :twin))
-  expect mine.size == twins.size and mine.all(shape => reading.has_shape(twins, shape))
+  expect mine.size == twins.size and mine.all(shape => has_shape(twins, shape))
   center_in(tab, :original)
 }
