@@ -258,10 +258,7 @@ test "a count that's under way gives way to another stone, a wider search or a c
   var stones = ground.stones_near(Spot {}, 2.6) + [read_address("A2 C-2").stone]
   match each(0..3) {
     0 => {
-      pixel = pixel_of(tab, :original, Spot { x: 103.0, y: 34.0 })
-      tab.point_at(plaza, pixel.x, pixel.y)
-      tab.pointer_down()
-      tab.pointer_up()
+      tap(tab, pixel_of(tab, :original, Spot { x: 103.0, y: 34.0 }), pause: 0s)
       tab.click(add)
       stones.push(read_address("A0 E-1").stone)
       press(tab, "Back")

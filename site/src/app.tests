@@ -1,7 +1,7 @@
 import test_tabs { css, wait }
-import ./helpers/acting { drag, plaza, row, tap }
+import ./helpers/acting { activity_tab, drag, plaza, row, tap }
 import ./helpers/drawing { attribute, has_shape, is_in_picture, marked, numbers_in, paving }
-import ./helpers/opening { open_plaza }
+import ./helpers/opening { link_to, open_plaza }
 import ./rules/address { read_address }
 import ./rules/pavement { levels }
 import ./rules/plain { Chart }
@@ -11,8 +11,8 @@ with test_tabs
 
 fn expect_paved(drawn: [List<Spot>]) {
   for column in 0..=20 {
-    for row in 0..=15 {
-      pixel = Spot { x: F64(column) * 39.97, y: F64(row) * 39.97 }
+    for line in 0..=15 {
+      pixel = Spot { x: F64(column) * 39.97, y: F64(line) * 39.97 }
       expect drawn.count(shape => pixel.is_inside(shape)) == 1
     }
   }
@@ -27,7 +27,7 @@ test "far from the start, each stone is drawn where its exact corners are" {
   set_time_limit(120s)
   written = each("A399000000000 B-250000000000", "B-3000000 D2000000 L23")
   address = read_address(written)
-  tab = open_plaza("/?at={written.replace(" ", ",")}")
+  tab = open_plaza(link_to(written))
   drawn = paving(tab, ".level-{address.level}")
 
   chart = Chart.beside(levels[address.level], address.stone)
@@ -141,11 +141,11 @@ test "the page fits a phone, and a trip's verdict comes into view" {
   tab.resize(360, 700)
   tab.click("Pick one for me")
   wait(100ms)
-  tab.click(css(".twins li:last-child button"))
+  tab.click(row(6))
   wait(3s)
   expect tab.bounding_box(css("#verdict")).overlaps(tab.bounding_box(css(".leaf")))
   for number in 1..=3 {
-    tab.click(css("[role=tab]:nth-child({number})"))
+    tab.click(activity_tab(number))
     for part in ["html", ".leaf", ".lift"] { expect not tab.overflows_horizontally(css(part)) }
   }
 }
@@ -213,11 +213,11 @@ test "on a phone that's held sideways, every tab's panel fits" {
   tab.resize(667, 375)
   tab.click("Pick one for me")
   wait(100ms)
-  tab.click(css(".twins li:last-child button"))
+  tab.click(row(6))
   wait(3s)
   expect tab.bounding_box(plaza).width >= 334.0
   for number in 1..=3 {
-    tab.click(css("[role=tab]:nth-child({number})"))
+    tab.click(activity_tab(number))
     for part in ["html", ".leaf", "[role=tablist]"] {
       expect not tab.overflows_horizontally(css(part))
     }

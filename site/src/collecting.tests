@@ -1,21 +1,12 @@
 import test_tabs { BrowserTab, css, wait }
-import ./helpers/acting { drag, tap }
+import ./helpers/acting { album_tab, drag, tap }
 import ./helpers/drawing { attribute, has_shape, marked, numbers_in, paving }
-import ./helpers/opening { open_plaza }
+import ./helpers/opening { open_album }
 import ./rules/spot { Spot }
 
 with test_tabs
 
 const middle = Spot { x: 400.0, y: 300.0 }
-
-fn turn_to_album(tab: BrowserTab) { tab.click(css("[role=tab]:nth-child(2)")) }
-
-fn open_album() -> BrowserTab {
-  tab = open_plaza()
-  tab.set_reduced_motion(true)
-  turn_to_album(tab)
-  tab
-}
 
 fn collect(tab: BrowserTab, name: Str) {
   tab.click("Find a {name}")
@@ -76,20 +67,18 @@ test "the album outlasts a reload, and leads back to each find on its own level"
   collect(tab, "Maple")
   before = paving(tab, ".level-3")
   tab.reload()
-  turn_to_album(tab)
+  tab.click(album_tab())
   tab.click("Revisit your Maple")
   expect tab.is_visible("Level 3") and paving(tab, ".level-3") == before
 }
 
 test "the album leads back to a find that's nearly a trillion paces out" {
   set_time_limit(120s)
-  tab = open_plaza("/?at=A399000000000,B-250000000000")
-  tab.set_reduced_motion(true)
-  turn_to_album(tab)
+  tab = open_album("/?at=A399000000000,B-250000000000")
   collect(tab, "Daisy")
   before = paving(tab, ".paving")
   tab.visit("/")
-  turn_to_album(tab)
+  tab.click(album_tab())
   expect paving(tab, ".paving") != before
   tab.click("Revisit your Daisy")
   expect paving(tab, ".paving") == before and marked(tab, ".sighted").size == 30
@@ -97,9 +86,7 @@ test "the album leads back to a find that's nearly a trillion paces out" {
 
 test "a hint at the plaza's edge leads to a rosette that can be tapped" {
   set_time_limit(120s)
-  tab = open_plaza("/?at=A399999999999,B123606797750")
-  tab.set_reduced_motion(true)
-  turn_to_album(tab)
+  tab = open_album("/?at=A399999999999,B123606797750")
   drag(tab, [(20.0, 20.0), (780.0, 500.0)])
   tab.click("Find a Sun")
   expect numbers_in(attribute(tab, ".ring", "cy"))[0].is_near(300.0, 0.01)
@@ -116,7 +103,7 @@ test "an album that was saved on an earlier visit still opens" {
   tab = open_album()
   tab.store(:local, "album", `{"entries":[` + saved_rose + "]}")
   tab.reload()
-  turn_to_album(tab)
+  tab.click(album_tab())
   tab.click("Revisit your Rose")
   expect found(tab) == ["Rose"] and marked(tab, ".sighted").size == 70
 }
@@ -136,7 +123,7 @@ test "an album that can't be read, or has a kind twice, starts afresh" {
   tab = open_album()
   tab.store(:local, "album", each("[oops", `{"entries":[` + "{saved_rose},{saved_rose}]}"))
   tab.reload()
-  turn_to_album(tab)
+  tab.click(album_tab())
   collect(tab, "Box")
   expect found(tab) == ["Box"]
 }
@@ -145,7 +132,7 @@ const starts_afresh = "Your saved album couldn’t be read, so it starts afresh.
 
 fn reopen(tab: BrowserTab) {
   tab.reload()
-  turn_to_album(tab)
+  tab.click(album_tab())
 }
 
 test "the page says that an album couldn't be read until the next find, and puts its text aside" {

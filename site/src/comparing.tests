@@ -1,5 +1,5 @@
 import test_tabs { BrowserTab, css, wait }
-import ./helpers/acting { flick, plaza, press, row, tap }
+import ./helpers/acting { album_tab, flick, plaza, press, row, tap }
 import ./helpers/drawing { has_shape }
 import ./helpers/halves {
   circle_in, drag_in, expect_in_step, is_split, patch_in, pixel_of, purple_in, shapes_in,
@@ -168,6 +168,6 @@ test "a tap stops both halves' slide and marks nothing, and Escape leaves at the
   for control in ["Compare from your patch", "Side by side"] { press(tab, control) }
   tab.press("escape")
   expect tab.is_visible("At your patch") and not is_split(tab)
-  for control in ["Side by side", css("[role=tab]:nth-child(2)"), "Twins"] { press(tab, control) }
+  for control in ["Side by side", album_tab(), "Twins"] { press(tab, control) }
   expect not is_split(tab) and tab.texts(css("#tally")) == ["0/13"]
 }

@@ -2,21 +2,11 @@ import test_tabs { BoundingBox, BrowserTab, css, wait }
 import ./helpers/acting { drag, plaza, press, row }
 import ./helpers/drawing { attribute, numbers_in }
 import ./helpers/halves { circle_in, drag_in, expect_in_step, size_of }
-import ./helpers/opening { open_plaza, open_split }
+import ./helpers/opening { open_split, open_with_patch }
 import ./rules/outlook { Side }
 import ./rules/spot { Spot }
 
 with test_tabs
-
-fn open_with_patch(width: Int, height: Int) -> BrowserTab {
-  tab = open_plaza()
-  tab.set_reduced_motion(true)
-  tab.resize(width, height)
-  wait(100ms)
-  tab.click("Pick one for me")
-  wait(100ms)
-  tab
-}
 
 fn expect_apart(tab: BrowserTab) {
   boxes = tab.bounding_boxes(css(".sign, .lift"))
@@ -25,14 +15,15 @@ fn expect_apart(tab: BrowserTab) {
 
 test "from high up, the patch's sign is kept, and every row still leads to its twin" {
   set_time_limit(120s)
-  tab = open_with_patch(1168, 600)
+  tab = open_with_patch()
+  tab.set_reduced_motion(true)
   tab.type("Height", "3")
   expect tab.count(css(".sign")) == 7
   for number in 1..=6 {
     tab.type("Height", "6")
     expect tab.is_visible("Go to your patch")
     expect_apart(tab)
-    tab.click(css(".twins li:nth-child({number}) button"))
+    tab.click(row(number))
     expect tab.is_visible("At twin {number}")
     tab.click("Back")
     wait(1s)
@@ -41,7 +32,8 @@ test "from high up, the patch's sign is kept, and every row still leads to its t
 
 test "on a phone that's held sideways, all six signs are clear of each other and the controls" {
   set_time_limit(120s)
-  tab = open_with_patch(1168, 600)
+  tab = open_with_patch()
+  tab.set_reduced_motion(true)
   tab.resize(667, 375)
   wait(100ms)
   expect tab.texts(css(".sign")) == ["1", "2", "3", "4", "5", "6"]
@@ -78,9 +70,10 @@ fn expect_all_whole(tab: BrowserTab, within: Str = ".scene") {
 test "in any window and from any height, every sign is whole, and nothing covers it" {
   set_time_limit(120s)
   (width, height) = each((1168, 600), (740, 360), (667, 375), (568, 240), (360, 700))
-  tab = open_with_patch(width, height)
+  tab = open_with_patch(width: width, height: height)
+  tab.set_reduced_motion(true)
   for is_on_trip in [false, true] {
-    if is_on_trip { tab.click(css(".twins li:nth-child(6) button")) }
+    if is_on_trip { tab.click(row(6)) }
     for step in ["-2", "0", "1.5", "4", "5", "6", "9", "24"] {
       tab.type("Height", step)
       wait(100ms)
@@ -92,7 +85,8 @@ test "in any window and from any height, every sign is whole, and nothing covers
 test "signs keep clear of a notice" {
   set_time_limit(120s)
   (width, height) = each((1168, 600), (667, 375), (360, 700))
-  tab = open_with_patch(width, height)
+  tab = open_with_patch(width: width, height: height)
+  tab.set_reduced_motion(true)
   tab.type("Height", "1")
   tab.press_in(plaza, "enter")
   picture = tab.bounding_box(plaza)
@@ -147,7 +141,8 @@ test "each half's signs lead both halves to the first difference, and back to th
 test "in any window, a half's signs are whole, and clear of its label, its compass and the controls" {
   set_time_limit(120s)
   (width, height) = each((1168, 600), (667, 375), (390, 844), (568, 320))
-  tab = open_with_patch(width, height)
+  tab = open_with_patch(width: width, height: height)
+  tab.set_reduced_motion(true)
   for control in [row(2), "Side by side", "Whole circle"] { press(tab, control) }
 
   // In the smallest window, a sign on the first difference would touch the label, so it's pointed

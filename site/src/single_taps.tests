@@ -1,45 +1,15 @@
 // One tap or click acts once, and only on what was there when it began. A point is in pixels from
 // the window's top left.
-import test_tabs { BoundingBox, BrowserTab, css, open_blank_tab, wait }
-import ./helpers/acting { drag, plaza, press, row }
+import test_tabs { BoundingBox, BrowserTab, css, wait }
+import ./helpers/acting { Pointer, click_at, drag, let_go, plaza, press, put_down, row }
 import ./helpers/drawing { attribute, marked }
+import ./helpers/opening { open_plaza }
 import ./rules/plain { middle_of }
 import ./rules/spot { Spot }
 
 with test_tabs
 
 const bring_back = "Bring it back"
-
-type Pointer = mouse | finger
-
-fn open_window(width: Int, height: Int, pointer: Pointer) -> BrowserTab {
-  tab = open_blank_tab()
-  tab.resize(width, height)
-  if pointer == :finger { tab.add_touch_screen() }
-  tab.visit("/")
-  tab.set_frame_rate(10)
-  wait(100ms)
-  tab
-}
-
-fn put_down(tab: BrowserTab, pointer: Pointer, point: Spot) {
-  if pointer == :finger {
-    tab.finger_down(css(".app"), point.x, point.y)
-  } else {
-    tab.point_at(css(".app"), point.x, point.y)
-    tab.pointer_down()
-  }
-}
-
-fn lift(tab: BrowserTab, pointer: Pointer) {
-  if pointer == :finger { tab.finger_up() } else { tab.pointer_up() }
-}
-
-fn tap(tab: BrowserTab, pointer: Pointer, point: Spot, pause: Duration = 1s) {
-  put_down(tab, pointer, point)
-  lift(tab, pointer)
-  wait(pause)
-}
 
 fn center_of(box: BoundingBox) -> Spot {
   Spot { x: box.x + box.width / 2.0, y: box.y + box.height / 2.0 }
@@ -58,21 +28,21 @@ fn placement(tab: BrowserTab) -> Text {
 
 test "a tap where the notice's buttons are about to appear leaves the old patch on offer" {
   set_time_limit(120s)
-  tab = open_window(390, 844, :finger)
+  tab = open_plaza(width: 390, height: 844, pointer: :finger)
   rise_over_patch(tab)
-  tap(tab, :finger, Spot { x: each(352.0, 272.0, 150.0), y: 56.0 })
+  click_at(tab, :finger, Spot { x: each(352.0, 272.0, 150.0), y: 56.0 })
   expect tab.is_visible("Your patch of 1 tile") and tab.is_visible(bring_back)
-  tap(tab, :finger, point_of(tab, bring_back))
+  click_at(tab, :finger, point_of(tab, bring_back))
   expect tab.is_visible("Your patch of 26 stones")
 }
 
 test "a tap near the side of the picture moves nothing, and a later one on the sign does" {
   set_time_limit(120s)
-  tab = open_window(390, 844, :finger)
+  tab = open_plaza(width: 390, height: 844, pointer: :finger)
   before = placement(tab)
-  tap(tab, :finger, Spot { x: each(28.0, 362.0), y: 236.0 }, pause: 3s)
+  click_at(tab, :finger, Spot { x: each(28.0, 362.0), y: 236.0 }, pause: 3s)
   expect tab.is_visible("Your patch of 1 stone") and placement(tab) == before
-  tap(tab, :finger, point_of(tab, "Go to your patch"), pause: 3s)
+  click_at(tab, :finger, point_of(tab, "Go to your patch"), pause: 3s)
   expect middle_of(marked(tab, ".original")[0]).distance_to(point_of(tab, plaza)) < 0.5
 }
 
@@ -106,12 +76,12 @@ test "in any window, a tap on the pavement chooses the tile there, and does noth
   set_time_limit(240s)
   (width, height, pointer) =
     each((390, 844, Pointer.finger), (667, 375, Pointer.finger), (667, 375, Pointer.mouse))
-  tab = open_window(width, height, pointer)
+  tab = open_plaza(width: width, height: height, pointer: pointer)
   rise_over_patch(tab)
   (points, picture, before) = (risky_points(tab), tab.bounding_box(plaza), placement(tab))
   expect points.size >= 8
   for point in points {
-    tap(tab, pointer, point)
+    click_at(tab, pointer, point)
     expect (point - Spot { x: picture.x, y: picture.y }).is_inside(marked(tab, ".original")[0])
     expect tab.is_visible("Your patch of 1 tile") and placement(tab) == before
     tab.press_in(bring_back, "enter")
@@ -122,7 +92,7 @@ test "in any window, a tap on the pavement chooses the tile there, and does noth
 test "nor does the second half of a double tap press what the first half made appear" {
   set_time_limit(240s)
   pointer = each(Pointer.finger, Pointer.mouse)
-  tab = open_window(390, 844, pointer)
+  tab = open_plaza(width: 390, height: 844, pointer: pointer)
   rise_over_patch(tab)
   (points, before) = (risky_points(tab), placement(tab))
   for point in points {
@@ -136,7 +106,7 @@ test "nor does the second half of a double tap press what the first half made ap
 test "a press that began before a sign or a row came doesn't go to its twin" {
   set_time_limit(120s)
   pointer = each(Pointer.finger, Pointer.mouse)
-  tab = open_window(1168, 600, pointer)
+  tab = open_plaza(pointer: pointer)
   press(tab, "Pick one for me")
   for point in ["Go to twin 5", row(1), row(3)].map(it => point_of(tab, it)) {
     tab.press_in("Pick one for me", "enter")
@@ -144,22 +114,22 @@ test "a press that began before a sign or a row came doesn't go to its twin" {
     expect tab.is_visible("Searching…")
     wait(100ms)
     expect tab.count(css(".twins button")) == 6
-    lift(tab, pointer)
+    let_go(tab, pointer)
     wait(1s)
     expect tab.has_text(css("h2"), "Your patch of ")
   }
 }
 
 fn tap_twice(tab: BrowserTab, pointer: Pointer, point: Spot) {
-  for pause in [200ms, 1s] { tap(tab, pointer, point, pause) }
+  for pause in [200ms, 1s] { click_at(tab, pointer, point, pause) }
 }
 
 test "a double click on Bring it back gives the old patch, and one on × keeps the new" {
   set_time_limit(120s)
   pointer = each(Pointer.mouse, Pointer.finger)
-  tab = open_window(1168, 600, pointer)
+  tab = open_plaza(pointer: pointer)
   rise_over_patch(tab)
-  tap(tab, pointer, Spot { x: 450.0, y: 450.0 })
+  click_at(tab, pointer, Spot { x: 450.0, y: 450.0 })
   (descends, button, size) = each(
     (true, bring_back, "26 stones"),
     (false, bring_back, "26 stones"),
@@ -192,7 +162,7 @@ fn bring_up(tab: BrowserTab, notice: Notice) {
 test "a double click on any part of any notice does what one click does" {
   set_time_limit(240s)
   (width, height, pointer) = each((1168, 600, Pointer.mouse), (390, 844, Pointer.finger))
-  (tab, notice) = (open_window(width, height, pointer), each(Notice.all))
+  (tab, notice) = (open_plaza(width: width, height: height, pointer: pointer), each(Notice.all))
   bring_up(tab, notice)
   first = tab.bounding_box(css(".toasts > :first-child"))
   buttons = tab.bounding_boxes(css(".toasts > :first-child button"))
@@ -201,7 +171,7 @@ test "a double click on any part of any notice does what one click does" {
     for is_double in [false, true] {
       tab.reload()
       bring_up(tab, notice)
-      if is_double { tap_twice(tab, pointer, point) } else { tap(tab, pointer, point) }
+      if is_double { tap_twice(tab, pointer, point) } else { click_at(tab, pointer, point) }
       outcomes.push((tab.screen(), placement(tab)))
     }
 
@@ -211,9 +181,9 @@ test "a double click on any part of any notice does what one click does" {
 
 test "a notice that came up under a finger lasts its ten seconds" {
   set_time_limit(120s)
-  tab = open_window(390, 844, :finger)
+  tab = open_plaza(width: 390, height: 844, pointer: :finger)
   rise_over_patch(tab)
-  tap(tab, :finger, Spot { x: each(352.0, 272.0), y: 56.0 }, pause: 9s)
+  click_at(tab, :finger, Spot { x: each(352.0, 272.0), y: 56.0 }, pause: 9s)
   expect tab.is_visible(bring_back)
   wait(2s)
   expect not tab.is_visible(bring_back)
@@ -221,14 +191,14 @@ test "a notice that came up under a finger lasts its ten seconds" {
 
 test "quick taps on the pavement all count, and a finger may just miss a button" {
   set_time_limit(120s)
-  tab = open_window(390, 844, :finger)
+  tab = open_plaza(width: 390, height: 844, pointer: :finger)
   press(tab, "Pick one for me")
   for size in [25, 26, 25] {
-    tap(tab, :finger, point_of(tab, plaza), pause: 200ms)
+    click_at(tab, :finger, point_of(tab, plaza), pause: 200ms)
     expect tab.is_visible("Your patch of {size} stones")
   }
 
   button = tab.bounding_box("Outline a patch")
-  tap(tab, :finger, Spot { x: button.x - 3.0, y: center_of(button).y })
+  click_at(tab, :finger, Spot { x: button.x - 3.0, y: center_of(button).y })
   expect tab.is_visible("Stop outlining")
 }

@@ -1,19 +1,11 @@
 // The panel in a window that's small, or zoomed.
 import test_tabs { BoundingBox, BrowserTab, css, wait }
-import ./helpers/acting { plaza }
-import ./helpers/opening { open_plaza }
+import ./helpers/acting { click_at, plaza }
+import ./helpers/opening { open_album }
 import ./rules/motifs { corners, rosettes }
 import ./rules/spot { Spot }
 
 with test_tabs
-
-fn open_album(width: Int, height: Int) -> BrowserTab {
-  tab = open_plaza()
-  tab.set_reduced_motion(true)
-  tab.resize(width, height)
-  tab.click(css("[role=tab]:nth-child(2)"))
-  tab
-}
 
 fn bottom_of(box: BoundingBox) -> F64 { box.y + box.height }
 
@@ -38,14 +30,6 @@ fn reach_name(tab: BrowserTab, card: Str) -> Spot {
   Spot { x: name.x + name.width / 2.0, y: name.y + name.height / 2.0 }
 }
 
-// This presses whatever is on top at that point of the window.
-fn click_at(tab: BrowserTab, point: Spot, pause: Duration = 1s) {
-  tab.point_at(css(".app"), point.x, point.y)
-  tab.pointer_down()
-  tab.pointer_up()
-  wait(pause)
-}
-
 fn shows_message(tab: BrowserTab, words: Str) -> Bool {
   tab.texts(css("#sighting")) == [words] and shows(tab, tab.bounding_box(css("#sighting")))
 }
@@ -53,9 +37,9 @@ fn shows_message(tab: BrowserTab, words: Str) -> Bool {
 test "in a zoomed window, each card's name can be scrolled to, and the Star's hint can be read" {
   set_time_limit(120s)
   (width, height) = each((546, 260), (480, 240))
-  tab = open_album(width, height)
+  tab = open_album(width: width, height: height)
   for motif in corners + rosettes { _ = reach_name(tab, "Find a {motif.title()}") }
-  click_at(tab, reach_name(tab, "Find a Star"))
+  click_at(tab, :mouse, reach_name(tab, "Find a Star"))
   expect tab.count(css(".ring")) == 1
   expect shows_message(tab, "There’s a Star at the ring. Tap it to collect it.")
 }
@@ -84,10 +68,10 @@ const windows = [
 test "in any window, every card can be pressed, and every message can be read" {
   set_time_limit(120s)
   (width, height) = each(windows)
-  tab = open_album(width, height)
+  tab = open_album(width: width, height: height)
   expect_readable(tab, is_new: false)
   for motif in corners + rosettes {
-    click_at(tab, reach_name(tab, "Find a {motif.title()}"), pause: 600ms)
+    click_at(tab, :mouse, reach_name(tab, "Find a {motif.title()}"), pause: 600ms)
     expect tab.has_text(css("#sighting"), "There’s a {motif.title()} at the ring.")
     expect_readable(tab)
   }
@@ -103,10 +87,10 @@ test "in any window, every card can be pressed, and every message can be read" {
 test "a double click on a card asks for that card's hint, whatever comes under the pointer" {
   set_time_limit(120s)
   (width, height) = each((550, 440), (740, 330), (390, 844))
-  tab = open_album(width, height)
+  tab = open_album(width: width, height: height)
   for name in ["Crown", "Rose", "Sun"] {
     point = reach_name(tab, "Find a {name}")
-    for pause in [400ms, 1s] { click_at(tab, point, pause) }
+    for pause in [400ms, 1s] { click_at(tab, :mouse, point, pause) }
     expect shows_message(tab, "There’s a {name} at the ring. Tap it to collect it.")
   }
 }
@@ -114,10 +98,10 @@ test "a double click on a card asks for that card's hint, whatever comes under t
 test "where there's room, a card stays put when it's pressed, under the message" {
   set_time_limit(120s)
   (width, height) = each((1168, 480), (390, 844), (667, 375), (320, 568))
-  tab = open_album(width, height)
+  tab = open_album(width: width, height: height)
   point = reach_name(tab, "Find a Sun")
   before = tab.bounding_box("Find a Sun")
-  click_at(tab, point)
+  click_at(tab, :mouse, point)
   expect tab.bounding_box("Find a Sun") == before
   expect shows_message(tab, "There’s a Sun at the ring. Tap it to collect it.")
 }

@@ -1,5 +1,5 @@
 import test_tabs { BrowserTab, css, wait }
-import ./helpers/acting { drag, plaza, press, row, tap }
+import ./helpers/acting { album_tab, click_in_place, drag, plaza, press, row, tap }
 import ./helpers/drawing { has_shape, marked, paving, tracing }
 import ./helpers/halves {
   center_in, circle_in, corner_of, drag_in, expect_in_step, is_split, patch_in, pixel_of, purple_in,
@@ -153,7 +153,7 @@ test "Back or another tab ends the split with the trip" {
     0 => press(tab, "Back")
     1 => press(tab, "Addresses")
     else => {
-      press(tab, css("[role=tab]:nth-child(2)"))
+      press(tab, album_tab())
       expect tab.texts(css("#tally")) == ["0/13"]
     }
   }
@@ -173,8 +173,7 @@ test "a split in flight opens at rest, and a double click splits or joins once" 
   for is_splitting in [true, false] {
     tab.hover(if is_splitting { "Side by side" } else { "One picture" })
     for _ in 0..2 {
-      tab.pointer_down()
-      tab.pointer_up()
+      click_in_place(tab)
       wait(400ms)
     }
 

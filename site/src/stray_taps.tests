@@ -1,5 +1,5 @@
 import test_tabs { BrowserTab, css, wait }
-import ./helpers/acting { drag, flick, plaza, tap }
+import ./helpers/acting { activity_tab, album_tab, drag, flick, plaza, tap }
 import ./helpers/drawing { attribute, has_shape, marked, paving }
 import ./helpers/opening { open_plaza }
 import ./rules/plain { middle_of }
@@ -35,7 +35,7 @@ test "a tap that stops a slide leaves the patch alone, and the next one adds a s
 test "a tap that stops a slide collects nothing" {
   set_time_limit(120s)
   tab = open_plaza()
-  tab.click(css("[role=tab]:nth-child(2)"))
+  tab.click(album_tab())
   flick(tab)
   wait(100ms)
   tap(tab, bare_spot)
@@ -68,7 +68,7 @@ fn panel(tab: BrowserTab) -> List<Text> { tab.texts(css(".leaf")) }
 test "on every tab, a tap of any kind only stops a slide, and does nothing in flight" {
   set_time_limit(120s)
   tab = open_plaza()
-  tab.click(css("[role=tab]:nth-child({each(1..=3)})"))
+  tab.click(activity_tab(each(1..=3)))
   before = panel(tab)
   for how in Touch.all {
     flick(tab)

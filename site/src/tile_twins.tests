@@ -1,9 +1,9 @@
 // Twins of patches of tiles, which have to be made of the same stones too.
-import test_tabs { BrowserTab, css, wait }
-import ./helpers/acting { drag, press, row, tap }
+import test_tabs { BrowserTab, css }
+import ./helpers/acting { album_tab, drag, press, row, tap }
 import ./helpers/drawing { has_shape, marked }
 import ./helpers/halves { patch_in, pixel_of, shapes_in }
-import ./helpers/opening { open_plaza }
+import ./helpers/opening { open_plaza, open_twins_at }
 import ./rules/address { read_address }
 import ./rules/outlook { Side }
 import ./rules/plain { middle_of }
@@ -24,19 +24,10 @@ fn extents(tab: BrowserTab) -> List<Text> { tab.texts(css(".twins .extent")) }
 fn open_with_star(level: Int) -> BrowserTab {
   tab = open_plaza()
   for _ in 0..level { press(tab, "Rise") }
-  for control in [css("[role=tab]:nth-child(2)"), "Find a Star", "Twins", "Outline a patch"] {
-    press(tab, control)
-  }
+  for control in [album_tab(), "Find a Star", "Twins", "Outline a patch"] { press(tab, control) }
 
   circle = List.filled_by(12, step => middle + Spot.toward(30.0 * F64(step)) * 36.0)
   drag(tab, circle.map(spot => (spot.x, spot.y)))
-  tab
-}
-
-fn open_at(address: Str) -> BrowserTab {
-  tab = open_plaza("/?at={address.replace(" ", ",")}")
-  wait(2s)
-  press(tab, "Twins")
   tab
 }
 
@@ -83,7 +74,7 @@ test "a Star of tiles is a twin only of those Stars that have the same stones" {
 
 test "a lone tile's twin is shown the way round in which its stones match" {
   set_time_limit(120s)
-  tab = open_at("A1 E0 L3")
+  tab = open_twins_at("A1 E0 L3")
   tap(tab, middle)
   expect findings(tab).starts_with("1,499 twins within 106 paces.")
   north = ways(tab).find("4 paces north") else panic("it's the nearest")
@@ -99,7 +90,7 @@ test "a lone tile's twin is shown the way round in which its stones match" {
 
 test "two tiles have the same twins, whether the second is tapped or added from a split" {
   set_time_limit(120s)
-  tab = open_at("A1 E0 L3")
+  tab = open_twins_at("A1 E0 L3")
   tap(tab, middle)
   beside = step("A1 E0 L3", "A1 B1 L3")
   if each(false, true) {
@@ -126,7 +117,7 @@ test "a Star on the ground is a twin of every other, whatever tiles it's under" 
 
 test "a likeness among tiles is measured in whole tiles" {
   set_time_limit(120s)
-  tab = open_at("A12 C-7 L3")
+  tab = open_twins_at("A12 C-7 L3")
   press(tab, "Pick one for me")
   expect findings(tab).starts_with("167 twins within 106 paces.")
   expect (ways(tab)[0], facings(tab)[0], extents(tab)[0])

@@ -1,9 +1,9 @@
 import test_tabs { BrowserTab, css, wait }
-import ./helpers/acting { drag, plaza, tap }
+import ./helpers/acting { click_at, click_in_place, drag, plaza, press, row, tap }
 import ./helpers/drawing {
   attribute, has_shape, is_in_picture, marked, numbers_in, shapes, tracing,
 }
-import ./helpers/opening { open_plaza }
+import ./helpers/opening { link_to, open_plaza, open_with_patch }
 import ./rules/address { Address, read_address }
 import ./rules/pavement { ground, levels }
 import ./rules/plain { Chart, Tracing, middle_of }
@@ -12,19 +12,6 @@ import ./rules/spot { Spot }
 with test_tabs
 
 const middle = Spot { x: 400.0, y: 300.0 }
-
-fn open_with_patch(level: Int = 0) -> BrowserTab {
-  tab = open_plaza()
-  if level > 0 { tab.type("Height", "{level}") }
-  tab.click("Pick one for me")
-  wait(100ms)
-  tab
-}
-
-fn travel(tab: BrowserTab, control: Str) {
-  tab.click(control)
-  wait(3s)
-}
 
 fn center_of(tab: BrowserTab, mark: Str) -> Spot {
   middle_of(marked(tab, mark).map(shape => middle_of(shape)))
@@ -61,14 +48,14 @@ test "a sign takes the visitor to its twin, and she can go to and fro, and come 
   set_time_limit(120s)
   tab = open_with_patch()
   way = center_of(tab, ".twin-5") - center_of(tab, ".original")
-  travel(tab, "Go to twin 5")
+  press(tab, "Go to twin 5")
   expect tab.is_visible("At twin 5") and is_over(tab, ".twin")
   expect (middle - center_of(tab, ".original")).bearing().is_near(way.bearing(), 0.1)
-  travel(tab, "Compare from your patch")
+  press(tab, "Compare from your patch")
   expect tab.is_visible("At your patch") and is_over(tab, ".original")
-  travel(tab, "Go to the other end")
+  press(tab, "Go to the other end")
   expect is_over(tab, ".twin")
-  travel(tab, "Back")
+  press(tab, "Back")
   expect is_over(tab, ".original") and tab.count(css("#plaza .twin")) == 6
 }
 
@@ -78,26 +65,22 @@ test "a change of mind in flight goes to the second twin" {
   tab.click("Go to twin 5")
   wait(500ms)
   expect tab.count(css(".tracing")) == 1
-  travel(tab, css(".twins li:nth-child(2) button"))
+  press(tab, row(2))
   expect tab.is_visible("At twin 2") and is_over(tab, ".twin") and tab.count(css(".tracing")) == 0
 }
-
-fn twin_row(number: Int) -> Text { css(".twins li:nth-child({number}) button") }
 
 // The pointer stays where it is, whatever comes under it.
 fn click_twice(tab: BrowserTab, control: Str, pause: Duration) {
   tab.hover(control)
-  tab.pointer_down()
-  tab.pointer_up()
+  click_in_place(tab)
   wait(pause)
-  tab.pointer_down()
-  tab.pointer_up()
+  click_in_place(tab)
 }
 
 test "a double click on a sign or a row goes to its twin" {
   set_time_limit(120s)
   tab = open_with_patch()
-  (control, number) = each(("Go to twin 6", 6), (twin_row(2), 2))
+  (control, number) = each(("Go to twin 6", 6), (row(2), 2))
   click_twice(tab, control, 150ms)
   wait(3s)
   expect tab.is_visible("At twin {number}") and is_over(tab, ".twin")
@@ -113,7 +96,7 @@ test "a double click on anything that leads to a twin or back does what one clic
   set_time_limit(120s)
   tab = open_with_patch()
   tab.set_reduced_motion(true)
-  rows = List.filled_by(6, index => twin_row(index + 1))
+  rows = List.filled_by(6, index => row(index + 1))
   signs = List.filled_by(6, index => "Go to twin {index + 1}")
   (twin, is_on_trip, height, controls) = each(
     (1, false, "0", rows),
@@ -124,8 +107,8 @@ test "a double click on anything that leads to a twin or back does what one clic
   for control in controls {
     var outcomes = List<(Text, Text)>()
     for is_double in [false, true] {
-      travel(tab, twin_row(twin))
-      if not is_on_trip { travel(tab, "Back") }
+      press(tab, row(twin))
+      if not is_on_trip { press(tab, "Back") }
       tab.type("Height", height)
       if is_double { click_twice(tab, control, 400ms) } else { tab.click(control) }
       wait(1s)
@@ -141,13 +124,11 @@ test "a double tap on a phone counts once, though the finger lands a little way 
   tab = open_with_patch()
   tab.set_reduced_motion(true)
   tab.resize(360, 700)
-  for (control, heading) in [(twin_row(1), "At twin 1"), ("Back", "Your patch of 26 stones")] {
+  for (control, heading) in [(row(1), "At twin 1"), ("Back", "Your patch of 26 stones")] {
     tab.focus(control)
     spot = center_of_box(tab, control)
     for drift in [0.0, 15.0] {
-      tab.finger_down(css(".app"), spot.x + drift, spot.y)
-      tab.finger_up()
-      wait(200ms)
+      click_at(tab, :finger, spot + Spot { x: drift }, pause: 200ms)
     }
 
     expect tab.texts(css("h2")) == [heading] and tab.count(css(".outlining")) == 0
@@ -158,13 +139,13 @@ test "a double tap on a phone counts once, though the finger lands a little way 
 test "only a second half is dropped, and not a later click, a key or a drag" {
   set_time_limit(120s)
   tab = open_with_patch()
-  click_twice(tab, twin_row(2), 600ms)
+  click_twice(tab, row(2), 600ms)
   expect tab.is_visible("At twin 1")
-  click_twice(tab, twin_row(3), 150ms)
-  tab.press_in(twin_row(4), "enter")
+  click_twice(tab, row(3), 150ms)
+  tab.press_in(row(4), "enter")
   expect tab.is_visible("At twin 4")
 
-  travel(tab, "Back")
+  press(tab, "Back")
   tab.click("Go to twin 6")
   wait(300ms)
   tab.pointer_down()
@@ -178,7 +159,7 @@ test "a stray tap on a trip leaves the patch alone" {
   set_time_limit(120s)
   tab = open_with_patch()
   size = marked(tab, ".original").size
-  travel(tab, "Go to twin 1")
+  press(tab, "Go to twin 1")
   tap(tab, middle)
   expect tab.is_visible("At twin 1") and marked(tab, ".original").size == size
 }
@@ -188,7 +169,7 @@ test "a visitor who wanders off is shown the way back" {
   tab = open_with_patch()
   expect not tab.is_visible("Go to your patch")
   drag(tab, [(20.0, 20.0), (780.0, 500.0)])
-  travel(tab, "Go to your patch")
+  press(tab, "Go to your patch")
   expect is_over(tab, ".original")
 }
 
@@ -208,7 +189,7 @@ fn center_of_box(tab: BrowserTab, target: Str) -> Spot {
 test "the wheel zooms about the pointer, over the plaza and everything that floats on it" {
   set_time_limit(120s)
   tab = open_with_patch()
-  if each(false, true) { travel(tab, "Go to twin 6") }
+  if each(false, true) { press(tab, "Go to twin 6") }
   corner = center_of_box(tab, plaza) - middle
   for index in 1..=tab.count(css(".scene > *")) {
     part = css(".scene > :nth-child({index})")
@@ -243,14 +224,14 @@ fn exact_center(tab: BrowserTab, chart: Chart, mark: Str) -> Spot {
 
 test "at either end, the stones that are marked as different are those that a tracing shows to be" {
   set_time_limit(120s)
-  (level, row, is_at_twin) = each((0, 1, true), (0, 1, false), (0, 2, true), (3, 1, true))
+  (level, twin_number, is_at_twin) = each((0, 1, true), (0, 1, false), (0, 2, true), (3, 1, true))
   on = levels[level]
   chart = Chart { on }
   tab = open_with_patch(level)
   tab.set_reduced_motion(true)
   home = exact_center(tab, chart, ".original")
-  twin = exact_center(tab, chart, ".twin-{row}")
-  out = tracing(tab.texts(css(".twins strong + small"))[row - 1], home, twin)
+  twin = exact_center(tab, chart, ".twin-{twin_number}")
+  out = tracing(tab.texts(css(".twins strong + small"))[twin_number - 1], home, twin)
   back = Tracing {
     ..out,
     from: twin,
@@ -258,7 +239,7 @@ test "at either end, the stones that are marked as different are those that a tr
     degrees: if out.is_mirrored { out.degrees } else { -out.degrees },
   }
 
-  tab.click("Go to twin {row}")
+  tab.click("Go to twin {twin_number}")
   if not is_at_twin { tab.click("Compare from your patch") }
 
   away = if is_at_twin { back } else { out }
@@ -293,14 +274,14 @@ test "a likeness says “at least” just when it ran past 128 sides" {
 
   tab = open_plaza("/?at=C-63,D13")
   tab.set_reduced_motion(true)
-  travel(tab, "Twins")
-  travel(tab, "Pick one for me")
+  press(tab, "Twins")
+  press(tab, "Pick one for me")
   extents = tab.texts(css(".extent")).map(text => text.replace("alike for ", ""))
   expect extents.sorted()
     == List<Text>.filled(2, "2.1 paces") + List<Text>.filled(4, "at least 128 paces")
 
   long = extents.find("at least 128 paces") else panic("no likeness is long")
-  travel(tab, css(".twins li:nth-child({long + 1}) button"))
+  press(tab, row(long + 1))
   expect tab.texts(css("#verdict")) == [
     "The two places match for at least 128 paces in every direction, which takes in {many.with_commas()} stones. The comparison stops there.",
   ]
@@ -308,7 +289,7 @@ test "a likeness says “at least” just when it ran past 128 sides" {
   expect tab.count(css(".faults .block")) > 0 and faults(tab).is_empty()
 
   short = extents.find("2.1 paces") else panic("no likeness is short")
-  travel(tab, css(".twins li:nth-child({short + 1}) button"))
+  press(tab, row(short + 1))
   expect tab.texts(css("#verdict")) == [
     "The two places match for 2.1 paces in every direction, which takes in {few} stones. Then the likeness fails.",
   ]
@@ -325,7 +306,7 @@ test "a twin of a patch in pieces may differ at its middle, and the row and the 
   expect tab.texts(css(".extent"))[..3]
     == ["alike for 4.3 paces", "differs at its middle", "differs at its middle"]
   for number in [2, 3] {
-    travel(tab, twin_row(number))
+    press(tab, row(number))
     expect tab.texts(css("h2, #verdict")) == [
       "At twin {number}",
       "Your patch matches stone for stone, but the pavement at its middle is laid differently.",
@@ -336,13 +317,13 @@ test "a twin of a patch in pieces may differ at its middle, and the row and the 
 test "the stones stay apart on a trip, until they're too small to see" {
   set_time_limit(120s)
   tab = open_with_patch()
-  travel(tab, "Go to twin 1")
+  press(tab, "Go to twin 1")
   tab.type("Height", "2")
   expect tab.count(css(".paving")) == 1 and tab.count(css(".level-0")) == 1
   expect tab.is_visible("Laid differently")
   tab.type("Height", "6")
   expect tab.is_visible("Level 6") and tab.is_visible("Descend to see the rest")
-  travel(tab, "Back")
+  press(tab, "Back")
   expect tab.is_visible("On the ground")
 }
 
@@ -370,32 +351,32 @@ test "Whole circle shows all of a wide likeness from either end, and goes no hig
   (width, height, level) = each((1168, 600, 0), (390, 844, 3))
   tab = open_with_patch(level)
   tab.resize(width, height)
-  travel(tab, twin_row(6))
+  press(tab, row(6))
   for _ in 0..2 {
     expect room_to_spare(tab) < 0.0
     drag(tab, [(20.0, 20.0), (200.0, 100.0)])
-    travel(tab, "Whole circle")
+    press(tab, "Whole circle")
     expect 10.0 <= room_to_spare(tab) < 0.618 * number(tab, ".likeness", "r")
     expect tab.count(css(".first-fault")) == 1 and tab.count(css(".to-fault")) == 0
     expect not tab.bounding_box(css(".first-fault")).overlaps(tab.bounding_box(css(".lift")))
     expect not tab.is_visible("Comparing")
-    travel(tab, css("button", showing: "Compare from"))
+    press(tab, css("button", showing: "Compare from"))
   }
 }
 
 test "Whole circle comes no lower than the patch's level" {
   set_time_limit(120s)
   tab = open_with_patch()
-  travel(tab, twin_row(1))
+  press(tab, row(1))
   tab.type("Height", each("-2", "9"))
-  travel(tab, "Whole circle")
+  press(tab, "Whole circle")
   expect tab.value("Height") == "0" and is_over(tab, ".twin")
 }
 
 test "a trip among tiles is measured in paces on the ground" {
   set_time_limit(120s)
   tab = open_with_patch(level: 2)
-  travel(tab, "Go to twin 1")
+  press(tab, "Go to twin 1")
   tile = marked(tab, ".twin")[0]
   pace = tile[0].distance_to(tile[1]) / 2.618
   distance = center_of(tab, ".original").distance_to(middle) / pace
@@ -414,7 +395,7 @@ test "turning to another tab in flight ends the trip, and keeps the patch" {
   tab = open_with_patch()
   tab.click("Go to twin 6")
   wait(800ms)
-  travel(tab, "Addresses")
+  press(tab, "Addresses")
   expect tab.is_visible("On the ground") and tab.count(css(".likeness, .tracing, .sign")) == 0
   tab.click("Twins")
   expect tab.count(css("#plaza .twin")) == 6
@@ -428,8 +409,8 @@ test "a trip to a twin that's out of sight beyond the edge says so" {
   tab.set_reduced_motion(true)
   tab.click("Twins")
   drag(tab, [(20.0, 20.0), (780.0, 500.0)])
-  travel(tab, "Pick one for me")
-  tab.click(css(".twins li:nth-child(5) button"))
+  press(tab, "Pick one for me")
+  tab.click(row(5))
   expect tab.is_visible("At twin 5") and not is_in_picture(center_of(tab, ".twin"))
   expect tab.is_visible(stopped_short)
 }
@@ -439,16 +420,14 @@ test "in any corner of the plaza, a trip ends where it was going, or else says w
   (level, way) = each((0, Spot { x: 1.0, y: 1.0 }), (24, Spot { x: -1.0, y: -1.0 }))
   on = levels[level]
   corner = Address { level, stone: on.stone_under(way * (1e12 / on.side() - 2.0)) }
-  tab = open_plaza("/?at={corner.written().replace(" ", ",")}")
+  tab = open_plaza(link_to(corner.written()))
   tab.set_reduced_motion(true)
   tab.click("Twins")
-  travel(tab, "Pick one for me")
+  press(tab, "Pick one for me")
   var arrivals = List<Bool>()
-  for row in 1..=6 {
+  for twin_number in 1..=6 {
     for is_to_fault in [false, true] {
-      tab.click(
-        if is_to_fault { "First difference" } else { css(".twins li:nth-child({row}) button") }
-      )
+      tab.click(if is_to_fault { "First difference" } else { row(twin_number) })
       mark = if is_to_fault { ".first-fault" } else { ".likeness" }
       goal = Spot { x: number(tab, mark, "cx"), y: number(tab, mark, "cy") }
       has_arrived = goal.distance_to(middle) < 0.01

@@ -6,17 +6,50 @@ pub const plaza = "The plaza"
 
 pub fn row(number: Int) -> Text { css(".twins li:nth-child({number}) button") }
 
-// The pause keeps this from being half of a double click.
+// The album's tab has its tally in its name, so these go by their places.
+pub fn activity_tab(number: Int) -> Text { css("[role=tab]:nth-child({number})") }
+
+pub fn album_tab() -> Text { activity_tab(2) }
+
+// The pause outlasts any flight, and keeps this from being half of a double click.
 pub fn press(tab: BrowserTab, control: Str) {
   tab.click(control)
-  wait(2s)
+  wait(3s)
 }
 
-pub fn tap(tab: BrowserTab, pixel: Spot) {
-  tab.point_at(plaza, pixel.x, pixel.y)
+pub type Pointer = mouse | finger
+
+// The point is in pixels from the window's top left, and this presses whatever is on top there.
+pub fn put_down(tab: BrowserTab, pointer: Pointer, point: Spot) {
+  if pointer == :finger {
+    tab.finger_down(css(".app"), point.x, point.y)
+  } else {
+    tab.point_at(css(".app"), point.x, point.y)
+    tab.pointer_down()
+  }
+}
+
+pub fn let_go(tab: BrowserTab, pointer: Pointer) {
+  if pointer == :finger { tab.finger_up() } else { tab.pointer_up() }
+}
+
+pub fn click_at(tab: BrowserTab, pointer: Pointer, point: Spot, pause: Duration = 1s) {
+  put_down(tab, pointer, point)
+  let_go(tab, pointer)
+  wait(pause)
+}
+
+// The mouse stays where it is, whatever has come under it.
+pub fn click_in_place(tab: BrowserTab) {
   tab.pointer_down()
   tab.pointer_up()
-  wait(100ms)
+}
+
+// The pixel is the picture's, and this fails if anything covers the pavement there.
+pub fn tap(tab: BrowserTab, pixel: Spot, pause: Duration = 100ms) {
+  tab.point_at(plaza, pixel.x, pixel.y)
+  click_in_place(tab)
+  wait(pause)
 }
 
 pub fn drag(tab: BrowserTab, route: [(F64, F64)]) {

@@ -1,21 +1,43 @@
 // Helpers that open the page, and take it to where a test begins.
 import test_tabs { BrowserTab, open_blank_tab, wait }
-import ./acting { press, row }
+import ./acting { Pointer, album_tab, press, row }
 
-// The picture is 800 by 600 pixels.
-pub fn open_plaza(address: Str = "/") -> BrowserTab {
+// In this window, unless it's given another size, the picture is 800 by 600 pixels.
+pub fn open_plaza(
+  link: Str = "/",
+  width: Int = 1168,
+  height: Int = 600,
+  pointer: Pointer = :mouse,
+) -> BrowserTab {
   tab = open_blank_tab()
-  tab.resize(1168, 600)
-  tab.visit(address)
+  tab.resize(width, height)
+  if pointer == :finger { tab.add_touch_screen() }
+  tab.visit(link)
   tab.set_frame_rate(10)
   wait(100ms)
   tab
 }
 
-pub fn open_trip(twin: Int, address: Str = "") -> BrowserTab {
-  tab = open_plaza(if address.is_empty() { "/" } else { "/?at={address.replace(" ", ",")}" })
+pub fn link_to(address: Str) -> Text { "/?at={address.replace(" ", ",")}" }
+
+// Opens Twins, with the picture at rest over an address, or over the start if that's empty.
+pub fn open_twins_at(address: Str) -> BrowserTab {
+  tab = open_plaza(if address.is_empty() { "/" } else { link_to(address) })
   wait(2s)
   press(tab, "Twins")
+  tab
+}
+
+pub fn open_with_patch(level: Int = 0, width: Int = 1168, height: Int = 600) -> BrowserTab {
+  tab = open_plaza(width: width, height: height)
+  if level > 0 { tab.type("Height", "{level}") }
+  tab.click("Pick one for me")
+  wait(100ms)
+  tab
+}
+
+pub fn open_trip(twin: Int, address: Str = "") -> BrowserTab {
+  tab = open_twins_at(address)
   press(tab, "Pick one for me")
   press(tab, row(twin))
   tab
@@ -24,5 +46,13 @@ pub fn open_trip(twin: Int, address: Str = "") -> BrowserTab {
 pub fn open_split(twin: Int, address: Str = "") -> BrowserTab {
   tab = open_trip(twin, address)
   press(tab, "Side by side")
+  tab
+}
+
+// With no flights, a hint can be tapped at once.
+pub fn open_album(link: Str = "/", width: Int = 1168, height: Int = 600) -> BrowserTab {
+  tab = open_plaza(link, width, height)
+  tab.set_reduced_motion(true)
+  tab.click(album_tab())
   tab
 }
