@@ -1,34 +1,26 @@
 import test_tabs { BrowserTab, css, wait }
 import ./helpers/acting { plaza, press, row, tap }
-import ./helpers/drawing { attribute, has_shape, marked, numbers_in }
-import ./helpers/halves { circle_in, expect_in_step, is_split, patch_in, pixel_of, shapes_in }
-import ./helpers/opening { open_plaza, open_split }
+import ./helpers/drawing { attribute, has_shape, marked, middle, numbers_in, placement }
+import ./helpers/halves {
+  circle_in, compare_at, compared_in, expect_in_step, is_split, patch_in, pixel_of,
+}
+import ./helpers/opening { open_plaza, open_split, picked_center, picked_stones }
+import ./helpers/panel { bring_back, extents, facings, findings, text_of, ways }
 import ./rules/address { read_address }
 import ./rules/outlook { Side }
 import ./rules/pavement { ground }
-import ./rules/plain { middle_of }
+import ./rules/plain
 import ./rules/spot { Spot }
 
 with test_tabs
 
 const add = "Add to my patch"
 
-fn text_of(tab: BrowserTab, selector: Str) -> Text { tab.texts(css(selector))[0] }
-
-fn tap_at(tab: BrowserTab, x: F64, y: F64) -> ignorable Text {
-  tap(tab, pixel_of(tab, :original, Spot { x, y }))
-  text_of(tab, "#pair")
-}
-
 fn open_at_ground(twin: Int) -> BrowserTab {
   tab = open_split(twin)
   tab.type("Height", "0")
   tab
 }
-
-fn ways(tab: BrowserTab) -> List<Text> { tab.texts(css(".twins strong")) }
-
-fn facings(tab: BrowserTab) -> List<Text> { tab.texts(css(".twins strong + small")) }
 
 fn expect_halves_mark(tab: BrowserTab, size: Int) {
   expect_in_step(tab)
@@ -37,16 +29,15 @@ fn expect_halves_mark(tab: BrowserTab, size: Int) {
 
 fn expect_patch(tab: BrowserTab, size: Str, twins: Int) {
   expect tab.is_visible("Your patch of {size}")
-  expect text_of(tab, "#findings").starts_with("{twins} twins within ")
+  expect findings(tab).starts_with("{twins} twins within ")
 }
 
 // Where each half's pavement is drawn.
 fn placements(tab: BrowserTab) -> List<Text> {
-  Side.all.flat_map(
-    side => [".place", ".paving:first-of-type .block:first-of-type"].map(
-      part => attribute(tab, "#half-{side.name} {part}", "transform")
-    )
-  )
+  Side.all.flat_map(side => {
+    half = "#half-{side.name}"
+    [attribute(tab, "{half} .place", "transform"), placement(tab, within: half)].list()
+  })
 }
 
 fn expect_first_rows(tab: BrowserTab) {
@@ -54,13 +45,12 @@ fn expect_first_rows(tab: BrowserTab) {
     "6.5 paces north", "7.9 paces south", "10.8 paces northeast", "15.9 paces south",
     "18.2 paces north", "17.9 paces southeast",
   ]
-  expect tab.texts(css(".twins .extent")).map(text => numbers_in(text)[0])
-    == [4.3, 12.2, 9.1, 12.2, 70.4, 81.1]
+  expect extents(tab).map(text => numbers_in(text)[0]) == [4.3, 12.2, 9.1, 12.2, 70.4, 81.1]
 }
 
 fn open_with_one_added() -> BrowserTab {
   tab = open_at_ground(3)
-  tap_at(tab, 103.0, 34.0)
+  compare_at(tab, 103.0, 34.0)
   press(tab, add)
   tab
 }
@@ -68,7 +58,7 @@ fn open_with_one_added() -> BrowserTab {
 test "an added stone joins both halves, and nothing moves or is renumbered" {
   set_time_limit(120s)
   tab = open_at_ground(3)
-  pair = tap_at(tab, 103.0, 34.0)
+  pair = compare_at(tab, 103.0, 34.0)
   expect pair == "Same: thick A0 E-1 at your patch, thick D-5 E-1 at the twin."
   (placed, turns, before) = (placements(tab), facings(tab), patch_in(tab, :original))
   press(tab, add)
@@ -82,9 +72,7 @@ test "an added stone joins both halves, and nothing moves or is renumbered" {
   expect_first_rows(tab)
   expect facings(tab) == turns
   for side in Side.all {
-    expect (before + shapes_in(tab, side, ".compared", [".over"])).all(
-      shape => has_shape(patch_in(tab, side), shape)
-    )
+    expect (before + [compared_in(tab, side)]).all(shape => has_shape(patch_in(tab, side), shape))
 
     (center, radius) = circle_in(tab, side, ".likeness")
     expect center.distance_to(expect_in_step(tab)) < 0.1 and center.length() > 3.0
@@ -108,7 +96,7 @@ test "an added stone joins both halves, and nothing moves or is renumbered" {
 test "a second stone is added to every twin, and the list outlasts the trip" {
   set_time_limit(120s)
   tab = open_with_one_added()
-  expect tap_at(tab, 69.0, -81.0) == "Same: thick B1 C0 at your patch, thick A5 B3 at the twin."
+  expect compare_at(tab, 69.0, -81.0) == "Same: thick B1 C0 at your patch, thick A5 B3 at the twin."
   press(tab, add)
   expect ways(tab)[4] == "18.1 paces north"
   press(tab, row(5))
@@ -125,20 +113,13 @@ test "after the trip, a tap chooses the list afresh" {
   press(tab, "Back")
   expect_patch(tab, "27 stones", 48)
   expect_first_rows(tab)
-  pixel = Spot { x: 400.0, y: 300.0 }
-    + (ground.center(read_address("A0 E-1").stone) - center_of(["A0 E-1"])) * 38.0
+  pixel = middle + (ground.center(read_address("A0 E-1").stone) - picked_center(["A0 E-1"])) * 38.0
   tap(tab, pixel)
   expect_patch(tab, "26 stones", 97)
   expect ways(tab)[2] == "10.7 paces northeast"
   tap(tab, pixel)
   expect_patch(tab, "27 stones", 48)
   expect ways(tab)[5] == "18.2 paces north"
-}
-
-// The center of the picked patch, with these stones added.
-fn center_of(added: [Text]) -> Spot {
-  stones = ground.stones_near(Spot {}, 2.6) + added.map(written => read_address(written).stone)
-  middle_of(stones.map(stone => ground.center(stone)))
 }
 
 test "there's no button without a pair, and it's disabled in the patch or far from it" {
@@ -148,7 +129,7 @@ test "there's no button without a pair, and it's disabled in the patch or far fr
   tab.press_in(plaza, "enter")
   expect tab.is_disabled(add) and text_of(tab, "#refusal") == "It’s in your patch."
   press(tab, "First difference")
-  expect tap_at(tab, -100.0, 0.0)
+  expect compare_at(tab, -100.0, 0.0)
     == "Same: thick C-26 D12 at your patch, thick D12 E-33 at the twin."
   expect tab.is_disabled(add) and text_of(tab, "#refusal") == "It’s too far from your patch."
   press(tab, "Back")
@@ -159,11 +140,11 @@ test "a tile is added from above its level" {
   set_time_limit(120s)
   tab = open_split(3, address: "A12 C-7 L3")
   tab.type("Height", "5")
-  expect tap_at(tab, 31.0, 23.0)
+  expect compare_at(tab, 31.0, 23.0)
     == "Same: thick C-6 D-10 L3 at your patch, thick D-9 E4 L3 at the twin."
   press(tab, add)
   expect tab.value("Height") == "5" and ways(tab)[2] == "26 paces northwest"
-  expect numbers_in(tab.texts(css(".twins .extent"))[2]) == [62.0]
+  expect numbers_in(extents(tab)[2]) == [62.0]
   press(tab, "Back")
   expect_patch(tab, "27 tiles", 165)
 }
@@ -172,7 +153,7 @@ test "a double click or a key adds once, even if Escape and Back follow at once"
   set_time_limit(120s)
   tab = open_at_ground(2)
   (is_by_key, pause) = (each(false, true), each(0s, 2s))
-  tap_at(tab, 60.0, -80.0)
+  compare_at(tab, 60.0, -80.0)
 
   // Asking for a box moves the test to Chromium, where a disabled button loses the focus.
   expect tab.bounding_box(add).height > 0.0
@@ -185,7 +166,7 @@ test "a double click or a key adds once, even if Escape and Back follow at once"
   )
   wait(pause)
   tab.click("Back")
-  expect not text_of(tab, "#findings").starts_with("97")
+  expect not findings(tab).starts_with("97")
   wait(2s)
   expect_patch(tab, "27 stones", 98)
 }
@@ -198,8 +179,8 @@ test "on a phone, a tap brings the pair's words and the button into view" {
   for control in ["One picture", "Side by side"] { press(tab, control) }
   if each(false, true) { tab.hover(row(6)) }
   scale = circle_in(tab, :original, ".likeness").1 / 12.2
-  point = (ground.center(read_address("B1 C0").stone) - center_of([])) * scale
-  expect tap_at(tab, point.x, point.y).starts_with("Same: thick B1 C0 at your patch")
+  point = (ground.center(read_address("B1 C0").stone) - picked_center()) * scale
+  expect compare_at(tab, point.x, point.y).starts_with("Same: thick B1 C0 at your patch")
   leaf = tab.bounding_box(css(".leaf"))
   for box in [tab.bounding_box(css("#pair")), tab.bounding_box(add)] {
     expect leaf.y - 1.0 < box.y and box.y + box.height < leaf.y + leaf.height + 1.0
@@ -213,12 +194,12 @@ test "on a phone, a tap brings the pair's words and the button into view" {
 test "a stone can't be added if the twin on show would differ there, or would overlap the patch" {
   set_time_limit(120s)
   tab = open_at_ground(1)
-  expect tap_at(tab, -100.0, -160.0).starts_with("Laid differently: thin A2 C-2 at your patch")
+  expect compare_at(tab, -100.0, -160.0).starts_with("Laid differently: thin A2 C-2 at your patch")
   expect tab.is_disabled(add) and text_of(tab, "#refusal") == "The two would no longer match."
-  expect tap_at(tab, -62.0, 168.0).starts_with("Same: thin B-1 D2 at your patch")
+  expect compare_at(tab, -62.0, 168.0).starts_with("Same: thin B-1 D2 at your patch")
   expect tab.is_disabled(add)
   expect text_of(tab, "#refusal") == "Your patch and the twin would overlap."
-  tap_at(tab, 60.0, -80.0)
+  compare_at(tab, 60.0, -80.0)
   expect tab.is_enabled(add) and text_of(tab, "#refusal") == ""
 }
 
@@ -226,8 +207,8 @@ test "another twin that can't take the stone keeps only its number, until the li
   set_time_limit(120s)
   tab = open_at_ground(3)
   (written, number) = each(("A2 C-2", 1), ("A-1 D2", 2))
-  point = (ground.center(read_address(written).stone) - center_of([])) * 38.0
-  expect tap_at(tab, point.x, point.y).starts_with("Same: thin {written} at your patch")
+  point = (ground.center(read_address(written).stone) - picked_center()) * 38.0
+  expect compare_at(tab, point.x, point.y).starts_with("Same: thin {written} at your patch")
   var turns = facings(tab)
   _ = turns.remove(number - 1)
   press(tab, add)
@@ -237,7 +218,7 @@ test "another twin that can't take the stone keeps only its number, until the li
   expect tab.count(css(".twins li:nth-child({number}) :is(button, svg, .extent)")) == 0
 
   press(tab, "Back")
-  stones = ground.stones_near(Spot {}, 2.6) + [read_address(written).stone]
+  stones = picked_stones([written])
   expect_patch(tab, "27 stones", plain.distances_to_copies(ground, stones, 25.0).size)
   expect tab.count(css("#plaza .twin")) == 5 and tab.count(css("#plaza .twin-{number}")) == 0
   expect not tab.is_visible("Go to twin {number}")
@@ -253,9 +234,9 @@ test "a count that's under way gives way to another stone, a wider search or a c
   set_time_limit(120s)
   tab = open_at_ground(3)
   tab.set_reduced_motion(true)
-  tap_at(tab, -100.0, -160.0)
+  compare_at(tab, -100.0, -160.0)
   tab.click(add)
-  var stones = ground.stones_near(Spot {}, 2.6) + [read_address("A2 C-2").stone]
+  var stones = picked_stones(["A2 C-2"])
   match each(0..3) {
     0 => {
       tap(tab, pixel_of(tab, :original, Spot { x: 103.0, y: 34.0 }), pause: 0s)
@@ -270,9 +251,9 @@ test "a count that's under way gives way to another stone, a wider search or a c
     }
     else => {
       tab.click("Back")
-      expect text_of(tab, "#findings") == "Searching…" and ways(tab).size == 5
+      expect findings(tab) == "Searching…" and ways(tab).size == 5
       press(tab, "Clear the patch")
-      expect tab.count(css(".twin, .twins")) == 0 and text_of(tab, "#findings") == ""
+      expect tab.count(css(".twin, .twins")) == 0 and findings(tab) == ""
     }
   }
 }
@@ -280,7 +261,7 @@ test "a count that's under way gives way to another stone, a wider search or a c
 test "an added stone stops a flight where it is" {
   set_time_limit(120s)
   tab = open_at_ground(3)
-  tap_at(tab, 103.0, 34.0)
+  compare_at(tab, 103.0, 34.0)
   tab.click("First difference")
   wait(600ms)
   placed = placements(tab)
@@ -296,9 +277,9 @@ test "a trip withdraws the offer of a replaced patch, which would change this on
   tab.type("Height", "1")
   tab.press_in(plaza, "enter")
   wait(1s)
-  expect tab.is_visible("Bring it back")
+  expect tab.is_visible(bring_back)
   press(tab, row(1))
-  expect tab.is_visible("At twin 1") and not tab.is_visible("Bring it back")
+  expect tab.is_visible("At twin 1") and not tab.is_visible(bring_back)
   press(tab, "Back")
   expect tab.is_visible("Your patch of 1 tile")
 }
@@ -311,7 +292,7 @@ test "a split stays open, and can be left, when added stones take a center beyon
   // The twin is 0.7 paces from the edge, which is 72° right of up. A pace is 9 pixels.
   (outward, placed) = (Spot.toward(72.0), placements(tab))
   for pixels in [180.0, 165.0, 150.0, 135.0, 120.0] {
-    tap_at(tab, outward.x * pixels, outward.y * pixels)
+    compare_at(tab, outward.x * pixels, outward.y * pixels)
     if tab.is_enabled(add) { press(tab, add) }
   }
 

@@ -1,6 +1,6 @@
 import test_tabs { css, wait }
 import ./helpers/acting { activity_tab, drag, plaza, row, tap }
-import ./helpers/drawing { attribute, has_shape, is_in_picture, marked, numbers_in, paving }
+import ./helpers/drawing { attribute, has_shape, is_in_picture, marked, middle, numbers_in, paving }
 import ./helpers/opening { link_to, open_plaza }
 import ./rules/address { read_address }
 import ./rules/pavement { levels }
@@ -32,9 +32,8 @@ test "far from the start, each stone is drawn where its exact corners are" {
 
   chart = Chart.beside(levels[address.level], address.stone)
   center = chart.center([address.stone])
-  expected = chart.stones_near(center, 15.0).map(
-    stone => chart.outline(stone).map(spot => (spot - center) * 38.0 + Spot { x: 400.0, y: 300.0 })
-  )
+  expected = chart.stones_near(center, 15.0)
+    .map(stone => chart.outline(stone).map(spot => (spot - center) * 38.0 + middle))
   expect expected.all(shape => not shape.any(is_in_picture) or has_shape(drawn, shape))
   expect drawn.all(shape => not shape.any(is_in_picture) or has_shape(expected, shape))
 }
@@ -104,8 +103,7 @@ test "taking hold of the pavement ends a flight" {
 test "the keys walk, tap and rise" {
   set_time_limit(120s)
   tab = open_plaza()
-  shape = paving(tab, ".paving").first_where(it => Spot { x: 400.0, y: 300.0 }.is_inside(it))
-    else panic("there's a gap")
+  shape = paving(tab, ".paving").first_where(it => middle.is_inside(it)) else panic("there's a gap")
   tab.press_in(plaza, "enter")
   expect has_shape(marked(tab, ".original"), shape)
   tab.press_in(plaza, "right")
@@ -160,7 +158,7 @@ test "pressing things at random breaks nothing" {
 test "a flick slides on, and comes to rest" {
   set_time_limit(120s)
   tab = open_plaza()
-  tap(tab, Spot { x: 400.0, y: 300.0 })
+  tap(tab, middle)
   place = attribute(tab, "#plaza .original", "transform")
   tab.finger_down(plaza, 10.0, 10.0)
   for step in 1..=5 {

@@ -1,12 +1,10 @@
 import test_tabs { BrowserTab, css, wait }
 import ./helpers/acting { album_tab, drag, tap }
-import ./helpers/drawing { attribute, has_shape, marked, numbers_in, paving }
+import ./helpers/drawing { has_shape, marked, middle, number_in, paving }
 import ./helpers/opening { open_album }
 import ./rules/spot { Spot }
 
 with test_tabs
-
-const middle = Spot { x: 400.0, y: 300.0 }
 
 fn collect(tab: BrowserTab, name: Str) {
   tab.click("Find a {name}")
@@ -89,7 +87,7 @@ test "a hint at the plaza's edge leads to a rosette that can be tapped" {
   tab = open_album("/?at=A399999999999,B123606797750")
   drag(tab, [(20.0, 20.0), (780.0, 500.0)])
   tab.click("Find a Sun")
-  expect numbers_in(attribute(tab, ".ring", "cy"))[0].is_near(300.0, 0.01)
+  expect number_in(tab, ".ring", "cy").is_near(300.0, 0.01)
   tap(tab, middle)
   expect found(tab) == ["Star", "Sun"]
 }

@@ -2,9 +2,10 @@ import test_tabs { BrowserTab, css, wait }
 import ./helpers/acting { album_tab, flick, plaza, press, row, tap }
 import ./helpers/drawing { has_shape }
 import ./helpers/halves {
-  circle_in, drag_in, expect_in_step, is_split, patch_in, pixel_of, purple_in, shapes_in,
+  circle_in, compare_at, compared_in, drag_in, expect_in_step, is_split, patch_in, purple_in,
 }
 import ./helpers/opening { open_plaza, open_split }
+import ./helpers/panel { findings, text_of, ways }
 import ./rules/address { read_address }
 import ./rules/outlook { Side }
 import ./rules/patch { Patch }
@@ -16,35 +17,28 @@ with test_tabs
 
 const no_pair = "Tap a stone in either half to compare the two."
 
-fn said(tab: BrowserTab) -> Text { tab.texts(css("#pair"))[0] }
-
-fn outlined(tab: BrowserTab, side: Side) -> List<Spot> {
-  shapes_in(tab, side, ".compared", [".over"])[0]
-}
-
 // Taps in each half, which has to say the same, and outline the stones under the point.
-fn tap_at(tab: BrowserTab, x: F64, y: F64) -> Text {
+fn compare_in_both(tab: BrowserTab, x: F64, y: F64) -> Text {
   var answers = List<Text>()
   for side in Side.all {
-    tap(tab, pixel_of(tab, side, Spot { x: 120.0, y: 120.0 }))
-    tap(tab, pixel_of(tab, side, Spot { x, y }))
-    expect Side.all.all(it => Spot { x, y }.is_inside(outlined(tab, it)))
-    answers.push(said(tab))
+    compare_at(tab, 120.0, 120.0, side)
+    answers.push(compare_at(tab, x, y, side))
+    expect Side.all.all(it => Spot { x, y }.is_inside(compared_in(tab, it)))
   }
 
   expect answers[0] == answers[1]
-  expect has_shape([outlined(tab, :original)], outlined(tab, :twin))
+  expect has_shape([compared_in(tab, :original)], compared_in(tab, :twin))
     == answers[0].starts_with("Same")
   answers[0]
 }
 
 fn enter(tab: BrowserTab) -> Text {
   tab.press_in(plaza, "enter")
-  said(tab)
+  text_of(tab, "#pair")
 }
 
 fn expect_no_pair(tab: BrowserTab) {
-  expect said(tab) == no_pair and tab.count(css(".compared")) == 0
+  expect text_of(tab, "#pair") == no_pair and tab.count(css(".compared")) == 0
 }
 
 test "a tap in either half compares the stones there, and leaves the patch alone" {
@@ -52,24 +46,28 @@ test "a tap in either half compares the stones there, and leaves the patch alone
   tab = open_split(1)
   tab.type("Height", "0")
   expect_no_pair(tab)
-  expect tap_at(tab, 60.0, -80.0) == "Same: thick B1 C0 at your patch, thick D-2 E2 at the twin."
-  expect tap_at(tab, -100.0, -160.0)
+  expect compare_in_both(tab, 60.0, -80.0)
+    == "Same: thick B1 C0 at your patch, thick D-2 E2 at the twin."
+  expect compare_in_both(tab, -100.0, -160.0)
     == "Laid differently: thin A2 C-2 at your patch, thick B-2 C-4 at the twin."
-  for side in Side.all { expect has_shape(purple_in(tab, side), outlined(tab, side)) }
-  expect tap_at(tab, -150.0, -150.0)
+  for side in Side.all {
+    expect has_shape(purple_in(tab, side), compared_in(tab, side))
+  }
+
+  expect compare_in_both(tab, -150.0, -150.0)
     == "Laid differently: thick C-2 D0 at your patch, thick D0 E4 at the twin."
   press(tab, "Back")
   expect tab.is_visible("Your patch of 26 stones") and tab.count(css(".compared, #pair")) == 0
-  expect tab.texts(css("#findings"))[0].starts_with("97 twins within 25 paces.")
+  expect findings(tab).starts_with("97 twins within 25 paces.")
 }
 
 test "a pair stays through any move, until another twin or the end of the split" {
   set_time_limit(120s)
   tab = open_split(1)
-  pair = tap_at(tab, -150.0, -150.0)
+  pair = compare_in_both(tab, -150.0, -150.0)
   for control in ["Rise", "First difference", "Whole circle", row(1)] {
     press(tab, control)
-    expect said(tab) == pair and tab.count(css(".compared")) == 2
+    expect text_of(tab, "#pair") == pair and tab.count(css(".compared")) == 2
   }
 
   press(tab, row(2))
@@ -102,25 +100,25 @@ test "at the first difference of a wide likeness, stones differ, and match again
   expect Side.all.all(side => circle_in(tab, side, ".first-fault").0.length() < 0.01)
   expect tab.value("Height") == "0"
   expect tab.is_visible("Go to your patch") and tab.is_visible("Go to twin 6")
-  expect tap_at(tab, -25.0, 0.0)
+  expect compare_in_both(tab, -25.0, 0.0)
     == "Laid differently: thick B-27 C-26 at your patch, thin A-31 C40 at the twin."
-  expect tap_at(tab, -100.0, 0.0)
+  expect compare_in_both(tab, -100.0, 0.0)
     == "Same: thick C-26 D12 at your patch, thick D12 E-33 at the twin."
 }
 
 test "a pair is two tiles of the patch's level, from any height" {
   set_time_limit(120s)
   tab = open_split(3, address: "A12 C-7 L3")
-  expect tab.texts(css(".twins strong"))[2] == "25.6 paces northwest"
+  expect ways(tab)[2] == "25.6 paces northwest"
   tab.type("Height", "3")
-  expect tap_at(tab, 80.0, 60.0)
+  expect compare_in_both(tab, 80.0, 60.0)
     == "Same: thick C-6 D-10 L3 at your patch, thick D-9 E4 L3 at the twin."
-  middle = enter(tab)
+  central = enter(tab)
   tab.type("Height", "0")
-  expect tap_at(tab, 60.0, -80.0)
+  expect compare_in_both(tab, 60.0, -80.0)
     == "Same: thick B7 C-7 L3 at your patch, thick C-9 D-10 L3 at the twin."
   tab.type("Height", "9")
-  expect enter(tab) == middle
+  expect enter(tab) == central
 }
 
 test "at the corner where a star's five stones meet, one of them is paired with one of the twin's" {
@@ -132,7 +130,7 @@ test "at the corner where a star's five stones meet, one of them is paired with 
     tap(tab, Spot { x, y })
   }
 
-  expect tab.texts(css("#findings"))[0].starts_with("133 twins")
+  expect findings(tab).starts_with("133 twins")
   press(tab, row(1))
   press(tab, "Side by side")
   for number in 1..=6 {
@@ -140,7 +138,9 @@ test "at the corner where a star's five stones meet, one of them is paired with 
     words = enter(tab).split(' ').list()
     expect words[0] == "Same:" and star.has(read_address("{words[2]} {words[3]}").stone)
     expect listed[number - 1].patch.stones.has(read_address("{words[8]} {words[9]}").stone)
-    for side in Side.all { expect has_shape(patch_in(tab, side), outlined(tab, side)) }
+    for side in Side.all {
+      expect has_shape(patch_in(tab, side), compared_in(tab, side))
+    }
   }
 }
 

@@ -1,16 +1,18 @@
 import random
 import test_tabs { BrowserTab, css, wait }
-import ./helpers/acting { drag, plaza, tap }
-import ./helpers/drawing { attribute, has_shape, marked, numbers_in, paving, tracing }
-import ./helpers/opening { open_plaza }
+import ./helpers/acting { drag, plaza, tap, triangle }
+import ./helpers/drawing {
+  attribute, center_of_mark, center_of_shapes, has_shape, marked, middle, numbers_in, paving,
+  tracing,
+}
+import ./helpers/opening { open_plaza, picked_stones }
+import ./helpers/panel { bring_back, facings, findings, ways }
 import ./rules/pavement { ground }
 import ./rules/plain { middle_of }
 import ./rules/spot { Spot }
 
 with test_tabs
 
-const middle = Spot { x: 400.0, y: 300.0 }
-const triangle = [(320.0, 240.0), (500.0, 260.0), (380.0, 380.0)]
 const some_of_them = " Here are some of the nearest and the most alike."
 
 fn outline(tab: BrowserTab, route: [(F64, F64)]) {
@@ -40,19 +42,18 @@ test "each twin is drawn where its row says, and faces as it says" {
   tab = open_plaza()
   outline(tab, triangle)
   original = marked(tab, ".original")
-  (ways, facings) = (tab.texts(css(".twins strong")), tab.texts(css(".twins strong + small")))
-  expect ways.size == 6
-  for index, facing in facings {
+  said = ways(tab)
+  expect said.size == 6
+  for index, facing in facings(tab) {
     twin = marked(tab, ".twin-{index + 1}")
-    (from, to) =
-      (middle_of(original.map(it => middle_of(it))), middle_of(twin.map(it => middle_of(it))))
+    (from, to) = (center_of_shapes(original), center_of_shapes(twin))
     tracing = tracing(facing, from, to)
     expect original.all(shape => has_shape(twin, shape.map(spot => tracing.carry(spot))))
 
     heading = (to - from) / from.distance_to(to)
-    expect numbers_in(ways[index])[0].is_near(from.distance_to(to) / 38.0, 0.051)
-    expect ways[index].contains("north") == (heading.y < -0.3827)
-    expect ways[index].contains("east") == (heading.x > 0.3827)
+    expect numbers_in(said[index])[0].is_near(from.distance_to(to) / 38.0, 0.051)
+    expect said[index].contains("north") == (heading.y < -0.3827)
+    expect said[index].contains("east") == (heading.x > 0.3827)
   }
 }
 
@@ -89,7 +90,7 @@ test "a search is doubled three times, and each count is what tracing finds" {
     wait(100ms)
     count = distances.count(distance => distance <= F64(reach))
     found = if count == 0 { "No twin was found" } else { "{count} twins" }
-    expect tab.texts(css("#findings"))[0].starts_with("{found} within {reach} paces.")
+    expect findings(tab).starts_with("{found} within {reach} paces.")
     expect tab.is_visible("Search twice as far") == (reach < 200)
   }
 }
@@ -103,7 +104,7 @@ test "no search is offered beyond 200 paces, however few twins are listed" {
   outline(tab, [(5.0, 5.0), (3195.0, 5.0), (3195.0, 3195.0), (5.0, 3195.0)])
   expect tab.is_visible("Your patch of 14,056 stones")
   for reach in [25, 50, 100] {
-    expect tab.texts(css("#findings"))[0].starts_with("No twin was found within {reach} paces.")
+    expect findings(tab).starts_with("No twin was found within {reach} paces.")
     tab.click("Search twice as far")
     wait(100ms)
   }
@@ -129,7 +130,7 @@ test "a stone that touches the patch can be added, even if it's one of its twins
   set_time_limit(120s)
   tab = open_plaza()
   tap(tab, middle)
-  tap(tab, middle_of(marked(tab, ".twin-1")[0]))
+  tap(tab, center_of_mark(tab, ".twin-1"))
   expect tab.is_visible("Your patch of 2 stones")
 }
 
@@ -183,7 +184,7 @@ test "a patch that's replaced by a tap from a little higher can be brought back"
   expect not tab.is_visible("Tap the plaza to add or remove one.")
   tap(tab, Spot { x: 100.0, y: 300.0 })
   expect tab.is_visible("Your patch of 1 tile")
-  tab.click("Bring it back")
+  tab.click(bring_back)
   wait(100ms)
   expect tab.is_visible("Your patch of 26 stones")
   expect tab.texts(css("#findings")) == ["97 twins within 25 paces.{some_of_them}"]
@@ -207,7 +208,7 @@ test "from any place and height, a tap changes the patch by one stone, or else c
   // A second stray tap mustn't take the way back with it.
   tab.type("Height", "9")
   tab.press_in(plaza, "enter")
-  tab.click("Bring it back")
+  tab.click(bring_back)
   expect portrait(tab) == before
 }
 
@@ -261,7 +262,7 @@ test "a patch that's changed during its search gets its own twins, and not the l
   expect tab.is_visible("Searching…")
   tap(tab, middle + Spot { x: 5.0 * 38.0 })
   wait(1s)
-  stones = ground.stones_near(Spot {}, 2.6) + [ground.stone_under(Spot { x: 5.0 })]
+  stones = picked_stones() + [ground.stone_under(Spot { x: 5.0 })]
   count = plain.distances_to_copies(ground, stones, 25.0).size
   expect tab.texts(css("#findings")) == ["{count} twins within 25 paces.{some_of_them}"]
 }

@@ -1,8 +1,9 @@
 import test_tabs { BoundingBox, BrowserTab, css, wait }
 import ./helpers/acting { drag, plaza, press, row }
-import ./helpers/drawing { attribute, numbers_in }
+import ./helpers/drawing { attribute, numbers_in, spot_in }
 import ./helpers/halves { circle_in, drag_in, expect_in_step, size_of }
 import ./helpers/opening { open_split, open_with_patch }
+import ./helpers/panel { bring_back }
 import ./rules/outlook { Side }
 import ./rules/spot { Spot }
 
@@ -94,7 +95,7 @@ test "signs keep clear of a notice" {
   // Each drag takes the patch and its twins farther toward the notice, and then beyond it.
   for _ in 0..6 {
     drag(tab, [(2.0, picture.height - 2.0), (picture.width * 0.2, picture.height * 0.8)])
-    expect tab.is_visible("Bring it back")
+    expect tab.is_visible(bring_back)
     expect_all_whole(tab)
   }
 }
@@ -102,13 +103,9 @@ test "signs keep clear of a notice" {
 // The bearings of a compass's N and E, clockwise from up.
 fn compass_in(tab: BrowserTab, side: Side) -> List<F64> {
   expect tab.texts(css("#label-{side.name} text")) == ["E", "N"]
-  ["north", "east"].map(needle => {
-    [x, y] = ["x", "y"].map(
-      name => attribute(tab, "#label-{side.name} .{needle} text", name).to_float()
-        else panic("it isn't a number")
-    ) else panic("there are two")
-    Spot { x, y }.bearing().round() % 360.0
-  })
+  ["north", "east"].map(
+    needle => spot_in(tab, "#label-{side.name} .{needle} text", "x", "y").bearing().round() % 360.0
+  )
 }
 
 test "each half has a label and a compass, which follow the twin's row" {

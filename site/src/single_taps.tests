@@ -2,28 +2,16 @@
 // the window's top left.
 import test_tabs { BoundingBox, BrowserTab, css, wait }
 import ./helpers/acting { Pointer, click_at, drag, let_go, plaza, press, put_down, row }
-import ./helpers/drawing { attribute, marked }
+import ./helpers/drawing { center_of_box, center_of_mark, marked, placement, point_of }
 import ./helpers/opening { open_plaza }
-import ./rules/plain { middle_of }
+import ./helpers/panel { bring_back }
 import ./rules/spot { Spot }
 
 with test_tabs
 
-const bring_back = "Bring it back"
-
-fn center_of(box: BoundingBox) -> Spot {
-  Spot { x: box.x + box.width / 2.0, y: box.y + box.height / 2.0 }
-}
-
-fn point_of(tab: BrowserTab, target: Str) -> Spot { center_of(tab.bounding_box(target)) }
-
 // The next tap on the pavement will replace this patch.
 fn rise_over_patch(tab: BrowserTab) {
   for control in ["Pick one for me", "Rise"] { press(tab, control) }
-}
-
-fn placement(tab: BrowserTab) -> Text {
-  attribute(tab, ".paving:first-of-type .block:first-of-type", "transform")
 }
 
 test "a tap where the notice's buttons are about to appear leaves the old patch on offer" {
@@ -43,7 +31,7 @@ test "a tap near the side of the picture moves nothing, and a later one on the s
   click_at(tab, :finger, Spot { x: each(28.0, 362.0), y: 236.0 }, pause: 3s)
   expect tab.is_visible("Your patch of 1 stone") and placement(tab) == before
   click_at(tab, :finger, point_of(tab, "Go to your patch"), pause: 3s)
-  expect middle_of(marked(tab, ".original")[0]).distance_to(point_of(tab, plaza)) < 0.5
+  expect center_of_mark(tab, ".original").distance_to(point_of(tab, plaza)) < 0.5
 }
 
 // A finger that lands this near a control is taken to mean it.
@@ -56,7 +44,7 @@ fn is_near(box: BoundingBox, point: Spot) -> Bool {
 fn risky_points(tab: BrowserTab) -> List<Spot> {
   tab.press_in(plaza, "enter")
   wait(1s)
-  var points = tab.bounding_boxes(css(".toasts button")).map(center_of)
+  var points = tab.bounding_boxes(css(".toasts button")).map(center_of_box)
   tab.press_in(bring_back, "enter")
   wait(1s)
   (picture, covers) = (tab.bounding_box(plaza), tab.bounding_boxes(css(".sign, .lift")))
@@ -166,7 +154,8 @@ test "a double click on any part of any notice does what one click does" {
   bring_up(tab, notice)
   first = tab.bounding_box(css(".toasts > :first-child"))
   buttons = tab.bounding_boxes(css(".toasts > :first-child button"))
-  for point in buttons.map(center_of) + [Spot { x: first.x + 30.0, y: center_of(first).y }] {
+  for point in buttons.map(center_of_box)
+      + [Spot { x: first.x + 30.0, y: center_of_box(first).y }] {
     var outcomes = List<(Text, Text)>()
     for is_double in [false, true] {
       tab.reload()
@@ -199,6 +188,6 @@ test "quick taps on the pavement all count, and a finger may just miss a button"
   }
 
   button = tab.bounding_box("Outline a patch")
-  click_at(tab, :finger, Spot { x: button.x - 3.0, y: center_of(button).y })
+  click_at(tab, :finger, Spot { x: button.x - 3.0, y: center_of_box(button).y })
   expect tab.is_visible("Stop outlining")
 }

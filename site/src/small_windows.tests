@@ -1,6 +1,7 @@
 // The panel in a window that's small, or zoomed.
 import test_tabs { BoundingBox, BrowserTab, css, wait }
 import ./helpers/acting { click_at, plaza }
+import ./helpers/drawing { center_of_box }
 import ./helpers/opening { open_album }
 import ./rules/motifs { corners, rosettes }
 import ./rules/spot { Spot }
@@ -27,7 +28,7 @@ fn reach_name(tab: BrowserTab, card: Str) -> Spot {
   box = tab.bounding_box(card)
   name = BoundingBox { ..box, y: bottom_of(box) - 26.0, height: 22.0 }
   expect shows(tab, name) and not name.overlaps(tab.bounding_box(css("#sighting")))
-  Spot { x: name.x + name.width / 2.0, y: name.y + name.height / 2.0 }
+  center_of_box(name)
 }
 
 fn shows_message(tab: BrowserTab, words: Str) -> Bool {

@@ -1,11 +1,14 @@
 import test_tabs { BrowserTab, css, wait }
 import ./helpers/acting { album_tab, click_in_place, drag, plaza, press, row, tap }
-import ./helpers/drawing { has_shape, marked, paving, tracing }
+import ./helpers/drawing {
+  center_of_mark, has_shape, middle, paving, point_of, shapes_in_blocks, tracing,
+}
 import ./helpers/halves {
-  center_in, circle_in, corner_of, drag_in, expect_in_step, is_split, patch_in, pixel_of, purple_in,
-  shapes_in, size_of,
+  as_shown, center_in, circle_in, corner_of, drag_in, expect_in_step, is_split, patch_in, paving_in,
+  pixel_of, purple_in, size_of,
 }
 import ./helpers/opening { open_plaza, open_split, open_trip }
+import ./helpers/panel { facings, stopped_short, text_of, ways }
 import ./rules/outlook { Side }
 import ./rules/plain { middle_of }
 import ./rules/spot { Spot }
@@ -39,26 +42,25 @@ test "each half has its own place's stones, which are purple if unmatched, and e
   set_time_limit(120s)
   (number, level, address) = each((1, 0, ""), (2, 0, ""), (3, 3, "A12 C-7 L3"))
   tab = open_trip(number, address)
-  facing = tab.texts(css(".twins strong + small"))[number - 1]
+  facing = facings(tab)[number - 1]
   press(tab, "Side by side")
   press(tab, "First difference")
   drag_in(tab, :twin, Spot {}, Spot { x: 17.0, y: 24.0 })
-  shaded = Side.all.map(
-    side => List.filled_by(5, shade => shapes_in(tab, side, ".level-{level} .block", [
-      ".stone-thick.shade-{shade}",
-      ".stone-thin.shade-{shade}",
-    ]))
-  )
+  shaded = Side.all.map(side => List.filled_by(5, shade => {
+    paths = [".stone-thick.shade-{shade}", ".stone-thin.shade-{shade}"]
+    as_shown(tab, side, shapes_in_blocks(tab, "#half-{side.name} .level-{level}", paths))
+  }))
+
   laid = shaded.map(shades => shades.flat_map(shapes => shapes))
   for index, side in Side.all {
-    purple = purple_in(tab, side)
-    expect purple.any(shape => shape.any(is_in_half))
+    differing = purple_in(tab, side)
+    expect differing.any(shape => shape.any(is_in_half))
     for shade in 0..5 {
       for shape in shaded[index][shade].filter(
         it => it.any(is_in_half) and is_in_half(middle_of(it))
       ) {
         is_matched = has_shape(laid[1 - index], shape)
-        expect has_shape(purple, shape) == not is_matched
+        expect has_shape(differing, shape) == not is_matched
         expect has_shape(shaded[1 - index][shade], shape) == is_matched
       }
     }
@@ -74,7 +76,7 @@ test "each half has its own place's stones, which are purple if unmatched, and e
   // With north up again, the same stones are there, turned as the twin's row says.
   press(tab, "One picture")
   whole = paving(tab, ".level-{level}")
-  tracing = tracing(facing, Spot {}, Spot { x: 400.0, y: 300.0 })
+  tracing = tracing(facing, Spot {}, middle)
   for shape in laid[1].filter(it => middle_of(it).length() < 280.0 and it.any(is_in_half)) {
     expect has_shape(whole, shape.map(point => tracing.carry(point)))
   }
@@ -84,12 +86,11 @@ test "from high up, the twin's half has the larger tiles of its own place" {
   set_time_limit(120s)
   tab = open_split(2)
   tab.type("Height", "4")
-  tiles =
-    shapes_in(tab, :twin, ".level-4 .block", List.filled_by(10, i => "path:nth-of-type({i + 1})"))
+  tiles = paving_in(tab, :twin, 4)
   expect tab.is_visible("Level 4") and tab.count(css(".level-0")) == 0
   press(tab, "One picture")
   whole = paving(tab, ".level-4")
-  tracing = tracing("Mirrored, then 144° left", Spot {}, Spot { x: 400.0, y: 300.0 })
+  tracing = tracing("Mirrored, then 144° left", Spot {}, middle)
   for shape in tiles.filter(it => middle_of(it).length() < 200.0) {
     expect has_shape(whole, shape.map(point => tracing.carry(point)))
   }
@@ -108,9 +109,8 @@ test "a drag, an arrow, the wheel or a pinch in either half moves both, under th
 
     // The wheel turns over Rise or over the level's name, which are in different halves.
     part = if side == :twin { "Rise".text() } else { css("#level") }
-    (box, radius) = (tab.bounding_box(part), circle_in(tab, side, ".likeness").1)
-    pointer = Spot { x: box.x + box.width / 2.0 - 368.0, y: box.y + box.height / 2.0 }
-      - pixel_of(tab, side, Spot {})
+    radius = circle_in(tab, side, ".likeness").1
+    pointer = point_of(tab, part) - Spot { x: 368.0 } - pixel_of(tab, side, Spot {})
     tab.scroll_by(part, 0.0, -50.0)
     growth = circle_in(tab, side, ".likeness").1 / radius
     expect growth > 1.05
@@ -127,10 +127,6 @@ test "a drag, an arrow, the wheel or a pinch in either half moves both, under th
   }
 }
 
-fn center_of(tab: BrowserTab, mark: Str) -> Spot {
-  middle_of(marked(tab, mark).map(shape => middle_of(shape))) - Spot { x: 400.0, y: 300.0 }
-}
-
 test "One picture returns to the end that she came from, even after another row" {
   set_time_limit(120s)
   tab = open_trip(1)
@@ -141,7 +137,7 @@ test "One picture returns to the end that she came from, even after another row"
   drag_in(tab, :twin, Spot {}, Spot { x: 70.0, y: -30.0 })
   press(tab, "One picture")
   expect not is_split(tab) and tab.is_visible("At your patch") and tab.value("Height") == "1"
-  expect center_of(tab, ".original").distance_to(Spot { x: 70.0, y: -30.0 }) < 0.1
+  expect center_of_mark(tab, ".original").distance_to(middle + Spot { x: 70.0, y: -30.0 }) < 0.1
   press(tab, "Compare from the twin")
   expect tab.is_visible("At twin 2")
 }
@@ -162,7 +158,7 @@ test "Back or another tab ends the split with the trip" {
   press(tab, "Twins")
   expect tab.count(css("#plaza .twin")) == 6 and tab.count(css(".likeness")) == 0
   press(tab, row(1))
-  expect not is_split(tab) and center_of(tab, ".twin").length() < 0.1
+  expect not is_split(tab) and center_of_mark(tab, ".twin").distance_to(middle) < 0.1
 }
 
 test "a split in flight opens at rest, and a double click splits or joins once" {
@@ -182,7 +178,7 @@ test "a split in flight opens at rest, and a double click splits or joins once" 
     if is_splitting { expect expect_in_step(tab).length() < 0.1 }
   }
 
-  expect center_of(tab, ".twin").length() < 0.1
+  expect center_of_mark(tab, ".twin").distance_to(middle) < 0.1
   for _ in 0..2 {
     tab.click("Side by side")
     expect is_split(tab)
@@ -244,7 +240,6 @@ test "on a phone the halves follow the picture's shape, and every button can be 
 }
 
 const cannot_split = "That’s beyond the edge, so the two can’t be shown side by side."
-const stopped_short = "That’s beyond the edge, so this is as near as the page can take you."
 
 test "the halves stay in step at the edge, and a twin beyond it ends the split" {
   set_time_limit(120s)
@@ -256,7 +251,7 @@ test "the halves stay in step at the edge, and a twin beyond it ends the split" 
   // The twin is 0.7 paces from the edge, and its north is 72° right of up.
   expect (expect_in_step(tab) / -38.0).dot(Spot.toward(72.0)).is_near(0.7, 0.05)
   tab.press_in(plaza, "enter")
-  expect tab.texts(css("#pair"))[0].starts_with("Same")
+  expect text_of(tab, "#pair").starts_with("Same")
 
   tab.click(row(6))
   wait(2s)
@@ -296,10 +291,11 @@ test "a patch whose center is beyond the edge can't be split from a twin that's 
   press(tab, "Twins")
   drag(tab, [(400.0, 20.0), (400.0, 500.0)])
   tap(tab, Spot { x: 400.0, y: 250.0 })
-  south = tab.texts(css(".twins strong")).find_last_where(way => way.contains("south"))
-    else panic("no twin is to the south")
+  south =
+    ways(tab).find_last_where(way => way.contains("south")) else panic("no twin is to the south")
   press(tab, row(south + 1))
-  expect center_of(tab, ".twin").length() < 0.1 and not tab.is_visible(stopped_short)
+  expect center_of_mark(tab, ".twin").distance_to(middle) < 0.1
+    and not tab.is_visible(stopped_short)
   expect tab.is_disabled("Side by side") and tab.is_visible(cannot_split)
 }
 

@@ -1,18 +1,14 @@
 import test_tabs { BrowserTab, css, wait }
-import ./helpers/acting { activity_tab, album_tab, drag, flick, plaza, tap }
-import ./helpers/drawing { attribute, has_shape, marked, paving }
+import ./helpers/acting { activity_tab, album_tab, drag, flick, plaza, tap, triangle }
+import ./helpers/drawing { has_shape, marked, paving, placement }
 import ./helpers/opening { open_plaza }
+import ./helpers/panel { findings }
 import ./rules/plain { middle_of }
 import ./rules/spot { Spot }
 
 with test_tabs
 
 const bare_spot = Spot { x: 600.0, y: 300.0 }
-
-// This changes whenever the pavement moves.
-fn placement(tab: BrowserTab) -> Text {
-  attribute(tab, ".paving:first-of-type .block:first-of-type", "transform")
-}
 
 test "a tap that stops a slide leaves the patch alone, and the next one adds a stone" {
   set_time_limit(120s)
@@ -24,7 +20,7 @@ test "a tap that stops a slide leaves the patch alone, and the next one adds a s
   tap(tab, bare_spot)
   wait(2s)
   expect placement(tab) == stopped and tab.is_visible("Your patch of 26 stones")
-  expect tab.texts(css("#findings"))[0].starts_with("97 twins within 25 paces.")
+  expect findings(tab).starts_with("97 twins within 25 paces.")
 
   patch = marked(tab, ".original")
   touching = paving(tab, ".paving").filter(shape => shape.any(corner => has_shape(patch, [corner])))
@@ -99,7 +95,7 @@ test "a drag, an outline, a pinch, the wheel or a key takes over from a flight" 
     0 => drag(tab, [(300.0, 300.0), (350.0, 300.0)])
     1 => {
       tab.key_down("shift")
-      drag(tab, [(320.0, 240.0), (500.0, 260.0), (380.0, 380.0)])
+      drag(tab, triangle)
     }
     2 => {
       tab.finger_down(plaza, 200.0, 300.0)

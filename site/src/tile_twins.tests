@@ -1,25 +1,16 @@
 // Twins of patches of tiles, which have to be made of the same stones too.
 import test_tabs { BrowserTab, css }
 import ./helpers/acting { album_tab, drag, press, row, tap }
-import ./helpers/drawing { has_shape, marked }
-import ./helpers/halves { patch_in, pixel_of, shapes_in }
+import ./helpers/drawing { center_of_mark, has_shape, middle }
+import ./helpers/halves { patch_in, paving_in, pixel_of }
 import ./helpers/opening { open_plaza, open_twins_at }
+import ./helpers/panel { extents, facings, findings, ways }
 import ./rules/address { read_address }
 import ./rules/outlook { Side }
 import ./rules/plain { middle_of }
 import ./rules/spot { Spot }
 
 with test_tabs
-
-const middle = Spot { x: 400.0, y: 300.0 }
-
-fn findings(tab: BrowserTab) -> Text { tab.texts(css("#findings"))[0] }
-
-fn ways(tab: BrowserTab) -> List<Text> { tab.texts(css(".twins strong")) }
-
-fn facings(tab: BrowserTab) -> List<Text> { tab.texts(css(".twins strong + small")) }
-
-fn extents(tab: BrowserTab) -> List<Text> { tab.texts(css(".twins .extent")) }
 
 fn open_with_star(level: Int) -> BrowserTab {
   tab = open_plaza()
@@ -39,8 +30,7 @@ fn step(from: Str, to: Str) -> Spot {
 // The stones of the ground that lie under a half's tiles, wholly or in part, and are in view.
 fn stones_under(tab: BrowserTab, side: Side) -> List<List<Spot>> {
   tiles = patch_in(tab, side)
-  paths = List.filled_by(10, index => "path:nth-of-type({index + 1})")
-  shapes_in(tab, side, ".level-0 .block", paths).filter(stone => {
+  paving_in(tab, side, 0).filter(stone => {
     center = middle_of(stone)
     center.x.abs() < 199.0
       and center.y.abs() < 299.0
@@ -78,7 +68,7 @@ test "a lone tile's twin is shown the way round in which its stones match" {
   tap(tab, middle)
   expect findings(tab).starts_with("1,499 twins within 106 paces.")
   north = ways(tab).find("4 paces north") else panic("it's the nearest")
-  center = middle_of(marked(tab, ".twin-{north + 1}")[0])
+  center = center_of_mark(tab, ".twin-{north + 1}")
   expect center.distance_to(middle + step("A1 E0 L3", "D0 E0 L3")) < 0.2
   expect facings(tab)[north] is "Turned 72° left" | "Mirrored, then 144° left"
   if ways(tab).find("5.3 paces south") is some(south) {

@@ -1,9 +1,11 @@
 import test_tabs { BrowserTab, css, wait }
 import ./helpers/acting { click_at, click_in_place, drag, plaza, press, row, tap }
 import ./helpers/drawing {
-  attribute, has_shape, is_in_picture, marked, numbers_in, shapes, tracing,
+  attribute, center_of_mark, has_shape, is_in_picture, is_over, marked, middle, number_in,
+  numbers_in, point_of, purple, spot_in, tracing,
 }
 import ./helpers/opening { link_to, open_plaza, open_with_patch }
+import ./helpers/panel { extents, facings, findings, stopped_short, text_of }
 import ./rules/address { Address, read_address }
 import ./rules/pavement { ground, levels }
 import ./rules/plain { Chart, Tracing, middle_of }
@@ -11,24 +13,15 @@ import ./rules/spot { Spot }
 
 with test_tabs
 
-const middle = Spot { x: 400.0, y: 300.0 }
-
-fn center_of(tab: BrowserTab, mark: Str) -> Spot {
-  middle_of(marked(tab, mark).map(shape => middle_of(shape)))
-}
-
-fn is_over(tab: BrowserTab, mark: Str) -> Bool { center_of(tab, mark).distance_to(middle) < 0.5 }
-
 test "each sign is on the way to its twin" {
   set_time_limit(120s)
   tab = open_with_patch()
   picture = tab.bounding_box(plaza)
   for number in 1..=6 {
-    box = tab.bounding_box("Go to twin {number}")
-    sign = Spot { x: box.x + box.width / 2.0 - picture.x, y: box.y + box.height / 2.0 }
+    sign = point_of(tab, "Go to twin {number}") - Spot { x: picture.x }
     expect is_in_picture(sign)
     expect (sign - middle).bearing()
-      .is_near((center_of(tab, ".twin-{number}") - middle).bearing(), 0.5)
+      .is_near((center_of_mark(tab, ".twin-{number}") - middle).bearing(), 0.5)
   }
 }
 
@@ -47,10 +40,10 @@ test "each sign is in the picture on a phone that's held sideways" {
 test "a sign takes the visitor to its twin, and she can go to and fro, and come back" {
   set_time_limit(120s)
   tab = open_with_patch()
-  way = center_of(tab, ".twin-5") - center_of(tab, ".original")
+  way = center_of_mark(tab, ".twin-5") - center_of_mark(tab, ".original")
   press(tab, "Go to twin 5")
   expect tab.is_visible("At twin 5") and is_over(tab, ".twin")
-  expect (middle - center_of(tab, ".original")).bearing().is_near(way.bearing(), 0.1)
+  expect (middle - center_of_mark(tab, ".original")).bearing().is_near(way.bearing(), 0.1)
   press(tab, "Compare from your patch")
   expect tab.is_visible("At your patch") and is_over(tab, ".original")
   press(tab, "Go to the other end")
@@ -126,7 +119,7 @@ test "a double tap on a phone counts once, though the finger lands a little way 
   tab.resize(360, 700)
   for (control, heading) in [(row(1), "At twin 1"), ("Back", "Your patch of 26 stones")] {
     tab.focus(control)
-    spot = center_of_box(tab, control)
+    spot = point_of(tab, control)
     for drift in [0.0, 15.0] {
       click_at(tab, :finger, spot + Spot { x: drift }, pause: 200ms)
     }
@@ -150,9 +143,9 @@ test "only a second half is dropped, and not a later click, a key or a drag" {
   wait(300ms)
   tab.pointer_down()
   tab.point_at(plaza, 600.0, 400.0)
-  held = center_of(tab, ".twin")
+  held = center_of_mark(tab, ".twin")
   wait(3s)
-  expect center_of(tab, ".twin") == held and not is_over(tab, ".twin")
+  expect center_of_mark(tab, ".twin") == held and not is_over(tab, ".twin")
 }
 
 test "a stray tap on a trip leaves the patch alone" {
@@ -181,39 +174,21 @@ test "the wheel goes on rising when the patch's sign comes under the pointer" {
   expect tab.texts(css("#level strong")) == ["Level 2"]
 }
 
-fn center_of_box(tab: BrowserTab, target: Str) -> Spot {
-  box = tab.bounding_box(target)
-  Spot { x: box.x + box.width / 2.0, y: box.y + box.height / 2.0 }
-}
-
 test "the wheel zooms about the pointer, over the plaza and everything that floats on it" {
   set_time_limit(120s)
   tab = open_with_patch()
   if each(false, true) { press(tab, "Go to twin 6") }
-  corner = center_of_box(tab, plaza) - middle
+  corner = point_of(tab, plaza) - middle
   for index in 1..=tab.count(css(".scene > *")) {
     part = css(".scene > :nth-child({index})")
-    pointer = center_of_box(tab, part) - corner
-    before = center_of(tab, ".original") - pointer
+    pointer = point_of(tab, part) - corner
+    before = center_of_mark(tab, ".original") - pointer
     size = numbers_in(attribute(tab, "#plaza .original", "transform"))[2]
     tab.scroll_by(part, 0.0, -10.0)
     growth = numbers_in(attribute(tab, "#plaza .original", "transform"))[2] / size
     expect growth > 1.01
-    expect center_of(tab, ".original").distance_to(pointer + before * growth) < 0.5
+    expect center_of_mark(tab, ".original").distance_to(pointer + before * growth) < 0.5
   }
-}
-
-fn number(tab: BrowserTab, selector: Str, name: Str) -> F64 {
-  attribute(tab, selector, name).to_float() else panic("it isn't a number")
-}
-
-fn faults(tab: BrowserTab) -> List<List<Spot>> {
-  var found = List<List<Spot>>()
-  for block in 1..=tab.count(css(".faults .block")) {
-    found.append(shapes(tab, ".faults .block:nth-of-type({block})", "path"))
-  }
-
-  found
 }
 
 // Pixels are rounded too coarsely to lay a tracing by, so this asks which stones are drawn.
@@ -231,7 +206,7 @@ test "at either end, the stones that are marked as different are those that a tr
   tab.set_reduced_motion(true)
   home = exact_center(tab, chart, ".original")
   twin = exact_center(tab, chart, ".twin-{twin_number}")
-  out = tracing(tab.texts(css(".twins strong + small"))[twin_number - 1], home, twin)
+  out = tracing(facings(tab)[twin_number - 1], home, twin)
   back = Tracing {
     ..out,
     from: twin,
@@ -243,23 +218,24 @@ test "at either end, the stones that are marked as different are those that a tr
   if not is_at_twin { tab.click("Compare from your patch") }
 
   away = if is_at_twin { back } else { out }
-  scale = center_of(tab, ".original").distance_to(center_of(tab, ".twin")) / home.distance_to(twin)
-  (there, drawn) = (chart.survey(away.to, 12.0), faults(tab))
-  radius = number(tab, ".likeness", "r")
+  scale = center_of_mark(tab, ".original").distance_to(center_of_mark(tab, ".twin"))
+    / home.distance_to(twin)
+  (there, drawn) = (chart.survey(away.to, 12.0), purple(tab))
+  radius = number_in(tab, ".likeness", "r")
   for stone in on.stones_near(away.from, min(300.0 / scale, 11.0)) {
     pixels = on.outline(stone).map(spot => middle + (spot - away.from) * scale)
     expect has_shape(drawn, pixels) == not there.has(away.print(chart, stone))
   }
 
   // The circle is clear of differences, and the first is just outside its mark.
-  first = Spot { x: number(tab, ".first-fault", "cx"), y: number(tab, ".first-fault", "cy") }
+  first = spot_in(tab, ".first-fault", "cx", "cy")
   expect first.distance_to(middle).is_near(radius, 0.01)
   expect drawn.all(shape => shape.all(spot => spot.distance_to(middle) > radius - 0.1))
   expect drawn.any(shape => any turn in 0..20 {
     (first + Spot.toward(F64(turn) * 18.0)).is_inside(shape)
   })
 
-  [paces, stones] = numbers_in(tab.texts(css("#verdict"))[0]) else panic("it has two figures")
+  [paces, stones] = numbers_in(text_of(tab, "#verdict")) else panic("it has two figures")
   expect paces.is_near(radius / scale * 1.618034.powi(level), 0.05)
   expect stones == F64(on.stones_near(away.from, radius / scale).size)
 }
@@ -276,19 +252,19 @@ test "a likeness says “at least” just when it ran past 128 sides" {
   tab.set_reduced_motion(true)
   press(tab, "Twins")
   press(tab, "Pick one for me")
-  extents = tab.texts(css(".extent")).map(text => text.replace("alike for ", ""))
-  expect extents.sorted()
+  figures = extents(tab).map(text => text.replace("alike for ", ""))
+  expect figures.sorted()
     == List<Text>.filled(2, "2.1 paces") + List<Text>.filled(4, "at least 128 paces")
 
-  long = extents.find("at least 128 paces") else panic("no likeness is long")
+  long = figures.find("at least 128 paces") else panic("no likeness is long")
   press(tab, row(long + 1))
   expect tab.texts(css("#verdict")) == [
     "The two places match for at least 128 paces in every direction, which takes in {many.with_commas()} stones. The comparison stops there.",
   ]
   expect not tab.is_visible("First difference") and tab.count(css(".first-fault, .to-fault")) == 0
-  expect tab.count(css(".faults .block")) > 0 and faults(tab).is_empty()
+  expect tab.count(css(".faults .block")) > 0 and purple(tab).is_empty()
 
-  short = extents.find("2.1 paces") else panic("no likeness is short")
+  short = figures.find("2.1 paces") else panic("no likeness is short")
   press(tab, row(short + 1))
   expect tab.texts(css("#verdict")) == [
     "The two places match for 2.1 paces in every direction, which takes in {few} stones. Then the likeness fails.",
@@ -302,8 +278,8 @@ test "a twin of a patch in pieces may differ at its middle, and the row and the 
   tab.set_reduced_motion(true)
   tap(tab, Spot { x: 250.0, y: 300.0 })
   tap(tab, Spot { x: 550.0, y: 330.0 })
-  expect tab.texts(css("#findings"))[0].starts_with("1,781 twins within 25 paces.")
-  expect tab.texts(css(".extent"))[..3]
+  expect findings(tab).starts_with("1,781 twins within 25 paces.")
+  expect extents(tab)[..3]
     == ["alike for 4.3 paces", "differs at its middle", "differs at its middle"]
   for number in [2, 3] {
     press(tab, row(number))
@@ -334,16 +310,16 @@ test "a sign leads to the end of a likeness that's wider than the picture" {
   tab.click("Go to twin 6")
   expect tab.count(css(".paving")) == 1 and tab.count(css(".level-0")) == 1
   tab.click("Go to the first difference")
-  expect number(tab, ".first-fault", "cx").is_near(400.0, 0.01)
-  expect faults(tab).any(shape => middle_of(shape).distance_to(middle) < 38.0)
+  expect number_in(tab, ".first-fault", "cx").is_near(400.0, 0.01)
+  expect purple(tab).any(shape => middle_of(shape).distance_to(middle) < 38.0)
 }
 
 // How many pixels the circle could grow by, and still be in the picture and above the controls.
 fn room_to_spare(tab: BrowserTab) -> F64 {
   (picture, controls) = (tab.bounding_box(plaza), tab.bounding_box(css(".lift")))
-  center = Spot { x: number(tab, ".likeness", "cx"), y: number(tab, ".likeness", "cy") }
+  center = spot_in(tab, ".likeness", "cx", "cy")
   expect center.distance_to(Spot { x: picture.width, y: picture.height } / 2.0) < 0.01
-  min(center.x, controls.y - picture.y - center.y) - number(tab, ".likeness", "r")
+  min(center.x, controls.y - picture.y - center.y) - number_in(tab, ".likeness", "r")
 }
 
 test "Whole circle shows all of a wide likeness from either end, and goes no higher than it may" {
@@ -356,7 +332,7 @@ test "Whole circle shows all of a wide likeness from either end, and goes no hig
     expect room_to_spare(tab) < 0.0
     drag(tab, [(20.0, 20.0), (200.0, 100.0)])
     press(tab, "Whole circle")
-    expect 10.0 <= room_to_spare(tab) < 0.618 * number(tab, ".likeness", "r")
+    expect 10.0 <= room_to_spare(tab) < 0.618 * number_in(tab, ".likeness", "r")
     expect tab.count(css(".first-fault")) == 1 and tab.count(css(".to-fault")) == 0
     expect not tab.bounding_box(css(".first-fault")).overlaps(tab.bounding_box(css(".lift")))
     expect not tab.is_visible("Comparing")
@@ -379,14 +355,14 @@ test "a trip among tiles is measured in paces on the ground" {
   press(tab, "Go to twin 1")
   tile = marked(tab, ".twin")[0]
   pace = tile[0].distance_to(tile[1]) / 2.618
-  distance = center_of(tab, ".original").distance_to(middle) / pace
-  radius = number(tab, ".likeness", "r") / pace
+  distance = center_of_mark(tab, ".original").distance_to(middle) / pace
+  radius = number_in(tab, ".likeness", "r") / pace
   for (figure, expected) in [
     (".twins strong", distance),
     (".extent", radius),
     ("#verdict", radius),
   ] {
-    expect numbers_in(tab.texts(css(figure))[0])[0].is_near(expected, 0.1)
+    expect numbers_in(text_of(tab, figure))[0].is_near(expected, 0.1)
   }
 }
 
@@ -401,8 +377,6 @@ test "turning to another tab in flight ends the trip, and keeps the patch" {
   expect tab.count(css("#plaza .twin")) == 6
 }
 
-const stopped_short = "That’s beyond the edge, so this is as near as the page can take you."
-
 test "a trip to a twin that's out of sight beyond the edge says so" {
   set_time_limit(120s)
   tab = open_plaza("/?at=A399999999999,B123606797750")
@@ -411,7 +385,7 @@ test "a trip to a twin that's out of sight beyond the edge says so" {
   drag(tab, [(20.0, 20.0), (780.0, 500.0)])
   press(tab, "Pick one for me")
   tab.click(row(5))
-  expect tab.is_visible("At twin 5") and not is_in_picture(center_of(tab, ".twin"))
+  expect tab.is_visible("At twin 5") and not is_in_picture(center_of_mark(tab, ".twin"))
   expect tab.is_visible(stopped_short)
 }
 
@@ -429,7 +403,7 @@ test "in any corner of the plaza, a trip ends where it was going, or else says w
     for is_to_fault in [false, true] {
       tab.click(if is_to_fault { "First difference" } else { row(twin_number) })
       mark = if is_to_fault { ".first-fault" } else { ".likeness" }
-      goal = Spot { x: number(tab, mark, "cx"), y: number(tab, mark, "cy") }
+      goal = spot_in(tab, mark, "cx", "cy")
       has_arrived = goal.distance_to(middle) < 0.01
       expect tab.is_visible(stopped_short) == not has_arrived
       arrivals.push(has_arrived)

@@ -1,15 +1,16 @@
 import test_tabs { BrowserTab, css, wait }
 import ./helpers/acting { drag, plaza, tap }
-import ./helpers/drawing { has_shape, marked, numbers_in, paving, shapes }
+import ./helpers/drawing {
+  has_shape, is_over, marked, middle, numbers_in, paving, shapes_in_blocks,
+}
 import ./helpers/opening { open_plaza }
+import ./helpers/panel { text_of }
 import ./rules/address { Address }
 import ./rules/pavement { ground }
 import ./rules/plain { middle_of }
 import ./rules/spot { Spot }
 
 with test_tabs
-
-const middle = Spot { x: 400.0, y: 300.0 }
 
 fn open_addresses() -> BrowserTab {
   tab = open_plaza()
@@ -46,7 +47,7 @@ test "the page says what an address is and where" {
   set_time_limit(120s)
   tab = open_addresses()
   go_to(tab, "b-20 a40")
-  said = tab.texts(css("#whereabouts"))[0]
+  said = text_of(tab, "#whereabouts")
   expect said.starts_with("A thick stone, ") and said.ends_with(" paces northwest of the start.")
   expect numbers_in(said)[0].is_near(131.0, 2.0)
   expect tab.texts(css(".legend li")) == ["Lane A40", "Lane B-20"]
@@ -59,11 +60,7 @@ test "both lanes run through the stone, with their rungs in their own letter's d
   go_to(tab, "A2 D5 L{level}")
   drawn = paving(tab, ".level-{level}")
   for index, bearing in [0.0, 216.0] {
-    var lane = List<List<Spot>>()
-    for block in 1..=tab.count(css(".lanes .block")) {
-      lane.append(shapes(tab, ".lanes .block:nth-of-type({block})", ".lane-{index}"))
-    }
-
+    lane = shapes_in_blocks(tab, ".lanes", [".lane-{index}"])
     expect lane.size > 20 and has_shape(lane, marked(tab, ".addressed")[0])
     expect lane.all(shape => has_shape(drawn, shape))
     rung = Spot.toward(bearing)
@@ -91,14 +88,10 @@ test "a stone that's seen past the edge has an address, but no link that would b
   go_to(tab, Address { level: 0, stone: ground.stone_under(Spot { x: 1e12 - 2.0 }) }.written())
   expect tab.is_visible("Link to this address")
   tap(tab, middle + Spot { x: 300.0 })
-  go_to(tab, tab.texts(css("#written"))[0])
+  go_to(tab, text_of(tab, "#written"))
   expect tab.has_text(css("#advice"), "can only take you a trillion paces")
   expect not tab.is_visible("Link to this address")
   expect tab.is_visible("It’s just beyond where this page can take you, so it has no link.")
-}
-
-fn is_over_marked_stone(tab: BrowserTab) -> Bool {
-  middle_of(marked(tab, ".addressed")[0]).distance_to(middle) < 0.5
 }
 
 test "the link brings the visitor back, even if the browser is already at it" {
@@ -107,9 +100,9 @@ test "the link brings the visitor back, even if the browser is already at it" {
   go_to(tab, "A12 C-7")
   tab.click("Link to this address")
   drag(tab, [(700.0, 300.0), (100.0, 300.0)])
-  expect not is_over_marked_stone(tab)
+  expect not is_over(tab, ".addressed")
   tab.click("Link to this address")
-  expect is_over_marked_stone(tab) and tab.texts(css("#written")) == ["A12 C-7"]
+  expect is_over(tab, ".addressed") and tab.texts(css("#written")) == ["A12 C-7"]
 }
 
 test "every control that leads to a stone does so each time, however the visitor has left it" {
@@ -129,7 +122,7 @@ test "every control that leads to a stone does so each time, however the visitor
       }
 
       tab.click(control)
-      expect is_over_marked_stone(tab) and tab.value("Height") == "0"
+      expect is_over(tab, ".addressed") and tab.value("Height") == "0"
       expect tab.texts(css("#written")) == written
     }
   }
@@ -145,7 +138,7 @@ test "a pasted address goes to its stone, whatever its spaces and dashes" {
     tab.click("Go")
     expect tab.texts(css("#written, #whereabouts"))
       == ["A12 C-7", "A thin stone, 31.1 paces north of the start."]
-    expect is_over_marked_stone(tab)
+    expect is_over(tab, ".addressed")
   }
 
   go_to(tab, "A12C-7L2")

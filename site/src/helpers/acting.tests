@@ -4,6 +4,9 @@ import ../rules/spot { Spot }
 
 pub const plaza = "The plaza"
 
+// A route to drag along, which goes round 11 stones on a fresh page.
+pub const triangle = [(320.0, 240.0), (500.0, 260.0), (380.0, 380.0)]
+
 pub fn row(number: Int) -> Text { css(".twins li:nth-child({number}) button") }
 
 // The album's tab has its tally in its name, so these go by their places.

@@ -1,25 +1,23 @@
 // Helpers that read a split picture back, and act on it. A point is in pixels from a half's middle.
 import test_tabs { BrowserTab, css }
 import ../rules/outlook { Side }
-import ../rules/plain { Tracing, middle_of }
+import ../rules/plain { Tracing }
 import ../rules/spot { Spot }
-import ./acting { drag }
-import ./drawing { attribute, has_shape, numbers_in, shapes }
+import ./acting { drag, tap }
+import ./drawing {
+  attribute, center_of_shapes, has_shape, marked, number_in, numbers_in, paving, purple, shapes,
+  spot_in,
+}
+import ./panel { text_of }
 
 pub fn is_split(tab: BrowserTab) -> Bool { tab.count(css("#plaza .place")) == 2 }
 
-fn pair_of(tab: BrowserTab, selector: Str, across: Str, down: Str) -> Spot {
-  [x, y] = [across, down].map(name => numbers_in(attribute(tab, selector, name))[0])
-    else panic("there are two")
-  Spot { x, y }
-}
-
 pub fn corner_of(tab: BrowserTab, side: Side) -> Spot {
-  pair_of(tab, "#half-{side.name}", "x", "y")
+  spot_in(tab, "#half-{side.name}", "x", "y")
 }
 
 pub fn size_of(tab: BrowserTab, side: Side) -> Spot {
-  pair_of(tab, "#half-{side.name}", "width", "height")
+  spot_in(tab, "#half-{side.name}", "width", "height")
 }
 
 // A point's pixel in the whole picture.
@@ -40,39 +38,41 @@ fn turning(tab: BrowserTab, side: Side) -> Tracing {
   }
 }
 
-// The shapes of each group in a half, as they show.
-pub fn shapes_in(tab: BrowserTab, side: Side, group: Str, paths: [Text]) -> List<List<Spot>> {
-  (turn, selector) = (turning(tab, side), "#half-{side.name} {group}")
-  groups = if group.ends_with(".block") {
-    List.filled_by(tab.count(css(selector)), index => "{selector}:nth-of-type({index + 1})")
-  } else {
-    [selector].list()
-  }
+// Shapes that a half draws, where they show.
+pub fn as_shown(tab: BrowserTab, side: Side, drawn: [List<Spot>]) -> List<List<Spot>> {
+  turn = turning(tab, side)
+  drawn.map(shape => shape.map(spot => turn.carry(spot)))
+}
 
-  groups
-    .flat_map(one => paths.flat_map(path => shapes(tab, one, path)))
-    .map(shape => shape.map(spot => turn.carry(spot)))
+pub fn paving_in(tab: BrowserTab, side: Side, level: Int) -> List<List<Spot>> {
+  as_shown(tab, side, paving(tab, "#half-{side.name} .level-{level}"))
 }
 
 pub fn patch_in(tab: BrowserTab, side: Side) -> List<List<Spot>> {
-  shapes_in(tab, side, ".{side.name}", [".stone-thick", ".stone-thin"])
+  as_shown(tab, side, marked(tab, "#half-{side.name} .{side.name}"))
 }
 
-pub fn center_in(tab: BrowserTab, side: Side) -> Spot {
-  middle_of(patch_in(tab, side).map(shape => middle_of(shape)))
-}
+pub fn center_in(tab: BrowserTab, side: Side) -> Spot { center_of_shapes(patch_in(tab, side)) }
 
 pub fn purple_in(tab: BrowserTab, side: Side) -> List<List<Spot>> {
-  shapes_in(tab, side, ".faults .block", ["path"])
+  as_shown(tab, side, purple(tab, within: "#half-{side.name}"))
+}
+
+// The half's stone of the compared pair.
+pub fn compared_in(tab: BrowserTab, side: Side) -> List<Spot> {
+  as_shown(tab, side, shapes(tab, "#half-{side.name} .compared", ".over"))[0]
 }
 
 // The center and the radius of one of a half's circles.
 pub fn circle_in(tab: BrowserTab, side: Side, mark: Str) -> (Spot, F64) {
   selector = "#half-{side.name} {mark}"
-  (
-    turning(tab, side).carry(pair_of(tab, selector, "cx", "cy")),
-    numbers_in(attribute(tab, selector, "r"))[0],
-  )
+  (turning(tab, side).carry(spot_in(tab, selector, "cx", "cy")), number_in(tab, selector, "r"))
+}
+
+// Taps a point, and gives what the panel says of the pair there.
+pub fn compare_at(tab: BrowserTab, x: F64, y: F64, side: Side = :original) -> ignorable Text {
+  tap(tab, pixel_of(tab, side, Spot { x, y }))
+  text_of(tab, "#pair")
 }
 
 pub fn drag_in(tab: BrowserTab, side: Side, from: Spot, way: Spot) {

@@ -1,5 +1,10 @@
 // Helpers that open the page, and take it to where a test begins.
 import test_tabs { BrowserTab, open_blank_tab, wait }
+import ../rules/address { read_address }
+import ../rules/pavement { ground }
+import ../rules/plain { middle_of }
+import ../rules/spot { Spot }
+import ../rules/stone { Stone }
 import ./acting { Pointer, album_tab, press, row }
 
 // In this window, unless it's given another size, the picture is 800 by 600 pixels.
@@ -26,6 +31,15 @@ pub fn open_twins_at(address: Str) -> BrowserTab {
   wait(2s)
   press(tab, "Twins")
   tab
+}
+
+// The stones that Pick one for me takes on a fresh page, and any others by their addresses.
+pub fn picked_stones(added: [Text] = []) -> List<Stone> {
+  ground.stones_near(Spot {}, 2.6) + added.map(written => read_address(written).stone)
+}
+
+pub fn picked_center(added: [Text] = []) -> Spot {
+  middle_of(picked_stones(added).map(stone => ground.center(stone)))
 }
 
 pub fn open_with_patch(level: Int = 0, width: Int = 1168, height: Int = 600) -> BrowserTab {
