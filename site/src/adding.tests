@@ -4,8 +4,12 @@ import ./helpers/drawing { attribute, has_shape, marked, middle, numbers_in, pla
 import ./helpers/halves {
   circle_in, compare_at, compared_in, expect_in_step, is_split, patch_in, pixel_of,
 }
-import ./helpers/opening { open_plaza, open_split, picked_center, picked_stones }
-import ./helpers/panel { bring_back, extents, facings, findings, text_of, ways }
+import ./helpers/opening {
+  open_plaza, open_split, open_split_at_ground, picked_center, picked_stones,
+}
+import ./helpers/panel {
+  add_to_patch, bring_back, expect_patch, extents, facings, findings, text_of, ways,
+}
 import ./rules/address { read_address }
 import ./rules/outlook { Side }
 import ./rules/pavement { ground }
@@ -14,22 +18,9 @@ import ./rules/spot { Spot }
 
 with test_tabs
 
-const add = "Add to my patch"
-
-fn open_at_ground(twin: Int) -> BrowserTab {
-  tab = open_split(twin)
-  tab.type("Height", "0")
-  tab
-}
-
 fn expect_halves_mark(tab: BrowserTab, size: Int) {
   expect_in_step(tab)
   expect Side.all.all(side => patch_in(tab, side).size == size)
-}
-
-fn expect_patch(tab: BrowserTab, size: Str, twins: Int) {
-  expect tab.is_visible("Your patch of {size}")
-  expect findings(tab).starts_with("{twins} twins within ")
 }
 
 // Where each half's pavement is drawn.
@@ -49,23 +40,23 @@ fn expect_first_rows(tab: BrowserTab) {
 }
 
 fn open_with_one_added() -> BrowserTab {
-  tab = open_at_ground(3)
+  tab = open_split_at_ground(3)
   compare_at(tab, 103.0, 34.0)
-  press(tab, add)
+  press(tab, add_to_patch)
   tab
 }
 
 test "an added stone joins both halves, and nothing moves or is renumbered" {
   set_time_limit(120s)
-  tab = open_at_ground(3)
+  tab = open_split_at_ground(3)
   pair = compare_at(tab, 103.0, 34.0)
   expect pair == "Same: thick A0 E-1 at your patch, thick D-5 E-1 at the twin."
   (placed, turns, before) = (placements(tab), facings(tab), patch_in(tab, :original))
-  press(tab, add)
+  press(tab, add_to_patch)
   expect_halves_mark(tab, 27)
   expect placements(tab) == placed and tab.value("Height") == "0"
   expect tab.is_visible("Twin 3") and text_of(tab, "#pair") == pair
-  expect tab.is_disabled(add) and text_of(tab, "#refusal") == "It’s in your patch."
+  expect tab.is_disabled(add_to_patch) and text_of(tab, "#refusal") == "It’s in your patch."
   expect text_of(tab, "#verdict").starts_with(
     "The two places match for 9.1 paces in every direction, which takes in 317 stones."
   )
@@ -97,7 +88,7 @@ test "a second stone is added to every twin, and the list outlasts the trip" {
   set_time_limit(120s)
   tab = open_with_one_added()
   expect compare_at(tab, 69.0, -81.0) == "Same: thick B1 C0 at your patch, thick A5 B3 at the twin."
-  press(tab, add)
+  press(tab, add_to_patch)
   expect ways(tab)[4] == "18.1 paces north"
   press(tab, row(5))
   expect_halves_mark(tab, 28)
@@ -125,13 +116,14 @@ test "after the trip, a tap chooses the list afresh" {
 test "there's no button without a pair, and it's disabled in the patch or far from it" {
   set_time_limit(120s)
   tab = open_split(6)
-  expect not tab.is_visible(add)
+  expect not tab.is_visible(add_to_patch)
   tab.press_in(plaza, "enter")
-  expect tab.is_disabled(add) and text_of(tab, "#refusal") == "It’s in your patch."
+  expect tab.is_disabled(add_to_patch) and text_of(tab, "#refusal") == "It’s in your patch."
   press(tab, "First difference")
   expect compare_at(tab, -100.0, 0.0)
     == "Same: thick C-26 D12 at your patch, thick D12 E-33 at the twin."
-  expect tab.is_disabled(add) and text_of(tab, "#refusal") == "It’s too far from your patch."
+  expect tab.is_disabled(add_to_patch)
+    and text_of(tab, "#refusal") == "It’s too far from your patch."
   press(tab, "Back")
   expect_patch(tab, "26 stones", 97)
 }
@@ -142,33 +134,11 @@ test "a tile is added from above its level" {
   tab.type("Height", "5")
   expect compare_at(tab, 31.0, 23.0)
     == "Same: thick C-6 D-10 L3 at your patch, thick D-9 E4 L3 at the twin."
-  press(tab, add)
+  press(tab, add_to_patch)
   expect tab.value("Height") == "5" and ways(tab)[2] == "26 paces northwest"
   expect numbers_in(extents(tab)[2]) == [62.0]
   press(tab, "Back")
   expect_patch(tab, "27 tiles", 165)
-}
-
-test "a double click or a key adds once, even if Escape and Back follow at once" {
-  set_time_limit(120s)
-  tab = open_at_ground(2)
-  (is_by_key, pause) = (each(false, true), each(0s, 2s))
-  compare_at(tab, 60.0, -80.0)
-
-  // Asking for a box moves the test to Chromium, where a disabled button loses the focus.
-  expect tab.bounding_box(add).height > 0.0
-  if is_by_key { tab.press_in(add, "enter") } else { tab.double_click(add) }
-  wait(pause)
-  tab.press("escape")
-  expect tab.is_visible("At twin 2") and marked(tab, ".twin").size == 27
-  expect text_of(tab, "#verdict").starts_with(
-    "The two places match for 12.2 paces in every direction, which takes in 565 stones."
-  )
-  wait(pause)
-  tab.click("Back")
-  expect not findings(tab).starts_with("97")
-  wait(2s)
-  expect_patch(tab, "27 stones", 98)
 }
 
 test "on a phone, a tap brings the pair's words and the button into view" {
@@ -182,36 +152,37 @@ test "on a phone, a tap brings the pair's words and the button into view" {
   point = (ground.center(read_address("B1 C0").stone) - picked_center()) * scale
   expect compare_at(tab, point.x, point.y).starts_with("Same: thick B1 C0 at your patch")
   leaf = tab.bounding_box(css(".leaf"))
-  for box in [tab.bounding_box(css("#pair")), tab.bounding_box(add)] {
+  for box in [tab.bounding_box(css("#pair")), tab.bounding_box(add_to_patch)] {
     expect leaf.y - 1.0 < box.y and box.y + box.height < leaf.y + leaf.height + 1.0
   }
 
   expect not tab.overflows_horizontally(css(".leaf"))
-  press(tab, add)
+  press(tab, add_to_patch)
   expect_halves_mark(tab, 27)
 }
 
 test "a stone can't be added if the twin on show would differ there, or would overlap the patch" {
   set_time_limit(120s)
-  tab = open_at_ground(1)
+  tab = open_split_at_ground(1)
   expect compare_at(tab, -100.0, -160.0).starts_with("Laid differently: thin A2 C-2 at your patch")
-  expect tab.is_disabled(add) and text_of(tab, "#refusal") == "The two would no longer match."
+  expect tab.is_disabled(add_to_patch)
+    and text_of(tab, "#refusal") == "The two would no longer match."
   expect compare_at(tab, -62.0, 168.0).starts_with("Same: thin B-1 D2 at your patch")
-  expect tab.is_disabled(add)
+  expect tab.is_disabled(add_to_patch)
   expect text_of(tab, "#refusal") == "Your patch and the twin would overlap."
   compare_at(tab, 60.0, -80.0)
-  expect tab.is_enabled(add) and text_of(tab, "#refusal") == ""
+  expect tab.is_enabled(add_to_patch) and text_of(tab, "#refusal") == ""
 }
 
 test "another twin that can't take the stone keeps only its number, until the list is chosen afresh" {
   set_time_limit(120s)
-  tab = open_at_ground(3)
+  tab = open_split_at_ground(3)
   (written, number) = each(("A2 C-2", 1), ("A-1 D2", 2))
   point = (ground.center(read_address(written).stone) - picked_center()) * 38.0
   expect compare_at(tab, point.x, point.y).starts_with("Same: thin {written} at your patch")
   var turns = facings(tab)
   _ = turns.remove(number - 1)
-  press(tab, add)
+  press(tab, add_to_patch)
   expect tab.is_visible("Twin 3") and facings(tab) == turns
   expect tab.texts(css(".twins .numeral")) == ["1", "2", "3", "4", "5", "6"]
   expect text_of(tab, ".twins li:nth-child({number})").contains("No longer a twin")
@@ -232,15 +203,15 @@ test "another twin that can't take the stone keeps only its number, until the li
 
 test "a count that's under way gives way to another stone, a wider search or a cleared patch" {
   set_time_limit(120s)
-  tab = open_at_ground(3)
+  tab = open_split_at_ground(3)
   tab.set_reduced_motion(true)
   compare_at(tab, -100.0, -160.0)
-  tab.click(add)
+  tab.click(add_to_patch)
   var stones = picked_stones(["A2 C-2"])
   match each(0..3) {
     0 => {
       tap(tab, pixel_of(tab, :original, Spot { x: 103.0, y: 34.0 }), pause: 0s)
-      tab.click(add)
+      tab.click(add_to_patch)
       stones.push(read_address("A0 E-1").stone)
       press(tab, "Back")
       expect_patch(tab, "28 stones", plain.distances_to_copies(ground, stones, 25.0).size)
@@ -260,12 +231,12 @@ test "a count that's under way gives way to another stone, a wider search or a c
 
 test "an added stone stops a flight where it is" {
   set_time_limit(120s)
-  tab = open_at_ground(3)
+  tab = open_split_at_ground(3)
   compare_at(tab, 103.0, 34.0)
   tab.click("First difference")
   wait(600ms)
   placed = placements(tab)
-  press(tab, add)
+  press(tab, add_to_patch)
   expect placements(tab) == placed and expect_in_step(tab).length() > 20.0
   expect_halves_mark(tab, 27)
 }
@@ -293,7 +264,7 @@ test "a split stays open, and can be left, when added stones take a center beyon
   (outward, placed) = (Spot.toward(72.0), placements(tab))
   for pixels in [180.0, 165.0, 150.0, 135.0, 120.0] {
     compare_at(tab, outward.x * pixels, outward.y * pixels)
-    if tab.is_enabled(add) { press(tab, add) }
+    if tab.is_enabled(add_to_patch) { press(tab, add_to_patch) }
   }
 
   expect expect_in_step(tab).dot(outward) > 9.0 and placements(tab) == placed

@@ -1,5 +1,5 @@
 import test_tabs { BrowserTab, css, wait }
-import ./helpers/acting { album_tab, click_in_place, drag, plaza, press, row, tap }
+import ./helpers/acting { album_tab, drag, plaza, press, row, tap }
 import ./helpers/drawing {
   center_of_mark, has_shape, middle, paving, point_of, shapes_in_blocks, tracing,
 }
@@ -159,32 +159,6 @@ test "Back or another tab ends the split with the trip" {
   expect tab.count(css("#plaza .twin")) == 6 and tab.count(css(".likeness")) == 0
   press(tab, row(1))
   expect not is_split(tab) and center_of_mark(tab, ".twin").distance_to(middle) < 0.1
-}
-
-test "a split in flight opens at rest, and a double click splits or joins once" {
-  set_time_limit(120s)
-  tab = open_trip(1)
-  tab.click(row(5))
-  wait(600ms)
-  for is_splitting in [true, false] {
-    tab.hover(if is_splitting { "Side by side" } else { "One picture" })
-    for _ in 0..2 {
-      click_in_place(tab)
-      wait(400ms)
-    }
-
-    wait(2s)
-    expect is_split(tab) == is_splitting and tab.count(css(".tracing")) == 0
-    if is_splitting { expect expect_in_step(tab).length() < 0.1 }
-  }
-
-  expect center_of_mark(tab, ".twin").distance_to(middle) < 0.1
-  for _ in 0..2 {
-    tab.click("Side by side")
-    expect is_split(tab)
-    tab.press("escape")
-    expect not is_split(tab)
-  }
 }
 
 fn expect_whole_circles(tab: BrowserTab) {

@@ -4,7 +4,7 @@ import ./helpers/acting { album_tab, drag, press, row, tap }
 import ./helpers/drawing { center_of_mark, has_shape, middle }
 import ./helpers/halves { patch_in, paving_in, pixel_of }
 import ./helpers/opening { open_plaza, open_twins_at }
-import ./helpers/panel { extents, facings, findings, ways }
+import ./helpers/panel { add_to_patch, extents, facings, findings, ways }
 import ./rules/address { read_address }
 import ./rules/outlook { Side }
 import ./rules/plain { middle_of }
@@ -89,7 +89,7 @@ test "two tiles have the same twins, whether the second is tapped or added from 
     tab.type("Height", "3")
     tap(tab, pixel_of(tab, :original, beside))
     expect tab.has_text(css("#pair"), "A1 B1 L3 at your patch")
-    for control in ["Add to my patch", "Back"] { press(tab, control) }
+    for control in [add_to_patch, "Back"] { press(tab, control) }
   } else {
     tap(tab, middle + beside)
   }

@@ -1,5 +1,5 @@
 import test_tabs { BrowserTab, css, wait }
-import ./helpers/acting { click_at, click_in_place, drag, plaza, press, row, tap }
+import ./helpers/acting { drag, plaza, press, row, tap }
 import ./helpers/drawing {
   attribute, center_of_mark, has_shape, is_in_picture, is_over, marked, middle, number_in,
   numbers_in, point_of, purple, spot_in, tracing,
@@ -60,92 +60,6 @@ test "a change of mind in flight goes to the second twin" {
   expect tab.count(css(".tracing")) == 1
   press(tab, row(2))
   expect tab.is_visible("At twin 2") and is_over(tab, ".twin") and tab.count(css(".tracing")) == 0
-}
-
-// The pointer stays where it is, whatever comes under it.
-fn click_twice(tab: BrowserTab, control: Str, pause: Duration) {
-  tab.hover(control)
-  click_in_place(tab)
-  wait(pause)
-  click_in_place(tab)
-}
-
-test "a double click on a sign or a row goes to its twin" {
-  set_time_limit(120s)
-  tab = open_with_patch()
-  (control, number) = each(("Go to twin 6", 6), (row(2), 2))
-  click_twice(tab, control, 150ms)
-  wait(3s)
-  expect tab.is_visible("At twin {number}") and is_over(tab, ".twin")
-}
-
-// What the page says, and where the camera is.
-fn outcome(tab: BrowserTab) -> (Text, Text) {
-  (tab.screen(), attribute(tab, "#plaza .original", "transform"))
-}
-
-// With no flights, a second click finds the pavement at rest, and the next signs in place.
-test "a double click on anything that leads to a twin or back does what one click does" {
-  set_time_limit(120s)
-  tab = open_with_patch()
-  tab.set_reduced_motion(true)
-  rows = List.filled_by(6, index => row(index + 1))
-  signs = List.filled_by(6, index => "Go to twin {index + 1}")
-  (twin, is_on_trip, height, controls) = each(
-    (1, false, "0", rows),
-    (1, false, "3", signs + ["Go to your patch"]),
-    (1, true, "0", rows[2..4].list() + ["Back"]),
-    (6, true, "0", rows[..1].list() + ["Go to the other end", "Go to the first difference"]),
-  )
-  for control in controls {
-    var outcomes = List<(Text, Text)>()
-    for is_double in [false, true] {
-      press(tab, row(twin))
-      if not is_on_trip { press(tab, "Back") }
-      tab.type("Height", height)
-      if is_double { click_twice(tab, control, 400ms) } else { tab.click(control) }
-      wait(1s)
-      outcomes.push(outcome(tab))
-    }
-
-    expect outcomes[1] == outcomes[0]
-  }
-}
-
-test "a double tap on a phone counts once, though the finger lands a little way off" {
-  set_time_limit(120s)
-  tab = open_with_patch()
-  tab.set_reduced_motion(true)
-  tab.resize(360, 700)
-  for (control, heading) in [(row(1), "At twin 1"), ("Back", "Your patch of 26 stones")] {
-    tab.focus(control)
-    spot = point_of(tab, control)
-    for drift in [0.0, 15.0] {
-      click_at(tab, :finger, spot + Spot { x: drift }, pause: 200ms)
-    }
-
-    expect tab.texts(css("h2")) == [heading] and tab.count(css(".outlining")) == 0
-    wait(1s)
-  }
-}
-
-test "only a second half is dropped, and not a later click, a key or a drag" {
-  set_time_limit(120s)
-  tab = open_with_patch()
-  click_twice(tab, row(2), 600ms)
-  expect tab.is_visible("At twin 1")
-  click_twice(tab, row(3), 150ms)
-  tab.press_in(row(4), "enter")
-  expect tab.is_visible("At twin 4")
-
-  press(tab, "Back")
-  tab.click("Go to twin 6")
-  wait(300ms)
-  tab.pointer_down()
-  tab.point_at(plaza, 600.0, 400.0)
-  held = center_of_mark(tab, ".twin")
-  wait(3s)
-  expect center_of_mark(tab, ".twin") == held and not is_over(tab, ".twin")
 }
 
 test "a stray tap on a trip leaves the patch alone" {

@@ -63,6 +63,12 @@ pub fn open_split(twin: Int, address: Str = "") -> BrowserTab {
   tab
 }
 
+pub fn open_split_at_ground(twin: Int) -> BrowserTab {
+  tab = open_split(twin)
+  tab.type("Height", "0")
+  tab
+}
+
 // With no flights, a hint can be tapped at once.
 pub fn open_album(link: Str = "/", width: Int = 1168, height: Int = 600) -> BrowserTab {
   tab = open_plaza(link, width, height)

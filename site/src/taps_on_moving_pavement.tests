@@ -1,3 +1,4 @@
+// A tap on moving pavement stops a slide, lets a flight go on, and does nothing else.
 import test_tabs { BrowserTab, css, wait }
 import ./helpers/acting { activity_tab, album_tab, drag, flick, plaza, tap, triangle }
 import ./helpers/drawing { has_shape, marked, paving, placement }
