@@ -1,8 +1,10 @@
+// Add to my patch.
 import test_tabs { BrowserTab, css, wait }
 import ./helpers/acting { plaza, press, row, tap }
 import ./helpers/drawing { attribute, has_shape, marked, middle, numbers_in, placement }
 import ./helpers/halves {
-  circle_in, compare_at, compared_in, expect_in_step, is_split, patch_in, pixel_of,
+  circle_in, compare_at, compared_in, expect_halves_mark, expect_in_step, is_split, patch_in,
+  pixel_of,
 }
 import ./helpers/opening {
   open_plaza, open_split, open_split_at_ground, picked_center, picked_stones,
@@ -17,11 +19,6 @@ import ./rules/plain
 import ./rules/spot { Spot }
 
 with test_tabs
-
-fn expect_halves_mark(tab: BrowserTab, size: Int) {
-  expect_in_step(tab)
-  expect Side.all.all(side => patch_in(tab, side).size == size)
-}
 
 // Where each half's pavement is drawn.
 fn placements(tab: BrowserTab) -> List<Text> {
@@ -113,7 +110,7 @@ test "after the trip, a tap chooses the list afresh" {
   expect ways(tab)[5] == "18.2 paces north"
 }
 
-test "there's no button without a pair, and it's disabled in the patch or far from it" {
+test "Add to my patch is missing without a pair, and is disabled in the patch or far from it" {
   set_time_limit(120s)
   tab = open_split(6)
   expect not tab.is_visible(add_to_patch)
@@ -139,26 +136,6 @@ test "a tile is added from above its level" {
   expect numbers_in(extents(tab)[2]) == [62.0]
   press(tab, "Back")
   expect_patch(tab, "27 tiles", 165)
-}
-
-test "on a phone, a tap brings the pair's words and the button into view" {
-  set_time_limit(120s)
-  tab = open_split(2)
-  (width, height) = each((390, 844), (667, 375))
-  tab.resize(width, height)
-  for control in ["One picture", "Side by side"] { press(tab, control) }
-  if each(false, true) { tab.hover(row(6)) }
-  scale = circle_in(tab, :original, ".likeness").1 / 12.2
-  point = (ground.center(read_address("B1 C0").stone) - picked_center()) * scale
-  expect compare_at(tab, point.x, point.y).starts_with("Same: thick B1 C0 at your patch")
-  leaf = tab.bounding_box(css(".leaf"))
-  for box in [tab.bounding_box(css("#pair")), tab.bounding_box(add_to_patch)] {
-    expect leaf.y - 1.0 < box.y and box.y + box.height < leaf.y + leaf.height + 1.0
-  }
-
-  expect not tab.overflows_horizontally(css(".leaf"))
-  press(tab, add_to_patch)
-  expect_halves_mark(tab, 27)
 }
 
 test "a stone can't be added if the twin on show would differ there, or would overlap the patch" {

@@ -1,152 +1,8 @@
-import test_tabs { css, wait }
-import ./helpers/acting { activity_tab, drag, plaza, row, tap }
-import ./helpers/drawing { attribute, has_shape, is_in_picture, marked, middle, numbers_in, paving }
-import ./helpers/opening { link_to, open_plaza }
-import ./rules/address { read_address }
-import ./rules/pavement { levels }
-import ./rules/plain { Chart }
-import ./rules/spot { Spot }
+// The page as a whole. The files beside this one each test a subject, and share what's in helpers/.
+import test_tabs
+import ./helpers/opening { open_plaza, open_split }
 
 with test_tabs
-
-fn expect_paved(drawn: [List<Spot>]) {
-  for column in 0..=20 {
-    for line in 0..=15 {
-      pixel = Spot { x: F64(column) * 39.97, y: F64(line) * 39.97 }
-      expect drawn.count(shape => pixel.is_inside(shape)) == 1
-    }
-  }
-}
-
-test "the picture is paved from edge to edge, one stone deep" {
-  set_time_limit(120s)
-  expect_paved(paving(open_plaza(), ".paving"))
-}
-
-test "far from the start, each stone is drawn where its exact corners are" {
-  set_time_limit(120s)
-  written = each("A399000000000 B-250000000000", "B-3000000 D2000000 L23")
-  address = read_address(written)
-  tab = open_plaza(link_to(written))
-  drawn = paving(tab, ".level-{address.level}")
-
-  chart = Chart.beside(levels[address.level], address.stone)
-  center = chart.center([address.stone])
-  expected = chart.stones_near(center, 15.0)
-    .map(stone => chart.outline(stone).map(spot => (spot - center) * 38.0 + middle))
-  expect expected.all(shape => not shape.any(is_in_picture) or has_shape(drawn, shape))
-  expect drawn.all(shape => not shape.any(is_in_picture) or has_shape(expected, shape))
-}
-
-test "the stones follow a drag, and are the same after going away and back" {
-  set_time_limit(120s)
-  tab = open_plaza()
-  before = paving(tab, ".paving")
-  drag(tab, [(300.0, 300.0), (700.0, 200.0)])
-  after = paving(tab, ".paving")
-  expect_paved(after)
-  for shape in before {
-    moved = shape.map(spot => spot + Spot { x: 400.0, y: -100.0 })
-    if moved.any(is_in_picture) { expect has_shape(after, moved) }
-  }
-
-  for _ in 0..4 { drag(tab, [(300.0, 300.0), (700.0, 200.0)]) }
-  for _ in 0..5 { drag(tab, [(700.0, 200.0), (300.0, 300.0)]) }
-  expect paving(tab, ".paving") == before
-}
-
-test "a rise merges the stones into larger tiles, whose corners are stones' corners" {
-  set_time_limit(120s)
-  tab = open_plaza()
-  tab.click("Rise")
-  wait(2s)
-  expect tab.texts(css("#level > *")) == ["Level 1", "A tile’s side is 1.6 paces"]
-  (stones, tiles) = (paving(tab, ".level-0"), paving(tab, ".level-1"))
-  expect_paved(tiles)
-  ratio = tiles[0][0].distance_to(tiles[0][1]) / stones[0][0].distance_to(stones[0][1])
-  expect ratio.is_near(1.618, 0.005)
-  for corner in tiles.flat_map(tile => tile.filter(is_in_picture)) {
-    expect has_shape(stones, [corner])
-  }
-}
-
-test "halfway up, the next level is just outlines round the stones" {
-  set_time_limit(120s)
-  tab = open_plaza()
-  tab.type("Height", "0.5")
-  expect attribute(tab, ".level-1", "fill-opacity").to_float() == 0.0
-  expect attribute(tab, ".level-1", "stroke-opacity").to_float() == 1.0
-}
-
-test "quick presses of Rise add up, and there's a top and a bottom" {
-  set_time_limit(120s)
-  tab = open_plaza()
-  for _ in 0..3 { tab.click("Rise") }
-  wait(2s)
-  expect tab.texts(css("#level > *")) == ["Level 3", "A tile’s side is 4.2 paces"]
-  tab.type("Height", "24")
-  expect tab.is_disabled("Rise") and tab.is_visible("A tile’s side is 103,682 paces")
-  tab.type("Height", "-2")
-  expect tab.is_disabled("Descend") and tab.is_visible("On the ground")
-}
-
-test "taking hold of the pavement ends a flight" {
-  set_time_limit(120s)
-  tab = open_plaza()
-  tab.click("Rise")
-  wait(200ms)
-  drag(tab, [(300.0, 300.0), (350.0, 300.0)])
-  wait(2s)
-  expect tab.is_visible("On the ground")
-}
-
-test "the keys walk, tap and rise" {
-  set_time_limit(120s)
-  tab = open_plaza()
-  shape = paving(tab, ".paving").first_where(it => middle.is_inside(it)) else panic("there's a gap")
-  tab.press_in(plaza, "enter")
-  expect has_shape(marked(tab, ".original"), shape)
-  tab.press_in(plaza, "right")
-  expect has_shape(paving(tab, ".paving"), shape.map(spot => spot - Spot { x: 20.0 }))
-  tab.press_in(plaza, "-")
-  wait(2s)
-  expect tab.is_visible("Level 1")
-}
-
-test "a pinch rises" {
-  set_time_limit(120s)
-  tab = open_plaza()
-  tab.finger_down(plaza, 200.0, 300.0)
-  tab.finger_down(plaza, 600.0, 300.0, finger: 2)
-  tab.finger_move(plaza, 350.0, 300.0, finger: 2)
-  expect tab.is_visible("Level 2")
-}
-
-test "the wheel rises, and comes down again to the same stones" {
-  set_time_limit(120s)
-  tab = open_plaza()
-  before = paving(tab, ".paving")
-  for _ in 0..6 { tab.scroll_by(plaza, 0.0, 100.0) }
-  expect not tab.is_visible("On the ground")
-  for _ in 0..6 { tab.scroll_by(plaza, 0.0, -100.0) }
-  after = paving(tab, ".paving")
-  expect tab.is_visible("On the ground") and before.all(shape => has_shape(after, shape))
-}
-
-test "the page fits a phone, and a trip's verdict comes into view" {
-  set_time_limit(120s)
-  tab = open_plaza()
-  tab.resize(360, 700)
-  tab.click("Pick one for me")
-  wait(100ms)
-  tab.click(row(6))
-  wait(3s)
-  expect tab.bounding_box(css("#verdict")).overlaps(tab.bounding_box(css(".leaf")))
-  for number in 1..=3 {
-    tab.click(activity_tab(number))
-    for part in ["html", ".leaf", ".lift"] { expect not tab.overflows_horizontally(css(part)) }
-  }
-}
 
 test "pressing things at random breaks nothing" {
   set_time_limit(120s)
@@ -155,69 +11,7 @@ test "pressing things at random breaks nothing" {
   tab.run_random_steps(60)
 }
 
-test "a flick slides on, and comes to rest" {
+test "pressing things at random in a split breaks nothing" {
   set_time_limit(120s)
-  tab = open_plaza()
-  tap(tab, middle)
-  place = attribute(tab, "#plaza .original", "transform")
-  tab.finger_down(plaza, 10.0, 10.0)
-  for step in 1..=5 {
-    wait(16ms)
-    tab.finger_move(plaza, 10.0 + F64(step) * 30.0, 10.0)
-  }
-
-  tab.finger_up()
-  wait(4s)
-  rested = attribute(tab, "#plaza .original", "transform")
-  expect numbers_in(rested)[0] - numbers_in(place)[0] > 300.0
-  wait(1s)
-  expect attribute(tab, "#plaza .original", "transform") == rested
-}
-
-test "the panel is beside the picture in a wide window of 560 pixels or more, and takes at most half" {
-  set_time_limit(120s)
-  tab = open_plaza()
-  for (width, height, is_beside) in [
-    (667, 375, true),
-    (560, 559, true),
-    (560, 240, true),
-    (720, 400, true),
-    (721, 400, true),
-    (1168, 600, true),
-    (559, 375, false),
-    (600, 600, false),
-    (390, 844, false),
-  ] {
-    tab.resize(width, height)
-    wait(100ms)
-    [panel, picture, controls] = [css(".guide"), plaza, css(".lift")].map(
-      it => tab.bounding_box(it)
-    ) else panic("there are three parts")
-    if is_beside {
-      expect panel.x + panel.width <= picture.x and picture.height == F64(height)
-      expect picture.width >= F64(width) / 2.0
-    } else {
-      expect picture.width == F64(width) and picture.y + picture.height <= panel.y
-    }
-
-    expect picture.x <= controls.x and controls.x + controls.width <= picture.x + picture.width
-    expect not tab.overflows_horizontally(css(".lift"))
-  }
-}
-
-test "on a phone that's held sideways, every tab's panel fits" {
-  set_time_limit(120s)
-  tab = open_plaza()
-  tab.resize(667, 375)
-  tab.click("Pick one for me")
-  wait(100ms)
-  tab.click(row(6))
-  wait(3s)
-  expect tab.bounding_box(plaza).width >= 334.0
-  for number in 1..=3 {
-    tab.click(activity_tab(number))
-    for part in ["html", ".leaf", "[role=tablist]"] {
-      expect not tab.overflows_horizontally(css(part))
-    }
-  }
+  open_split(2).run_random_steps(40)
 }

@@ -1,3 +1,4 @@
+// The album.
 import test_tabs { BrowserTab, css, wait }
 import ./helpers/acting { album_tab, drag, tap }
 import ./helpers/drawing { has_shape, marked, middle, number_in, paving }

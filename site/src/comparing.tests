@@ -1,3 +1,4 @@
+// The pair of stones that a tap compares in a split.
 import test_tabs { BrowserTab, css, wait }
 import ./helpers/acting { album_tab, flick, plaza, press, row, tap }
 import ./helpers/drawing { has_shape }

@@ -86,7 +86,7 @@ test "a double tap on a phone counts once, though the finger lands a little way 
   }
 }
 
-test "only a second half is dropped, and not a later click, a key or a drag" {
+test "only the second half of a double click is dropped, and not a later click, a key or a drag" {
   set_time_limit(120s)
   tab = open_with_patch()
   click_twice(tab, row(2), 600ms)

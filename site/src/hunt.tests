@@ -1,3 +1,4 @@
+// Choosing a patch, and the search for its twins.
 import random
 import test_tabs { BrowserTab, css, wait }
 import ./helpers/acting { drag, plaza, tap, triangle }

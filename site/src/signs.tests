@@ -1,13 +1,62 @@
+// Where signs stand and where they lead, in one picture and in a split.
 import test_tabs { BoundingBox, BrowserTab, css, wait }
 import ./helpers/acting { drag, plaza, press, row }
-import ./helpers/drawing { attribute, numbers_in, spot_in }
+import ./helpers/drawing {
+  attribute, center_of_mark, is_in_picture, is_over, middle, number_in, numbers_in, point_of,
+  purple, spot_in,
+}
 import ./helpers/halves { circle_in, drag_in, expect_in_step, size_of }
 import ./helpers/opening { open_split, open_with_patch }
 import ./helpers/panel { bring_back }
 import ./rules/outlook { Side }
+import ./rules/plain { middle_of }
 import ./rules/spot { Spot }
 
 with test_tabs
+
+test "each sign is on the way to its twin" {
+  set_time_limit(120s)
+  tab = open_with_patch()
+  picture = tab.bounding_box(plaza)
+  for number in 1..=6 {
+    sign = point_of(tab, "Go to twin {number}") - Spot { x: picture.x }
+    expect is_in_picture(sign)
+    expect (sign - middle).bearing()
+      .is_near((center_of_mark(tab, ".twin-{number}") - middle).bearing(), 0.5)
+  }
+}
+
+test "each sign is in the picture on a phone that's held sideways" {
+  set_time_limit(120s)
+  tab = open_with_patch()
+  tab.resize(667, 375)
+  wait(100ms)
+  picture = tab.bounding_box(plaza)
+  for number in 1..=6 {
+    box = tab.bounding_box("Go to twin {number}")
+    expect picture.y <= box.y and box.y + box.height <= picture.y + picture.height
+  }
+}
+
+test "a visitor who wanders off is shown the way back" {
+  set_time_limit(120s)
+  tab = open_with_patch()
+  expect not tab.is_visible("Go to your patch")
+  drag(tab, [(20.0, 20.0), (780.0, 500.0)])
+  press(tab, "Go to your patch")
+  expect is_over(tab, ".original")
+}
+
+test "a sign leads to the end of a likeness that's wider than the picture" {
+  set_time_limit(120s)
+  tab = open_with_patch()
+  tab.set_reduced_motion(true)
+  tab.click("Go to twin 6")
+  expect tab.count(css(".paving")) == 1 and tab.count(css(".level-0")) == 1
+  tab.click("Go to the first difference")
+  expect number_in(tab, ".first-fault", "cx").is_near(400.0, 0.01)
+  expect purple(tab).any(shape => middle_of(shape).distance_to(middle) < 38.0)
+}
 
 fn expect_apart(tab: BrowserTab) {
   boxes = tab.bounding_boxes(css(".sign, .lift"))

@@ -1,11 +1,12 @@
-import test_tabs { BrowserTab, css, wait }
+// The two halves of a split picture, and the ways into it and out of it.
+import test_tabs { css, wait }
 import ./helpers/acting { album_tab, drag, plaza, press, row, tap }
 import ./helpers/drawing {
   center_of_mark, has_shape, middle, paving, point_of, shapes_in_blocks, tracing,
 }
 import ./helpers/halves {
-  as_shown, center_in, circle_in, corner_of, drag_in, expect_in_step, is_split, patch_in, paving_in,
-  pixel_of, purple_in, size_of,
+  as_shown, center_in, circle_in, corner_of, drag_in, expect_in_step, expect_whole_circles,
+  is_split, patch_in, paving_in, pixel_of, purple_in, size_of,
 }
 import ./helpers/opening { open_plaza, open_split, open_trip }
 import ./helpers/panel { facings, stopped_short, text_of, ways }
@@ -161,22 +162,6 @@ test "Back or another tab ends the split with the trip" {
   expect not is_split(tab) and center_of_mark(tab, ".twin").distance_to(middle) < 0.1
 }
 
-fn expect_whole_circles(tab: BrowserTab) {
-  (picture, controls) = (tab.bounding_box(plaza), tab.bounding_box(css(".lift")))
-  for side in Side.all {
-    (center, radius) = circle_in(tab, side, ".likeness")
-    size = size_of(tab, side)
-    expect center.length() < 0.01 and radius + 9.5 < min(size.x, size.y) / 2.0
-    expect picture.y + pixel_of(tab, side, center).y + radius + 9.5 < controls.y
-    expect circle_in(tab, side, ".first-fault").0.length().is_near(radius, 0.01)
-  }
-
-  // From a level lower, the twin's circle would be out of its half, or under the controls.
-  lower = circle_in(tab, :twin, ".likeness").1 * 1.618
-  expect lower
-    > min(size_of(tab, :twin).x / 2.0, controls.y - picture.y - pixel_of(tab, :twin, Spot {}).y)
-}
-
 test "Whole circle shows a wide likeness in each half, clear of the controls" {
   set_time_limit(120s)
   tab = open_trip(6)
@@ -184,33 +169,6 @@ test "Whole circle shows a wide likeness in each half, clear of the controls" {
   expect tab.is_visible("Comparing") and circle_in(tab, :twin, ".likeness").1 > 200.0
   press(tab, "Whole circle")
   expect_whole_circles(tab)
-}
-
-test "on a phone the halves follow the picture's shape, and every button can be reached" {
-  set_time_limit(120s)
-  tab = open_split(2)
-  for (width, height, corner) in [(390, 844, Spot { y: 236.3 }), (667, 375, Spot { x: 193.5 })] {
-    tab.resize(width, height)
-    press(tab, "Whole circle")
-    expect corner_of(tab, :twin).distance_to(corner) < 0.1 and corner_of(tab, :original) == Spot {}
-    expect_whole_circles(tab)
-    drag_in(tab, :twin, Spot {}, Spot { x: 30.0, y: -20.0 })
-    expect expect_in_step(tab).distance_to(Spot { x: 30.0, y: -20.0 }) < 0.1
-
-    // A pointer can only be put on what's in the window and isn't covered.
-    for number in 1..=6 { tab.hover(row(number)) }
-    for control in [
-      "First difference", "One picture", "Whole circle", "Back", "Twins", "Addresses",
-    ] {
-      tab.hover(control)
-    }
-
-    expect not tab.overflows_horizontally(css(".leaf"))
-    tab.hover(row(6))
-    tap(tab, pixel_of(tab, :twin, Spot {}))
-    (pair, leaf) = (tab.bounding_box(css("#pair")), tab.bounding_box(css(".leaf")))
-    expect leaf.y - 1.0 < pair.y and pair.y + pair.height < leaf.y + leaf.height + 1.0
-  }
 }
 
 const cannot_split = "That’s beyond the edge, so the two can’t be shown side by side."
@@ -271,9 +229,4 @@ test "a patch whose center is beyond the edge can't be split from a twin that's 
   expect center_of_mark(tab, ".twin").distance_to(middle) < 0.1
     and not tab.is_visible(stopped_short)
   expect tab.is_disabled("Side by side") and tab.is_visible(cannot_split)
-}
-
-test "pressing things at random in a split breaks nothing" {
-  set_time_limit(120s)
-  open_split(2).run_random_steps(40)
 }

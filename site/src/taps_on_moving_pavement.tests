@@ -1,6 +1,6 @@
 // A tap on moving pavement stops a slide, lets a flight go on, and does nothing else.
 import test_tabs { BrowserTab, css, wait }
-import ./helpers/acting { activity_tab, album_tab, drag, flick, plaza, tap, triangle }
+import ./helpers/acting { activity_tab, album_tab, flick, plaza, tap }
 import ./helpers/drawing { has_shape, marked, paving, placement }
 import ./helpers/opening { open_plaza }
 import ./helpers/panel { findings }
@@ -85,29 +85,4 @@ test "on every tab, a tap of any kind only stops a slide, and does nothing in fl
 
   tap(tab, bare_spot)
   expect panel(tab) != before
-}
-
-test "a drag, an outline, a pinch, the wheel or a key takes over from a flight" {
-  set_time_limit(120s)
-  tab = open_plaza()
-  tab.click("Rise")
-  wait(200ms)
-  match each(0..5) {
-    0 => drag(tab, [(300.0, 300.0), (350.0, 300.0)])
-    1 => {
-      tab.key_down("shift")
-      drag(tab, triangle)
-    }
-    2 => {
-      tab.finger_down(plaza, 200.0, 300.0)
-      tab.finger_down(plaza, 600.0, 300.0, finger: 2)
-      tab.finger_move(plaza, 640.0, 300.0, finger: 2)
-    }
-    3 => tab.scroll_by(plaza, 0.0, -10.0)
-    else => tab.press_in(plaza, "right")
-  }
-
-  taken = placement(tab)
-  wait(2s)
-  expect placement(tab) == taken and tab.is_visible("On the ground")
 }

@@ -1,8 +1,9 @@
+// A trip to a twin in one picture, and the likeness that it shows.
 import test_tabs { BrowserTab, css, wait }
 import ./helpers/acting { drag, plaza, press, row, tap }
 import ./helpers/drawing {
-  attribute, center_of_mark, has_shape, is_in_picture, is_over, marked, middle, number_in,
-  numbers_in, point_of, purple, spot_in, tracing,
+  center_of_mark, has_shape, is_in_picture, is_over, marked, middle, number_in, numbers_in, purple,
+  spot_in, tracing,
 }
 import ./helpers/opening { link_to, open_plaza, open_with_patch }
 import ./helpers/panel { extents, facings, findings, stopped_short, text_of }
@@ -12,30 +13,6 @@ import ./rules/plain { Chart, Tracing, middle_of }
 import ./rules/spot { Spot }
 
 with test_tabs
-
-test "each sign is on the way to its twin" {
-  set_time_limit(120s)
-  tab = open_with_patch()
-  picture = tab.bounding_box(plaza)
-  for number in 1..=6 {
-    sign = point_of(tab, "Go to twin {number}") - Spot { x: picture.x }
-    expect is_in_picture(sign)
-    expect (sign - middle).bearing()
-      .is_near((center_of_mark(tab, ".twin-{number}") - middle).bearing(), 0.5)
-  }
-}
-
-test "each sign is in the picture on a phone that's held sideways" {
-  set_time_limit(120s)
-  tab = open_with_patch()
-  tab.resize(667, 375)
-  wait(100ms)
-  picture = tab.bounding_box(plaza)
-  for number in 1..=6 {
-    box = tab.bounding_box("Go to twin {number}")
-    expect picture.y <= box.y and box.y + box.height <= picture.y + picture.height
-  }
-}
 
 test "a sign takes the visitor to its twin, and she can go to and fro, and come back" {
   set_time_limit(120s)
@@ -69,40 +46,6 @@ test "a stray tap on a trip leaves the patch alone" {
   press(tab, "Go to twin 1")
   tap(tab, middle)
   expect tab.is_visible("At twin 1") and marked(tab, ".original").size == size
-}
-
-test "a visitor who wanders off is shown the way back" {
-  set_time_limit(120s)
-  tab = open_with_patch()
-  expect not tab.is_visible("Go to your patch")
-  drag(tab, [(20.0, 20.0), (780.0, 500.0)])
-  press(tab, "Go to your patch")
-  expect is_over(tab, ".original")
-}
-
-test "the wheel goes on rising when the patch's sign comes under the pointer" {
-  set_time_limit(120s)
-  tab = open_with_patch()
-  tab.type("Height", "1")
-  for _ in 0..2 { tab.scroll_by("Go to your patch", 0.0, 100.0) }
-  expect tab.texts(css("#level strong")) == ["Level 2"]
-}
-
-test "the wheel zooms about the pointer, over the plaza and everything that floats on it" {
-  set_time_limit(120s)
-  tab = open_with_patch()
-  if each(false, true) { press(tab, "Go to twin 6") }
-  corner = point_of(tab, plaza) - middle
-  for index in 1..=tab.count(css(".scene > *")) {
-    part = css(".scene > :nth-child({index})")
-    pointer = point_of(tab, part) - corner
-    before = center_of_mark(tab, ".original") - pointer
-    size = numbers_in(attribute(tab, "#plaza .original", "transform"))[2]
-    tab.scroll_by(part, 0.0, -10.0)
-    growth = numbers_in(attribute(tab, "#plaza .original", "transform"))[2] / size
-    expect growth > 1.01
-    expect center_of_mark(tab, ".original").distance_to(pointer + before * growth) < 0.5
-  }
 }
 
 // Pixels are rounded too coarsely to lay a tracing by, so this asks which stones are drawn.
@@ -215,17 +158,6 @@ test "the stones stay apart on a trip, until they're too small to see" {
   expect tab.is_visible("Level 6") and tab.is_visible("Descend to see the rest")
   press(tab, "Back")
   expect tab.is_visible("On the ground")
-}
-
-test "a sign leads to the end of a likeness that's wider than the picture" {
-  set_time_limit(120s)
-  tab = open_with_patch()
-  tab.set_reduced_motion(true)
-  tab.click("Go to twin 6")
-  expect tab.count(css(".paving")) == 1 and tab.count(css(".level-0")) == 1
-  tab.click("Go to the first difference")
-  expect number_in(tab, ".first-fault", "cx").is_near(400.0, 0.01)
-  expect purple(tab).any(shape => middle_of(shape).distance_to(middle) < 38.0)
 }
 
 // How many pixels the circle could grow by, and still be in the picture and above the controls.

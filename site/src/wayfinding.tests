@@ -1,3 +1,4 @@
+// Addresses and their links.
 import test_tabs { BrowserTab, css, wait }
 import ./helpers/acting { drag, plaza, tap }
 import ./helpers/drawing {

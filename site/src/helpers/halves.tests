@@ -3,7 +3,7 @@ import test_tabs { BrowserTab, css }
 import ../rules/outlook { Side }
 import ../rules/plain { Tracing }
 import ../rules/spot { Spot }
-import ./acting { drag, tap }
+import ./acting { drag, plaza, tap }
 import ./drawing {
   attribute, center_of_shapes, has_shape, marked, number_in, numbers_in, paving, purple, shapes,
   spot_in,
@@ -85,4 +85,25 @@ pub fn expect_in_step(tab: BrowserTab) -> ignorable Spot {
   (mine, twins) = (patch_in(tab, :original), patch_in(tab, :twin))
   expect mine.size == twins.size and mine.all(shape => has_shape(twins, shape))
   center_in(tab, :original)
+}
+
+pub fn expect_halves_mark(tab: BrowserTab, size: Int) {
+  expect_in_step(tab)
+  expect Side.all.all(side => patch_in(tab, side).size == size)
+}
+
+pub fn expect_whole_circles(tab: BrowserTab) {
+  (picture, controls) = (tab.bounding_box(plaza), tab.bounding_box(css(".lift")))
+  for side in Side.all {
+    (center, radius) = circle_in(tab, side, ".likeness")
+    size = size_of(tab, side)
+    expect center.length() < 0.01 and radius + 9.5 < min(size.x, size.y) / 2.0
+    expect picture.y + pixel_of(tab, side, center).y + radius + 9.5 < controls.y
+    expect circle_in(tab, side, ".first-fault").0.length().is_near(radius, 0.01)
+  }
+
+  // From a level lower, the twin's circle would be out of its half, or under the controls.
+  lower = circle_in(tab, :twin, ".likeness").1 * 1.618
+  expect lower
+    > min(size_of(tab, :twin).x / 2.0, controls.y - picture.y - pixel_of(tab, :twin, Spot {}).y)
 }
