@@ -4,7 +4,7 @@ import ./helpers/acting { Pointer, click_at, click_in_place, drag, plaza, press,
 import ./helpers/drawing {
   attribute, center_of_box, center_of_mark, is_over, marked, middle, placement, point_of,
 }
-import ./helpers/halves { compare_at, expect_in_step, is_split }
+import ./helpers/halves { compare_at, drag_in, expect_halves_mark, expect_in_step, is_split }
 import ./helpers/notices { rise_over_patch, risky_points }
 import ./helpers/opening {
   open_album, open_plaza, open_split_at_ground, open_trip, open_with_patch,
@@ -146,6 +146,18 @@ test "a double click or a key adds once, even if Escape and Back follow at once"
   expect not findings(tab).starts_with("97")
   wait(2s)
   expect_patch(tab, "27 stones", 98)
+}
+
+test "a second click on Add to my patch counts if Enter has marked another pair meanwhile" {
+  set_time_limit(120s)
+  tab = open_split_at_ground(6)
+  drag_in(tab, :original, Spot {}, Spot { x: -140.0 })
+  for size in [27, 28] {
+    tab.press_in(plaza, "enter")
+    click_at(tab, :mouse, point_of(tab, add_to_patch), pause: 100ms)
+    expect_halves_mark(tab, size)
+    for _ in 0..3 { tab.press_in(plaza, "right") }
+  }
 }
 
 test "a double click on a card asks for that card's hint, whatever comes under the pointer" {

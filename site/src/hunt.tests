@@ -1,11 +1,12 @@
 // Choosing a patch, and the search for its twins.
 import random
 import test_tabs { BrowserTab, css, wait }
-import ./helpers/acting { drag, plaza, tap, triangle }
+import ./helpers/acting { album_tab, drag, hold_along, plaza, press, tap, triangle }
 import ./helpers/drawing {
   attribute, center_of_mark, center_of_shapes, has_shape, marked, middle, numbers_in, paving,
-  tracing,
+  placement, tracing,
 }
+import ./helpers/notices { rise_over_patch }
 import ./helpers/opening { open_plaza, picked_stones }
 import ./helpers/panel { bring_back, facings, findings, ways }
 import ./rules/pavement { ground }
@@ -274,4 +275,90 @@ test "holding Shift outlines without the button" {
   tab.key_down("shift")
   drag(tab, triangle)
   expect tab.count(css("#plaza .original")) == 1
+}
+
+test "outlining is announced, and Escape or another tab ends it" {
+  set_time_limit(120s)
+  tab = open_plaza()
+  (hint, before) = ("Draw a loop round any patch you like", placement(tab))
+  for is_by_escape in [true, false] {
+    press(tab, "Outline a patch")
+    expect tab.is_visible(hint) and tab.is_visible("Stop outlining")
+    if is_by_escape {
+      tab.press("escape")
+    } else {
+      for control in [album_tab(), "Twins"] { press(tab, control) }
+    }
+
+    expect not tab.is_visible(hint) and not tab.is_visible("Stop outlining")
+    expect tab.is_visible("Outline a patch")
+  }
+
+  drag(tab, triangle)
+  expect placement(tab) != before and tab.is_visible("Every patch has a twin")
+}
+
+test "the wheel does nothing while an outline is being drawn, and rises again afterward" {
+  set_time_limit(120s)
+  tab = open_plaza()
+  press(tab, "Outline a patch")
+  before = placement(tab)
+  hold_along(tab, triangle)
+  tab.scroll_by(plaza, 0.0, 100.0)
+  wait(300ms)
+  expect placement(tab) == before and tab.value("Height") == "0"
+  tab.pointer_up()
+  expect tab.is_visible("Your patch of 11 stones")
+  tab.scroll_by(plaza, 0.0, 100.0)
+  expect tab.value("Height").to_float() is some(height) and height > 0.0
+}
+
+test "a held Enter taps once, a right click doesn't tap, and + descends" {
+  set_time_limit(120s)
+  tab = open_plaza()
+  tab.focus(plaza)
+  tab.key_down("enter")
+  tab.key_repeat("enter")
+  tab.key_up("enter")
+  wait(1s)
+  expect tab.is_visible("Your patch of 1 stone") and middle.is_inside(marked(tab, ".original")[0])
+  before = (tab.screen(), placement(tab))
+  tab.right_click(plaza)
+  wait(1s)
+  expect (tab.screen(), placement(tab)) == before
+  tab.press("+")
+  wait(2s)
+  expect tab.value("Height") == "-1"
+}
+
+test "a patch of one stone isn't offered back when a tap replaces it" {
+  set_time_limit(120s)
+  tab = open_plaza()
+  tap(tab, middle)
+  press(tab, "Rise")
+  expect tab.is_visible("A tap on this level starts a new patch.")
+  tap(tab, Spot { x: 100.0, y: 450.0 })
+  expect tab.is_visible("Your patch of 1 tile") and tab.count(css(".toasts > *")) == 0
+}
+
+test "Bring it back ends a patch that was outlined meanwhile, and doesn't offer that one back" {
+  set_time_limit(120s)
+  tab = open_plaza()
+  rise_over_patch(tab)
+  tap(tab, Spot { x: 82.0, y: 450.0 })
+  outline(tab, [(300.0, 200.0), (500.0, 200.0), (500.0, 400.0), (300.0, 400.0)])
+  expect tab.is_visible("Your patch of 34 tiles") and tab.count(css(".toasts > *")) == 1
+  press(tab, bring_back)
+  expect tab.is_visible("Your patch of 26 stones") and tab.count(css(".toasts > *")) == 0
+}
+
+test "a twin that has the same center as the patch is said to be 0 paces south" {
+  set_time_limit(120s)
+  tab = open_plaza()
+  tap(tab, Spot { x: 425.0, y: 331.0 })
+  tap(tab, Spot { x: 360.0, y: 341.0 })
+  expect tab.is_visible("Your patch of 2 stones")
+  expect findings(tab).starts_with("1,417 twins within 25 paces.")
+  expect center_of_mark(tab, ".twin-1").distance_to(center_of_mark(tab, ".original")) < 0.1
+  expect ways(tab)[0] == "0 paces south"
 }

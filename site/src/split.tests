@@ -230,3 +230,21 @@ test "a patch whose center is beyond the edge can't be split from a twin that's 
     and not tab.is_visible(stopped_short)
   expect tab.is_disabled("Side by side") and tab.is_visible(cannot_split)
 }
+
+test "a button keeps the focus when the picture is split or joined" {
+  set_time_limit(120s)
+  tab = open_trip(1)
+  tab.press_in("Side by side", "enter")
+  expect is_split(tab) and tab.is_focused("One picture")
+  for (control, afterward) in [
+    ("One picture", "Side by side"),
+    ("Whole circle", "Whole circle"),
+    ("First difference", "First difference"),
+    ("Back", "Back"),
+  ] {
+    tab.focus(control)
+    tab.press("escape")
+    expect not is_split(tab) and tab.is_focused(afterward)
+    press(tab, "Side by side")
+  }
+}

@@ -1,11 +1,11 @@
 // A trip to a twin in one picture, and the likeness that it shows.
 import test_tabs { BrowserTab, css, wait }
-import ./helpers/acting { drag, plaza, press, row, tap }
+import ./helpers/acting { drag, plaza, press, row, tap, triangle }
 import ./helpers/drawing {
   center_of_mark, has_shape, is_in_picture, is_over, marked, middle, number_in, numbers_in, purple,
   spot_in, tracing,
 }
-import ./helpers/opening { link_to, open_plaza, open_with_patch }
+import ./helpers/opening { link_to, open_plaza, open_trip, open_with_patch }
 import ./helpers/panel { extents, facings, findings, stopped_short, text_of }
 import ./rules/address { Address, read_address }
 import ./rules/pavement { ground, levels }
@@ -260,4 +260,19 @@ test "in any corner of the plaza, a trip ends where it was going, or else says w
   }
 
   expect arrivals.has(true) and arrivals.has(false)
+}
+
+test "on a trip, Shift doesn't outline, and the zoom controls say that merging is held back" {
+  set_time_limit(120s)
+  tab = open_trip(1)
+  before = center_of_mark(tab, ".twin")
+  tab.key_down("shift")
+  drag(tab, triangle)
+  tab.key_up("shift")
+  expect center_of_mark(tab, ".twin").distance_to(before + Spot { x: 60.0, y: 140.0 }) < 0.1
+  expect tab.is_visible("At twin 1")
+  tab.type("Height", "2")
+  expect tab.texts(css("#level > *")) == ["Comparing", "Merging is held back"]
+  press(tab, "Back")
+  expect tab.is_visible("Your patch of 26 stones")
 }

@@ -1,6 +1,6 @@
 // Addresses and their links.
 import test_tabs { BrowserTab, css, wait }
-import ./helpers/acting { drag, plaza, tap }
+import ./helpers/acting { drag, plaza, press, tap }
 import ./helpers/drawing {
   has_shape, is_over, marked, middle, numbers_in, paving, shapes_in_blocks,
 }
@@ -148,4 +148,15 @@ test "a pasted address goes to its stone, whatever its spaces and dashes" {
   expect tab.has_text(css("#advice"), "Lanes with the same letter never cross.")
   go_to(tab, "A12C")
   expect tab.texts(css("#advice")) == ["An address is two lanes from A to E, such as A12 C-7."]
+}
+
+test "a tile's place is given in paces, and Back to the start comes down to the ground" {
+  set_time_limit(120s)
+  tab = open_addresses()
+  go_to(tab, "A12 C-7 L3")
+  expect text_of(tab, "#whereabouts") == "A thin tile, 121 paces north of the start."
+  press(tab, "Back to the start")
+  expect tab.texts(css("#written, #whereabouts"))
+    == ["B0 E0", "A thin stone, 0.3 paces southeast of the start."]
+  expect tab.value("Height") == "0"
 }

@@ -55,11 +55,16 @@ pub fn tap(tab: BrowserTab, pixel: Spot, pause: Duration = 100ms) {
   wait(pause)
 }
 
-pub fn drag(tab: BrowserTab, route: [(F64, F64)]) {
+// Drags the mouse through these pixels of the picture, and doesn't let go.
+pub fn hold_along(tab: BrowserTab, route: [(F64, F64)]) {
   for index, (x, y) in route {
     tab.point_at(plaza, x, y)
     if index == 0 { tab.pointer_down() }
   }
+}
+
+pub fn drag(tab: BrowserTab, route: [(F64, F64)]) {
+  hold_along(tab, route)
 
   // A pause before letting go keeps the drag from being a flick.
   wait(300ms)
