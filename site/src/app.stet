@@ -2,12 +2,9 @@ import router
 import site
 import extra/gestures
 import widgets/tabs
-import widgets/toasts
 import ./rules/spot { Spot }
 import ./state/activity { Activity }
-import ./state/aim
 import ./state/collecting
-import ./state/double_click
 import ./state/hunt
 import ./state/trip
 import ./state/viewpoint
@@ -15,6 +12,7 @@ import ./state/wayfinding
 import ./views/address_panel { AddressPanel }
 import ./views/album_panel { AlbumPanel, motif_count }
 import ./views/lift { Lift }
+import ./views/presses { Notices, PressFilter }
 import ./views/signs { Signs }
 import ./views/stage { Stage }
 import ./views/twins_panel { TwinsPanel }
@@ -39,13 +37,13 @@ fn turn_wheel(event: PointerEvent) {
 }
 
 fn escape() {
-  double_click.forget_first_half()
+  presses.hear_escape()
   hunt.set_outlining(false)
   trip.join()
 }
 
 view Page() {
-  <main class="app" on.keydown.escape={escape()} on.pointerdown={double_click.hear_press(event)}>
+  <PressFilter class="app" on.keydown.escape={escape()}>
     <Guide/>
     // A rise draws the signs in under the pointer, so the wheel has to work over them too.
     <div class="scene" on.wheel.prevent={turn_wheel(event)}>
@@ -57,8 +55,8 @@ view Page() {
       }
       <Lift/>
     </div>
-    <toasts.ToastList on.pointerup={double_click.drop_second_half_after_lift(event)}/>
-  </main>
+    <Notices/>
+  </PressFilter>
 }
 
 view Guide() {

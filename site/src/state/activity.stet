@@ -23,13 +23,7 @@ pub fn switch_to(next: Activity) {
 
 pub live can_outline = @current == :twins and trip.current is none
 
-// Nobody can aim at moving pavement, so there a tap only stops a slide, and lets a flight go on.
 pub fn tap(pixel: Spot) {
-  if viewpoint.is_moving {
-    viewpoint.stop_sliding()
-    return
-  }
-
   match @current {
     :twins if viewpoint.is_split => trip.compare_at(pixel)
     :twins => hunt.tap(pixel)

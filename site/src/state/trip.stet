@@ -11,7 +11,6 @@ import ../rules/signposts { Target }
 import ../rules/spot { Spot }
 import ../rules/twins { Twin }
 import ./covers
-import ./double_click
 import ./viewpoint
 
 // `index` is the twin's place in the list. In a split, `is_at_twin` says which end she came from.
@@ -158,7 +157,6 @@ pub fn compare_at(pixel: Spot) {
   if @current is some(it) {
     on = it.original.on
     @compared = Pair.at(on, it.link(), viewpoint.camera.lens(on.level).spot_at(pixel))
-    double_click.forget_first_half()
     Window.scroll_into_view("comparison")
   }
 }

@@ -2,9 +2,9 @@ import ../rules/motifs { Junction, Motif, corners, rosettes }
 import ../rules/pavement { ground }
 import ../rules/spot { Spot }
 import ../state/collecting
-import ../state/double_click
 import ../state/viewpoint
 import ./patches { Marked, Portrait }
+import ./presses { OnceButton }
 import ./wording
 
 pub const motif_count = corners.size + rosettes.size
@@ -71,18 +71,15 @@ view Cards(title: Str, specimens: [Specimen]) {
   <div class="cards">
     for index, specimen in specimens key index {
       (name, is_found) = (specimen.motif.title(), collecting.is_found(specimen.motif))
-      <button
+      <OnceButton
         class="plain"
         class.found={is_found}
         aria-label={if is_found { "Revisit your {name}" } else { "Find a {name}" }}
-        on.click={
-          double_click.drop_second_half(event)
-          collecting.seek(specimen.motif)
-        }
+        on.click={collecting.seek(specimen.motif)}
       >
         <Picture of={specimen}/>
         {name}
-      </button>
+      </OnceButton>
     }
   </div>
 }

@@ -5,11 +5,11 @@ import ../rules/patch { Patch }
 import ../rules/signposts { Signpost, Target }
 import ../rules/spot { Spot }
 import ../state/covers
-import ../state/double_click
 import ../state/hunt
 import ../state/trip { Trip }
 import ../state/viewpoint
 import ./compass { Compass }
+import ./presses { OnceButton }
 
 // A stone that touches a patch has its center within one side of a corner, and a sign's radius is
 // up to 0.6 sides while taps go to that level.
@@ -126,18 +126,15 @@ view FaultSign(post: Signpost) {
 }
 
 view Sign(post: Signpost, children: view(), on.click, ...button) {
-  <button
+  <OnceButton
     class="plain numeral sign"
     class.pointing={post.bearing is not none}
     style.left="{post.pixel.x}px"
     style.top="{post.pixel.y}px"
-    on.click={
-      double_click.drop_second_half(event)
-      on.click()
-    }
+    on.click={on.click()}
     ...
   >
     if post.bearing is some(bearing) { <span class="pointer" style.rotate="{bearing}deg"></span> }
     children()
-  </button>
+  </OnceButton>
 }

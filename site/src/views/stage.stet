@@ -3,7 +3,6 @@ import page
 import extra/gestures
 import ../rules/spot { Spot }
 import ../state/activity
-import ../state/double_click
 import ../state/hunt
 import ../state/trip
 import ../state/viewpoint
@@ -11,6 +10,7 @@ import ./address_panel { AddressMarks }
 import ./album_panel { AlbumMarks }
 import ./halves { Halves }
 import ./paving { Paving }
+import ./presses
 import ./twins_marks { TwinsMarks }
 
 // An arrow key moves this many pixels, which is too few to step over a stone.
@@ -25,9 +25,6 @@ pub view Stage() {
 
   // A gesture belongs to the half that was last pressed, even if it strays into the other.
   var corner = Spot {}
-
-  // A press can still become a drag, but it's no tap if the pavement was moving as it landed.
-  var can_tap = false
   live has_trail = not hunt.trail.is_empty()
 
   task fit_frame {
@@ -40,7 +37,6 @@ pub view Stage() {
 
   // A second finger turns an outline into a pinch.
   fn press(event: PointerEvent) {
-    @can_tap = not viewpoint.is_moving
     viewpoint.stop_sliding()
     hunt.drop_trail()
     @pointers.press(event)
@@ -66,10 +62,7 @@ pub view Stage() {
     is_last = @pointers.count() == 1
     if @pointers.lift(event) {
       hunt.drop_trail()
-      if @can_tap and not double_click.drops_tap {
-        double_click.keep_second_half_on_pavement(event)
-        activity.tap(pixel_of(event) - @corner)
-      }
+      presses.tap_by_pointer(event, pixel_of(event) - @corner)
     } else if @has_trail {
       hunt.close_trail()
     } else if is_last and @flick.speed(event.time_stamp) is some((x, y)) {
@@ -84,7 +77,7 @@ pub view Stage() {
 
   fn press_key(event: KeyEvent) {
     frame = viewpoint.camera.frame
-    if event.key == "Enter" and not event.repeat { activity.tap(frame / 2.0) }
+    if event.key == "Enter" and not event.repeat { presses.tap(frame / 2.0) }
     motion = gestures.key(event, frame.x, frame.y) else return
     event.prevent_default()
     if motion.scale == 1.0 {

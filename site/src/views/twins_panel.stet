@@ -4,11 +4,11 @@ import ../rules/patch { Patch }
 import ../rules/roster { Refusal, Roster }
 import ../rules/stone { Stone }
 import ../rules/twins { Twin }
-import ../state/double_click
 import ../state/hunt
 import ../state/trip { Trip }
 import ../state/viewpoint
 import ./patches { Portrait }
+import ./presses { OnceButton }
 import ./welcome { Suggestions, Welcome }
 import ./wording
 
@@ -46,30 +46,22 @@ view Visiting(current: Trip) {
     </li>
   </ul>
   <div class="row">
-    <button
+    <OnceButton
       disabled={@is_split_barred}
-      on.click={
-        double_click.drop_second_half(event)
-        if viewpoint.is_split { trip.join() } else { trip.split() }
-      }
+      on.click={if viewpoint.is_split { trip.join() } else { trip.split() }}
     >
       <Icon name={if viewpoint.is_split { icons.square } else { icons.columns_2 }}/>
       if viewpoint.is_split { "One picture" } else { "Side by side" }
-    </button>
+    </OnceButton>
     <button on.click={trip.show_whole_circle()}><Icon name={icons.scan}/>"Whole circle"</button>
   </div>
   if @is_split_barred {
     <p role="status">"That’s beyond the edge, so the two can’t be shown side by side."</p>
   }
   <div class="row">
-    <button
-      on.click={
-        double_click.drop_second_half(event)
-        hunt.come_home()
-      }
-    >
+    <OnceButton on.click={hunt.come_home()}>
       <Icon name={icons.arrow_left}/>"Back"
-    </button>
+    </OnceButton>
     if not viewpoint.is_split {
       <button on.click={trip.go_to_other_end()}>
         if current.is_at_twin { "Compare from your patch" } else { "Compare from the twin" }
@@ -91,16 +83,13 @@ view Comparison(current: Trip) {
       }
     </p>
     if trip.compared is not none {
-      <button
+      <OnceButton
         disabled={trip.refusal is not none}
         aria-describedby="refusal"
-        on.click={
-          double_click.drop_second_half(event)
-          hunt.add_compared()
-        }
+        on.click={hunt.add_compared()}
       >
         <Icon name={icons.plus}/>"Add to my patch"
-      </button>
+      </OnceButton>
       <small id="refusal" role="status">
         if trip.refusal is some(refusal) { {reason(refusal)} }
       </small>
@@ -235,11 +224,10 @@ view TwinList(roster: Roster) {
 }
 
 view TwinRow(original: Patch, twin: Twin, index: Int) {
-  <button
+  <OnceButton
     class="plain"
     aria-pressed={trip.current?.index == index}
     on.click={
-      double_click.drop_second_half(event)
       hunt.visit(index)
       Window.scroll_into_view("verdict")
     }
@@ -257,5 +245,5 @@ view TwinRow(original: Patch, twin: Twin, index: Int) {
         <small>"alike for"</small>{extent(twin)}
       }
     </span>
-  </button>
+  </OnceButton>
 }
