@@ -8,6 +8,10 @@ import ./spot { Spot }
 
 pub type Side = original | twin
 
+pub fn Side.other(self) -> Side {
+  if self == :twin { :original } else { :twin }
+}
+
 // `size` is the whole picture's, and the camera's frame is a half's if there's a link.
 pub type Outlook { pub readonly camera: Camera, pub readonly link: Link? = none, size: Spot }
   // Neither half's middle goes past the edge.

@@ -3,7 +3,6 @@ import ../rules/spot { Spot }
 import ./collecting
 import ./hunt
 import ./trip
-import ./viewpoint
 import ./wayfinding
 
 pub table Activity | title: Str {
@@ -25,7 +24,7 @@ pub live can_outline = @current == :twins and trip.current is none
 
 pub fn tap(pixel: Spot) {
   match @current {
-    :twins if viewpoint.is_split => trip.compare_at(pixel)
+    :twins if trip.is_split => trip.compare_at(pixel)
     :twins => hunt.tap(pixel)
     :album => collecting.tap(pixel)
     :addresses => wayfinding.tap(pixel)

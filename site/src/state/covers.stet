@@ -3,6 +3,7 @@
 import page { Rect }
 import ../rules/outlook { Side }
 import ../rules/signposts
+import ./trip
 import ./viewpoint
 
 // These are in the window's pixels.
@@ -40,4 +41,4 @@ pub fn over(side: Side) -> List<Rect> {
 pub fn controls() -> List<Rect> { Side.all.flat_map(side => in_half([@lift], side)) }
 
 // A half can't spare the strip that signs usually leave for the controls, which may not be in it.
-pub live bottom = if viewpoint.is_split { signposts.margin } else { signposts.usual_bottom }
+pub live bottom = if trip.is_split { signposts.margin } else { signposts.usual_bottom }

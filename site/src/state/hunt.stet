@@ -5,7 +5,7 @@ import ../rules/patch { Patch }
 import ../rules/roster { Roster }
 import ../rules/spot { Spot }
 import ../rules/twins { Twin, can_join, first_reach }
-import ./trip { Trip }
+import ./trip
 import ./viewpoint
 
 pub var chosen: Patch? = none
@@ -52,7 +52,7 @@ pub fn visit(index: Int) {
   if @roster is some(found) and found.rows[index] is some(twin) {
     // Taking up the offer would change the patch during the trip.
     offer_back.stop()
-    trip.start(Trip { original: found.patch, twin, index })
+    trip.go_to_twin(found.patch, twin, index)
   }
 }
 

@@ -1,4 +1,4 @@
-// The visitor's trip to a twin.
+// The visitor's trip to a twin, in one picture or side by side.
 import ../rules/framing { Subject }
 import ../rules/layers
 import ../rules/link { Link }
@@ -13,37 +13,48 @@ import ../rules/twins { Twin }
 import ./covers
 import ./viewpoint
 
-// `index` is the twin's place in the list. In a split, `is_at_twin` says which end she came from.
-pub data Trip { original: Patch, twin: Twin, index: Int, is_at_twin: Bool = true }
+// A trip is shown in one picture, with the visitor at one end, or else split between both ends. A
+// split remembers the end to go back to, and the stones that were last tapped in it.
+pub type Layout = whole(at: Side) | split(came_from: Side, compared: Pair?)
 
-pub fn Trip.here(self) -> read Patch {
-  if @is_at_twin { @twin.patch } else { @original }
+// `index` is the twin's place in the list.
+pub data Trip { original: Patch, twin: Twin, index: Int, layout: Layout }
+
+pub fn Trip.is_split(self) -> Bool { @layout is :split(_, _) }
+
+// The end that the camera is over. In a split, the twin's half follows the patch's.
+pub fn Trip.camera_side(self) -> Side {
+  match @layout {
+    :whole(at) => at
+    :split(_, _) => :original
+  }
 }
 
-pub fn Trip.there(self) -> read Patch {
-  if @is_at_twin { @original } else { @twin.patch }
+pub fn Trip.patch_at(self, side: Side) -> read Patch {
+  if side == :twin { @twin.patch } else { @original }
 }
 
-// The motion from the end that the visitor is at to the other.
-pub fn Trip.away(self) -> Motion {
-  if @is_at_twin { @twin.motion.inverse() } else { @twin.motion }
+// The motion from this end to the other.
+pub fn Trip.away_from(self, side: Side) -> Motion {
+  if side == :twin { @twin.motion.inverse() } else { @twin.motion }
 }
 
-pub fn Trip.first_fault(self) -> Spot? {
+pub fn Trip.first_fault_at(self, side: Side) -> Spot? {
   step = try @twin.likeness.to_fault
-  @here().center + if @is_at_twin { @twin.motion.apply_to_step(step) } else { step }
+  @patch_at(side).center + if side == :twin { @twin.motion.apply_to_step(step) } else { step }
 }
-
-pub fn Trip.seen_from(self, side: Side) -> Trip { Trip { ..self, is_at_twin: side == :twin } }
 
 fn Trip.link(self) -> Link { Link.between(@original, @twin.patch, @twin.motion) }
 
 pub fn Trip.can_split(self) -> Bool { @link().allows(@link().from) }
 
+// From any higher, the stones would merge.
+fn Trip.ceiling(self) -> F64 { F64(@original.on.level) + layers.most_held }
+
 pub var current: Trip? = none
 
-// The stones that were last tapped in a split.
-pub var compared: Pair? = none
+pub live is_split = @current is some(it) and it.is_split()
+pub live compared: Pair? = if @current?.layout is some(:split(_, pair)) { pair } else { none }
 
 // Why the compared stone can't be added to the patch, if it can't.
 pub live refusal: Refusal? = if @current is some(it) and @compared is some(pair) {
@@ -51,9 +62,6 @@ pub live refusal: Refusal? = if @current is some(it) and @compared is some(pair)
 } else {
   none
 }
-
-// The trip as it's seen from the end that the camera is over. In a split, that's the patch's.
-live in_view: Trip? = if viewpoint.is_split { @current?.seen_from(:original) } else { @current }
 
 // A likeness can be wide, so on a trip the stones don't merge until they're very small.
 pub live is_holding =
@@ -83,22 +91,38 @@ fn stop_tracing() {
   @carried = none
 }
 
-// From any higher, the stones would merge.
-fn Trip.ceiling(self) -> F64 { F64(@original.on.level) + layers.most_held }
-
-pub fn start(take next: Trip) {
-  if viewpoint.is_split and next.can_split() and @current is some(last) {
-    if next.index != last.index { @compared = none }
-    @current = Trip { ..next, is_at_twin: last.is_at_twin }
-    split()
-    return
+// Every split opens and closes here, so the camera is linked to a second half just while the trip
+// is split.
+fn show(take next: Trip) {
+  if next.is_split() {
+    stop_tracing()
+    viewpoint.link_halves(next.link())
+  } else if @current?.layout is some(:split(came_from, _)) {
+    viewpoint.unlink_halves(came_from)
   }
 
-  join()
-  here = next.here()
-  radius = max(here.radius, next.twin.likeness.radius + 1.0)
-  viewpoint.fly_over(here.on, here.center, radius: radius, ceiling: next.ceiling())
   @current = next
+}
+
+// In a split, the twin takes the place of the one on show, if it can.
+pub fn go_to_twin(take original: Patch, take twin: Twin, index: Int) {
+  next = Trip { original, twin, index, layout: :whole(:twin) }
+  if @current is some(last) and last.layout is :split(came_from, pair) and next.can_split() {
+    open_split(next, came_from, if index == last.index { pair } else { none })
+  } else {
+    fly_to_end(next, :twin)
+  }
+}
+
+pub fn go_to_other_end() {
+  if @current is some(it) and it.layout is :whole(at) { fly_to_end(it, at.other()) }
+}
+
+fn fly_to_end(of: Trip, side: Side) {
+  show(Trip { ..of, layout: :whole(side) })
+  here = of.patch_at(side)
+  radius = max(here.radius, of.twin.likeness.radius + 1.0)
+  viewpoint.fly_over(here.on, here.center, radius: radius, ceiling: of.ceiling())
   if not viewpoint.prefers_stillness() { carry_tracing() }
 }
 
@@ -109,21 +133,17 @@ pub fn carry_on(take original: Patch, take twin: Twin) {
   if @current is some(last) { @current = Trip { ..last, original, twin } }
 }
 
-pub fn go_to_other_end() {
-  if @current is some(last) { start(Trip { ..last, is_at_twin: not last.is_at_twin }) }
-}
-
 pub fn go_to_first_fault() {
-  if @in_view is some(it) and it.first_fault() is some(spot) {
+  if @current is some(it) and it.first_fault_at(it.camera_side()) is some(spot) {
     viewpoint.fly_over(it.original.on, spot)
   }
 }
 
 // Where there's height to spare, the first difference is far enough in to need no sign.
 fn whole_circle_height(of: Trip) -> F64 {
-  (here, controls, bottom) = (of.here(), covers.controls(), covers.bottom)
+  (here, controls, bottom) = (of.patch_at(of.camera_side()), covers.controls(), covers.bottom)
   whole = Subject(viewpoint.camera, here, of.twin.likeness.radius, controls).whole(camera => {
-    fault = of.first_fault() else return true
+    fault = of.first_fault_at(of.camera_side()) else return true
     pixel = camera.lens(here.on.level).pixel_of(fault)
     signposts.is_in_view(Target { pixel }, camera.frame, controls, bottom)
   })
@@ -131,40 +151,44 @@ fn whole_circle_height(of: Trip) -> F64 {
   whole.height
 }
 
-pub fn show_whole_circle() {
-  if @in_view is some(it) {
-    viewpoint.fly_above(it.here().on, it.here().center, whole_circle_height(it))
-  }
-}
-
 fn opening_height(of: Trip) -> F64 { min(whole_circle_height(of), of.ceiling()) }
 
-pub fn split() {
-  shown = @current?.seen_from(:original) else return
-  stop_tracing()
-  viewpoint.split(shown.link())
-  viewpoint.jump_to(viewpoint.camera.at_height(opening_height(shown)))
+fn fly_to_center(of: Trip, height: F64) {
+  here = of.patch_at(of.camera_side())
+  viewpoint.fly_above(here.on, here.center, height)
+}
+
+pub fn show_whole_circle() {
+  if @current is some(it) { fly_to_center(it, whole_circle_height(it)) }
 }
 
 pub fn go_to_center() {
-  if @in_view is some(it) {
-    viewpoint.fly_above(it.here().on, it.here().center, opening_height(it))
+  if @current is some(it) { fly_to_center(it, opening_height(it)) }
+}
+
+fn open_split(of: Trip, came_from: Side, pair: Pair?) {
+  next = Trip { ..of, layout: :split(came_from, pair) }
+  show(next)
+  viewpoint.jump_to(viewpoint.camera.at_height(opening_height(next)))
+}
+
+pub fn split() {
+  if @current is some(it) and it.layout is :whole(at) { open_split(it, at, none) }
+}
+
+pub fn join() {
+  if @current is some(it) and it.layout is :split(came_from, _) {
+    show(Trip { ..it, layout: :whole(came_from) })
   }
 }
 
 // The pixel is a half's, and it's the same point in either.
 pub fn compare_at(pixel: Spot) {
-  if @current is some(it) {
+  if @current is some(it) and it.layout is :split(came_from, _) {
     on = it.original.on
-    @compared = Pair.at(on, it.link(), viewpoint.camera.lens(on.level).spot_at(pixel))
+    pair = Pair.at(on, it.link(), viewpoint.camera.lens(on.level).spot_at(pixel))
+    @current = Trip { ..it, layout: :split(came_from, pair) }
     Window.scroll_into_view("comparison")
-  }
-}
-
-pub fn join() {
-  @compared = none
-  if viewpoint.is_split and @current is some(it) {
-    viewpoint.join(if it.is_at_twin { :twin } else { :original })
   }
 }
 

@@ -40,14 +40,13 @@ pub fn jump_to(place: Camera) {
   stand_at(place)
 }
 
-pub live is_split = @outlook.link is not none
-
-pub fn split(link: Link) {
+// Only `trip.show` calls these two. To learn whether the picture is split, ask the trip.
+pub fn link_halves(link: Link) {
   halt()
   @outlook = @outlook.split(link) else panic("both centers are within the edge")
 }
 
-pub fn join(side: Side) {
+pub fn unlink_halves(side: Side) {
   halt()
   @outlook = @outlook.joined(side)
 }

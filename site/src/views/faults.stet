@@ -4,13 +4,14 @@ import ../rules/block { Block }
 import ../rules/camera { Lens }
 import ../rules/matching { counterpart }
 import ../rules/motion { Motion }
+import ../rules/outlook { Side }
 import ../rules/pavement { levels }
 import ../state/trip { Trip }
 import ./blocks { Blocks }
 import ./paths
 
-pub view Likeness(current: Trip, lens: Lens) {
-  live center = lens.pixel_of(current.here().center)
+pub view Likeness(current: Trip, side: Side, lens: Lens) {
+  live center = lens.pixel_of(current.patch_at(side).center)
   live radius = current.twin.likeness.radius * lens.scale
   live frame = "M0 0H{lens.frame.x}V{lens.frame.y}H0Z"
   live half_circle = "a{@radius} {@radius} 0 0 0"
@@ -20,12 +21,12 @@ pub view Likeness(current: Trip, lens: Lens) {
   if trip.shows_faults {
     <g class="faults">
       <Blocks lens={lens}>
-        view content(each_block) { <Faults of={each_block} away={current.away()}/> }
+        view content(each_block) { <Faults of={each_block} away={current.away_from(side)}/> }
       </Blocks>
     </g>
   }
   <circle class="likeness" cx={@center.x} cy={@center.y} r={@radius}/>
-  if current.first_fault() is some(spot) {
+  if current.first_fault_at(side) is some(spot) {
     <circle class="first-fault" cx={lens.pixel_of(spot).x} cy={lens.pixel_of(spot).y} r="8"/>
   }
 }

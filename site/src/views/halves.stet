@@ -11,14 +11,14 @@ import ./paving { Paving }
 
 pub view Halves(current: Trip) {
   for side in Side.all {
-    <Place half={viewpoint.outlook.half(side)} end={current.seen_from(side)}/>
+    <Place half={viewpoint.outlook.half(side)} current={current}/>
   }
 }
 
 // Each half draws its own place's stones with north up, and then turns the whole drawing.
-view Place(half: Half, end: Trip) {
+view Place(half: Half, current: Trip) {
   live size = viewpoint.camera.frame
-  live lens = half.camera.lens(end.original.on.level)
+  live lens = half.camera.lens(current.original.on.level)
   live turn =
     "rotate({half.facing.degrees()}) scale({if half.facing.is_mirrored { -1 } else { 1 }} 1)"
   live back = "translate({-half.camera.frame.x / 2.0} {-half.camera.frame.y / 2.0})"
@@ -34,12 +34,8 @@ view Place(half: Half, end: Trip) {
       for layer in trip.layers_seen {
         <Paving lens={half.camera.lens(layer.level)} layer={layer} facing={half.facing}/>
       }
-      <Likeness current={end} lens={@lens}/>
-      <Marked
-        class={if end.is_at_twin { "twin" } else { "original" }}
-        of={end.here()}
-        lens={@lens}
-      />
+      <Likeness current={current} side={half.side} lens={@lens}/>
+      <Marked class={half.side.name} of={current.patch_at(half.side)} lens={@lens}/>
       if trip.compared is some(pair) {
         <Compared stone={pair.stone_at(half.side)} lens={@lens}/>
       }

@@ -13,6 +13,7 @@ import browser
 import widgets/toasts
 import ../rules/spot { Spot }
 import ../state/activity
+import ../state/trip
 import ../state/viewpoint
 
 const controls = "#plaza, button, a, input"
@@ -130,7 +131,7 @@ pub fn tap(pixel: Spot) {
   activity.tap(pixel)
 
   // A tap in a split marks another pair, so the next click on Add to my patch is a new one.
-  if viewpoint.is_split { @first_half = none }
+  if trip.is_split { @first_half = none }
 }
 
 // Escape leaves a split, so the next click on Side by side is a new one.

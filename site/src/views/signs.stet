@@ -17,10 +17,9 @@ const room_for_taps = 1.6
 
 pub view Signs() {
   if trip.current is some(current) {
-    if viewpoint.is_split {
-      for side in Side.all { <HalfSigns current={current} side={side}/> }
-    } else {
-      <TripSigns current={current}/>
+    match current.layout {
+      :whole(at) => <TripSigns current={current} at={at}/>
+      :split(_, _) => for side in Side.all { <HalfSigns current={current} side={side}/> }
     }
   } else if hunt.chosen is some(original) {
     <TwinSigns original={original}/>
@@ -63,9 +62,9 @@ view TwinSigns(original: Patch) {
   }
 }
 
-view TripSigns(current: Trip) {
-  live other_end = target(current.original, current.there().center)
-  live posts = match current.first_fault() {
+view TripSigns(current: Trip, at: Side) {
+  live other_end = target(current.original, current.patch_at(at.other()).center)
+  live posts = match current.first_fault_at(at) {
     some(fault) =>
       posts_for([@other_end, target(current.original, fault, is_signed_in_view: false)])
     none => posts_for([@other_end])
@@ -73,7 +72,7 @@ view TripSigns(current: Trip) {
 
   if @posts[0] is some(post) {
     <Sign post={post} aria-label="Go to the other end" on.click={trip.go_to_other_end()}>
-      if current.is_at_twin { <Icon name={icons.house}/> } else { {current.index + 1} }
+      if at == :twin { <Icon name={icons.house}/> } else { {current.index + 1} }
     </Sign>
   }
   if @posts is [_, some(post)] { <FaultSign post={post}/> }
@@ -83,10 +82,8 @@ view TripSigns(current: Trip) {
 view HalfSigns(current: Trip, side: Side) {
   live corner = viewpoint.outlook.half(side).corner
   live facing = viewpoint.outlook.half(side).facing
-  live spots = [
-    some(current.original.center),
-    current.seen_from(:original).first_fault(),
-  ].filter_map(spot => spot)
+  live spots =
+    [some(current.original.center), current.first_fault_at(:original)].filter_map(spot => spot)
   live posts = posts_for(
     @spots.map(spot => target(current.original, spot, is_signed_in_view: false)),
     side: side,

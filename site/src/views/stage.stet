@@ -101,7 +101,7 @@ pub view Stage() {
     on.pointercancel={cancel(event)}
     on.keydown={press_key(event)}
   >
-    if viewpoint.is_split and trip.current is some(current) {
+    if trip.current is some(current) and current.is_split() {
       <Halves current={current}/>
     } else {
       <OnePicture/>

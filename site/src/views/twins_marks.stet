@@ -1,5 +1,6 @@
 // What the hunt for twins draws on the plaza.
 import ../rules/camera { Lens }
+import ../rules/outlook { Side }
 import ../state/hunt
 import ../state/trip { Trip }
 import ../state/viewpoint
@@ -10,7 +11,7 @@ pub view TwinsMarks() {
   if hunt.chosen is some(original) {
     lens = viewpoint.camera.lens(original.on.level)
     if trip.current is some(current) {
-      <TripMarks current={current} lens={lens}/>
+      <TripMarks current={current} at={current.camera_side()} lens={lens}/>
     } else {
       for index, row in hunt.rows key index {
         twin = row else continue
@@ -21,27 +22,26 @@ pub view TwinsMarks() {
   }
 }
 
-view TripMarks(current: Trip, lens: Lens) {
-  live from = lens.pixel_of(current.there().center)
-  live to = lens.pixel_of(current.here().center)
+view TripMarks(current: Trip, at: Side, lens: Lens) {
+  live from = lens.pixel_of(current.patch_at(at.other()).center)
+  live to = lens.pixel_of(current.patch_at(at).center)
 
-  <Likeness current={current} lens={lens}/>
+  <Likeness current={current} side={at} lens={lens}/>
   <Marked class="original" of={current.original} lens={lens}/>
   <Marked class="twin" of={current.twin.patch} lens={lens}/>
   if viewpoint.camera.level() >= lens.on.level {
     <line class="route" x1={@from.x} y1={@from.y} x2={@to.x} y2={@to.y}/>
   }
   if trip.carried is some(share) {
-    motion = current.away().inverse()
-    at = @from + (@to - @from) * share
+    motion = current.away_from(at).inverse()
+    pixel = @from + (@to - @from) * share
     width = if motion.is_mirrored { 1.0 - 2.0 * share } else { 1.0 }
     turn = "rotate({F64(motion.degrees()) * share}) scale({width} 1)"
-    <g class="tracing" transform="translate({at.x} {at.y}) {turn} translate({-@from.x} {-@from.y})">
-      <Marked
-        class={if current.is_at_twin { "original" } else { "twin" }}
-        of={current.there()}
-        lens={lens}
-      />
+    <g
+      class="tracing"
+      transform="translate({pixel.x} {pixel.y}) {turn} translate({-@from.x} {-@from.y})"
+    >
+      <Marked class={at.other().name} of={current.patch_at(at.other())} lens={lens}/>
     </g>
   }
 }

@@ -22,19 +22,17 @@ pub view TwinsPanel() {
 
 view Visiting(current: Trip) {
   // An added stone can take a center beyond the edge, but a split that's open stays so.
-  live is_split_barred = not viewpoint.is_split and not current.can_split()
+  live is_split_barred = not current.is_split() and not current.can_split()
 
   <h2>
-    if viewpoint.is_split {
-      "Your patch and twin {current.index + 1}"
-    } else if current.is_at_twin {
-      "At twin {current.index + 1}"
-    } else {
-      "At your patch"
+    match current.layout {
+      :whole(:original) => "At your patch"
+      :whole(:twin) => "At twin {current.index + 1}"
+      :split(_, _) => "Your patch and twin {current.index + 1}"
     }
   </h2>
   <p id="verdict" role="status">{verdict(current.twin)}</p>
-  if viewpoint.is_split { <Comparison current={current}/> }
+  if current.is_split() { <Comparison current={current}/> }
   <ul class="legend">
     if current.twin.likeness.to_fault is not none {
       <li class="key-first">
@@ -48,10 +46,10 @@ view Visiting(current: Trip) {
   <div class="row">
     <OnceButton
       disabled={@is_split_barred}
-      on.click={if viewpoint.is_split { trip.join() } else { trip.split() }}
+      on.click={if current.is_split() { trip.join() } else { trip.split() }}
     >
-      <Icon name={if viewpoint.is_split { icons.square } else { icons.columns_2 }}/>
-      if viewpoint.is_split { "One picture" } else { "Side by side" }
+      <Icon name={if current.is_split() { icons.square } else { icons.columns_2 }}/>
+      if current.is_split() { "One picture" } else { "Side by side" }
     </OnceButton>
     <button on.click={trip.show_whole_circle()}><Icon name={icons.scan}/>"Whole circle"</button>
   </div>
@@ -62,9 +60,9 @@ view Visiting(current: Trip) {
     <OnceButton on.click={hunt.come_home()}>
       <Icon name={icons.arrow_left}/>"Back"
     </OnceButton>
-    if not viewpoint.is_split {
+    if current.layout is :whole(at) {
       <button on.click={trip.go_to_other_end()}>
-        if current.is_at_twin { "Compare from your patch" } else { "Compare from the twin" }
+        if at == :twin { "Compare from your patch" } else { "Compare from the twin" }
       </button>
     }
   </div>
