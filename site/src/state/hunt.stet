@@ -8,10 +8,19 @@ import ../rules/twins { Twin, can_join, first_reach }
 import ./trip
 import ./viewpoint
 
-pub var chosen: Patch? = none
+// The patch is kept once: by itself until its twins are found, and then in their list. A trip is to
+// a row of that list, so whatever starts a search ends the trip first.
+type Progress = no_patch | searching(Patch) | found(Roster)
 
-// This is none while the search is under way.
-pub var roster: Roster? = none
+var progress = Progress.no_patch
+
+pub live chosen: Patch? = match @progress {
+  :no_patch => none
+  :searching(original) => original
+  :found(listed) => listed.patch
+}
+
+pub live roster: Roster? = if @progress is :found(listed) { listed } else { none }
 pub live rows: List<Twin?> = @roster?.rows else []
 
 // Whether the next drag draws an outline, and doesn't pan.
@@ -24,9 +33,9 @@ action look_for(original: Patch, reach: F64) {
   restart if running
 
   recount.stop()
-  @roster = none
+  @progress = :searching(original)
   found = await worker.run(() => Roster(original, reach))
-  @roster = found else Roster(original, reach)
+  @progress = :found(found else Roster(original, reach))
 }
 
 // The list stays on show meanwhile.
@@ -34,40 +43,39 @@ action recount(grown: Roster) {
   restart if running
 
   counted = await worker.run(() => grown.counted())
-  @roster = counted else grown.counted()
+  @progress = :found(counted else grown.counted())
 }
 
 pub fn choose(next: Patch?) {
   look_for.stop()
   recount.stop()
   trip.end()
-  @chosen = next
-  @roster = none
   @is_outlining = false
-  if next is some(original) { look_for(original, first_reach) }
+  if next is some(original) { look_for(original, first_reach) } else { @progress = :no_patch }
 }
 
 pub fn visit(index: Int) {
   set_outlining(false)
-  if @roster is some(found) and found.rows[index] is some(twin) {
-    // Taking up the offer would change the patch during the trip.
-    offer_back.stop()
-    trip.go_to_twin(found.patch, twin, index)
-  }
+
+  // Taking up the offer would change the patch during the trip.
+  offer_back.stop()
+  trip.go_to_twin(index)
 }
 
-// Adds the marked pair's stones to the patch and the twin, and keeps the trip and the list.
+// Adds the marked pair's stones to the patch and the twin, and keeps the trip and the list. The
+// same motion links them, so neither half has to move.
 pub fn add_compared() {
   if trip.refusal is none
       and trip.compared is some(pair)
       and trip.current is some(current)
       and @roster is some(last) {
     grown = last.plus(pair.original)
-    twin = grown.rows[current.index] else panic("the twin on show can take the stone")
-    @chosen = grown.patch
-    @roster = grown
-    trip.carry_on(grown.patch, twin)
+    if grown.rows[current.index] is none { panic("the twin on show can take the stone") }
+    @progress = :found(grown)
     recount(grown)
+
+    // A flight may be bound for the smaller patch's center or first difference.
+    viewpoint.halt()
   }
 }
 

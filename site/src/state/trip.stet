@@ -11,6 +11,7 @@ import ../rules/signposts { Target }
 import ../rules/spot { Spot }
 import ../rules/twins { Twin }
 import ./covers
+import ./hunt
 import ./viewpoint
 
 // A trip is shown in one picture, with the visitor at one end, or else split between both ends. A
@@ -51,7 +52,17 @@ pub fn Trip.can_split(self) -> Bool { @link().allows(@link().from) }
 // From any higher, the stones would merge.
 fn Trip.ceiling(self) -> F64 { F64(@original.on.level) + layers.most_held }
 
-pub var current: Trip? = none
+// Only these are kept. The patch and the twin are the list's, so they grow with it.
+data Visit { index: Int, layout: Layout }
+
+var visit: Visit? = none
+
+fn trip_to(index: Int, layout: Layout) -> Trip? {
+  listed = try hunt.roster
+  Trip { original: listed.patch, twin: try listed.rows[index], index, layout }
+}
+
+pub live current: Trip? = if @visit is some(it) { trip_to(it.index, it.layout) } else { none }
 
 pub live is_split = @current is some(it) and it.is_split()
 pub live compared: Pair? = if @current?.layout is some(:split(_, pair)) { pair } else { none }
@@ -93,7 +104,7 @@ fn stop_tracing() {
 
 // Every split opens and closes here, so the camera is linked to a second half just while the trip
 // is split.
-fn show(take next: Trip) {
+fn show(next: Trip) {
   if next.is_split() {
     stop_tracing()
     viewpoint.link_halves(next.link())
@@ -101,12 +112,12 @@ fn show(take next: Trip) {
     viewpoint.unlink_halves(came_from)
   }
 
-  @current = next
+  @visit = Visit { index: next.index, layout: next.layout }
 }
 
 // In a split, the twin takes the place of the one on show, if it can.
-pub fn go_to_twin(take original: Patch, take twin: Twin, index: Int) {
-  next = Trip { original, twin, index, layout: :whole(:twin) }
+pub fn go_to_twin(index: Int) {
+  next = trip_to(index, :whole(:twin)) else return
   if @current is some(last) and last.layout is :split(came_from, pair) and next.can_split() {
     open_split(next, came_from, if index == last.index { pair } else { none })
   } else {
@@ -124,13 +135,6 @@ fn fly_to_end(of: Trip, side: Side) {
   radius = max(here.radius, of.twin.likeness.radius + 1.0)
   viewpoint.fly_over(here.on, here.center, radius: radius, ceiling: of.ceiling())
   if not viewpoint.prefers_stillness() { carry_tracing() }
-}
-
-// Goes on with a larger patch and twin. The same motion links them, so neither half has to move. A
-// flight stops, since it may be bound for the smaller patch's center or first difference.
-pub fn carry_on(take original: Patch, take twin: Twin) {
-  viewpoint.halt()
-  if @current is some(last) { @current = Trip { ..last, original, twin } }
 }
 
 pub fn go_to_first_fault() {
@@ -187,7 +191,7 @@ pub fn compare_at(pixel: Spot) {
   if @current is some(it) and it.layout is :split(came_from, _) {
     on = it.original.on
     pair = Pair.at(on, it.link(), viewpoint.camera.lens(on.level).spot_at(pixel))
-    @current = Trip { ..it, layout: :split(came_from, pair) }
+    @visit = Visit { index: it.index, layout: :split(came_from, pair) }
     Window.scroll_into_view("comparison")
   }
 }
@@ -202,5 +206,5 @@ pub fn end() {
   }
 
   stop_tracing()
-  @current = none
+  @visit = none
 }
