@@ -30,9 +30,23 @@ pub fn Roster.new(take patch: Patch, reach: F64) -> Roster {
   Roster { patch, reach, count: found.count, rows: found.listed.map(twin => some(twin)) }
 }
 
+// How many rows are still twins.
+pub fn Roster.listed_count(self) -> Int { @rows.count(row => row is not none) }
+
+// The indexes of the listed twins that are out of reach, since an added stone moves the centers.
+pub fn Roster.rows_beyond_reach(self) -> List<Int> {
+  var beyond = List<Int>()
+  for index, row in @rows {
+    twin = row else continue
+    if twin.patch.center.distance_to(@patch.center) > @reach { beyond.push(index) }
+  }
+
+  beyond
+}
+
 // The reach of the next search to offer, if there's room for more twins and farther to go.
 pub fn Roster.wider_reach(self) -> F64? {
-  if @rows.count(row => row is not none) >= most_listed or @reach >= longest_reach { return none }
+  if @listed_count() >= most_listed or @reach >= longest_reach { return none }
   min(@reach * 2.0, longest_reach)
 }
 

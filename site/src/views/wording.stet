@@ -7,6 +7,9 @@ const compass_points: List<Text> = [
   "north", "northeast", "east", "southeast", "south", "southwest", "west", "northwest",
 ]
 
+// Lengths are given to a tenth of a pace, so any that's less than this reads as 0.
+pub const least_paces = 0.05
+
 pub fn paces(length: F64) -> Text {
   if length >= 99.95 {
     return "{length.round().to_int_clamped().with_commas()} paces"
@@ -19,6 +22,7 @@ pub fn paces(length: F64) -> Text {
 
 expect paces(1.618) == "1.6 paces" and paces(9.97) == "10 paces"
 expect paces(103_682.4) == "103,682 paces" and paces(1.02) == "1 pace"
+expect paces(least_paces) == "0.1 paces" and paces(least_paces - 1e-17) == "0 paces"
 
 pub fn way(step: Spot) -> Text {
   "{paces(step.length())} {compass_points[(step.bearing() / 45.0).round().to_int_clamped() % 8]}"

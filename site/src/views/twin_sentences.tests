@@ -1,11 +1,13 @@
 import ../rules/likeness { Likeness }
 import ../rules/motion { Motion }
+import ../rules/patch { Patch }
 import ../rules/pavement { ground, levels }
 import ../rules/spot { Spot }
+import ../rules/twins { round_patch }
 
 // Tracing finds this patch's nearest twins 16.08 and 16.83 paces off.
 test "the findings say “some” only if there are twins that aren't listed" {
-  patch = Patch.of(ground, ground.stones_near(Spot {}, 8.0)) else panic("there's no patch")
+  patch = round_patch(0, Spot {}, 8.0)
   expect findings(Roster(patch, 16.0)).starts_with("No twin was found within 16 paces.")
   expect findings(Roster(patch, 16.1)) == "1 twin within 16.1 paces."
   expect findings(Roster(patch, 25.0))
@@ -14,7 +16,7 @@ test "the findings say “some” only if there are twins that aren't listed" {
 
 // The one twin is 16.08 paces off, and these stones move the two centers together or apart.
 test "the findings name a listed twin that an added stone took out of reach, and don't count it" {
-  patch = Patch.of(ground, ground.stones_near(Spot {}, 8.0)) else panic("there's no patch")
+  patch = round_patch(0, Spot {}, 8.0)
   first = Roster(patch, 16.1)
   var seen = Set<Bool>()
   for stone in ground.stones_near(Spot {}, 9.0) {
@@ -37,8 +39,7 @@ test "the findings name a listed twin that an added stone took out of reach, and
 }
 
 test "on any level and at any reach, the findings mention overlapping copies just when there's no twin" {
-  on = levels[each(0, 1, 24)]
-  patch = Patch.of(on, on.stones_near(Spot {}, 8.0)) else panic("there's no patch")
+  patch = round_patch(each(0, 1, 24), Spot {}, 8.0)
   searches = [4.0, 10.0, 25.0].map(reach => Roster(patch, reach))
   expect searches[0].count == 0 and searches[2].count is some(1..)
   for search in searches {
