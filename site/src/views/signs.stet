@@ -34,31 +34,45 @@ fn posts_for(targets: [Target], side: Side = :original) -> List<Signpost?> {
   signposts.place(targets, viewpoint.camera.frame, covers.over(side), bottom: covers.bottom)
 }
 
-view TwinSigns(original: Patch) {
-  // The patch needs no sign while it's in plain view, where one would be in the way of taps.
-  live home = target(original, original.center, is_signed_in_view: viewpoint.lens.on != original.on)
+// Where a sign leads. `row` is a twin's place in the list, and is none for the patch.
+data Destination { row: Int?, center: Spot, is_signed_in_view: Bool }
 
-  // Nor does a twin beside it, whose stones she may want to add.
-  live centers = hunt.rows.filter_map(row => row?.patch.center)
-  live is_beside_patch = @centers.map(center => original.has_corner_near(center, room_for_taps))
-  live twins = List.filled_by(
-    @centers.size,
-    place => target(original, @centers[place], is_signed_in_view: not @is_beside_patch[place]),
-  )
-  live indexes =
-    List.filled_by(hunt.rows.size, index => index).filter(index => hunt.rows[index] is not none)
-  live posts = posts_for([@home] + @twins)
-
-  if @posts[0] is some(post) {
-    <Sign post={post} aria-label="Go to your patch" on.click={hunt.come_home()}>
-      <Icon name={icons.house}/>
-    </Sign>
+// A twin beside the patch needs no sign while it's in view, since she may want to add its stones.
+fn twins_of(original: Patch) -> List<Destination> {
+  var found = List<Destination>()
+  for row, listed in hunt.rows {
+    center = listed?.patch.center else continue
+    is_beside_patch = original.has_corner_near(center, room_for_taps)
+    found.push(Destination { row, center, is_signed_in_view: not is_beside_patch })
   }
-  for place, index in @indexes key index {
-    post = @posts[place + 1] else continue
-    <Sign post={post} aria-label="Go to twin {index + 1}" on.click={hunt.visit(index)}>
-      {index + 1}
-    </Sign>
+
+  found
+}
+
+view TwinSigns(original: Patch) {
+  // This looks at every stone of the patch, so it mustn't depend on the camera.
+  live twins = twins_of(original)
+
+  // The patch needs no sign while it's in plain view, where one would be in the way of taps.
+  live home = Destination {
+    row: none,
+    center: original.center,
+    is_signed_in_view: viewpoint.lens.on != original.on,
+  }
+
+  live destinations = [@home] + @twins
+  live posts = posts_for(@destinations.map(it => target(original, it.center, it.is_signed_in_view)))
+
+  for place, destination in @destinations key destination.row {
+    post = @posts[place] else continue
+    match destination.row {
+      none => <Sign post={post} aria-label="Go to your patch" on.click={hunt.come_home()}>
+        <Icon name={icons.house}/>
+      </Sign>
+      some(row) => <Sign post={post} aria-label="Go to twin {row + 1}" on.click={hunt.visit(row)}>
+        {row + 1}
+      </Sign>
+    }
   }
 }
 
