@@ -5,8 +5,8 @@
 :root {
   --font-heading: "Iowan Old Style", "Palatino Linotype", Palatino, Georgia, serif;
   --ink: #17222b;
-  --fault: #5b4590;
-  --first-fault: #e11d48;
+  --difference: #5b4590;
+  --first-difference: #e11d48;
 }
 
 /* Neighboring levels are cut from different stone, so that a rise is easy to see. */
@@ -60,9 +60,9 @@
 .trail { fill: #2f8fa655; stroke: var(--ink); stroke-width: 3; stroke-dasharray: 2 7 }
 .route { stroke: var(--ink); stroke-width: 4; stroke-linecap: round; stroke-dasharray: 0 10 }
 .veil { fill: #f4efe6; fill-opacity: 0.55; fill-rule: evenodd }
-.faults { fill: var(--fault); stroke: #e6dcf5; stroke-width: 40; stroke-linejoin: bevel }
+.differences { fill: var(--difference); stroke: #e6dcf5; stroke-width: 40; stroke-linejoin: bevel }
 .likeness { fill: none; stroke: var(--ink); stroke-width: 2.5 }
-.first-fault { fill: var(--first-fault); stroke: white; stroke-width: 3 }
+.first-difference { fill: var(--first-difference); stroke: white; stroke-width: 3 }
 .compared path { fill: none; vector-effect: non-scaling-stroke; stroke-linejoin: round }
 .compared .under { stroke: var(--ink); stroke-width: 8 }
 .compared .over { stroke: #7dffb0; stroke-width: 4 }
@@ -139,9 +139,9 @@
 .legend { display: flex; flex-wrap: wrap; gap: 0.2rem 1rem; padding: 0; list-style: none; font-size: 0.85rem }
 .legend li { display: flex; align-items: center; gap: 0.45rem; margin: 0 }
 .legend li::before { content: ""; width: 0.8rem; height: 0.8rem }
-.key-first::before { border-radius: 50%; background: var(--first-fault) }
+.key-first::before { border-radius: 50%; background: var(--first-difference) }
 .key-lane::before { background: var(--lane); transform: skewX(-18deg) }
-.key-fault::before { background: var(--fault); transform: skewX(-18deg) }
+.key-difference::before { background: var(--difference); transform: skewX(-18deg) }
 #comparison { display: grid; grid-template-columns: auto 1fr; align-items: center; gap: 0.4rem 0.6rem }
 #refusal { line-height: 1.2 }
 #pair { grid-column: 1 / -1; box-sizing: content-box; min-height: 2lh; align-content: center; padding: 0.4rem 0.6rem; border-radius: 0.6rem; background: var(--muted) }
@@ -192,7 +192,7 @@
 /* A sign is sized in pixels, since rules/signposts.stet makes room for it by these figures. */
 .sign { position: absolute; width: 32px; height: 32px; translate: -50% -50%; box-shadow: 0 0 0 2px white }
 .sign.pointing { background: white; color: var(--ink); box-shadow: 0 0 0 2px var(--ink) }
-.sign.to-fault { background: var(--first-fault); color: white }
+.sign.to-first-difference { background: var(--first-difference); color: white }
 .sign:hover { scale: 1.15 }
 .pointer { position: absolute; inset: -14.4px; background: var(--ink); clip-path: polygon(50% 0, 66% 20%, 34% 20%) }
 

@@ -65,7 +65,7 @@ test "an added stone joins both halves, and nothing moves or is renumbered" {
     (center, radius) = circle_in(tab, side, ".likeness")
     expect center.distance_to(expect_in_step(tab)) < 0.1 and center.length() > 3.0
     expect (radius / 38.0).is_near(9.1, 0.05)
-    expect circle_in(tab, side, ".first-fault").0.distance_to(center).is_near(radius, 0.01)
+    expect circle_in(tab, side, ".first-difference").0.distance_to(center).is_near(radius, 0.01)
   }
 
   for number in 1..=6 {

@@ -98,7 +98,7 @@ test "at the first difference of a wide likeness, stones differ, and match again
   set_time_limit(120s)
   tab = open_split(6)
   press(tab, "First difference")
-  expect Side.all.all(side => circle_in(tab, side, ".first-fault").0.length() < 0.01)
+  expect Side.all.all(side => circle_in(tab, side, ".first-difference").0.length() < 0.01)
   expect tab.value("Height") == "0"
   expect tab.is_visible("Go to your patch") and tab.is_visible("Go to twin 6")
   expect compare_in_both(tab, -25.0, 0.0)

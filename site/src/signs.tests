@@ -54,7 +54,7 @@ test "a sign leads to the end of a likeness that's wider than the picture" {
   tab.click("Go to twin 6")
   expect tab.count(css(".paving")) == 1 and tab.count(css(".level-0")) == 1
   tab.click("Go to the first difference")
-  expect number_in(tab, ".first-fault", "cx").is_near(400.0, 0.01)
+  expect number_in(tab, ".first-difference", "cx").is_near(400.0, 0.01)
   expect purple(tab).any(shape => middle_of(shape).distance_to(middle) < 38.0)
 }
 
@@ -173,12 +173,12 @@ test "each half's signs lead both halves to the first difference, and back to th
   set_time_limit(120s)
   tab = open_split(6)
   for side in Side.all {
-    expect tab.count(css(".sign")) == 2 and tab.count(css(".to-fault")) == 2
+    expect tab.count(css(".sign")) == 2 and tab.count(css(".to-first-difference")) == 2
     bearing = numbers_in(attribute(tab, ".half-{side.name} .pointer", "style"))[0]
-    expect bearing.is_near(circle_in(tab, side, ".first-fault").0.bearing(), 0.1)
-    press(tab, css(".half-{side.name} .to-fault"))
-    expect Side.all.all(it => circle_in(tab, it, ".first-fault").0.length() < 0.01)
-    expect tab.count(css(".sign")) == 2 and tab.count(css(".to-fault")) == 0
+    expect bearing.is_near(circle_in(tab, side, ".first-difference").0.bearing(), 0.1)
+    press(tab, css(".half-{side.name} .to-first-difference"))
+    expect Side.all.all(it => circle_in(tab, it, ".first-difference").0.length() < 0.01)
+    expect tab.count(css(".sign")) == 2 and tab.count(css(".to-first-difference")) == 0
     press(tab, if side == :twin { "Go to twin 6" } else { "Go to your patch" })
     expect expect_in_step(tab).length() < 0.1
   }

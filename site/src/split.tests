@@ -26,11 +26,11 @@ test "each half opens on its own patch, marks no other, and has all of a circle 
     expect expect_in_step(tab).length() < 0.1 and tab.is_visible("Comparing")
     expect tab.count(css("#plaza :is(.original, .twin, .route, .tracing)")) == 2
     expect tab.count(css(".paving")) == 2 and tab.count(css(".level-0")) == 2
-    (fault, _) = circle_in(tab, :original, ".first-fault")
+    (difference, _) = circle_in(tab, :original, ".first-difference")
     for side in Side.all {
       (center, radius) = circle_in(tab, side, ".likeness")
       expect center.length() < 0.01 and (radius < 200.0) == (number <= 4)
-      expect circle_in(tab, side, ".first-fault").0.distance_to(fault) < 0.01
+      expect circle_in(tab, side, ".first-difference").0.distance_to(difference) < 0.01
       expect size_of(tab, side) == Spot { x: 400.0, y: 600.0 }
     }
   }
@@ -208,7 +208,7 @@ test "in a split by the edge, a trip to the first difference arrives, or else sa
     wait(6s)
     press(tab, "First difference")
     expect_in_step(tab)
-    has_arrived = circle_in(tab, :twin, ".first-fault").0.length() < 0.1
+    has_arrived = circle_in(tab, :twin, ".first-difference").0.length() < 0.1
     expect tab.is_visible(stopped_short) == not has_arrived
     arrivals.add(has_arrived)
   }

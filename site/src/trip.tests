@@ -85,7 +85,7 @@ test "at either end, the stones that are marked as different are those that a tr
   }
 
   // The circle is clear of differences, and the first is just outside its mark.
-  first = spot_in(tab, ".first-fault", "cx", "cy")
+  first = spot_in(tab, ".first-difference", "cx", "cy")
   expect first.distance_to(middle).is_near(radius, 0.01)
   expect drawn.all(shape => shape.all(spot => spot.distance_to(middle) > radius - 0.1))
   expect drawn.any(shape => any turn in 0..20 {
@@ -118,15 +118,16 @@ test "a likeness says “at least” just when it ran past 128 sides" {
   expect tab.texts(css("#verdict")) == [
     "The two places match for at least 128 paces in every direction, which takes in {many.with_commas()} stones. The comparison stops there.",
   ]
-  expect not tab.is_visible("First difference") and tab.count(css(".first-fault, .to-fault")) == 0
-  expect tab.count(css(".faults .block")) > 0 and purple(tab).is_empty()
+  expect not tab.is_visible("First difference")
+    and tab.count(css(".first-difference, .to-first-difference")) == 0
+  expect tab.count(css(".differences .block")) > 0 and purple(tab).is_empty()
 
   short = figures.find("2.1 paces") else panic("no likeness is short")
   press(tab, row(short + 1))
   expect tab.texts(css("#verdict")) == [
     "The two places match for 2.1 paces in every direction, which takes in {few} stones. Then the likeness fails.",
   ]
-  expect tab.is_visible("First difference") and tab.count(css(".first-fault")) == 1
+  expect tab.is_visible("First difference") and tab.count(css(".first-difference")) == 1
 }
 
 test "a twin of a patch in pieces may differ at its middle, and the row and the trip say so" {
@@ -179,8 +180,8 @@ test "Whole circle shows all of a wide likeness from either end, and goes no hig
     drag(tab, [(20.0, 20.0), (200.0, 100.0)])
     press(tab, "Whole circle")
     expect 10.0 <= room_to_spare(tab) < 0.618 * number_in(tab, ".likeness", "r")
-    expect tab.count(css(".first-fault")) == 1 and tab.count(css(".to-fault")) == 0
-    expect not tab.bounding_box(css(".first-fault")).overlaps(tab.bounding_box(css(".lift")))
+    expect tab.count(css(".first-difference")) == 1 and tab.count(css(".to-first-difference")) == 0
+    expect not tab.bounding_box(css(".first-difference")).overlaps(tab.bounding_box(css(".lift")))
     expect not tab.is_visible("Comparing")
     press(tab, css("button", showing: "Compare from"))
   }
@@ -246,9 +247,9 @@ test "in any corner of the plaza, a trip ends where it was going, or else says w
   press(tab, "Pick one for me")
   var arrivals = List<Bool>()
   for twin_number in 1..=6 {
-    for is_to_fault in [false, true] {
-      tab.click(if is_to_fault { "First difference" } else { row(twin_number) })
-      mark = if is_to_fault { ".first-fault" } else { ".likeness" }
+    for is_to_difference in [false, true] {
+      tab.click(if is_to_difference { "First difference" } else { row(twin_number) })
+      mark = if is_to_difference { ".first-difference" } else { ".likeness" }
       goal = spot_in(tab, mark, "cx", "cy")
       has_arrived = goal.distance_to(middle) < 0.01
       expect tab.is_visible(stopped_short) == not has_arrived

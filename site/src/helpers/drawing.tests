@@ -73,7 +73,7 @@ pub fn paving(tab: BrowserTab, layer: Str) -> List<List<Spot>> {
 
 // The stones that are marked as laid differently.
 pub fn purple(tab: BrowserTab, within: Str = "#plaza") -> List<List<Spot>> {
-  shapes_in_blocks(tab, "{within} .faults", ["path"])
+  shapes_in_blocks(tab, "{within} .differences", ["path"])
 }
 
 // The stones of a patch that's marked on the plaza.

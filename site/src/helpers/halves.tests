@@ -99,7 +99,7 @@ pub fn expect_whole_circles(tab: BrowserTab) {
     size = size_of(tab, side)
     expect center.length() < 0.01 and radius + 9.5 < min(size.x, size.y) / 2.0
     expect picture.y + pixel_of(tab, side, center).y + radius + 9.5 < controls.y
-    expect circle_in(tab, side, ".first-fault").0.length().is_near(radius, 0.01)
+    expect circle_in(tab, side, ".first-difference").0.length().is_near(radius, 0.01)
   }
 
   // From a level lower, the twin's circle would be out of its half, or under the controls.

@@ -9,9 +9,9 @@ import ./stone { Stone }
 const widest = 128.0
 
 // The two places match throughout a circle of this radius, which has the centers of `stone_count`
-// stones in it. `to_fault` leads from the original's center to where they first differ, unless the
-// comparison gave up.
-pub data Likeness { radius: F64, stone_count: Int, to_fault: Spot? }
+// stones in it. `to_first_difference` leads from the original's center to where they first differ,
+// unless the comparison gave up.
+pub data Likeness { radius: F64, stone_count: Int, to_first_difference: Spot? }
 
 // `step` leads from the middle to the nearest part of the stone.
 type Neighbor { stone: Stone, step: Spot, distance_to_center: F64 }
@@ -41,12 +41,12 @@ pub fn Surroundings.compare(edit self, motion: Motion) -> Likeness {
   }
 }
 
-fn Surroundings.likeness(self, matched: Int, to_fault: Spot?) -> Likeness {
-  radius = to_fault?.length() else @radius
+fn Surroundings.likeness(self, matched: Int, to_first_difference: Spot?) -> Likeness {
+  radius = to_first_difference?.length() else @radius
   Likeness {
     radius,
     stone_count: @neighbors[..matched].count(it => it.distance_to_center < radius),
-    to_fault,
+    to_first_difference,
   }
 }
 

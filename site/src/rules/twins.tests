@@ -52,7 +52,7 @@ pub fn expect_true_likeness(patch: Patch, twin: Twin) {
   }
 
   expect min(nearest, 128.0).is_near(radius, 0.005)
-  expect (twin.likeness.to_fault is none) == (nearest >= 128.0)
+  expect (twin.likeness.to_first_difference is none) == (nearest >= 128.0)
   expect chart.stones_near(middle, radius - blur_at(patch)).size
     <= twin.likeness.stone_count
     <= chart.stones_near(middle, radius + blur_at(patch)).size
@@ -165,7 +165,7 @@ test "a patch whose first stone is on its own has the twins that tracing finds" 
 test "a likeness runs past 128 sides, near the start and far from it" {
   set_time_limit(120s)
   patch = round_patch(0, Spot { x: each(-161.5, 983_934_955_184.6), y: -78.8 }, 2.6)
-  twin = Search(patch, 8.0).listed.first_where(it => it.likeness.to_fault is none)
+  twin = Search(patch, 8.0).listed.first_where(it => it.likeness.to_first_difference is none)
     else panic("every likeness failed")
   expect_true_likeness(patch, twin)
 }
@@ -182,7 +182,7 @@ test "the list takes the nearest and the most alike by turns, and skips any that
   found = rows.map(((index, radius)) => Twin {
     patch: Patch.of(ground, [stones[index]]) else panic("there's no patch"),
     motion: Motion {},
-    likeness: Likeness { radius, stone_count: 0, to_fault: none },
+    likeness: Likeness { radius, stone_count: 0, to_first_difference: none },
   })
 
   expect shortlist(found, List.filled_by(found.size, index => index)) == [0, 1, 3, 5, 6, 8]

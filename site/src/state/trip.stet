@@ -40,8 +40,8 @@ pub fn Trip.away_from(self, side: Side) -> Motion {
   if side == :twin { @twin.motion.inverse() } else { @twin.motion }
 }
 
-pub fn Trip.first_fault_at(self, side: Side) -> Spot? {
-  step = try @twin.likeness.to_fault
+pub fn Trip.first_difference_at(self, side: Side) -> Spot? {
+  step = try @twin.likeness.to_first_difference
   @patch_at(side).center + if side == :twin { @twin.motion.apply_to_step(step) } else { step }
 }
 
@@ -84,7 +84,7 @@ pub live layers_seen = match @current {
 }
 
 // From any higher, there would be too many stones to compare between frames.
-pub live shows_faults =
+pub live shows_differences =
   @current is some(it) and viewpoint.camera.height < F64(it.original.on.level) + 3.6
 
 // A tracing of the patch comes along on the trip. This is the share of the way that it has come.
@@ -137,8 +137,8 @@ fn fly_to_end(of: Trip, side: Side) {
   if not viewpoint.prefers_stillness() { carry_tracing() }
 }
 
-pub fn go_to_first_fault() {
-  if @current is some(it) and it.first_fault_at(it.camera_side()) is some(spot) {
+pub fn go_to_first_difference() {
+  if @current is some(it) and it.first_difference_at(it.camera_side()) is some(spot) {
     viewpoint.fly_over(it.original.on, spot)
   }
 }
@@ -147,8 +147,8 @@ pub fn go_to_first_fault() {
 fn whole_circle_height(of: Trip) -> F64 {
   (here, controls, bottom) = (of.patch_at(of.camera_side()), covers.controls(), covers.bottom)
   whole = Subject(viewpoint.camera, here, of.twin.likeness.radius, controls).whole(camera => {
-    fault = of.first_fault_at(of.camera_side()) else return true
-    pixel = camera.lens(here.on.level).pixel_of(fault)
+    difference = of.first_difference_at(of.camera_side()) else return true
+    pixel = camera.lens(here.on.level).pixel_of(difference)
     signposts.is_in_view(Target { pixel }, camera.frame, controls, bottom)
   })
 

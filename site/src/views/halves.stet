@@ -4,7 +4,7 @@ import ../rules/outlook { Half, Side }
 import ../rules/stone { Stone }
 import ../state/trip { Trip }
 import ../state/viewpoint
-import ./faults { Likeness }
+import ./likeness_marks { LikenessMarks }
 import ./patches { Marked }
 import ./paths
 import ./paving { Paving }
@@ -34,7 +34,7 @@ view Place(half: Half, current: Trip) {
       for layer in trip.layers_seen {
         <Paving lens={half.camera.lens(layer.level)} layer={layer} facing={half.facing}/>
       }
-      <Likeness current={current} side={half.side} lens={@lens}/>
+      <LikenessMarks current={current} side={half.side} lens={@lens}/>
       <Marked class={half.side.name} of={current.patch_at(half.side)} lens={@lens}/>
       if trip.compared is some(pair) {
         <Compared stone={pair.stone_at(half.side)} lens={@lens}/>

@@ -78,9 +78,9 @@ view TwinSigns(original: Patch) {
 
 view TripSigns(current: Trip, at: Side) {
   live other_end = target(current.original, current.patch_at(at.other()).center)
-  live posts = match current.first_fault_at(at) {
-    some(fault) =>
-      posts_for([@other_end, target(current.original, fault, is_signed_in_view: false)])
+  live posts = match current.first_difference_at(at) {
+    some(difference) =>
+      posts_for([@other_end, target(current.original, difference, is_signed_in_view: false)])
     none => posts_for([@other_end])
   }
 
@@ -89,7 +89,7 @@ view TripSigns(current: Trip, at: Side) {
       if at == :twin { <Icon name={icons.house}/> } else { {current.index + 1} }
     </Sign>
   }
-  if @posts is [_, some(post)] { <FaultSign post={post}/> }
+  if @posts is [_, some(post)] { <DifferenceSign post={post}/> }
 }
 
 // What floats over one half. Its targets are at the same pixels as the other half's.
@@ -97,7 +97,7 @@ view HalfSigns(current: Trip, side: Side) {
   live corner = viewpoint.outlook.half(side).corner
   live facing = viewpoint.outlook.half(side).facing
   live spots =
-    [some(current.original.center), current.first_fault_at(:original)].filter_map(spot => spot)
+    [some(current.original.center), current.first_difference_at(:original)].filter_map(spot => spot)
   live posts = posts_for(
     @spots.map(spot => target(current.original, spot, is_signed_in_view: false)),
     side: side,
@@ -121,16 +121,16 @@ view HalfSigns(current: Trip, side: Side) {
         if side == :twin { {current.index + 1} } else { <Icon name={icons.house}/> }
       </Sign>
     }
-    if @posts is [_, some(post)] { <FaultSign post={post}/> }
+    if @posts is [_, some(post)] { <DifferenceSign post={post}/> }
   </div>
 }
 
-view FaultSign(post: Signpost) {
+view DifferenceSign(post: Signpost) {
   <Sign
     post={post}
-    class="to-fault"
+    class="to-first-difference"
     aria-label="Go to the first difference"
-    on.click={trip.go_to_first_fault()}
+    on.click={trip.go_to_first_difference()}
   >
     <Icon name={icons.equal_not}/>
   </Sign>

@@ -43,13 +43,13 @@ pub view TripPanel(current: Trip) {
   <p id="verdict" role="status">{verdict(current.twin)}</p>
   if current.is_split() { <Comparison current={current}/> }
   <ul class="legend">
-    if current.twin.likeness.to_fault is not none {
+    if current.twin.likeness.to_first_difference is not none {
       <li class="key-first">
-        <button class="link" on.click={trip.go_to_first_fault()}>"First difference"</button>
+        <button class="link" on.click={trip.go_to_first_difference()}>"First difference"</button>
       </li>
     }
-    <li class="key-fault">
-      if trip.shows_faults { "Laid differently" } else { "Descend to see the rest" }
+    <li class="key-difference">
+      if trip.shows_differences { "Laid differently" } else { "Descend to see the rest" }
     </li>
   </ul>
   <div class="row">

@@ -27,7 +27,7 @@ fn paces_alike(twin: Twin) -> F64 { twin.likeness.radius * twin.patch.on.side() 
 
 pub fn extent(twin: Twin) -> Text {
   radius = wording.paces(paces_alike(twin))
-  if twin.likeness.to_fault is none { "at least {radius}" } else { radius }
+  if twin.likeness.to_first_difference is none { "at least {radius}" } else { radius }
 }
 
 // A likeness is measured from the center, which may not be in the patch, and so may not match.
@@ -39,7 +39,7 @@ pub fn verdict(twin: Twin) -> Text {
   }
 
   stones = wording.stones(twin.patch.on, twin.likeness.stone_count)
-  ending = if twin.likeness.to_fault is none {
+  ending = if twin.likeness.to_first_difference is none {
     "The comparison stops there."
   } else {
     "Then the likeness fails."

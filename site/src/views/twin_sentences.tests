@@ -56,7 +56,7 @@ test "on any level, a verdict gives a figure above 0, or else says that the midd
   twin = Twin {
     patch: Patch.of(on, [on.stone_under(Spot {})]) else panic("there's no patch"),
     motion: Motion {},
-    likeness: Likeness { radius, stone_count: 0, to_fault: Spot { x: radius } },
+    likeness: Likeness { radius, stone_count: 0, to_first_difference: Spot { x: radius } },
   }
 
   said = verdict(twin)

@@ -4,7 +4,7 @@ import ../rules/outlook { Side }
 import ../state/hunt
 import ../state/trip { Trip }
 import ../state/viewpoint
-import ./faults { Likeness }
+import ./likeness_marks { LikenessMarks }
 import ./patches { Marked }
 
 pub view TwinsMarks() {
@@ -26,7 +26,7 @@ view TripMarks(current: Trip, at: Side, lens: Lens) {
   live from = lens.pixel_of(current.patch_at(at.other()).center)
   live to = lens.pixel_of(current.patch_at(at).center)
 
-  <Likeness current={current} side={at} lens={lens}/>
+  <LikenessMarks current={current} side={at} lens={lens}/>
   <Marked class="original" of={current.original} lens={lens}/>
   <Marked class="twin" of={current.twin.patch} lens={lens}/>
   if viewpoint.camera.level() >= lens.on.level {
