@@ -82,7 +82,7 @@
   box-shadow: 0 2px 14px #2b1a0f59;
 }
 
-.lift {
+.zoom-controls {
   inset: auto 0 1rem;
   display: flex;
   align-items: center;
@@ -93,10 +93,10 @@
   padding: 0.5rem 0.6rem 0.5rem 1rem;
 }
 
-.lift p { display: grid; flex: none; width: 11.5rem; margin: 0; line-height: 1.25 }
-.lift strong { font-family: var(--font-heading); font-size: 1.05rem }
-.lift small { color: var(--muted-foreground) }
-.lift input { width: 9rem; min-width: 0 }
+.zoom-controls p { display: grid; flex: none; width: 11.5rem; margin: 0; line-height: 1.25 }
+.zoom-controls strong { font-family: var(--font-heading); font-size: 1.05rem }
+.zoom-controls small { color: var(--muted-foreground) }
+.zoom-controls input { width: 9rem; min-width: 0 }
 
 /* What floats over each half of a split picture. The twin's shadow divides them. */
 .half { position: absolute; pointer-events: none }
@@ -197,11 +197,11 @@
 .pointer { position: absolute; inset: -14.4px; background: var(--ink); clip-path: polygon(50% 0, 66% 20%, 34% 20%) }
 
 @media (max-width: 980px) {
-  .lift { gap: 0.4rem; padding: 0.35rem 0.4rem 0.35rem 0.8rem }
-  .lift p { width: 7rem }
-  .lift small { display: none }
-  .lift input { width: 6rem }
-  .lift .word { position: absolute; clip-path: inset(50%) }
+  .zoom-controls { gap: 0.4rem; padding: 0.35rem 0.4rem 0.35rem 0.8rem }
+  .zoom-controls p { width: 7rem }
+  .zoom-controls small { display: none }
+  .zoom-controls input { width: 6rem }
+  .zoom-controls .word { position: absolute; clip-path: inset(50%) }
 }
 
 /* On a phone, the guide goes under the plaza. */

@@ -11,11 +11,11 @@ import ./state/viewpoint
 import ./state/wayfinding
 import ./views/address_panel { AddressPanel }
 import ./views/album_panel { AlbumPanel, motif_count }
-import ./views/lift { Lift }
 import ./views/presses { Notices, PressFilter }
 import ./views/signs { Signs }
 import ./views/stage { Stage }
 import ./views/twins_panel { TwinsPanel }
+import ./views/zoom_controls { ZoomControls }
 
 const config = site.Config { base: "./" }
 
@@ -53,7 +53,7 @@ view Page() {
       } else if activity.current == :twins {
         <Signs/>
       }
-      <Lift/>
+      <ZoomControls/>
     </div>
     <Notices/>
   </PressFilter>

@@ -59,7 +59,7 @@ test "a sign leads to the end of a likeness that's wider than the picture" {
 }
 
 fn expect_apart(tab: BrowserTab) {
-  boxes = tab.bounding_boxes(css(".sign, .lift"))
+  boxes = tab.bounding_boxes(css(".sign, .zoom-controls"))
   for index, box in boxes { expect not boxes[..index].any(other => other.overlaps(box)) }
 }
 
@@ -102,8 +102,8 @@ fn parts_of(tab: BrowserTab, sign: Str) -> List<BoundingBox> {
 // `within` is the whole picture, or a half.
 fn expect_all_whole(tab: BrowserTab, within: Str = ".scene") {
   picture = tab.bounding_box(css(within))
-  var taken =
-    tab.bounding_boxes(css(".lift, .toasts, .label, .label > *")).filter(box => box.height > 0.0)
+  var taken = tab.bounding_boxes(css(".zoom-controls, .toasts, .label, .label > *"))
+    .filter(box => box.height > 0.0)
   expect tab.count(css("{within} .sign")) > 0
   for number in 1..=tab.count(css("{within} .sign")) {
     parts = parts_of(tab, "{within} .sign:nth-of-type({number})")

@@ -30,7 +30,7 @@ test "the panel is beside the picture in a wide window of 560 pixels or more, an
   ] {
     tab.resize(width, height)
     wait(100ms)
-    [panel, picture, controls] = [css(".guide"), plaza, css(".lift")].map(
+    [panel, picture, controls] = [css(".guide"), plaza, css(".zoom-controls")].map(
       it => tab.bounding_box(it)
     ) else panic("there are three parts")
     if is_beside {
@@ -41,7 +41,7 @@ test "the panel is beside the picture in a wide window of 560 pixels or more, an
     }
 
     expect picture.x <= controls.x and controls.x + controls.width <= picture.x + picture.width
-    expect not tab.overflows_horizontally(css(".lift"))
+    expect not tab.overflows_horizontally(css(".zoom-controls"))
   }
 }
 
@@ -56,7 +56,9 @@ test "the page fits a phone, and a trip's verdict comes into view" {
   expect tab.bounding_box(css("#verdict")).overlaps(tab.bounding_box(css(".leaf")))
   for number in 1..=3 {
     tab.click(activity_tab(number))
-    for part in ["html", ".leaf", ".lift"] { expect not tab.overflows_horizontally(css(part)) }
+    for part in ["html", ".leaf", ".zoom-controls"] {
+      expect not tab.overflows_horizontally(css(part))
+    }
   }
 }
 

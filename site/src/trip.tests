@@ -163,7 +163,7 @@ test "the stones stay apart on a trip, until they're too small to see" {
 
 // How many pixels the circle could grow by, and still be in the picture and above the controls.
 fn room_to_spare(tab: BrowserTab) -> F64 {
-  (picture, controls) = (tab.bounding_box(plaza), tab.bounding_box(css(".lift")))
+  (picture, controls) = (tab.bounding_box(plaza), tab.bounding_box(css(".zoom-controls")))
   center = spot_in(tab, ".likeness", "cx", "cy")
   expect center.distance_to(Spot { x: picture.width, y: picture.height } / 2.0) < 0.01
   min(center.x, controls.y - picture.y - center.y) - number_in(tab, ".likeness", "r")
@@ -181,7 +181,8 @@ test "Whole circle shows all of a wide likeness from either end, and goes no hig
     press(tab, "Whole circle")
     expect 10.0 <= room_to_spare(tab) < 0.618 * number_in(tab, ".likeness", "r")
     expect tab.count(css(".first-difference")) == 1 and tab.count(css(".to-first-difference")) == 0
-    expect not tab.bounding_box(css(".first-difference")).overlaps(tab.bounding_box(css(".lift")))
+    expect not tab.bounding_box(css(".first-difference"))
+      .overlaps(tab.bounding_box(css(".zoom-controls")))
     expect not tab.is_visible("Comparing")
     press(tab, css("button", showing: "Compare from"))
   }

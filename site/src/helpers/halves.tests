@@ -93,7 +93,7 @@ pub fn expect_halves_mark(tab: BrowserTab, size: Int) {
 }
 
 pub fn expect_whole_circles(tab: BrowserTab) {
-  (picture, controls) = (tab.bounding_box(plaza), tab.bounding_box(css(".lift")))
+  (picture, controls) = (tab.bounding_box(plaza), tab.bounding_box(css(".zoom-controls")))
   for side in Side.all {
     (center, radius) = circle_in(tab, side, ".likeness")
     size = size_of(tab, side)

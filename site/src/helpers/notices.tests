@@ -23,7 +23,7 @@ pub fn risky_points(tab: BrowserTab) -> List<Spot> {
   var points = tab.bounding_boxes(css(".toasts button")).map(center_of_box)
   tab.press_in(bring_back, "enter")
   wait(1s)
-  (picture, covers) = (tab.bounding_box(plaza), tab.bounding_boxes(css(".sign, .lift")))
+  (picture, covers) = (tab.bounding_box(plaza), tab.bounding_boxes(css(".sign, .zoom-controls")))
   for across in 0..=2 {
     for down in 0..=3 {
       points.push(Spot {

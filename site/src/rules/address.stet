@@ -9,11 +9,11 @@ const family_letters: [Str; 5] = ["A", "B", "C", "D", "E"]
 
 pub data Address { level: Level, stone: Stone }
 
-pub table Refusal | advice: Str {
-  unreadable      | "An address is two lanes from A to E, such as A12 C-7."
-  parallel        | "Lanes with the same letter never cross. Use two different letters."
-  no_such_level   | "Levels go from L0 to L24."
-  too_far         | "That stone exists, but this page can only take you a trillion paces each way."
+pub table BadAddress | advice: Str {
+  unreadable         | "An address is two lanes from A to E, such as A12 C-7."
+  parallel           | "Lanes with the same letter never cross. Use two different letters."
+  no_such_level      | "Levels go from L0 to L24."
+  too_far            | "That stone exists, but this page can only take you a trillion paces each way."
 }
 
 pub fn lane_name(lane: Lane) -> Text { "{family_letters[lane.family]}{lane.number}" }
@@ -37,15 +37,15 @@ pub fn Address.is_in_reach(self) -> Bool {
   camera.can_reach(levels[@level], levels[@level].center(@stone))
 }
 
-pub fn read_address(text: Str) -> Address fails Refusal {
+pub fn read_address(text: Str) -> Address fails BadAddress {
   claim if succeeds { result.stone.is_inner() }
 
   tidy = tidied(text)
   words = tidy.split(' ').list().filter(word => not word.is_empty())
-  if not (2 <= words.size <= 3) { fail Refusal.unreadable }
-  stone = crossing(read_lane(words[0]), read_lane(words[1])) else fail Refusal.parallel
+  if not (2 <= words.size <= 3) { fail BadAddress.unreadable }
+  stone = crossing(read_lane(words[0]), read_lane(words[1])) else fail BadAddress.parallel
   found = Address { level: if words.size == 3 { read_level(words[2]) } else { 0 }, stone }
-  if not found.is_in_reach() { fail Refusal.too_far }
+  if not found.is_in_reach() { fail BadAddress.too_far }
   found
 }
 
@@ -65,18 +65,18 @@ fn tidied(text: Str) -> Text {
   tidy
 }
 
-fn read_lane(word: Str) -> Lane fails Refusal {
+fn read_lane(word: Str) -> Lane fails BadAddress {
   for family in 0..5 {
     if word.strip_prefix(family_letters[family])?.to_int() is some(number) {
-      if not (-last_inner_lane <= number <= last_inner_lane) { fail Refusal.too_far }
+      if not (-last_inner_lane <= number <= last_inner_lane) { fail BadAddress.too_far }
       return Lane { family, number }
     }
   }
 
-  fail Refusal.unreadable
+  fail BadAddress.unreadable
 }
 
-fn read_level(word: Str) -> Level fails Refusal {
-  number = word.strip_prefix("L")?.to_int() else fail Refusal.unreadable
-  Level.of(number) else fail Refusal.no_such_level
+fn read_level(word: Str) -> Level fails BadAddress {
+  number = word.strip_prefix("L")?.to_int() else fail BadAddress.unreadable
+  Level.of(number) else fail BadAddress.no_such_level
 }

@@ -52,19 +52,21 @@ test "any address reads back with any kind of space, or none, and any kind of mi
 test "leaving the spaces out of a mistake doesn't change its refusal" {
   expect read_address(
     each("A12C", "A1F2", "A1B2C3", "A1B2L", "A1B2L3L4", "AB12", "1A2B")
-  ) fails Refusal.unreadable
-  expect read_address("A1A2") fails Refusal.parallel
-  expect read_address(each("A1B2L25", "A1B2L\u{2013}1")) fails Refusal.no_such_level
-  expect read_address("A9999999B0L24") fails Refusal.too_far
+  ) fails BadAddress.unreadable
+  expect read_address("A1A2") fails BadAddress.parallel
+  expect read_address(each("A1B2L25", "A1B2L\u{2013}1")) fails BadAddress.no_such_level
+  expect read_address("A9999999B0L24") fails BadAddress.too_far
 }
 
 test "each mistake has its own refusal" {
-  expect read_address(each("", "A1", "A1 F2", "A1 B", "A1 B2 C3", "é1 B2")) fails Refusal.unreadable
-  expect read_address("A1 A2") fails Refusal.parallel
-  expect read_address(each("A1 B2 L25", "A1 B2 L-1")) fails Refusal.no_such_level
+  expect read_address(
+    each("", "A1", "A1 F2", "A1 B", "A1 B2 C3", "é1 B2")
+  ) fails BadAddress.unreadable
+  expect read_address("A1 A2") fails BadAddress.parallel
+  expect read_address(each("A1 B2 L25", "A1 B2 L-1")) fails BadAddress.no_such_level
   expect read_address(
     each("A10000000000000 C10000000000000", "A99999999999999 B0", "A9999999 B0 L24")
-  ) fails Refusal.too_far
+  ) fails BadAddress.too_far
 }
 
 test "an address reads back up to a trillion paces each way, on any level, and no farther" {
@@ -74,5 +76,5 @@ test "an address reads back up to a trillion paces each way, on any level, and n
   inside = Address { level: on.level, stone: on.stone_under(way * (edge - 2.0)) }
   outside = Address { level: on.level, stone: on.stone_under(way * (edge + 2.0)) }
   expect read_address(inside.written()) == inside
-  expect read_address(outside.written()) fails Refusal.too_far
+  expect read_address(outside.written()) fails BadAddress.too_far
 }

@@ -99,15 +99,15 @@ pub proof fn crossings_differ(pavement: Pavement, one: Stone, other: Stone) {
   claim crossing(pavement, one) != crossing(pavement, other)
 }
 
-// A corner stands for a cell of the grid. Adding `lift` to its counts gives the lines just below
+// A corner stands for a cell of the grid. Adding `extra` to its counts gives the lines just below
 // that cell.
-pub spec fn touches_cell(pavement: Pavement, at: Arrow, corner: Point, lift: Int) -> Bool {
+pub spec fn touches_cell(pavement: Pavement, at: Arrow, corner: Point, extra: Int) -> Bool {
   every family in 0..5 {
-    is_in_strip(pavement, at, family, paces_in(corner, family) + lift)
+    is_in_strip(pavement, at, family, paces_in(corner, family) + extra)
   }
 }
 
-pub spec fn lift(pavement: Pavement, stone: Stone, index: Int) -> Int {
+pub spec fn extra_paces(pavement: Pavement, stone: Stone, index: Int) -> Int {
   require 0 <= index < 4
 
   below = if index == 1 or index == 2 { stone.first - 1 } else { stone.first }
@@ -120,7 +120,7 @@ pub proof fn corner_touches(pavement: Pavement, stone: Stone, index: Int) {
     pavement,
     crossing(pavement, stone),
     pavement.corners(stone)[index],
-    lift(pavement, stone, index),
+    extra_paces(pavement, stone, index),
   ) by {
     cases stone.family
   }

@@ -171,16 +171,18 @@ pub proof fn tip_names_its_lanes(on: Pavement, one: Stone) {
 
   // Adding one to all five counts would take the overshoots' total out of its range.
   tip_is_just_past_its_lines(on, one)
-  spec lift = passed(one, on.tip(one), 4)
-  sum_fixes_lift(on, on.tip(one), lift, one.family)
-  sum_fixes_lift(on, on.tip(one), lift, one.second_lane().family)  // Likewise for the other lane.
+  spec extra = passed(one, on.tip(one), 4)
+  sum_fixes_extra(on, on.tip(one), extra, one.family)
+  sum_fixes_extra(on, on.tip(one), extra, one.second_lane().family)  // Likewise for the other lane.
 }
 
-proof fn sum_fixes_lift(on: Pavement, tip: Point, lift: Int, family: Direction) {
-  require 0 < on.offsets.sum() - spacing * (tip.a + tip.b + tip.c + tip.d + 5 * lift) <= 5 * spacing
+proof fn sum_fixes_extra(on: Pavement, tip: Point, extra: Int, family: Direction) {
+  require 0
+    < on.offsets.sum() - spacing * (tip.a + tip.b + tip.c + tip.d + 5 * extra)
+    <= 5 * spacing
   require on.lane_before(tip, family) returns _
-  require -last_lane <= paces_in(tip, family) + lift <= last_lane
-  claim on.lane_before(tip, family).number == paces_in(tip, family) + lift
+  require -last_lane <= paces_in(tip, family) + extra <= last_lane
+  claim on.lane_before(tip, family).number == paces_in(tip, family) + extra
   claim on.lane_before(tip, family).family == family
 }
 

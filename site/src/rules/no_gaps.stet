@@ -3,7 +3,7 @@
 // stretch begins where the line last enters one of the other four families' strips, and ends where
 // it first leaves one. Each end is a crossing, and both of their stones have that side.
 import ./golden { Golden }
-import ./grid { Arrow, crossing, is_in_strip, lift, line, paces_in, passed, touches_cell }
+import ./grid { Arrow, crossing, extra_paces, is_in_strip, line, paces_in, passed, touches_cell }
 import ./pavement { Pavement }
 import ./point { Direction, Point }
 import ./stone { Lane, Stone, last_lane }
@@ -28,8 +28,8 @@ pub proof fn sides_are_shared(pavement: Pavement, one: Stone, side: Int) {
   // The two ends are different stones, so at least one of them isn't this one.
   spec other = if stretch.end(:entry) == one { stretch.end(:exit) } else { stretch.end(:entry) }
   stretch_lies_between_cells(pavement, one, side, crossing(pavement, other))
-  touched_cell_is_corner(pavement, other, from, lift(pavement, one, side))
-  touched_cell_is_corner(pavement, other, to, lift(pavement, one, (side + 1) % 4))
+  touched_cell_is_corner(pavement, other, from, extra_paces(pavement, one, side))
+  touched_cell_is_corner(pavement, other, to, extra_paces(pavement, one, (side + 1) % 4))
   prove other != one and has_side(pavement, other, from, to)
 }
 
@@ -47,7 +47,7 @@ pub spec fn is_short_of_last_lane(pavement: Pavement, one: Stone) -> Bool {
 }
 
 // The part of a lane's line that's within one strip of each other family.
-spec data Stretch { pavement: Pavement, lane: Lane, corner: Point, lift: Int }
+spec data Stretch { pavement: Pavement, lane: Lane, corner: Point, extra: Int }
 
 type Way = entry | exit
 
@@ -55,10 +55,15 @@ spec fn stretch_of(pavement: Pavement, one: Stone, side: Int) -> Stretch {
   require 0 <= side < 4
 
   lane = if side % 2 == 0 { one.first_lane() } else { one.second_lane() }
-  Stretch { pavement, lane, corner: pavement.corners(one)[side], lift: lift(pavement, one, side) }
+  Stretch {
+    pavement,
+    lane,
+    corner: pavement.corners(one)[side],
+    extra: extra_paces(pavement, one, side),
+  }
 }
 
-spec fn Stretch.strip(self, family: Int) -> Int { paces_in(@corner, family) + @lift }
+spec fn Stretch.strip(self, family: Int) -> Int { paces_in(@corner, family) + @extra }
 
 spec fn Stretch.has_addresses(self) -> Bool {
   every family in 0..5 { -last_lane <= @strip(family) < last_lane }
@@ -202,22 +207,22 @@ proof fn ends_are_on_stretch(stretch: Stretch, inside: Arrow) {
 proof fn stretch_lies_between_cells(pavement: Pavement, one: Stone, side: Int, at: Arrow) {
   spec stretch = stretch_of(pavement, one, side)
   spec next = pavement.corners(one)[(side + 1) % 4]
-  spec next_lift = lift(pavement, one, (side + 1) % 4)
+  spec next_extra = extra_paces(pavement, one, (side + 1) % 4)
 
   require 0 <= side < 4
 
   claim stretch.holds(at)
-    == (touches_cell(pavement, at, stretch.corner, stretch.lift)
-      and touches_cell(pavement, at, next, next_lift))
+    == (touches_cell(pavement, at, stretch.corner, stretch.extra)
+      and touches_cell(pavement, at, next, next_extra))
 
-  prove stretch.borders(next, next_lift) by { cases one.family }
-  border_lies_between_cells(stretch, next, next_lift, at)
+  prove stretch.borders(next, next_extra) by { cases one.family }
+  border_lies_between_cells(stretch, next, next_extra, at)
 }
 
 // Whether a cell is the one across the line from the stretch's own.
-spec fn Stretch.borders(self, corner: Point, lifted: Int) -> Bool {
+spec fn Stretch.borders(self, corner: Point, extra: Int) -> Bool {
   every family in 0..5 {
-    (here, there) = (@strip(family), paces_in(corner, family) + lifted)
+    (here, there) = (@strip(family), paces_in(corner, family) + extra)
     if family == @lane.family {
       max(here, there) == @lane.number and min(here, there) == @lane.number - 1
     } else {
@@ -226,11 +231,11 @@ spec fn Stretch.borders(self, corner: Point, lifted: Int) -> Bool {
   }
 }
 
-proof fn border_lies_between_cells(stretch: Stretch, corner: Point, lifted: Int, at: Arrow) {
-  require stretch.borders(corner, lifted)
+proof fn border_lies_between_cells(stretch: Stretch, corner: Point, extra: Int, at: Arrow) {
+  require stretch.borders(corner, extra)
   claim stretch.holds(at)
-    == (touches_cell(stretch.pavement, at, stretch.corner, stretch.lift)
-      and touches_cell(stretch.pavement, at, corner, lifted))
+    == (touches_cell(stretch.pavement, at, stretch.corner, stretch.extra)
+      and touches_cell(stretch.pavement, at, corner, extra))
 
   spec lane = stretch.lane
   golden.order_is_total(at.along(lane.family), line(stretch.pavement, lane.family, lane.number))
@@ -261,13 +266,13 @@ proof fn strip_is_known(pavement: Pavement, one: Stone, family: Direction, numbe
   )
 }
 
-proof fn touched_cell_is_corner(pavement: Pavement, one: Stone, corner: Point, lifted: Int) {
-  require touches_cell(pavement, crossing(pavement, one), corner, lifted)
+proof fn touched_cell_is_corner(pavement: Pavement, one: Stone, corner: Point, extra: Int) {
+  require touches_cell(pavement, crossing(pavement, one), corner, extra)
   claim pavement.corners(one).has(corner)
 
-  strip_is_known(pavement, one, 0, corner.a + lifted)
-  strip_is_known(pavement, one, 1, corner.b + lifted)
-  strip_is_known(pavement, one, 2, corner.c + lifted)
-  strip_is_known(pavement, one, 3, corner.d + lifted)
-  strip_is_known(pavement, one, 4, lifted)
+  strip_is_known(pavement, one, 0, corner.a + extra)
+  strip_is_known(pavement, one, 1, corner.b + extra)
+  strip_is_known(pavement, one, 2, corner.c + extra)
+  strip_is_known(pavement, one, 3, corner.d + extra)
+  strip_is_known(pavement, one, 4, extra)
 }

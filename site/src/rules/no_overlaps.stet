@@ -4,7 +4,7 @@
 // many. So all of the second stone is at least as far along the arrow as any of the first.
 import ./golden { Golden }
 import ./grid {
-  Arrow, corner_touches, crossing, crossings_differ, lift, line, paces_in, touches_cell,
+  Arrow, corner_touches, crossing, crossings_differ, extra_paces, line, paces_in, touches_cell,
 }
 import ./pavement { Pavement }
 import ./point { Direction, Point }
@@ -30,10 +30,10 @@ pub proof fn stones_never_overlap(pavement: Pavement, one: Stone, other: Stone) 
       pavement,
       crossing(pavement, one),
       pavement.corners(one)[i],
-      lift(pavement, one, i),
+      extra_paces(pavement, one, i),
       crossing(pavement, other),
       pavement.corners(other)[j],
-      lift(pavement, other, j),
+      extra_paces(pavement, other, j),
     )
   }
 
@@ -68,20 +68,20 @@ proof fn corners_are_in_order(
   pavement: Pavement,
   start: Arrow,
   from: Point,
-  from_lift: Int,
+  from_extra: Int,
   end: Arrow,
   to: Point,
-  to_lift: Int,
+  to_extra: Int,
 ) {
-  require touches_cell(pavement, start, from, from_lift), touches_cell(pavement, end, to, to_lift)
+  require touches_cell(pavement, start, from, from_extra), touches_cell(pavement, end, to, to_extra)
   claim progress(end.minus(start), from, to).is_nonnegative()
 
-  strips_are_in_order(pavement, 0, start, from.a + from_lift, end, to.a + to_lift)
-  strips_are_in_order(pavement, 1, start, from.b + from_lift, end, to.b + to_lift)
-  strips_are_in_order(pavement, 2, start, from.c + from_lift, end, to.c + to_lift)
-  strips_are_in_order(pavement, 3, start, from.d + from_lift, end, to.d + to_lift)
-  strips_are_in_order(pavement, 4, start, from_lift, end, to_lift)
-  shares_add_up(end.minus(start), from, to, to_lift - from_lift)
+  strips_are_in_order(pavement, 0, start, from.a + from_extra, end, to.a + to_extra)
+  strips_are_in_order(pavement, 1, start, from.b + from_extra, end, to.b + to_extra)
+  strips_are_in_order(pavement, 2, start, from.c + from_extra, end, to.c + to_extra)
+  strips_are_in_order(pavement, 3, start, from.d + from_extra, end, to.d + to_extra)
+  strips_are_in_order(pavement, 4, start, from_extra, end, to_extra)
+  shares_add_up(end.minus(start), from, to, to_extra - from_extra)
 }
 
 // What one direction adds to `progress`, if the way takes `extra` more paces in all five.

@@ -8,13 +8,17 @@ import ./viewpoint
 
 // These are in the window's pixels.
 var picture: Rect? = none
-var lift: Rect? = none
+var zoom_controls: Rect? = none
 var notices: Rect? = none
 var original_label: Rect? = none
 var twin_label: Rect? = none
 
 task watch_picture { await page.watch_rect("#plaza", box => @picture = box) }
-task watch_lift { await page.watch_rect(".lift", box => @lift = box) }
+
+task watch_zoom_controls {
+  await page.watch_rect(".zoom-controls", box => @zoom_controls = box)
+}
+
 task watch_notices { await page.watch_rect(".toasts", box => @notices = box) }
 
 task watch_original_label {
@@ -34,11 +38,11 @@ fn in_half(boxes: [Rect?], side: Side) -> List<Rect> {
 }
 
 pub fn over(side: Side) -> List<Rect> {
-  in_half([@lift, @notices, @original_label, @twin_label], side)
+  in_half([@zoom_controls, @notices, @original_label, @twin_label], side)
 }
 
 // The halves show the same thing, so it has to be clear of the controls as they lie in each.
-pub fn controls() -> List<Rect> { Side.all.flat_map(side => in_half([@lift], side)) }
+pub fn controls() -> List<Rect> { Side.all.flat_map(side => in_half([@zoom_controls], side)) }
 
 // A half can't spare the strip that signs usually leave for the controls, which may not be in it.
 pub live bottom = if trip.is_split { signposts.margin } else { signposts.usual_bottom }

@@ -26,8 +26,8 @@ pub fn go_to(found: Address) {
 }
 
 pub fn go_to_written(text: Str) {
-  found = read_address(text) catch refusal {
-    @advice = refusal.advice
+  found = read_address(text) catch mistake {
+    @advice = mistake.advice
     return
   }
 

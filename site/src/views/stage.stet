@@ -58,7 +58,7 @@ pub view Stage() {
     }
   }
 
-  fn lift(event: PointerEvent) {
+  fn release(event: PointerEvent) {
     is_last = @pointers.count() == 1
     if @pointers.lift(event) {
       hunt.drop_trail()
@@ -97,7 +97,7 @@ pub view Stage() {
     tabindex="0"
     on.pointerdown={if event.button == 0 { press(event) }}
     on.pointermove={move(event)}
-    on.pointerup={lift(event)}
+    on.pointerup={release(event)}
     on.pointercancel={cancel(event)}
     on.keydown={press_key(event)}
   >

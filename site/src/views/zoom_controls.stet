@@ -1,15 +1,15 @@
-// The control that raises and lowers the camera.
+// The controls that raise and lower the camera.
 import icons { Icon }
 import ../rules/camera { highest, lowest }
 import ../state/trip
 import ../state/viewpoint
 import ./wording
 
-pub view Lift() {
+pub view ZoomControls() {
   live height = viewpoint.camera.height
   live on_show = viewpoint.lens.on
 
-  <div class="lift plaque" role="group" aria-label="Zoom">
+  <div class="zoom-controls plaque" role="group" aria-label="Zoom">
     <p id="level">
       if trip.is_holding {
         <strong>"Comparing"</strong>
