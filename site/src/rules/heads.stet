@@ -6,6 +6,7 @@ import ./motion { Motion }
 import ./pavement { Pavement, spacing }
 import ./point { Point }
 import ./stone { Stone }
+import ./stone_facts
 
 // De Bruijn's index of a corner, which is from 1 to 4. A pace in any direction takes one off it.
 spec fn rank(on: Pavement, corner: Point) -> Int {
@@ -61,8 +62,8 @@ spec fn is_head(on: Pavement, corners: [Point; 4], corner: Point) -> Bool {
 proof fn ends_have_ranks(on: Pavement, tile: Stone) {
   claim on.corners(tile)[0] == on.tip(tile) and is_head(on, on.corners(tile), head(on, tile))
 
-  landing.tip_is_just_past_its_lines(on, tile)
-  landing.stones_are_rhombuses(on, tile)
+  stone_facts.tip_is_just_past_its_lines(on, tile)
+  stone_facts.stones_are_rhombuses(on, tile)
 }
 
 proof fn ranks_decide_heads(

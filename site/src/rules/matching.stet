@@ -4,6 +4,7 @@ import ./motion { Motion }
 import ./pavement { Pavement }
 import ./stone { Stone, crossing }
 import ./point { Point }
+import ./stone_facts
 
 // Each corner of `from` lands on a corner of `to`.
 pub spec fn lands_on(on: Pavement, motion: Motion, from: Stone, to: Stone) -> Bool {
@@ -29,7 +30,7 @@ pub fn counterpart(on: Pavement, motion: Motion, from: Stone) -> Stone? {
     if lands_on(on, motion, from, to) { result == to }
   } by {
     landing.landing_fixes_tip(on, motion, from, to)
-    landing.tip_names_its_lanes(on, to)
+    stone_facts.tip_names_its_lanes(on, to)
   }
 
   [a, b, c, d] = on.corners(from)
