@@ -1,11 +1,15 @@
 // The pavement is drawn in square blocks, so that a pan only has to lay the ones that come into
 // view.
+import ./bounds
 import ./camera { Lens }
 import ./pavement { Level, levels }
 import ./spot { Spot }
 import ./stone { Stone }
 
 const width = 10.0
+
+// A circle of this radius takes in a whole block, whose corners are 0.707 widths from its middle.
+const circle_radius = width * 0.72
 
 // A stone belongs to the block that its center is in, and sticks out by less than this.
 const overhang = Spot { x: 1.0, y: 1.0 }
@@ -15,17 +19,18 @@ pub data Block { level: Level, column: Int, row: Int }
 pub fn Block.name(self) -> Text { "{@level}/{@column}/{@row}" }
 
 pub fn Block.middle(self) -> Spot {
-  claim if @is_on_plaza() { result.is_within(2e12) }
+  claim if @is_on_plaza() { result.is_within(bounds.circle_middle) }
 
   Spot { x: F64(@column) + 0.5, y: F64(@row) + 0.5 } * width
 }
 
 pub spec fn Block.is_on_plaza(self) -> Bool {
-  -120_000_000_000 <= @column <= 120_000_000_000 and -120_000_000_000 <= @row <= 120_000_000_000
+  -bounds.block_number <= @column <= bounds.block_number
+    and -bounds.block_number <= @row <= bounds.block_number
 }
 
 fn block_at(level: Level, spot: Spot) -> Block {
-  claim if spot.is_within(1.15e12) { result.is_on_plaza() }
+  claim if spot.is_within(bounds.spot_by_view) { result.is_on_plaza() }
 
   Block {
     level,
@@ -40,7 +45,7 @@ pub fn Block.stones(self) -> List<Stone> {
   }
 
   on = levels[@level]
-  on.stones_near(@middle(), width * 0.72)
+  on.stones_near(@middle(), circle_radius)
     .filter(stone => block_at(@level, on.center(stone)) == self)
 }
 

@@ -1,3 +1,4 @@
+import ./bounds
 import ./golden { phi }
 import ./pavement { Level, Pavement, levels, top_level }
 import ./spot { Spot }
@@ -89,23 +90,27 @@ pub data Lens { on: Pavement, center: Spot, scale: F64, frame: Spot }
 
 // Whether the picture ends close to where the camera can go.
 pub spec fn Lens.is_on_plaza(self) -> Bool {
-  @center.is_within(1.01e12) and 5e-5 <= @scale <= 2e10 and @frame.is_within(1e6)
+  @center.is_within(bounds.lens_center)
+    and bounds.least_lens_scale <= @scale <= bounds.most_lens_scale
+    and @frame.is_within(bounds.widest_picture)
 }
 
 pub fn Camera.lens(self, level: Level) -> Lens {
-  claim if @frame.is_within(1e6) { result.is_on_plaza() }
+  claim if @frame.is_within(bounds.widest_picture) { result.is_on_plaza() }
 
   on = levels[level]
 
   // No tile is smaller than a stone, so no level has more of them to the edge.
-  prove (@center / on.side()).is_within(1.01e12)
+  prove (@center / on.side()).is_within(bounds.lens_center)
   Lens { on, center: @center / on.side(), scale: @scale() * on.side(), frame: @frame }
 }
 
 pub fn Lens.pixel_of(self, spot: Spot) -> Spot { (spot - @center) * @scale + @frame / 2.0 }
 
 pub fn Lens.spot_at(self, pixel: Spot) -> Spot {
-  claim if @is_on_plaza() and pixel.is_within(1e6) { result.is_within(1.1e12) }
+  claim if @is_on_plaza() and pixel.is_within(bounds.widest_picture) {
+    result.is_within(bounds.spot_in_view)
+  }
 
   @center + (pixel - @frame / 2.0) / @scale
 }

@@ -2,6 +2,7 @@
 // family is a set of evenly spaced parallels, and the five make a grid. Where two lines cross, ask
 // which line of each family was passed last. Those five numbers count the paces to a corner of that
 // crossing's stone. Nothing is stored, so a stone depends on its address alone.
+import ./bounds
 import ./golden { Golden }
 import ./grid
 import ./point { Direction, Point, paces }
@@ -157,12 +158,12 @@ fn Pavement.rough_center(self, stone: Stone) -> Spot {
 
 // This takes in every circle that the page looks at, with plenty to spare.
 pub spec fn is_inner_circle(middle: Spot, radius: F64) -> Bool {
-  middle.is_within(2e12) and 0.0 <= radius <= 1e11
+  middle.is_within(bounds.circle_middle) and 0.0 <= radius <= bounds.circle_radius
 }
 
 // The first and last lanes of a family whose lines may come within `radius` of a spot.
 fn Pavement.lanes_near(self, family: Direction, middle: Spot, radius: F64) -> (Int, Int) {
-  claim if middle.is_within(2e12) and 0.0 <= radius <= 2e11 {
+  claim if middle.is_within(bounds.circle_middle) and 0.0 <= radius <= bounds.crossing_radius {
     -last_inner_lane <= result.0 and result.1 <= last_inner_lane
   }
 
@@ -170,13 +171,18 @@ fn Pavement.lanes_near(self, family: Direction, middle: Spot, radius: F64) -> (I
   reach = radius / lane_gap
 
   // A pace is one unit long, which limits how many lanes out the middle is.
-  prove if middle.is_within(2e12) { -2e12 <= lane <= 2e12 } by { cases family }
+  prove if middle.is_within(bounds.circle_middle) {
+    -bounds.middle_lane <= lane <= bounds.middle_lane
+  } by {
+    cases family
+  }
+
   whole_numbers_between(lane - reach, lane + reach)
 }
 
 fn whole_numbers_between(low: F64, high: F64) -> (Int, Int) {
-  claim if -2.5e12 <= low <= 2.5e12 { -last_inner_lane <= result.0 }
-  claim if -2.5e12 <= high <= 2.5e12 { result.1 <= last_inner_lane }
+  claim if -bounds.rim_lane <= low <= bounds.rim_lane { -last_inner_lane <= result.0 }
+  claim if -bounds.rim_lane <= high <= bounds.rim_lane { result.1 <= last_inner_lane }
 
   (low.ceil().to_int_clamped(), high.floor().to_int_clamped())
 }

@@ -8,6 +8,10 @@ import ../rules/twins { Twin, can_join, first_reach }
 import ./trip
 import ./viewpoint
 
+// Pick one for me takes the stones within this many sides of the middle. A stone covers 0.81 square
+// sides on average, so that's about 26: enough to recognize, and few enough to have twins nearby.
+const picked_radius = 2.6
+
 // The patch is kept once: by itself until its twins are found, and then in their list. A trip is to
 // a row of that list, so whatever starts a search ends the trip first.
 type Progress = no_patch | searching(Patch) | found(Roster)
@@ -110,7 +114,7 @@ pub fn close_trail() {
 
 pub fn choose_middle() {
   lens = viewpoint.lens
-  choose(Patch.of(lens.on, lens.on.stones_near(lens.center, 2.6)))
+  choose(Patch.of(lens.on, lens.on.stones_near(lens.center, picked_radius)))
 }
 
 // Adds a stone to the patch or takes it out. One on another level, or far away, starts a new patch.
