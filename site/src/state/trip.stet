@@ -15,19 +15,19 @@ import ./hunt
 import ./viewpoint
 
 // A trip is shown in one picture, with the visitor at one end, or else split between both ends. A
-// split remembers the end to go back to, and the stones that were last tapped in it.
-pub type Layout = whole(at: Side) | split(came_from: Side, compared: Pair?)
+// split remembers the end to go back to.
+pub type Layout = whole(at: Side) | split(came_from: Side)
 
 // `index` is the twin's place in the list.
 pub data Trip { original: Patch, twin: Twin, index: Int, layout: Layout }
 
-pub fn Trip.is_split(self) -> Bool { @layout is :split(_, _) }
+pub fn Trip.is_split(self) -> Bool { @layout is :split(_) }
 
 // The end that the camera is over. In a split, the twin's half follows the patch's.
 pub fn Trip.camera_side(self) -> Side {
   match @layout {
     :whole(at) => at
-    :split(_, _) => :original
+    :split(_) => :original
   }
 }
 
@@ -65,7 +65,10 @@ fn trip_to(index: Int, layout: Layout) -> Trip? {
 pub live current: Trip? = if @visit is some(it) { trip_to(it.index, it.layout) } else { none }
 
 pub live is_split = @current is some(it) and it.is_split()
-pub live compared: Pair? = if @current?.layout is some(:split(_, pair)) { pair } else { none }
+
+// The stones that were last tapped in a split. They're kept out of the trip, since a tap would
+// otherwise redraw all that shows it.
+pub var compared: Pair? = none
 
 // Why the compared stone can't be added to the patch, if it can't.
 pub live refusal: Refusal? = if @current is some(it) and @compared is some(pair) {
@@ -108,7 +111,8 @@ fn show(next: Trip) {
   if next.is_split() {
     stop_tracing()
     viewpoint.link_halves(next.link())
-  } else if @current?.layout is some(:split(came_from, _)) {
+  } else if @current?.layout is some(:split(came_from)) {
+    @compared = none
     viewpoint.unlink_halves(came_from)
   }
 
@@ -118,8 +122,9 @@ fn show(next: Trip) {
 // In a split, the twin takes the place of the one on show, if it can.
 pub fn go_to_twin(index: Int) {
   next = trip_to(index, :whole(:twin)) else return
-  if @current is some(last) and last.layout is :split(came_from, pair) and next.can_split() {
-    open_split(next, came_from, if index == last.index { pair } else { none })
+  if @current is some(last) and last.layout is :split(came_from) and next.can_split() {
+    if index != last.index { @compared = none }
+    open_split(next, came_from)
   } else {
     fly_to_end(next, :twin)
   }
@@ -170,28 +175,27 @@ pub fn go_to_center() {
   if @current is some(it) { fly_to_center(it, opening_height(it)) }
 }
 
-fn open_split(of: Trip, came_from: Side, pair: Pair?) {
-  next = Trip { ..of, layout: :split(came_from, pair) }
+fn open_split(of: Trip, came_from: Side) {
+  next = Trip { ..of, layout: :split(came_from) }
   show(next)
   viewpoint.jump_to(viewpoint.camera.at_height(opening_height(next)))
 }
 
 pub fn split() {
-  if @current is some(it) and it.layout is :whole(at) { open_split(it, at, none) }
+  if @current is some(it) and it.layout is :whole(at) { open_split(it, at) }
 }
 
 pub fn join() {
-  if @current is some(it) and it.layout is :split(came_from, _) {
+  if @current is some(it) and it.layout is :split(came_from) {
     show(Trip { ..it, layout: :whole(came_from) })
   }
 }
 
 // The pixel is a half's, and it's the same point in either.
 pub fn compare_at(pixel: Spot) {
-  if @current is some(it) and it.layout is :split(came_from, _) {
+  if @current is some(it) and it.is_split() {
     on = it.original.on
-    pair = Pair.at(on, it.link(), viewpoint.camera.lens(on.level).spot_at(pixel))
-    @visit = Visit { index: it.index, layout: :split(came_from, pair) }
+    @compared = Pair.at(on, it.link(), viewpoint.camera.lens(on.level).spot_at(pixel))
     Window.scroll_into_view("comparison")
   }
 }

@@ -19,7 +19,7 @@ pub view Signs() {
   if trip.current is some(current) {
     match current.layout {
       :whole(at) => <TripSigns current={current} at={at}/>
-      :split(_, _) => for side in Side.all { <HalfSigns current={current} side={side}/> }
+      :split(_) => for side in Side.all { <HalfSigns current={current} side={side}/> }
     }
   } else if hunt.chosen is some(original) {
     <TwinSigns original={original}/>

@@ -32,7 +32,7 @@ fn offers_of(current: Trip) -> Offers {
       is_barred: not current.can_split(),
       to_other_end: if at == :twin { "Compare from your patch" } else { "Compare from the twin" },
     }
-    :split(_, _) => Offers { heading: "Your patch and {twin}", switch: :join }
+    :split(_) => Offers { heading: "Your patch and {twin}", switch: :join }
   }
 }
 
